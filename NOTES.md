@@ -1,0 +1,14 @@
+# Notes
+
+## Open questions
+- **Does a cell that's missing in just one run "differ by more than the tolerance"?** It has no value to subtract, so it isn't listed as differing. But a run that lost its data shouldn't look unchanged, so a comparison lists such cells separately, as lost or gained.
+- **Do a square's bounds settle a search if it has missing cells too?** They can rule it out. They can't rule it in, since they don't say which cells are missing, so it's opened as far as it takes to find those.
+- **How large is a "scaled whole number"?** A cell is any signed 32-bit number. The scale is the caller's to keep, and two runs are taken to have the same one.
+
+## Rules that must always hold
+1. Every cell reads back exactly as I stored it, and a missing cell reads back as missing.
+2. A missing cell never counts as zero, and never matches a threshold.
+3. A search finds every cell in my window whose value is in my range, once, and no other cell.
+4. Comparing two runs lists exactly the cells that differ by more than my tolerance.
+5. A square whose bounds settle my question is never opened.
+6. A grid that I saved loads as it was, and a damaged one is refused, not misread.
