@@ -1,0 +1,77 @@
+// Cells, rectangles of cells, and the squares that a grid is divided into.
+
+// A square of this level has 2^62 cells. A larger one's count of cells wouldn't fit in an Int.
+pub const max_level = 31
+
+pub type Level = Int where 0 <= it <= max_level
+
+// Quarters go in reading order: top left, top right, bottom left, bottom right.
+pub type Quarter = Int where 0 <= it < 4
+
+// A cell's column and row, both counted from 0.
+pub data Point { x: Int, y: Int }
+
+// A rectangle of cells, whose first cell is at (x, y).
+pub data Area { x: Int, y: Int, width: Int, height: Int }
+
+pub fn Area.size(self) -> Int { @width * @height }
+
+pub fn Area.is_empty(self) -> Bool { @width <= 0 or @height <= 0 }
+
+pub fn Area.has(self, x: Int, y: Int) -> Bool { @x <= x < @x + @width and @y <= y < @y + @height }
+
+// Returns the cells that are in both areas, or none if they share no cell.
+pub inline fn Area.overlap(self, other: Area) -> Area? {
+  claim every x: Int, y: Int {
+    (result is some(both) and covers(both, x, y)) == (covers(self, x, y) and covers(other, x, y))
+  }
+
+  claim if result is some(both) { covers(both, both.x, both.y) }
+
+  left = max(@x, other.x)
+  top = max(@y, other.y)
+  right = min(@x + @width, other.x + other.width)
+  bottom = min(@y + @height, other.y + other.height)
+  if left >= right or top >= bottom { return none }
+  Area { x: left, y: top, width: right - left, height: bottom - top }
+}
+
+// Where a square is. Its side is 2^level, so a square of level 0 is one cell.
+pub data Place { x: Int, y: Int, level: Level }
+
+// Returns the smallest square that covers a grid. It may reach past the right and bottom edges.
+pub fn Place.covering(width: Int, height: Int) -> Place {
+  require 0 <= width <= 1 << max_level, 0 <= height <= 1 << max_level
+
+  claim result.x == 0 and result.y == 0
+  claim width <= 1 << result.level and height <= 1 << result.level
+
+  Place { x: 0, y: 0, level: (max(max(width, height), 1) - 1).bit_width() }
+}
+
+pub inline fn Place.area(self) -> Area {
+  Area { x: @x, y: @y, width: 1 << @level, height: 1 << @level }
+}
+
+pub inline fn Place.quarter(self, quarter: Quarter) -> Place {
+  require @level > 0
+
+  level = @level - 1
+  half = 1 << level
+  Place { x: @x + (quarter % 2) * half, y: @y + (quarter / 2) * half, level }
+}
+
+pub spec fn covers(area: Area, x: Int, y: Int) -> Bool {
+  area.x <= x < area.x + area.width and area.y <= y < area.y + area.height
+}
+
+// Each cell of a square is in exactly one of its quarters, and no other cell is in any.
+pub proof fn quarters_tile_their_square(place: Place, x: Int, y: Int) {
+  require place.level > 0
+
+  claim Int(covers(place.area(), x, y))
+    == Int(covers(place.quarter(0).area(), x, y))
+      + Int(covers(place.quarter(1).area(), x, y))
+      + Int(covers(place.quarter(2).area(), x, y))
+      + Int(covers(place.quarter(3).area(), x, y))
+}
