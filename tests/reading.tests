@@ -1,0 +1,48 @@
+import gridtree { BadSize, Grid, Outside, WrongCellCount }
+import ./samples { Plain, Recipe }
+
+fn expect_reads_back(plain: Plain) {
+  grid = plain.packed()
+  expect grid.width() == plain.width and grid.height() == plain.height
+  for y in 0..plain.height {
+    for x in 0..plain.width { expect grid.get(x, y) == plain.at(x, y) }
+  }
+}
+
+test "every cell reads back exactly" (recipe: Recipe) { expect_reads_back(recipe.plain()) }
+
+test "every 3 by 2 grid of zeros, extremes and missing cells reads back" {
+  choices: [i32?; 4] = [none, 0, i32.min_value(), i32.max_value()]
+  for code in 0..4096 {
+    cells = List.filled_by(6, i => choices[(code >> (2 * i)) & 3])
+    expect_reads_back(Plain { width: 3, height: 2, cells })
+  }
+}
+
+test "a single long row or column reads back" {
+  cells = List.filled_by(1025, i => if i % 7 == 0 { none } else { some(i32(i * i)) })
+  expect_reads_back(Plain { width: 1025, height: 1, cells })
+  expect_reads_back(Plain { width: 1, height: 1025, cells })
+}
+
+test "building asks for each cell once" (recipe: Recipe) {
+  var asked = List<Int>()
+  _ = Grid.build(recipe.width, recipe.height, (x, y) => {
+    asked.push(y * recipe.width + x)
+    none
+  })
+
+  expect asked.sorted() == List.filled_by(recipe.width * recipe.height, i => i)
+}
+
+test "a cell outside the grid is refused, and isn't called missing" {
+  (x, y) = each((-1, 0), (0, -1), (3, 0), (0, 1), (Int.max_value(), Int.min_value()))
+  expect Grid.new(3, 1, [1, 2, 3]).get(x, y) fails Outside { .. }
+}
+
+test "impossible sizes are refused" {
+  expect Grid.new(2, 2, [1, 2, 3]) fails WrongCellCount { expected: 4, given: 3 }
+  expect Grid.new(-1, -1, [1]) fails BadSize { width: -1, height: -1 }
+  expect Grid.new(0, gridtree.max_side + 1, []) fails BadSize { .. }
+  expect Grid.new(0, gridtree.max_side, []) succeeds
+}

@@ -1,0 +1,51 @@
+// Plain grids for the tests, which are lists of cells and use nothing of the package's tree.
+import gridtree { Grid }
+import random { Rng }
+
+pub data Plain { width: Int, height: Int, cells: List<i32?> }
+
+pub fn Plain.at(self, x: Int, y: Int) -> i32? { @cells[y * @width + x] }
+
+pub fn Plain.packed(self) -> Grid { Grid.new(@width, @height, @cells) }
+
+// This reaches level 5, and each level from 3 up has the same layout.
+pub type Side = Int where 0 <= it <= 20
+
+pub type Texture = flat | slope | few_values | noise | extremes
+
+pub data Recipe { width: Side, height: Side, texture: Texture, seed: u16 }
+
+// Returns a texture with a few patches painted over it, which are flat, missing or speckled.
+pub fn Recipe.plain(self) -> Plain {
+  var rng = random.new(@seed)
+  noise_limit = 1 << rng.below(32)
+  cells = List.filled_by(@width * @height, i => {
+    some(i32(match @texture {
+      :flat => 0
+      :slope => i % @width - 2 * (i / @width) + rng.below(2)
+      :few_values => rng.below(3) - 1
+      :noise => rng.below(2 * noise_limit) - noise_limit
+      :extremes => [-0x8000_0000, -0x7fff_ffff, 0, 0x7fff_fffe, 0x7fff_ffff][rng.below(5)]
+    }))
+  })
+
+  Plain { width: @width, height: @height, cells }.painted(edit rng)
+}
+
+pub fn Plain.painted(self, edit rng: Rng) -> Plain {
+  var cells = copy @cells
+  for _ in 0..rng.below(4) {
+    left = rng.below(@width + 1)
+    top = rng.below(@height + 1)
+    paint: i32? = if rng.chance(0.5) { none } else { i32(rng.below(9) - 4) }
+    density = if rng.chance(0.7) { 1.0 } else { 0.3 }
+    patch_width = 1 + rng.below(24)
+    for y in top / 2..min(top + rng.below(24), @height) {
+      for x in left / 2..min(left / 2 + patch_width, @width) {
+        if rng.chance(density) { cells[y * @width + x] = paint }
+      }
+    }
+  }
+
+  Plain { ..self, cells }
+}

@@ -1,0 +1,203 @@
+// How squares are laid out as bits.
+//
+// A uniform square takes no bits, since its bounds say everything. Any other square is its four
+// quarters, laid out in the same way, and then a record that describes them:
+//
+//   flags    Only if the square has missing cells. Four bits say which quarters have missing cells,
+//            and four say which have no values. If the quarters are cells, there's one set.
+//   bounds   For each quarter, its low minus the square's low, and the square's high minus its
+//            high. A cell has just the first. A quarter with no values has zeros.
+//   offsets  From level 3 up, where each of the first three quarters ends, counted from the
+//            square's start. Below that, a quarter's size follows from its bounds.
+//
+// No field's width is stored. A difference is as wide as the square's high minus its low, and an
+// offset is as wide as the square's size in bits. Both are known before the square is opened.
+import cursor/low_bits
+import ./bounds { Bounds, all_missing }
+import ./geometry { Level, Quarter }
+
+type DifferenceWidth = Int where 0 <= it <= 32
+
+// A square's bounds, and the positions of its bits. The default is for a uniform square.
+pub data Square { bounds: Bounds, start: Int = 0, end: Int = 0 }
+
+// Returns high - low, for any two values in that order. It wraps as an i32, but fits in a u32.
+inline fn difference(low: i32, high: i32) -> u32 {
+  claim if low <= high { Int(result) == Int(high) - Int(low) }
+  claim add(low, result) == high and subtract(high, result) == low
+
+  u32.wrap(high -% low)
+}
+
+inline fn add(low: i32, rise: u32) -> i32 { low +% i32.wrap(rise) }
+
+inline fn subtract(high: i32, fall: u32) -> i32 { high -% i32.wrap(fall) }
+
+inline fn difference_width(bounds: Bounds) -> DifferenceWidth {
+  // There's room for the difference between any two of the square's values.
+  claim Int(bounds.high) - Int(bounds.low) < 1 << result
+
+  if bounds.has_values() { u64(difference(bounds.low, bounds.high)).bit_width() } else { 0 }
+}
+
+// Returns the size of a square of four cells, which is 0 if it's uniform.
+inline fn four_cells_size(bounds: Bounds) -> Int {
+  4 * difference_width(bounds) + if bounds.has_gaps & bounds.has_values() { 4 } else { 0 }
+}
+
+inline fn flags_size(bounds: Bounds) -> Int {
+  if bounds.has_gaps { 8 } else { 0 }
+}
+
+inline fn offset_width(square: Square, level: Level) -> Int {
+  if level > 2 { (square.end - square.start).bit_width() } else { 0 }
+}
+
+// Returns where the record begins, in a square above level 1 that isn't uniform.
+inline fn record_start(square: Square, level: Level) -> Int {
+  bounds = square.bounds
+  square.end - flags_size(bounds) - 8 * difference_width(bounds) - 3 * offset_width(square, level)
+}
+
+pub type Writer { bits: low_bits.Writer }
+
+pub fn Writer.new() -> Writer { Writer { bits: low_bits.Writer.new() } }
+
+pub inline fn Writer.position(self) -> Int { 8 * @bits.out.size + @bits.pending }
+
+pub fn Writer.finish(take self) -> List<u8> {
+  var bytes = @bits.finish()
+  bytes.shrink_to_fit()
+  bytes
+}
+
+// Writes a square of level 1 that isn't uniform.
+pub inline fn Writer.put_cells(edit self, bounds: Bounds, cells: [Bounds; 4]) {
+  if bounds.has_gaps {
+    for cell in cells { @bits.put(Int(cell.has_gaps), 1) }
+  }
+
+  width = difference_width(bounds)
+  for cell in cells {
+    @bits.put(if cell.has_values() { difference(bounds.low, cell.low) } else { 0 }, width)
+  }
+}
+
+// Writes the record of a higher square that isn't uniform, just after its quarters.
+pub fn Writer.put_record(edit self, bounds: Bounds, level: Level, quarters: [Square; 4]) {
+  if bounds.has_gaps {
+    for quarter in quarters { @bits.put(Int(quarter.bounds.has_gaps), 1) }
+    for quarter in quarters { @bits.put(Int(not quarter.bounds.has_values()), 1) }
+  }
+
+  width = difference_width(bounds)
+  for quarter in quarters {
+    inner = if quarter.bounds.has_values() { quarter.bounds } else { bounds }
+    @bits.put(difference(bounds.low, inner.low), width)
+    @bits.put(difference(inner.high, bounds.high), width)
+  }
+
+  if level > 2 {
+    start = quarters[0].start
+    offset_bits = width_of_offsets_after(@position() - start)
+    for quarter in quarters[..3] { @put_offset(quarter.end - start, offset_bits) }
+  }
+}
+
+// The offsets count toward the size that sets their width, so this looks for a width that agrees
+// with the size that it leads to.
+fn width_of_offsets_after(size: Size) -> Int {
+  claim result == (size + 3 * result).bit_width()
+
+  var width = size.bit_width()
+  while (size + 3 * width).bit_width() > width {
+    invariant 0 <= width <= 58 and width <= (size + 3 * width).bit_width()
+    decreases 58 - width
+
+    width += 1
+  }
+
+  width
+}
+
+// The library writes at most 32 bits at a time, and a square of over 512 MB has wider offsets.
+inline fn Writer.put_offset(edit self, offset: Int, width: Int) {
+  @bits.put(offset, min(width, 32))
+  if width > 32 { @bits.put(offset >> 32, width - 32) }
+}
+
+pub type Reader { bytes: [u8] }
+
+pub inline fn Reader.new(bytes: [u8]) -> Reader { Reader { bytes } }
+
+// Returns the four quarters of a square that isn't uniform.
+pub inline fn Reader.open(self, square: Square, level: Level) -> [Square; 4] {
+  var quarters = [square; 4]
+  if level == 1 {
+    for i, cell in @cells(square) { quarters[i] = Square { bounds: cell } }
+    return quarters
+  }
+
+  var start = square.start
+  for i in 0..4 {
+    bounds = @quarter_bounds(square, level, i)
+    end = if level == 2 { start + four_cells_size(bounds) } else { @quarter_end(square, level, i) }
+    quarters[i] = Square { bounds, start, end }
+    start = end
+  }
+
+  quarters
+}
+
+// Returns one of the quarters that `open` would, and reads less where it can.
+pub inline fn Reader.open_one(self, square: Square, level: Level, quarter: Quarter) -> Square {
+  if level <= 2 { return @open(square, level)[quarter] }
+
+  Square {
+    bounds: @quarter_bounds(square, level, quarter),
+    start: if quarter == 0 { square.start } else { @quarter_end(square, level, quarter - 1) },
+    end: @quarter_end(square, level, quarter),
+  }
+}
+
+inline fn Reader.cells(self, square: Square) -> [Bounds; 4] {
+  width = difference_width(square.bounds)
+  missing = if square.bounds.has_gaps { @field(square.start, 4) } else { 0 }
+  first = square.end - 4 * width
+
+  var cells = [all_missing; 4]
+  for i in 0..4 {
+    if (missing >> i) & 1 == 0 {
+      cells[i] = Bounds.of_cell(add(square.bounds.low, u32(@field(first + i * width, width))))
+    }
+  }
+
+  cells
+}
+
+inline fn Reader.quarter_bounds(self, square: Square, level: Level, quarter: Quarter) -> Bounds {
+  bounds = square.bounds
+  record = record_start(square, level)
+  flags = if bounds.has_gaps { @field(record, 8) >> quarter } else { 0 }
+  if flags & 0x10 != 0 { return all_missing }
+
+  width = difference_width(bounds)
+  at = record + flags_size(bounds) + 2 * quarter * width
+  Bounds {
+    low: add(bounds.low, u32(@field(at, width))),
+    high: subtract(bounds.high, u32(@field(at + width, width))),
+    has_gaps: flags & 1 != 0,
+  }
+}
+
+inline fn Reader.quarter_end(self, square: Square, level: Level, quarter: Quarter) -> Int {
+  if quarter == 3 { return record_start(square, level) }
+  width = offset_width(square, level)
+  square.start + Int(@field(square.end - (3 - quarter) * width, width))
+}
+
+inline fn Reader.field(self, position: Int, width: Int) -> u64 {
+  require 0 <= width <= 57
+
+  low_bits.peek_at(@bytes, position) & ((u64(1) << width) - 1)
+}
