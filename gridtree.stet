@@ -4,11 +4,13 @@
 // square's low and high are stored as differences from its parent's. This is a k²-raster with k
 // = 2.
 //
-// A cell holds an i32, or none if it's missing. x counts columns and y counts rows, both from 0.
+// A cell holds an i32, or none if it's missing. x counts columns and y counts rows, both from 0. A
+// call that takes a window covers the whole grid if that's left out.
 
 pub module
 
 import ./tree/geometry
+import ./tree/query { Query }
 import ./tree/tree { Tree }
 
 // A rectangle of cells: `Area { x, y, width, height }`.
@@ -19,6 +21,9 @@ pub const max_side = 1 << geometry.max_level
 
 // A grid never changes once it's built.
 pub type Grid { tree: Tree }
+
+// The lowest and highest values among some cells.
+pub data Extremes { low: i32, high: i32 }
 
 // A grid's width or height was negative, or over `max_side`.
 pub data BadSize { width: Int, height: Int }
@@ -77,4 +82,24 @@ pub fn Grid.get(self, x: Int, y: Int) -> i32? fails Outside {
   }
 
   @tree.cell(x, y)
+}
+
+// Returns a window's cells, a row at a time. This is the only call that expands them.
+pub fn Grid.cells(self, window: Area? = none) -> List<i32?> fails Outside { @query(window).cells() }
+
+// Returns the lowest and highest values in a window, or none if it has no values.
+pub fn Grid.extremes(self, window: Area? = none) -> Extremes? fails Outside {
+  (low, high) = try @query(window).extremes()
+  Extremes { low, high }
+}
+
+fn Grid.query(self, window: Area?) -> Query { Query.new(@tree, @checked(window)) }
+
+// A window that sticks out is refused and not trimmed. One that was meant to wrap around the globe
+// would otherwise lose part of its answer, with no sign of it.
+fn Grid.checked(self, window: Area?) -> Area {
+  grid = @tree.area
+  asked = window else return grid
+  if not asked.fits_in(grid.width, grid.height) { fail Outside { asked, grid } }
+  asked
 }

@@ -1,9 +1,10 @@
-import gridtree { BadSize, Grid, Outside, WrongCellCount }
+import gridtree { Area, BadSize, Extremes, Grid, Outside, WrongCellCount }
 import ./samples { Plain, Recipe }
 
 fn expect_reads_back(plain: Plain) {
   grid = plain.packed()
   expect grid.width() == plain.width and grid.height() == plain.height
+  expect grid.cells() == plain.cells
   for y in 0..plain.height {
     for x in 0..plain.width { expect grid.get(x, y) == plain.at(x, y) }
   }
@@ -45,4 +46,36 @@ test "impossible sizes are refused" {
   expect Grid.new(-1, -1, [1]) fails BadSize { width: -1, height: -1 }
   expect Grid.new(0, gridtree.max_side + 1, []) fails BadSize { .. }
   expect Grid.new(0, gridtree.max_side, []) succeeds
+}
+
+test "a window reads back exactly" (recipe: Recipe, seed: u16) {
+  plain = recipe.plain()
+  window = plain.window(seed)
+  expect plain.packed().cells(window) == plain.cells_in(window)
+}
+
+test "a window's extremes are those of its values" (recipe: Recipe, seed: u16) {
+  plain = recipe.plain()
+  window = plain.window(seed)
+  values = plain.values_in(window)
+  extremes = plain.packed().extremes(window)
+  expect extremes?.low == values.min() and extremes?.high == values.max()
+}
+
+test "missing cells aren't among the extremes" {
+  grid = Grid.new(3, 1, [5, none, 9])
+  expect grid.extremes() == Extremes { low: 5, high: 9 }
+  expect grid.extremes(Area { x: 1, y: 0, width: 1, height: 1 }) is none
+}
+
+test "a window that sticks out is refused" {
+  window = each(
+    Area { x: -1, y: 0, width: 2, height: 1 },
+    Area { x: 2, y: 0, width: 2, height: 1 },
+    Area { x: 0, y: 0, width: 1, height: 2 },
+    Area { x: 2, y: 0, width: -1, height: 1 },
+    Area { x: 1, y: 0, width: Int.max_value(), height: 1 },
+  )
+
+  expect Grid.new(3, 1, [1, 2, 3]).cells(window) fails Outside { .. }
 }

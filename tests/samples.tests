@@ -1,5 +1,5 @@
 // Plain grids for the tests, which are lists of cells and use nothing of the package's tree.
-import gridtree { Grid }
+import gridtree { Area, Grid }
 import random { Rng }
 
 pub data Plain { width: Int, height: Int, cells: List<i32?> }
@@ -49,3 +49,21 @@ pub fn Plain.painted(self, edit rng: Rng) -> Plain {
 
   Plain { ..self, cells }
 }
+
+// Returns some window of the grid, which is often all of it, and may be empty.
+pub fn Plain.window(self, seed: u16) -> Area {
+  if seed % 3 == 0 { return Area { x: 0, y: 0, width: @width, height: @height } }
+  var rng = random.new(seed)
+  x = rng.below(@width / 2 + 1)
+  y = rng.below(@height / 2 + 1)
+  Area { x, y, width: rng.below(@width - x + 1), height: rng.below(@height - y + 1) }
+}
+
+pub fn Plain.cells_in(self, area: Area) -> List<i32?> {
+  List.filled_by(
+    area.width * area.height,
+    i => @at(area.x + i % area.width, area.y + i / area.width),
+  )
+}
+
+pub fn Plain.values_in(self, area: Area) -> List<i32> { @cells_in(area).filter_map(cell => cell) }

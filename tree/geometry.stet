@@ -20,6 +20,17 @@ pub fn Area.is_empty(self) -> Bool { @width <= 0 or @height <= 0 }
 
 pub fn Area.has(self, x: Int, y: Int) -> Bool { @x <= x < @x + @width and @y <= y < @y + @height }
 
+// Whether this is a window of a grid of that size. Its numbers may be anything that a caller gave.
+pub fn Area.fits_in(self, width: Int, height: Int) -> Bool {
+  claim never panics
+  claim result == (0 <= @x <= @x + @width <= width and 0 <= @y <= @y + @height <= height)
+
+  0 <= @x <= width
+    and 0 <= @width <= width - @x
+    and 0 <= @y <= height
+    and 0 <= @height <= height - @y
+}
+
 // Returns the cells that are in both areas, or none if they share no cell.
 pub inline fn Area.overlap(self, other: Area) -> Area? {
   claim every x: Int, y: Int {
