@@ -11,10 +11,22 @@ pub module
 
 import ./tree/geometry
 import ./tree/query { Query }
+import ./tree/range as ranges
+import ./tree/region
 import ./tree/tree { Tree }
 
 // A rectangle of cells: `Area { x, y, width, height }`.
 pub type Area = geometry.Area
+
+// A cell's position: `Point { x, y }`.
+pub type Point = geometry.Point
+
+// The values to search for. Make one with `Range.above`, `at_least`, `below`, `at_most` or
+// `between`.
+pub type Range = ranges.Range
+
+// A set of cells. It has their number as `size`, and lists them as `areas` or by `points()`.
+pub type Region = region.Region
 
 // The most columns or rows that a grid can have.
 pub const max_side = 1 << geometry.max_level
@@ -91,6 +103,21 @@ pub fn Grid.cells(self, window: Area? = none) -> List<i32?> fails Outside { @que
 pub fn Grid.extremes(self, window: Area? = none) -> Extremes? fails Outside {
   (low, high) = try @query(window).extremes()
   Extremes { low, high }
+}
+
+// Returns the cells whose values are in a range. A missing cell is in no range.
+pub fn Grid.find(self, range: Range, window: Area? = none) -> Region fails Outside {
+  @query(window).find(range)
+}
+
+// Returns how many cells `find` would, without listing them.
+pub fn Grid.count(self, range: Range, window: Area? = none) -> Int fails Outside {
+  @query(window).count(range)
+}
+
+// Whether `find` would return any cell. It stops as soon as a square's bounds show one.
+pub fn Grid.has_match(self, range: Range, window: Area? = none) -> Bool fails Outside {
+  @query(window).has_match(range)
 }
 
 fn Grid.query(self, window: Area?) -> Query { Query.new(@tree, @checked(window)) }

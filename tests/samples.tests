@@ -1,5 +1,5 @@
 // Plain grids for the tests, which are lists of cells and use nothing of the package's tree.
-import gridtree { Area, Grid }
+import gridtree { Area, Grid, Point, Range }
 import random { Rng }
 
 pub data Plain { width: Int, height: Int, cells: List<i32?> }
@@ -67,3 +67,27 @@ pub fn Plain.cells_in(self, area: Area) -> List<i32?> {
 }
 
 pub fn Plain.values_in(self, area: Area) -> List<i32> { @cells_in(area).filter_map(cell => cell) }
+
+// Returns the points of an area that pass a test, a row at a time.
+pub fn points_where(area: Area, passes: fn(Int, Int) -> Bool) -> List<Point> {
+  var points = List<Point>()
+  for y in area.y..area.y + area.height {
+    for x in area.x..area.x + area.width {
+      if passes(x, y) { points.push(Point { x, y }) }
+    }
+  }
+
+  points
+}
+
+// Returns a range whose ends are at or beside the grid's own values, or zero. Some are backward.
+pub fn Plain.range(self, seed: u16) -> Range {
+  var rng = random.stream(seed, 1)
+  ends = List.filled_by(2, _ => Int((rng.choice(@cells) else none) else 0) + rng.between(-1, 1))
+  match rng.below(4) {
+    0 => Range { low: ends[0], high: Int.max_value() }
+    1 => Range { low: Int.min_value(), high: ends[0] }
+    2 => Range { low: min(ends[0], ends[1]), high: max(ends[0], ends[1]) }
+    else => Range { low: ends[0], high: ends[1] }
+  }
+}

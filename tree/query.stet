@@ -2,6 +2,8 @@
 import ./bounds { Bounds, nothing }
 import ./geometry { Area, Place }
 import ./packing { Reader, Square }
+import ./range { Range, has_match_at_an_end, judge }
+import ./region { Region }
 import ./tree { Tree }
 
 // The window has to be inside the grid. The tests use `opened` to see how much work was done.
@@ -76,4 +78,40 @@ pub fn Query.extremes(edit self) -> (i32, i32)? {
   })
 
   if found.has_values() { (found.low, found.high) } else { none }
+}
+
+// Calls `found` with each area whose cells are all in the range.
+pub inline fn Query.each_match<E>(edit self, range: Range, found: fn(Area) fails E) fails E {
+  @walk(square => {
+    verdict = judge(square.bounds, range)
+    if verdict is :all_match { found(square.part) }
+    if verdict is :unsettled { :open } else { :leave }
+  })
+}
+
+pub fn Query.find(edit self, range: Range) -> Region {
+  var region = Region.new()
+  @each_match(range, area => region.add(area))
+  region
+}
+
+pub fn Query.count(edit self, range: Range) -> Int {
+  var count = 0
+  @each_match(range, area => { count += area.size() })
+  count
+}
+
+pub fn Query.has_match(edit self, range: Range) -> Bool {
+  grid = @tree.area
+  var is_found = false
+  @walk(square => {
+    if is_found { return :leave }
+
+    verdict = judge(square.bounds, range)
+    is_found =
+      verdict is :all_match or (has_match_at_an_end(square.bounds, range) and square.is_whole(grid))
+    if verdict is :unsettled and not is_found { :open } else { :leave }
+  })
+
+  is_found
 }
