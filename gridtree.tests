@@ -1,0 +1,103 @@
+// These tests count the squares that a question opens. The expected counts are worked out from the
+// plain cells, by looking at every square that the grid could be divided into.
+import ./tests/samples { Plain, Recipe }
+
+// What a square's cells add up to. The low and high are none if it has no values.
+data Summary { low: i32?, high: i32?, has_gaps: Bool }
+
+fn summarize(plain: Plain, square: Area) -> Summary {
+  values = plain.values_in(square)
+  Summary { low: values.min(), high: values.max(), has_gaps: plain.cells_in(square).has(none) }
+}
+
+// Lists the squares of more than one cell that have a cell in the window, each cut to the grid.
+fn squares_meeting(plain: Plain, window: Area) -> List<Area> {
+  var squares = List<Area>(), side = 2
+  while side / 2 < max(plain.width, plain.height) {
+    for row in 0..plain.height.ceil_div(side) {
+      for column in 0..plain.width.ceil_div(side) {
+        (x, y) = (column * side, row * side)
+        shares_columns = max(x, window.x) < min(x + side, window.x + window.width)
+        shares_rows = max(y, window.y) < min(y + side, window.y + window.height)
+        if shares_columns and shares_rows {
+          squares.push(Area {
+            x,
+            y,
+            width: min(side, plain.width - x),
+            height: min(side, plain.height - y),
+          })
+        }
+      }
+    }
+
+    side *= 2
+  }
+
+  squares
+}
+
+fn is_mixed(summary: Summary) -> Bool {
+  summary.low != summary.high or (summary.has_gaps and summary.low is not none)
+}
+
+fn leaves_search_open(summary: Summary, range: Range) -> Bool {
+  low = summary.low else return false
+  high = summary.high else return false
+  could_match = range.low <= range.high and range.low <= high and low <= range.high
+  could_miss = summary.has_gaps or low < range.low or high > range.high
+  could_match and could_miss
+}
+
+test "a search opens exactly the squares whose bounds leave it open" (recipe: Recipe, seed: u16) {
+  plain = recipe.plain()
+  grid = plain.packed()
+  window = plain.window(seed)
+  range = plain.range(seed)
+  unsettled = squares_meeting(plain, window)
+    .count(square => leaves_search_open(summarize(plain, square), range))
+
+  var finding = grid.query(window), counting = grid.query(window), detecting = grid.query(window)
+  _ = finding.find(range)
+  _ = counting.count(range)
+  _ = detecting.has_match(range)
+  expect finding.opened == unsettled and counting.opened == unsettled
+  expect detecting.opened <= unsettled
+}
+
+test "the tree stops at uniform squares" (recipe: Recipe, seed: u16) {
+  plain = recipe.plain()
+  grid = plain.packed()
+  window = plain.window(seed)
+  var query = grid.query(window)
+  _ = query.cells()
+  expect query.opened
+    == squares_meeting(plain, window).count(square => is_mixed(summarize(plain, square)))
+}
+
+test "a whole grid's extremes, and whether it passes a threshold, need no square opened" (
+  recipe: Recipe,
+  threshold: i32,
+) {
+  grid = recipe.plain().packed()
+  var query = grid.query(none)
+  _ = query.extremes()
+  _ = query.has_match(Range.above(threshold))
+  _ = query.has_match(Range.at_most(threshold))
+  expect query.opened == 0
+}
+
+test "a window that's one square is answered from that square's bounds" {
+  grid = Grid.build(32, 32, (x, y) => i32(x * y))
+  var query = grid.query(Area { x: 8, y: 16, width: 8, height: 8 })
+  expect query.extremes() == (8 * 16, 15 * 23)
+  expect query.opened == 2  // These are the root and its bottom left quarter.
+  expect query.has_match(Range.at_least(15 * 23))
+  expect query.opened == 4
+}
+
+test "one spike is found by opening one square on each level" {
+  grid = Grid.build(64, 50, (x, y) => i32(if x == 37 and y == 21 { 900 } else { (x * y) % 100 }))
+  var query = grid.query(none)
+  expect query.find(Range.above(100)).points() == [Point { x: 37, y: 21 }]
+  expect query.opened == 6
+}
