@@ -9,6 +9,7 @@
 
 pub module
 
+import ./tree/comparison
 import ./tree/geometry
 import ./tree/query { Query }
 import ./tree/range as ranges
@@ -28,6 +29,9 @@ pub type Range = ranges.Range
 // A set of cells. It has their number as `size`, and lists them as `areas` or by `points()`.
 pub type Region = region.Region
 
+// How two runs compare, as three Regions: `differing`, `lost` and `gained`.
+pub type Comparison = comparison.Comparison
+
 // The most columns or rows that a grid can have.
 pub const max_side = 1 << geometry.max_level
 
@@ -45,6 +49,9 @@ pub data WrongCellCount { expected: Int, given: Int }
 // A cell or a window that was asked for isn't all inside the grid.
 pub data Outside { asked: Area, grid: Area }
 
+// Two grids can be compared only if they have the same width and height.
+pub data DifferentSizes { first: Area, second: Area }
+
 BadSize is Shown {
   fn text(self) -> Text {
     "a grid can't be {@width} by {@height}, since each side has to be from 0 to {max_side}"
@@ -59,6 +66,13 @@ Outside is Shown {
   fn text(self) -> Text {
     asked = "the {@asked.width} by {@asked.height} window at ({@asked.x}, {@asked.y})"
     "{asked} isn't inside the {@grid.width} by {@grid.height} grid"
+  }
+}
+
+DifferentSizes is Shown {
+  fn text(self) -> Text {
+    first = "a {@first.width} by {@first.height} grid"
+    "{first} can't be compared with one that's {@second.width} by {@second.height}"
   }
 }
 
@@ -118,6 +132,18 @@ pub fn Grid.count(self, range: Range, window: Area? = none) -> Int fails Outside
 // Whether `find` would return any cell. It stops as soon as a square's bounds show one.
 pub fn Grid.has_match(self, range: Range, window: Area? = none) -> Bool fails Outside {
   @query(window).has_match(range)
+}
+
+// Finds the cells that differ from another run's by more than the tolerance. A cell that's missing
+// in just one run has no difference, and is listed apart, as lost or gained by the other run.
+pub fn Grid.compare(self, other: Grid, tolerance: u32, window: Area? = none) -> Comparison
+    fails DifferentSizes | Outside {
+  if @tree.area != other.tree.area {
+    fail DifferentSizes { first: @tree.area, second: other.tree.area }
+  }
+
+  (found, _) = comparison.compare(@tree, other.tree, tolerance, @checked(window))
+  found
 }
 
 fn Grid.query(self, window: Area?) -> Query { Query.new(@tree, @checked(window)) }

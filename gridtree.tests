@@ -1,6 +1,6 @@
 // These tests count the squares that a question opens. The expected counts are worked out from the
 // plain cells, by looking at every square that the grid could be divided into.
-import ./tests/samples { Plain, Recipe }
+import ./tests/samples { Plain, Recipe, some_tolerance }
 
 // What a square's cells add up to. The low and high are none if it has no values.
 data Summary { low: i32?, high: i32?, has_gaps: Bool }
@@ -100,4 +100,50 @@ test "one spike is found by opening one square on each level" {
   var query = grid.query(none)
   expect query.find(Range.above(100)).points() == [Point { x: 37, y: 21 }]
   expect query.opened == 6
+}
+
+// Whether a square's own bounds leave anything open, beside those of the other run's square.
+fn leaves_comparison_open(own: Summary, other: Summary, tolerance: u32) -> Bool {
+  if not is_mixed(own) { return false }
+  if own.has_gaps { return true }
+
+  // The differences that the bounds allow run from the least to the greatest.
+  least = Int(own.low else return false) - (other.high else return false)
+  greatest = Int(own.high else return false) - (other.low else return false)
+  limit = Int(tolerance)
+  all_within = -limit <= least and greatest <= limit
+  all_beyond = least > limit or greatest < -limit
+  not all_within and not all_beyond
+}
+
+fn opened_comparing(before: Grid, after: Grid, tolerance: u32, window: Area? = none) -> Int {
+  comparison.compare(before.tree, after.tree, tolerance, before.checked(window)).1
+}
+
+test "a comparison opens exactly the squares whose bounds leave it open" (
+  recipe: Recipe,
+  seed: u16,
+) {
+  before = recipe.plain()
+  after = before.rerun(seed)
+  window = before.window(seed)
+  tolerance = some_tolerance(seed)
+  unsettled = squares_meeting(before, window).sum(square => {
+    (a, b) = (summarize(before, square), summarize(after, square))
+    Int(leaves_comparison_open(a, b, tolerance)) + Int(leaves_comparison_open(b, a, tolerance))
+  })
+
+  expect opened_comparing(before.packed(), after.packed(), tolerance, window) == unsettled
+}
+
+test "runs that are far apart, or well within the tolerance, are compared without opening" {
+  before = Grid.build(30, 20, (x, y) => i32(x + y))
+  after = Grid.build(30, 20, (x, y) => i32(1000 + x - y))
+  expect opened_comparing(before, after, each(u32(100), u32(2000))) == 0
+}
+
+test "a hole in one run doesn't open the other run's squares" {
+  before = Grid.build(32, 32, (x, y) => i32(x + y))
+  after = Grid.build(32, 32, (x, y) => if x == 9 and y == 30 { none } else { i32(x + y) })
+  expect opened_comparing(before, after, 100) == 5
 }

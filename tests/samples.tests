@@ -91,3 +91,22 @@ pub fn Plain.range(self, seed: u16) -> Range {
     else => Range { low: ends[0], high: ends[1] }
   }
 }
+
+// Returns a second run: this one shifted and jittered, or an unrelated one, and then painted over.
+pub fn Plain.rerun(self, seed: u16) -> Plain {
+  var rng = random.stream(seed, 2)
+  if rng.chance(0.25) {
+    texture = Texture.all[rng.below(Texture.all.size)]
+    return Recipe { width: @width, height: @height, texture, seed }.plain()
+  }
+
+  shift = [0, 0, 1, -5, 60][rng.below(5)]
+  jitter = rng.below(3)
+  cells = @cells.map(cell => i32.of(Int(try cell) + shift + rng.between(-jitter, jitter)))
+  Plain { ..self, cells }.painted(edit rng)
+}
+
+pub fn some_tolerance(seed: u16) -> u32 {
+  tolerances: [u32; 10] = [0, 0, 1, 2, 5, 12, 60, 1 << 31, 0xffff_fffe, 0xffff_ffff]
+  tolerances[Int(seed) % 10]
+}
