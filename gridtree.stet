@@ -101,6 +101,9 @@ pub fn Grid.width(self) -> Int { @tree.area.width }
 
 pub fn Grid.height(self) -> Int { @tree.area.height }
 
+// Returns how many bytes of memory the squares take. A Grid has about 100 more of its own.
+pub fn Grid.packed_size(self) -> Size { @tree.bytes.size }
+
 // Returns a cell's value, or none if it's missing.
 pub fn Grid.get(self, x: Int, y: Int) -> i32? fails Outside {
   if not @tree.area.has(x, y) {

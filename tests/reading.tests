@@ -79,3 +79,13 @@ test "a window that sticks out is refused" {
 
   expect Grid.new(3, 1, [1, 2, 3]).cells(window) fails Outside { .. }
 }
+
+test "a uniform grid takes no room, and a gentle slope takes little, however high it lies" {
+  cell: i32? = each(some(i32(7)), none)
+  expect Grid.build(50, 30, (_, _) => cell).packed_size() == 0
+
+  slope = Grid.build(64, 64, (x, y) => i32(x + y))
+  expect slope.packed_size() < 64 * 64 * 5 / 8
+  expect Grid.build(64, 64, (x, y) => i32(2_000_000_000 + x + y)).packed_size()
+    == slope.packed_size()
+}
