@@ -1,14 +1,20 @@
 // How squares are laid out as bits.
 //
-// A uniform square takes no bits, since its bounds say everything. Any other square is its four
-// quarters, laid out in the same way, and then a record that describes them:
+// A uniform square takes no bits, since its bounds say everything. Any other square of four cells
+// has its low in one cell and its high in another, so only two values are left to store:
+//
+//   flags    Only if the square has missing cells. Four bits say which they are.
+//   ends     Only if the low and high differ. Two bits for each say which cell has it.
+//   others   The other two cells, each minus the low. A missing one has zero.
+//
+// A larger square is its four quarters, and then a record that describes them:
 //
 //   flags    Only if the square has missing cells. Four bits say which quarters have missing cells,
-//            and four say which have no values. If the quarters are cells, there's one set.
+//            and four say which have no values.
 //   bounds   For each quarter, its low minus the square's low, and the square's high minus its
-//            high. A cell has just the first. A quarter with no values has zeros.
+//            high. A quarter with no values has zeros.
 //   offsets  From level 3 up, where each of the first three quarters ends, counted from the
-//            square's start. Below that, a quarter's size follows from its bounds.
+//            square's start. At level 2, a quarter's size follows from its bounds.
 //
 // No field's width is stored. A difference is as wide as the square's high minus its low, and an
 // offset is as wide as the square's size in bits. Both are known before the square is opened.
@@ -42,7 +48,19 @@ inline fn difference_width(bounds: Bounds) -> DifferenceWidth {
 
 // Returns the size of a square of four cells, which is 0 if it's uniform.
 inline fn four_cells_size(bounds: Bounds) -> Int {
-  4 * difference_width(bounds) + if bounds.has_gaps & bounds.has_values() { 4 } else { 0 }
+  4 * Int(bounds.has_gaps & bounds.has_values()) + ends_size(bounds) + 2 * difference_width(bounds)
+}
+
+inline fn ends_size(bounds: Bounds) -> Int { 4 * Int(bounds.low < bounds.high) }
+
+// Returns the two cells of a square of four that aren't these two.
+inline fn other_cells(a: Quarter, b: Quarter) -> (Quarter, Quarter) {
+  claim if a != b {
+    (1 << a) | (1 << b) | (1 << result.0) | (1 << result.1) == 0b1111
+  }
+
+  flip = if a ^ b == 1 { 2 } else { 1 }
+  (a ^ flip, b ^ flip)
 }
 
 inline fn flags_size(bounds: Bounds) -> Int {
@@ -77,9 +95,19 @@ pub inline fn Writer.put_cells(edit self, bounds: Bounds, cells: [Bounds; 4]) {
     for cell in cells { @bits.put(Int(cell.has_gaps), 1) }
   }
 
-  width = difference_width(bounds)
-  for cell in cells {
-    @bits.put(if cell.has_values() { difference(bounds.low, cell.low) } else { 0 }, width)
+  if bounds.low == bounds.high { return }
+
+  var lowest: Quarter = 0, highest: Quarter = 0
+  for i in 1..4 {
+    lowest = if cells[i].low == bounds.low { i } else { lowest }
+    highest = if cells[i].high == bounds.high { i } else { highest }
+  }
+
+  @bits.put(lowest + 4 * highest, 4)
+  (third, fourth) = other_cells(lowest, highest)
+  for cell in [cells[third], cells[fourth]] {
+    rise = if cell.has_values() { difference(bounds.low, cell.low) } else { 0 }
+    @bits.put(rise, difference_width(bounds))
   }
 }
 
@@ -161,15 +189,22 @@ pub inline fn Reader.open_one(self, square: Square, level: Level, quarter: Quart
 }
 
 inline fn Reader.cells(self, square: Square) -> [Bounds; 4] {
-  width = difference_width(square.bounds)
-  missing = if square.bounds.has_gaps { @field(square.start, 4) } else { 0 }
-  first = square.end - 4 * width
+  bounds = square.bounds
+  width = difference_width(bounds)
+  others = square.end - 2 * width
+  ends = Int(@field(others - ends_size(bounds), ends_size(bounds)))
+  (lowest, highest) = (ends & 3, (ends >> 2) & 3)
+  (third, fourth) = other_cells(lowest, highest)
 
+  var values = [bounds.low; 4]
+  values[highest] = bounds.high
+  values[third] = add(bounds.low, u32(@field(others, width)))
+  values[fourth] = add(bounds.low, u32(@field(others + width, width)))
+
+  missing = if bounds.has_gaps { @field(square.start, 4) } else { 0 }
   var cells = [all_missing; 4]
   for i in 0..4 {
-    if (missing >> i) & 1 == 0 {
-      cells[i] = Bounds.of_cell(add(square.bounds.low, u32(@field(first + i * width, width))))
-    }
+    if (missing >> i) & 1 == 0 { cells[i] = Bounds.of_cell(values[i]) }
   }
 
   cells
