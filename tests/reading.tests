@@ -1,4 +1,5 @@
 import gridtree { Area, BadSize, Extremes, Grid, Outside, WrongCellCount }
+import random
 import ./samples { Plain, Recipe }
 
 fn expect_reads_back(plain: Plain) {
@@ -17,6 +18,14 @@ test "every 3 by 2 grid of zeros, extremes and missing cells reads back" {
   for code in 0..4096 {
     cells = List.filled_by(6, i => choices[(code >> (2 * i)) & 3])
     expect_reads_back(Plain { width: 3, height: 2, cells })
+  }
+}
+
+test "differences of every width read back" {
+  for width in 1..=32 {
+    var rng = random.new(width)
+    cells = List.filled_by(17 * 9, _ => some(i32(i32.min_value() + rng.below(1 << width))))
+    expect_reads_back(Plain { width: 17, height: 9, cells })
   }
 }
 

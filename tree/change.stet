@@ -17,6 +17,14 @@ pub spec fn change_of(before: i32?, after: i32?, tolerance: u32) -> Change {
   }
 }
 
+pub inline fn cell_change(before: i32?, after: i32?, tolerance: u32) -> Change {
+  claim result == change_of(before, after, tolerance)
+
+  a = before else return if after is none { :unchanged } else { :gained }
+  b = after else return :lost
+  if (Int(a) - b).abs() > tolerance { :differing } else { :unchanged }
+}
+
 // Whether the bounds leave it open if the squares' values are within the tolerance of each other.
 inline fn values_are_unsettled(before: Bounds, after: Bounds, tolerance: u32) -> Bool {
   farthest = max(Int(before.high) - after.low, Int(after.high) - before.low)

@@ -1,7 +1,7 @@
 // Compares two runs by walking both trees together.
-import ./change { must_open, settled_change }
+import ./change { Change, cell_change, must_open, settled_change }
 import ./geometry { Area, Place }
-import ./packing { Reader, Square }
+import ./packing { FourCells, Reader, Square }
 import ./region { Region }
 import ./tree { Tree }
 
@@ -45,7 +45,11 @@ pub fn compare(before: Tree, after: Tree, tolerance: u32, window: Area) -> (Comp
 
   place = before.root_place()
   if not walk.settle(before.root, after.root, place) {
-    walk.descend(before.root, after.root, place)
+    if place.level == 1 {
+      walk.compare_cells(before.root, after.root, place)
+    } else {
+      walk.compare_quarters(before.root, after.root, place)
+    }
   }
 
   (take walk.found, walk.opened)
@@ -56,29 +60,64 @@ inline fn Walk.settle(edit self, before: Square, after: Square, place: Place) ->
   part = place.area().overlap(@window) else return true
   if must_open(before.bounds, after.bounds, @tolerance) { return false }
   if must_open(after.bounds, before.bounds, @tolerance) { return false }
-
-  match settled_change(before.bounds, after.bounds, @tolerance) {
-    :unchanged => {}
-    :differing => @found.differing.add(part)
-    :lost => @found.lost.add(part)
-    :gained => @found.gained.add(part)
-  }
-
+  @record(settled_change(before.bounds, after.bounds, @tolerance), part)
   true
 }
 
+inline fn Walk.record(edit self, change: Change, area: Area) {
+  match change {
+    :unchanged => {}
+    :differing => @found.differing.add(area)
+    :lost => @found.lost.add(area)
+    :gained => @found.gained.add(area)
+  }
+}
+
 // Often only one of the two squares has to be opened. The other's bounds hold for its quarters too.
-fn Walk.descend(edit self, before: Square, after: Square, place: Place) {
-  require place.level > 0
+fn Walk.compare_quarters(edit self, before: Square, after: Square, place: Place) {
+  require place.level >= 2
   decreases place.level
 
-  opens_before = must_open(before.bounds, after.bounds, @tolerance)
-  opens_after = must_open(after.bounds, before.bounds, @tolerance)
-  @opened += Int(opens_before) + Int(opens_after)
+  (opens_before, opens_after) = @choose(before, after)
   befores = if opens_before { @before.open(before, place.level) } else { [before; 4] }
   afters = if opens_after { @after.open(after, place.level) } else { [after; 4] }
   for i in 0..4 {
     inner = place.quarter(i)
-    if not @settle(befores[i], afters[i], inner) { @descend(befores[i], afters[i], inner) }
+    if @settle(befores[i], afters[i], inner) { continue }
+    if inner.level == 1 {
+      @compare_cells(befores[i], afters[i], inner)
+    } else {
+      @compare_quarters(befores[i], afters[i], inner)
+    }
   }
+}
+
+// Any cell that a closed square could hold gives the same answer, so one stands in for all four.
+inline fn Walk.compare_cells(edit self, before: Square, after: Square, place: Place) {
+  (opens_before, opens_after) = @choose(before, after)
+  befores = if opens_before {
+    @before.open_cells(before)
+  } else {
+    FourCells.filled(before.bounds.cell())
+  }
+
+  afters = if opens_after {
+    @after.open_cells(after)
+  } else {
+    FourCells.filled(after.bounds.cell())
+  }
+
+  for i in 0..4 {
+    change = cell_change(befores.get(i), afters.get(i), @tolerance)
+    inner = place.cell(i)
+    if change is not :unchanged and @window.has(inner.x, inner.y) { @record(change, inner.area()) }
+  }
+}
+
+// Says which of two squares to open, and counts them.
+inline fn Walk.choose(edit self, before: Square, after: Square) -> (Bool, Bool) {
+  opens_before = must_open(before.bounds, after.bounds, @tolerance)
+  opens_after = must_open(after.bounds, before.bounds, @tolerance)
+  @opened += Int(opens_before) + Int(opens_after)
+  (opens_before, opens_after)
 }

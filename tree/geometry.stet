@@ -18,7 +18,9 @@ pub fn Area.size(self) -> Int { @width * @height }
 
 pub fn Area.is_empty(self) -> Bool { @width <= 0 or @height <= 0 }
 
-pub fn Area.has(self, x: Int, y: Int) -> Bool { @x <= x < @x + @width and @y <= y < @y + @height }
+pub inline fn Area.has(self, x: Int, y: Int) -> Bool {
+  @x <= x < @x + @width and @y <= y < @y + @height
+}
 
 // Whether this is a window of a grid of that size. Its numbers may be anything that a caller gave.
 pub fn Area.fits_in(self, width: Int, height: Int) -> Bool {
@@ -70,6 +72,13 @@ pub inline fn Place.quarter(self, quarter: Quarter) -> Place {
   level = @level - 1
   half = 1 << level
   Place { x: @x + (quarter % 2) * half, y: @y + (quarter / 2) * half, level }
+}
+
+// Does what `quarter` does, for a square that's known to be of level 1.
+pub inline fn Place.cell(self, quarter: Quarter) -> Place {
+  claim if @level == 1 { result == @quarter(quarter) }
+
+  Place { x: @x + quarter % 2, y: @y + quarter / 2, level: 0 }
 }
 
 pub spec fn covers(area: Area, x: Int, y: Int) -> Bool {

@@ -22,10 +22,24 @@ import cursor/low_bits
 import ./bounds { Bounds, all_missing }
 import ./geometry { Level, Quarter }
 
+// One load is sure to have this many bits, wherever in a byte they start.
+const max_field = 57
+
 type DifferenceWidth = Int where 0 <= it <= 32
 
 // A square's bounds, and the positions of its bits. The default is for a uniform square.
 pub data Square { bounds: Bounds, start: Int = 0, end: Int = 0 }
+
+// The cells of a square of level 1. `missing` has a bit for each, and hides its value.
+pub type FourCells { values: [i32; 4], missing: u64 }
+
+pub inline fn FourCells.filled(cell: i32?) -> FourCells {
+  FourCells { values: [cell else 0; 4], missing: if cell is none { 0b1111 } else { 0 } }
+}
+
+pub inline fn FourCells.get(self, quarter: Quarter) -> i32? {
+  if (@missing >> quarter) & 1 == 0 { @values[quarter] } else { none }
+}
 
 // Returns high - low, for any two values in that order. It wraps as an i32, but fits in a u32.
 inline fn difference(low: i32, high: i32) -> u32 {
@@ -89,7 +103,7 @@ pub fn Writer.finish(take self) -> List<u8> {
   bytes
 }
 
-// Writes a square of level 1 that isn't uniform.
+// Writes a square of level 1 that isn't uniform. A cell outside the grid is written as the low.
 pub inline fn Writer.put_cells(edit self, bounds: Bounds, cells: [Bounds; 4]) {
   if bounds.has_gaps {
     for cell in cells { @bits.put(Int(cell.has_gaps), 1) }
@@ -105,10 +119,13 @@ pub inline fn Writer.put_cells(edit self, bounds: Bounds, cells: [Bounds; 4]) {
 
   @bits.put(lowest + 4 * highest, 4)
   (third, fourth) = other_cells(lowest, highest)
-  for cell in [cells[third], cells[fourth]] {
-    rise = if cell.has_values() { difference(bounds.low, cell.low) } else { 0 }
-    @bits.put(rise, difference_width(bounds))
-  }
+  @put_rise(bounds, cells[third])
+  @put_rise(bounds, cells[fourth])
+}
+
+inline fn Writer.put_rise(edit self, bounds: Bounds, cell: Bounds) {
+  rise = if cell.has_values() { difference(bounds.low, cell.low) } else { 0 }
+  @bits.put(rise, difference_width(bounds))
 }
 
 // Writes the record of a higher square that isn't uniform, just after its quarters.
@@ -158,71 +175,93 @@ pub type Reader { bytes: [u8] }
 
 pub inline fn Reader.new(bytes: [u8]) -> Reader { Reader { bytes } }
 
-// Returns the four quarters of a square that isn't uniform.
+// Returns the four quarters of a square above level 1 that isn't uniform.
 pub inline fn Reader.open(self, square: Square, level: Level) -> [Square; 4] {
-  var quarters = [square; 4]
-  if level == 1 {
-    for i, cell in @cells(square) { quarters[i] = Square { bounds: cell } }
-    return quarters
+  require level >= 2
+
+  record = @record(square, level)
+  a = @quarter_bounds(record, 0)
+  b = @quarter_bounds(record, 1)
+  c = @quarter_bounds(record, 2)
+  d = @quarter_bounds(record, 3)
+  (end_a, end_b, end_c) = if level == 2 {
+    first = square.start + four_cells_size(a)
+    second = first + four_cells_size(b)
+    (first, second, second + four_cells_size(c))
+  } else {
+    (@quarter_end(square, level, 0), @quarter_end(square, level, 1), @quarter_end(square, level, 2))
   }
 
-  var start = square.start
-  for i in 0..4 {
-    bounds = @quarter_bounds(square, level, i)
-    end = if level == 2 { start + four_cells_size(bounds) } else { @quarter_end(square, level, i) }
-    quarters[i] = Square { bounds, start, end }
-    start = end
-  }
-
-  quarters
+  [
+    Square { bounds: a, start: square.start, end: end_a },
+    Square { bounds: b, start: end_a, end: end_b },
+    Square { bounds: c, start: end_b, end: end_c },
+    Square { bounds: d, start: end_c, end: record_start(square, level) },
+  ]
 }
 
 // Returns one of the quarters that `open` would, and reads less where it can.
 pub inline fn Reader.open_one(self, square: Square, level: Level, quarter: Quarter) -> Square {
-  if level <= 2 { return @open(square, level)[quarter] }
+  if level == 2 { return @open(square, level)[quarter] }
 
   Square {
-    bounds: @quarter_bounds(square, level, quarter),
+    bounds: @quarter_bounds(@record(square, level), quarter),
     start: if quarter == 0 { square.start } else { @quarter_end(square, level, quarter - 1) },
     end: @quarter_end(square, level, quarter),
   }
 }
 
-inline fn Reader.cells(self, square: Square) -> [Bounds; 4] {
+// Returns the cells of a square of level 1 that isn't uniform.
+pub inline fn Reader.open_cells(self, square: Square) -> FourCells {
   bounds = square.bounds
   width = difference_width(bounds)
   others = square.end - 2 * width
   ends = Int(@field(others - ends_size(bounds), ends_size(bounds)))
   (lowest, highest) = (ends & 3, (ends >> 2) & 3)
   (third, fourth) = other_cells(lowest, highest)
+  rises = @two_differences(others, width)
 
   var values = [bounds.low; 4]
   values[highest] = bounds.high
-  values[third] = add(bounds.low, u32(@field(others, width)))
-  values[fourth] = add(bounds.low, u32(@field(others + width, width)))
+  values[third] = add(bounds.low, rises.0)
+  values[fourth] = add(bounds.low, rises.1)
 
-  missing = if bounds.has_gaps { @field(square.start, 4) } else { 0 }
-  var cells = [all_missing; 4]
-  for i in 0..4 {
-    if (missing >> i) & 1 == 0 { cells[i] = Bounds.of_cell(values[i]) }
-  }
-
-  cells
+  FourCells { values, missing: if bounds.has_gaps { @field(square.start, 4) } else { 0 } }
 }
 
-inline fn Reader.quarter_bounds(self, square: Square, level: Level, quarter: Quarter) -> Bounds {
-  bounds = square.bounds
-  record = record_start(square, level)
-  flags = if bounds.has_gaps { @field(record, 8) >> quarter } else { 0 }
+// What it takes to read any quarter's bounds. `first` is the position of the first difference.
+data Record { parent: Bounds, flags: u64, first: Int, width: DifferenceWidth }
+
+inline fn Reader.record(self, square: Square, level: Level) -> Record {
+  parent = square.bounds
+  start = record_start(square, level)
+  flags = if parent.has_gaps { @field(start, 8) } else { 0 }
+  Record { parent, flags, first: start + flags_size(parent), width: difference_width(parent) }
+}
+
+inline fn Reader.quarter_bounds(self, record: Record, quarter: Quarter) -> Bounds {
+  flags = record.flags >> quarter
   if flags & 0x10 != 0 { return all_missing }
 
-  width = difference_width(bounds)
-  at = record + flags_size(bounds) + 2 * quarter * width
+  (rise, fall) = @two_differences(record.first + 2 * quarter * record.width, record.width)
   Bounds {
-    low: add(bounds.low, u32(@field(at, width))),
-    high: subtract(bounds.high, u32(@field(at + width, width))),
+    low: add(record.parent.low, rise),
+    high: subtract(record.parent.high, fall),
     has_gaps: flags & 1 != 0,
   }
+}
+
+// One load has both, unless they're unusually wide.
+inline fn Reader.two_differences(self, position: Int, width: DifferenceWidth) -> (u32, u32) {
+  word = low_bits.peek_at(@bytes, position)
+  rest = if 2 * width <= max_field {
+    word >> width
+  } else {
+    low_bits.peek_at(@bytes, position + width)
+  }
+
+  mask = (u64(1) << width) - 1
+  (u32(word & mask), u32(rest & mask))
 }
 
 inline fn Reader.quarter_end(self, square: Square, level: Level, quarter: Quarter) -> Int {
@@ -232,7 +271,7 @@ inline fn Reader.quarter_end(self, square: Square, level: Level, quarter: Quarte
 }
 
 inline fn Reader.field(self, position: Int, width: Int) -> u64 {
-  require 0 <= width <= 57
+  require 0 <= width <= max_field
 
   low_bits.peek_at(@bytes, position) & ((u64(1) << width) - 1)
 }

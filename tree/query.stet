@@ -22,14 +22,17 @@ data Visit { bounds: Bounds, place: Place, part: Area }
 inline fn Query.walk<E>(edit self, visit: fn(Visit) -> Step fails E) fails E {
   place = @tree.root_place()
   part = place.area().overlap(@window) else return
-  if visit(Visit { bounds: @tree.root.bounds, place, part }) is :open {
+  if visit(Visit { bounds: @tree.root.bounds, place, part }) is :leave { return }
+  if place.level == 1 {
+    @walk_cells(@tree.root, place, visit)
+  } else {
     @walk_quarters(@tree.root, place, visit)
   }
 }
 
 fn Query.walk_quarters<E>(edit self, square: Square, place: Place, visit: fn(Visit) -> Step fails E)
     fails E {
-  require place.level > 0
+  require place.level >= 2
   decreases place.level
 
   @opened += 1
@@ -37,8 +40,28 @@ fn Query.walk_quarters<E>(edit self, square: Square, place: Place, visit: fn(Vis
   for i in 0..4 {
     inner = place.quarter(i)
     part = inner.area().overlap(@window) else continue
-    if visit(Visit { bounds: quarters[i].bounds, place: inner, part }) is :open {
+    if visit(Visit { bounds: quarters[i].bounds, place: inner, part }) is :leave { continue }
+    if inner.level == 1 {
+      @walk_cells(quarters[i], inner, visit)
+    } else {
       @walk_quarters(quarters[i], inner, visit)
+    }
+  }
+}
+
+// Most squares are single cells, and here `visit` is compiled for just that case.
+inline fn Query.walk_cells<E>(
+  edit self,
+  square: Square,
+  place: Place,
+  visit: fn(Visit) -> Step fails E,
+) fails E {
+  @opened += 1
+  cells = Reader.new(@tree.bytes).open_cells(square)
+  for i in 0..4 {
+    inner = place.cell(i)
+    if @window.has(inner.x, inner.y) {
+      _ = visit(Visit { bounds: Bounds.of_cell(cells.get(i)), place: inner, part: inner.area() })
     }
   }
 }

@@ -72,22 +72,17 @@ inline fn write_cells(
   cell_at: fn(Int, Int) -> i32?,
 ) -> Square {
   start = writer.position()
-  var cells = [nothing; 4], bounds = nothing
-  for i in 0..4 {
-    x = place.x + i % 2
-    y = place.y + i / 2
-    if x < grid.width and y < grid.height { cells[i] = Bounds.of_cell(cell_at(x, y)) }
-    bounds = bounds.join(cells[i])
-  }
+  (x, y) = (place.x, place.y)
+  (has_right, has_below) = (x + 1 < grid.width, y + 1 < grid.height)
+  cells = [
+    Bounds.of_cell(cell_at(x, y)),
+    if has_right { Bounds.of_cell(cell_at(x + 1, y)) } else { nothing },
+    if has_below { Bounds.of_cell(cell_at(x, y + 1)) } else { nothing },
+    if has_right and has_below { Bounds.of_cell(cell_at(x + 1, y + 1)) } else { nothing },
+  ]
 
-  if not bounds.is_uniform() {
-    for edit cell in cells {
-      if cell == nothing { cell = filler(bounds) }
-    }
-
-    writer.put_cells(bounds, cells)
-  }
-
+  bounds = cells[0].join(cells[1]).join(cells[2]).join(cells[3])
+  if not bounds.is_uniform() { writer.put_cells(bounds, cells) }
   Square { bounds, start, end: writer.position() }
 }
 
@@ -99,6 +94,7 @@ pub fn Tree.cell(self, x: Int, y: Int) -> i32? {
   for level in reverse 1..=@root_place().level {
     if square.bounds.is_uniform() { break }
     quarter = ((x >> (level - 1)) & 1) + 2 * ((y >> (level - 1)) & 1)
+    if level == 1 { return reader.open_cells(square).get(quarter) }
     square = reader.open_one(square, level, quarter)
   }
 
