@@ -120,7 +120,7 @@ fn opened_comparing(before: Grid, after: Grid, tolerance: u32, window: Area? = n
   comparison.compare(before.tree, after.tree, tolerance, before.checked(window)).1
 }
 
-test "a comparison opens exactly the squares whose bounds leave it open" (
+test "a comparison opens exactly the unsettled squares that aren't the same in both runs" (
   recipe: Recipe,
   seed: u16,
 ) {
@@ -129,6 +129,10 @@ test "a comparison opens exactly the squares whose bounds leave it open" (
   window = before.window(seed)
   tolerance = some_tolerance(seed)
   unsettled = squares_meeting(before, window).sum(square => {
+    if square.overlap(window) == square and before.cells_in(square) == after.cells_in(square) {
+      return 0
+    }
+
     (a, b) = (summarize(before, square), summarize(after, square))
     Int(leaves_comparison_open(a, b, tolerance)) + Int(leaves_comparison_open(b, a, tolerance))
   })
@@ -146,4 +150,11 @@ test "a hole in one run doesn't open the other run's squares" {
   before = Grid.build(32, 32, (x, y) => i32(x + y))
   after = Grid.build(32, 32, (x, y) => if x == 9 and y == 30 { none } else { i32(x + y) })
   expect opened_comparing(before, after, 100) == 5
+}
+
+test "runs that are the same but for one cell are opened only on the way to it" {
+  before = Grid.build(32, 32, (x, y) => i32((x * y) % 19))
+  after = Grid.build(32, 32, (x, y) => i32((x * y) % 19 + Int(x == 9 and y == 30)))
+  expect opened_comparing(before, before, 0) == 0
+  expect opened_comparing(before, after, 0) == 2 * 5
 }

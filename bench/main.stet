@@ -21,6 +21,7 @@ fn measure(name: Str, cells: [i32?]) {
   grid = Grid.new(width, height, cells)
   stormy_cells = weather.with_storm(cells)
   stormy = Grid.new(width, height, stormy_cells)
+  warmer = Grid.new(width, height, cells.map(cell => cell.map(value => value + 1)))
   bits = F64(8 * grid.packed_size()) / F64(cells.size)
   Console.print(
     "\n{name}: {grid.packed_size().with_commas()} bytes, {bits.to_fixed(2)} bits a cell"
@@ -58,6 +59,13 @@ fn measure(name: Str, cells: [i32?]) {
       bench.time("compare to {tolerance}", limit, n => grid.compare(stormy, n).differing.size)
       bench.time("  by a scan, to {tolerance}", limit, n => scan_differing(cells, stormy_cells, n))
     }
+
+    // This is the worst case: no square is the same in both, and no bounds settle anything.
+    bench.time(
+      "compare, all 1 apart",
+      timing.inputs([u32(1)]),
+      n => grid.compare(warmer, n).is_empty(),
+    )
   })
 
   Console.print(report.text())

@@ -45,6 +45,16 @@ test "every pair of rows of three cells, of four kinds, is compared correctly" {
   }
 }
 
+// A swap often leaves every square's bounds and size as they were.
+test "two neighbors that trade places are noticed, wherever they are" {
+  before = Plain { width: 12, height: 10, cells: List.filled_by(120, i => some(i32((i * i) % 23))) }
+  for at in 0..119 {
+    var after = copy before
+    after.cells.swap(at, at + 1)
+    expect_comparison_matches_scan(before, after, 0, Area { x: 0, y: 0, width: 12, height: 10 })
+  }
+}
+
 test "a difference of exactly the tolerance isn't listed" {
   found = Grid.new(4, 1, [10, 10, 10, 10]).compare(Grid.new(4, 1, [13, 14, 7, 6]), 3)
   expect found.differing.points() == [Point { x: 1, y: 0 }, Point { x: 3, y: 0 }]

@@ -25,6 +25,7 @@ type Walk {
   before: Reader,
   after: Reader,
   tolerance: u32,
+  grid: Area,
   window: Area,
   found: Comparison,
   opened: Int = 0,
@@ -39,6 +40,7 @@ pub fn compare(before: Tree, after: Tree, tolerance: u32, window: Area) -> (Comp
     before: Reader.new(before.bytes),
     after: Reader.new(after.bytes),
     tolerance,
+    grid: before.area,
     window,
     found: Comparison { differing: Region.new(), lost: Region.new(), gained: Region.new() },
   }
@@ -55,13 +57,22 @@ pub fn compare(before: Tree, after: Tree, tolerance: u32, window: Area) -> (Comp
   (take walk.found, walk.opened)
 }
 
-// Records how a square's cells changed, if its two sets of bounds can tell, or else returns false.
+// Records how a square's cells changed, if that's known without opening it, or else returns false.
 inline fn Walk.settle(edit self, before: Square, after: Square, place: Place) -> Bool {
   part = place.area().overlap(@window) else return true
-  if must_open(before.bounds, after.bounds, @tolerance) { return false }
-  if must_open(after.bounds, before.bounds, @tolerance) { return false }
-  @record(settled_change(before.bounds, after.bounds, @tolerance), part)
-  true
+  opens_before = must_open(before.bounds, after.bounds, @tolerance)
+  opens_after = must_open(after.bounds, before.bounds, @tolerance)
+  if not opens_before and not opens_after {
+    @record(settled_change(before.bounds, after.bounds, @tolerance), part)
+    return true
+  }
+
+  // Two runs are often the same in most places, which bounds alone can't show. The bits are
+  // compared only if the window has the whole square, so that a small window stays cheap.
+  opens_before
+    and opens_after
+    and place.area().overlap(@grid) == part
+    and @before.is_same(before, @after, after)
 }
 
 inline fn Walk.record(edit self, change: Change, area: Area) {

@@ -229,6 +229,21 @@ pub inline fn Reader.open_cells(self, square: Square) -> FourCells {
   FourCells { values, missing: if bounds.has_gaps { @field(square.start, 4) } else { 0 } }
 }
 
+// Whether two squares at the same place have the same bounds and bits, and so the same cells. It
+// decodes nothing, and is many times quicker than opening them.
+pub inline fn Reader.is_same(self, own: Square, other_reader: Reader, other: Square) -> Bool {
+  size = own.end - own.start
+  if size != other.end - other.start or own.bounds != other.bounds { return false }
+  for done in 0..size by max_field {
+    width = min(size - done, max_field)
+    if @field(own.start + done, width) != other_reader.field(other.start + done, width) {
+      return false
+    }
+  }
+
+  true
+}
+
 // What it takes to read any quarter's bounds. `first` is the position of the first difference.
 data Record { parent: Bounds, flags: u64, first: Int, width: DifferenceWidth }
 
