@@ -14,6 +14,7 @@ import ./tree/geometry
 import ./tree/query { Query }
 import ./tree/range as ranges
 import ./tree/region
+import ./tree/saved
 import ./tree/tree { Tree }
 
 // A rectangle of cells: `Area { x, y, width, height }`.
@@ -51,6 +52,9 @@ pub data Outside { asked: Area, grid: Area }
 
 // Two grids can be compared only if they have the same width and height.
 pub data DifferentSizes { first: Area, second: Area }
+
+// Why `Grid.from_bytes` refused its input.
+pub type Damaged = saved.Damaged
 
 BadSize is Shown {
   fn text(self) -> Text {
@@ -96,6 +100,13 @@ pub fn Grid.build(width: Int, height: Int, cell_at: fn(Int, Int) -> i32?) -> Gri
 fn check_size(width: Int, height: Int) {
   if not (0 <= width <= max_side and 0 <= height <= max_side) { fail BadSize { width, height } }
 }
+
+// Returns bytes to save, which are the packed squares and 34 more.
+pub fn Grid.to_bytes(self) -> List<u8> { saved.encode(@tree) }
+
+// Reads what `to_bytes` returned. It checks every square, but doesn't expand the grid. A few bytes
+// can stand for a huge uniform grid, so look at the size of a stranger's before you list its cells.
+pub fn Grid.from_bytes(bytes: [u8]) -> Grid fails Damaged { Grid { tree: saved.decode(bytes) } }
 
 pub fn Grid.width(self) -> Int { @tree.area.width }
 

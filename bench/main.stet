@@ -42,9 +42,11 @@ fn measure(name: Str, cells: [i32?]) {
 
   var rng = random.new(1)
   points = timing.inputs(List.filled_by(50_000, _ => (rng.below(width), rng.below(height))))
+  saved = timing.inputs([grid.to_bytes()])
   once = timing.inputs([width])
   report = timing.run(timing.Options { time_per_case: 300ms, rounds: 10 }, (edit bench) => {
     bench.time("build", once, columns => Grid.new(columns, height, cells).packed_size())
+    bench.time("load", saved, bytes => Grid.from_bytes(bytes).packed_size())
     bench.time("get", points, ((x, y)) => grid.get(x, y))
     bench.time("cells", once, _ => grid.cells().size)
     for (label, threshold) in thresholds {

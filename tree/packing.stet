@@ -91,6 +91,15 @@ inline fn record_start(square: Square, level: Level) -> Int {
   square.end - flags_size(bounds) - 8 * difference_width(bounds) - 3 * offset_width(square, level)
 }
 
+// Whether a square that isn't uniform has the bits that opening it would read.
+pub inline fn Square.can_open(self, level: Level) -> Bool {
+  if level == 1 {
+    @end - @start == four_cells_size(@bounds)
+  } else {
+    record_start(self, level) >= @start
+  }
+}
+
 pub type Writer { bits: low_bits.Writer }
 
 pub fn Writer.new() -> Writer { Writer { bits: low_bits.Writer.new() } }
