@@ -108,6 +108,12 @@ pub fn Grid.to_bytes(self) -> List<u8> { saved.encode(@tree) }
 // can stand for a huge uniform grid, so look at the size of a stranger's before you list its cells.
 pub fn Grid.from_bytes(bytes: [u8]) -> Grid fails Damaged { Grid { tree: saved.decode(bytes) } }
 
+// Loads a grid many times as fast as `from_bytes`, by relying on its checksum. That catches damage,
+// but a forged file could make a query panic or answer wrongly, so use this only on your own.
+pub fn Grid.from_trusted_bytes(bytes: [u8]) -> Grid fails Damaged {
+  Grid { tree: saved.decode_trusted(bytes) }
+}
+
 pub fn Grid.width(self) -> Int { @tree.area.width }
 
 pub fn Grid.height(self) -> Int { @tree.area.height }

@@ -47,6 +47,7 @@ fn measure(name: Str, cells: [i32?]) {
   report = timing.run(timing.Options { time_per_case: 300ms, rounds: 10 }, (edit bench) => {
     bench.time("build", once, columns => Grid.new(columns, height, cells).packed_size())
     bench.time("load", saved, bytes => Grid.from_bytes(bytes).packed_size())
+    bench.time("load, trusted", saved, bytes => Grid.from_trusted_bytes(bytes).packed_size())
     bench.time("get", points, ((x, y)) => grid.get(x, y))
     bench.time("cells", once, _ => grid.cells().size)
     for (label, threshold) in thresholds {

@@ -69,6 +69,7 @@ test "a saved grid loads as it was" (recipe: Recipe) {
   loaded = Grid.from_bytes(bytes)
   expect Plain { width: loaded.width(), height: loaded.height(), cells: loaded.cells() } == plain
   expect loaded.to_bytes() == bytes and bytes.size == loaded.packed_size() + 34
+  expect Grid.from_trusted_bytes(bytes).cells() == plain.cells
 }
 
 fn sample_file() -> List<u8> {
@@ -84,6 +85,7 @@ test "a file that's cut short, extended or has any bit flipped is refused" {
     var damaged = copy bytes
     damaged[bit / 8] ^= u8(1) << (bit % 8)
     expect Grid.from_bytes(damaged) fails _
+    expect Grid.from_trusted_bytes(damaged) fails _
   }
 }
 

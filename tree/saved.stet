@@ -50,6 +50,19 @@ pub fn encode(tree: Tree) -> List<u8> {
 }
 
 pub fn decode(input: [u8]) -> Tree fails Damaged {
+  tree = decode_trusted(input)
+  is_consistent = if tree.area.is_empty() {
+    tree.root == Square { bounds: nothing }
+  } else {
+    is_sound(Reader.new(tree.bytes), tree.area, tree.root, tree.root_place())
+  }
+
+  if not is_consistent { fail :inconsistent }
+  tree
+}
+
+// Checks the header and the checksum, but not the squares.
+pub fn decode_trusted(input: [u8]) -> Tree fails Damaged {
   if not input.starts_with(magic) { fail :not_a_grid }
   found_version = input.get(4) else fail :truncated
   if found_version != version { fail :unknown_version(found_version) }
@@ -71,15 +84,7 @@ pub fn decode(input: [u8]) -> Tree fails Damaged {
     has_gaps: input[21] == 1,
   }
 
-  root = Square { bounds, start: 0, end: Int(bit_count) }
-  is_whole = if area.is_empty() {
-    root == Square { bounds: nothing }
-  } else {
-    is_sound(Reader.new(bytes), area, root, Place.covering(area.width, area.height))
-  }
-
-  if not is_whole { fail :inconsistent }
-  Tree { area, root, bytes: copy bytes }
+  Tree { area, root: Square { bounds, start: 0, end: Int(bit_count) }, bytes: copy bytes }
 }
 
 // Whether a square can be opened all the way down, and has exactly the bounds of its cells. Queries
