@@ -19,7 +19,7 @@ data Visit { bounds: Bounds, place: Place, part: Area }
 
 // Visits the root, and then the quarters of each square that `visit` says to open, leaving out
 // those that are outside the window. A uniform square has no quarters, so it can't be opened.
-inline fn Query.walk<E>(edit self, visit: fn(Visit) -> Step fails E) fails E {
+inline fn Query.walk(edit self, visit: fn(Visit) -> Step) {
   place = @tree.root_place()
   part = place.area().overlap(@window) else return
   if visit(Visit { bounds: @tree.root.bounds, place, part }) is :leave { return }
@@ -30,8 +30,7 @@ inline fn Query.walk<E>(edit self, visit: fn(Visit) -> Step fails E) fails E {
   }
 }
 
-fn Query.walk_quarters<E>(edit self, square: Square, place: Place, visit: fn(Visit) -> Step fails E)
-    fails E {
+fn Query.walk_quarters(edit self, square: Square, place: Place, visit: fn(Visit) -> Step) {
   require place.level >= 2
   decreases place.level
 
@@ -50,12 +49,7 @@ fn Query.walk_quarters<E>(edit self, square: Square, place: Place, visit: fn(Vis
 }
 
 // Most squares are single cells, and here `visit` is compiled for just that case.
-inline fn Query.walk_cells<E>(
-  edit self,
-  square: Square,
-  place: Place,
-  visit: fn(Visit) -> Step fails E,
-) fails E {
+inline fn Query.walk_cells(edit self, square: Square, place: Place, visit: fn(Visit) -> Step) {
   @opened += 1
   cells = Reader.new(@tree.bytes).open_cells(square)
   for i in 0..4 {
@@ -104,7 +98,7 @@ pub fn Query.extremes(edit self) -> (i32, i32)? {
 }
 
 // Calls `found` with each area whose cells are all in the range.
-pub inline fn Query.each_match<E>(edit self, range: Range, found: fn(Area) fails E) fails E {
+inline fn Query.each_match(edit self, range: Range, found: fn(Area)) {
   @walk(square => {
     verdict = judge(square.bounds, range)
     if verdict is :all_match { found(square.part) }
