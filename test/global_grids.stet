@@ -1,0 +1,62 @@
+// Runs every call on grids of a million cells, and checks each answer against the plain cells.
+import gridtree { Area, Grid, Point, Range }
+import /bench/weather { height, width }
+
+const europe = Area { x: 650, y: 130, width: 211, height: 203 }
+
+fn confirm(holds: Bool, what: Str) {
+  if not holds { panic("wrong: {what}") }
+}
+
+fn points_where(passes: fn(Int) -> Bool) -> List<Point> {
+  var points = List<Point>()
+  for i in 0..width * height {
+    if passes(i) { points.push(Point { x: i % width, y: i / width }) }
+  }
+
+  points
+}
+
+fn check_field(cells: [i32?], rerun: [i32?], max_bits_a_cell: Int) {
+  grid = Grid.from_bytes(Grid.new(width, height, cells).to_bytes())
+  confirm(8 * grid.packed_size() <= max_bits_a_cell * cells.size, "the packed size")
+  confirm(grid.cells() == cells, "all the cells")
+  for i, cell in cells { confirm(grid.get(i % width, i / width) == cell, "one cell") }
+
+  in_europe = points_where(i => europe.has(i % width, i / width)).map(p => cells[p.y * width + p.x])
+  values = in_europe.filter_map(cell => cell)
+  extremes = grid.extremes(europe)
+  confirm(grid.cells(europe) == in_europe, "a window")
+  confirm(extremes?.low == values.min() and extremes?.high == values.max(), "its extremes")
+
+  for threshold in [i32(-100), 0, 250] {
+    above = points_where(i => cells[i] is some(value) and value > threshold)
+    confirm(grid.find(Range.above(threshold)).points() == above, "a search")
+    count = values.count(value => value > threshold)
+    confirm(grid.count(Range.above(threshold), europe) == count, "a count")
+    confirm(grid.has_match(Range.above(threshold), europe) == (count > 0), "whether any matches")
+  }
+
+  other = Grid.new(width, height, rerun)
+  lost = points_where(i => cells[i] is not none and rerun[i] is none)
+  gained = points_where(i => cells[i] is none and rerun[i] is not none)
+  for tolerance in [u32(0), 49, 50] {
+    differing =
+      points_where(i => cells[i] is some(a) and rerun[i] is some(b) and (a - b).abs() > tolerance)
+    found = grid.compare(other, tolerance)
+    confirm(found.differing.points() == differing, "the differing cells")
+    confirm(
+      found.lost.points() == lost and found.gained.points() == gained,
+      "lost and gained cells",
+    )
+  }
+}
+
+fn main() {
+  air = weather.temperature(1, 10.0)
+  sea = weather.sea_temperature(2)
+  rain = weather.rain(3)
+  check_field(air, sea, 7)
+  check_field(sea, air, 5)
+  check_field(rain, weather.with_storm(rain), 2)
+}
