@@ -91,8 +91,10 @@ pub fn Grid.new(width: Int, height: Int, cells: [i32?]) -> Grid fails BadSize | 
 }
 
 // Builds a grid by calling `cell_at(x, y)` once for each cell, in no set order. Use it to scale
-// floats or to turn a fill value into none, without making a second list.
-pub fn Grid.build(width: Int, height: Int, cell_at: fn(Int, Int) -> i32?) -> Grid fails BadSize {
+// floats or to turn a fill value into none, without making a second list. It stops at the first
+// call that fails.
+pub fn Grid.build<E>(width: Int, height: Int, cell_at: fn(Int, Int) -> i32? fails E) -> Grid
+    fails BadSize | E {
   check_size(width, height)
   Grid { tree: Tree.build(width, height, cell_at) }
 }

@@ -45,6 +45,14 @@ test "building asks for each cell once" (recipe: Recipe) {
   expect asked.sorted() == List.filled_by(recipe.width * recipe.height, i => i)
 }
 
+data TooLarge { x: Int }
+
+test "building passes on the caller's own failure" {
+  numbers = [1, 2, 3, 4, 1 << 40, 6]
+  expect Grid.build(6, 1, (x, _) => some(i32.of(numbers[x])
+    else fail TooLarge { x })) fails TooLarge { x: 4 }
+}
+
 test "a cell outside the grid is refused, and isn't called missing" {
   (x, y) = each((-1, 0), (0, -1), (3, 0), (0, 1), (Int.max_value(), Int.min_value()))
   expect Grid.new(3, 1, [1, 2, 3]).get(x, y) fails Outside { .. }

@@ -10,7 +10,8 @@ pub data Tree { area: Area, root: Square, bytes: List<u8> }
 pub inline fn Tree.root_place(self) -> Place { Place.covering(@area.width, @area.height) }
 
 // Asks for each cell once, and holds nothing but the result.
-pub fn Tree.build(width: Int, height: Int, cell_at: fn(Int, Int) -> i32?) -> Tree {
+pub fn Tree.build<E>(width: Int, height: Int, cell_at: fn(Int, Int) -> i32? fails E) -> Tree
+    fails E {
   area = Area { x: 0, y: 0, width, height }
   place = Place.covering(width, height)
   var writer = Writer.new()
@@ -30,12 +31,12 @@ pub fn Tree.build(width: Int, height: Int, cell_at: fn(Int, Int) -> i32?) -> Tre
 // Stands for a quarter that's outside the grid. It's uniform, so it takes no bits of its own.
 inline fn filler(parent: Bounds) -> Bounds { Bounds.of_cell(parent.low) }
 
-fn write_square(
+fn write_square<E>(
   edit writer: Writer,
   grid: Area,
   place: Place,
-  cell_at: fn(Int, Int) -> i32?,
-) -> Square {
+  cell_at: fn(Int, Int) -> i32? fails E,
+) -> Square fails E {
   require place.level >= 2
   decreases place.level
 
@@ -65,12 +66,12 @@ fn write_square(
   Square { bounds, start, end: writer.position() }
 }
 
-inline fn write_cells(
+inline fn write_cells<E>(
   edit writer: Writer,
   grid: Area,
   place: Place,
-  cell_at: fn(Int, Int) -> i32?,
-) -> Square {
+  cell_at: fn(Int, Int) -> i32? fails E,
+) -> Square fails E {
   start = writer.position()
   (x, y) = (place.x, place.y)
   (has_right, has_below) = (x + 1 < grid.width, y + 1 < grid.height)
