@@ -1,0 +1,19 @@
+import gridtree { Area, Grid }
+
+fn message_of<T, E: Shown>(call: fn() -> T fails E) -> Text {
+  _ = call() catch problem { return "{problem}" }
+  "it succeeded"
+}
+
+test "each refusal says what was wrong" {
+  grid = Grid.new(2, 1, [1, 2])
+  expect message_of(() => Grid.new(2, 2, [1])) == "the grid has 4 cells, but 1 were given"
+  expect message_of(() => Grid.new(-1, 2, []))
+    == "a grid can't be -1 by 2, since each side has to be from 0 to 2147483648"
+  expect message_of(() => grid.cells(Area { x: 1, y: 0, width: 3, height: 1 }))
+    == "the 3 by 1 window at (1, 0) isn't inside the 2 by 1 grid"
+  expect message_of(() => grid.compare(Grid.new(1, 2, [1, 2]), 0))
+    == "a 2 by 1 grid can't be compared with one that's 1 by 2"
+  expect message_of(() => Grid.from_bytes("K2RG\u{2}"))
+    == "the grid is in version 2 of the format, and not 1"
+}
