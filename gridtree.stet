@@ -1,8 +1,7 @@
 // Keeps a grid of whole numbers in a compact tree, and answers questions without expanding it.
 //
 // The grid is divided into quarters again and again, until a square's cells are all the same. Each
-// square's low and high are stored as differences from its parent's. This is a k²-raster with k
-// = 2.
+// square's low and high are stored as differences from its parent's. This is known as a k²-raster.
 //
 // A cell holds an i32, or none if it's missing. x counts columns and y counts rows, both from 0. A
 // call that takes a window covers the whole grid if that's left out.
