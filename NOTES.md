@@ -12,3 +12,12 @@
 4. Comparing two runs lists exactly the cells that differ by more than my tolerance.
 5. A square whose bounds settle my question is never opened.
 6. A grid that I saved loads as it was, and a damaged one is refused, not misread.
+
+## Other rules
+- A window that sticks out of the grid is refused, not trimmed, and never wraps around the globe.
+- An empty window is allowed, and so is a grid with no rows or no columns. They have no cells to find.
+- A range whose low is above its high matches nothing.
+- A cell that's missing in both runs is unchanged.
+- Grids of different widths or heights can't be compared, even within a window that both have.
+- A comparison skips a square whose packed bits are the same in both runs, without opening it.
+- A Region's areas come in the tree's order, and neighboring ones aren't merged.
