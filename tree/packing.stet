@@ -165,7 +165,6 @@ fn width_of_offsets_after(size: Size) -> Int {
 
   var width = size.bit_width()
   while (size + 3 * width).bit_width() > width {
-    invariant 0 <= width <= 58 and width <= (size + 3 * width).bit_width()
     decreases 58 - width
 
     width += 1
