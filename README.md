@@ -63,12 +63,12 @@ bench/main.stet measures made-up fields of 1440 by 721 cells. These times are fr
 | Compare runs that differ in one storm | 0.3 ms | 0.2 ms | 0.1 ms |
 | Compare runs where no bounds help | 15 ms | 12 ms | 3 ms |
 
-Scanning a list that's already expanded takes about 0.8 ms to search and 1.3 ms to compare, so the tree is slower when it has to open everything. Pure noise also takes a little more room than its plain values would. 2,000 of the temperature grids take 1.5 GB, and finding the 430 hottest cells in every one takes 26 ms in all.
+Scanning a list that's already expanded takes about 0.8 ms to search and 1.3 ms to compare, so the tree is slower when it has to open everything. Pure noise also takes more room than its plain values would. 2,000 of the temperature grids take 1.5 GB, and finding the 430 hottest cells in every one takes 26 ms in all.
 
 ## What's proved
 The decisions that are made about each square are proved, for all values:
 - When a square's bounds settle a search, the answer is right for every cell that those bounds allow. A missing cell never matches, and each `Range` call means what its name says.
-- When two squares' bounds settle a comparison, the answer is right for every pair of cells that they allow, and so is the comparison of two single cells. A missing cell is never listed as differing.
+- When two squares' bounds settle a comparison, the answer is right for every pair of cells that they allow, and so is the comparison of two single cells. A missing cell is never judged to differ.
 - The rules for searching and comparing call a square unsettled only if its bounds allow two different answers.
 - Joining two squares' bounds covers the cells of both, and is no wider than it has to be.
 - A difference from a parent's low or high fits the width that it's given, and gives back the exact value.
