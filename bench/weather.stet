@@ -62,3 +62,22 @@ pub fn with_storm(cells: [i32?]) -> List<i32?> {
     cells[i].map(value => if x * x + y * y < 50 * 50 { value + 50 } else { value })
   })
 }
+
+// Returns a rerun, which is off by 1 in about one cell in twenty.
+pub fn rerun(cells: [i32?], seed: Int) -> List<i32?> {
+  var rng = random.stream(seed, 1)
+  cells.map(cell => {
+    draw = rng.below(40)
+    cell.map(value => value + i32(draw == 0) - i32(draw == 1))
+  })
+}
+
+// Returns another member of the ensemble, which differs nearly everywhere by up to a few tens.
+pub fn other_member(cells: [i32?], seed: Int) -> List<i32?> {
+  var rng = random.stream(seed, 2)
+  drift = fractal(seed + 1_000_000)
+  List.filled_by(width * height, i => {
+    change = whole(35.0 * drift[i]) + i32(rng.between(-4, 4))
+    cells[i].map(value => value + change)
+  })
+}
