@@ -8,28 +8,43 @@ pub fn Plain.at(self, x: Int, y: Int) -> i32? { @cells[y * @width + x] }
 
 pub fn Plain.packed(self) -> Grid { Grid.new(@width, @height, @cells) }
 
-// This reaches level 5, and each level from 3 up has the same layout.
+pub fn Plain.area(self) -> Area { Area { x: 0, y: 0, width: @width, height: @height } }
+
+// This reaches level 5.
 pub type Side = Int where 0 <= it <= 20
 
 pub type Texture = flat | slope | few_values | noise | extremes
 
 pub data Recipe { width: Side, height: Side, texture: Texture, seed: u16 }
 
+pub fn Recipe.plain(self) -> Plain { textured(@width, @height, @texture, @seed) }
+
+// A recipe for a grid of up to level 10. It has only a few thousand cells, so it's long or square.
+pub data Large { texture: Texture, seed: u16 }
+
+pub fn Large.plain(self) -> Plain {
+  var rng = random.stream(@seed, 3)
+  long = rng.between(30, [70, 140, 700][rng.below(3)])
+  short = rng.between(1, 3000 / long)
+  (width, height) = if rng.chance(0.5) { (long, short) } else { (short, long) }
+  textured(width, height, @texture, @seed)
+}
+
 // Returns a texture with a few patches painted over it, which are flat, missing or speckled.
-pub fn Recipe.plain(self) -> Plain {
-  var rng = random.new(@seed)
+fn textured(width: Int, height: Int, texture: Texture, seed: u16) -> Plain {
+  var rng = random.new(seed)
   noise_limit = 1 << rng.below(32)
-  cells = List.filled_by(@width * @height, i => {
-    some(i32(match @texture {
+  cells = List.filled_by(width * height, i => {
+    some(i32(match texture {
       :flat => 0
-      :slope => i % @width - 2 * (i / @width) + rng.below(2)
+      :slope => i % width - 2 * (i / width) + rng.below(2)
       :few_values => rng.below(3) - 1
       :noise => rng.below(2 * noise_limit) - noise_limit
       :extremes => [-0x8000_0000, -0x7fff_ffff, 0, 0x7fff_fffe, 0x7fff_ffff][rng.below(5)]
     }))
   })
 
-  Plain { width: @width, height: @height, cells }.painted(edit rng)
+  Plain { width, height, cells }.painted(edit rng)
 }
 
 pub fn Plain.painted(self, edit rng: Rng) -> Plain {
@@ -39,7 +54,7 @@ pub fn Plain.painted(self, edit rng: Rng) -> Plain {
     top = rng.below(@height + 1)
     paint: i32? = if rng.chance(0.5) { none } else { i32(rng.below(9) - 4) }
     density = if rng.chance(0.7) { 1.0 } else { 0.3 }
-    patch_width = 1 + rng.below(24)
+    patch_width = 1 + rng.below(max(24, @width))
     for y in top / 2..min(top + rng.below(24), @height) {
       for x in left / 2..min(left / 2 + patch_width, @width) {
         if rng.chance(density) { cells[y * @width + x] = paint }
@@ -52,7 +67,7 @@ pub fn Plain.painted(self, edit rng: Rng) -> Plain {
 
 // Returns some window of the grid, which is often all of it, and may be empty.
 pub fn Plain.window(self, seed: u16) -> Area {
-  if seed % 3 == 0 { return Area { x: 0, y: 0, width: @width, height: @height } }
+  if seed % 3 == 0 { return @area() }
   var rng = random.new(seed)
   x = rng.below(@width / 2 + 1)
   y = rng.below(@height / 2 + 1)
@@ -97,7 +112,7 @@ pub fn Plain.rerun(self, seed: u16) -> Plain {
   var rng = random.stream(seed, 2)
   if rng.chance(0.25) {
     texture = Texture.all[rng.below(Texture.all.size)]
-    return Recipe { width: @width, height: @height, texture, seed }.plain()
+    return textured(@width, @height, texture, seed)
   }
 
   shift = [0, 0, 1, -5, 60][rng.below(5)]
