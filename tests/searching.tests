@@ -60,3 +60,9 @@ test "a search refuses a window that sticks out" {
   expect grid.count(Range.above(0), window) fails Outside { .. }
   expect grid.has_match(Range.above(0), window) fails Outside { .. }
 }
+
+test "cells that are many rows apart are listed a row at a time" {
+  spikes = [Point { x: 5, y: 1 }, Point { x: 0, y: 2 }, Point { x: 6, y: 2 }, Point { x: 3, y: 90 }]
+  grid = Grid.build(8, 100, (x, y) => i32(spikes.has(Point { x, y })))
+  expect grid.find(Range.above(0)).points() == spikes
+}
