@@ -14,7 +14,7 @@ import ./tree/query { Query }
 import ./tree/range as ranges
 import ./tree/region
 import ./tree/saved
-import ./tree/tree { Tree }
+import ./tree/version1/tree { Tree }
 
 // A rectangle of cells: `Area { x, y, width, height }`.
 pub type Area = geometry.Area

@@ -1,9 +1,9 @@
 // Compares two runs by walking both trees together.
 import ./change { Change, cell_change, must_open, settled_change }
 import ./geometry { Area, Place }
-import ./packing { FourCells, Reader, Square }
+import ./version1/packing { FourCells, Reader, Square }
 import ./region { Region }
-import ./tree { Tree }
+import ./version1/tree { Tree }
 
 pub data Comparison {
   // The cells that have a value in both runs, where those are more than the tolerance apart.

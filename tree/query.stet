@@ -1,10 +1,10 @@
 // Questions about a window of one grid. Each is a walk that opens only the squares that it must.
 import ./bounds { Bounds, nothing }
 import ./geometry { Area, Place }
-import ./packing { Reader, Square }
+import ./version1/packing { Reader, Square }
 import ./range { Range, has_match_at_an_end, judge }
 import ./region { Region }
-import ./tree { Tree }
+import ./version1/tree { Tree }
 
 // The window has to be inside the grid. The tests use `opened` to see how much work was done.
 pub type Query { tree: read Tree, window: Area, pub readonly opened: Int = 0 }

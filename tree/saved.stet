@@ -11,8 +11,8 @@
 import crc
 import ./bounds { Bounds, nothing }
 import ./geometry { Area, Place, max_level }
-import ./packing { Reader, Square }
-import ./tree { Tree }
+import ./version1/packing { Reader, Square }
+import ./version1/tree { Tree }
 
 const magic = "K2RG"
 const version = 1

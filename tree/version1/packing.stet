@@ -19,8 +19,8 @@
 // No field's width is stored. A difference is as wide as the square's high minus its low, and an
 // offset is as wide as the square's size in bits. Both are known before the square is opened.
 import cursor/low_bits
-import ./bounds { Bounds, all_missing }
-import ./geometry { Level, Quarter }
+import ../bounds { Bounds, all_missing }
+import ../geometry { Level, Quarter }
 
 // One load is sure to have this many bits, wherever in a byte they start.
 const max_field = 57

@@ -1,6 +1,6 @@
 // A grid's tree of squares: building it, and reading a cell from it.
-import ./bounds { Bounds, nothing }
-import ./geometry { Area, Place }
+import ../bounds { Bounds, nothing }
+import ../geometry { Area, Place }
 import ./packing { Reader, Square, Writer }
 
 // Squares at the right and bottom may reach past the grid's area. What's out there isn't missing

@@ -1,0 +1,241 @@
+// Sixteen squares side by side, so that one vector instruction works on them all.
+//
+// A square's *parts* are the quarters of its quarters, in the tree's order. Each has a *lane*,
+// which is an index into an array or a bit of a mask. A quarter is repeated in its parts' lanes.
+//
+//    0  1  4  5
+//    2  3  6  7
+//    8  9 12 13
+//   10 11 14 15
+//
+// A *tile* is a square of 8 by 8 cells, so each of its parts has four cells.
+import masks
+import ./bounds { Bounds, nothing }
+import ./geometry { Area, Place, Quarter }
+
+pub const tile_level = 3
+pub const tile_side = 8
+
+pub type Lane = Int where 0 <= it < 16
+pub type Mask = u16
+pub type Values = [i32; 16]
+pub type Words = [u32; 16]
+
+// A bit for each of a tile's cells: a Mask of its parts' first cells, then their second, and so on.
+pub type CellMask = u64
+
+pub const every_lane: Mask = 0xffff
+pub const every_cell: CellMask = u64.max_value()
+
+// The first lane of each quarter.
+pub const first_lanes: Mask = 0x1111
+
+pub inline fn values(value_of: fn(Lane) -> i32) -> Values {
+  var row = [i32(0); 16]
+  for lane in 0..16 { row[lane] = value_of(lane) }
+  row
+}
+
+pub inline fn words(word_of: fn(Lane) -> u32) -> Words {
+  var row = [u32(0); 16]
+  for lane in 0..16 { row[lane] = word_of(lane) }
+  row
+}
+
+pub inline fn mask_of(is_set: fn(Lane) -> Bool) -> Mask { masks.bitmask_x16(is_set) }
+
+pub inline fn has(mask: Mask, lane: Lane) -> Bool { (mask >> lane) & 1 != 0 }
+
+pub inline fn choose(mask: Mask, if_set: Values, if_clear: Values) -> Values {
+  values(lane => if has(mask, lane) { if_set[lane] } else { if_clear[lane] })
+}
+
+pub inline fn each_lane(mask: Mask, visit: fn(Lane)) {
+  var rest = mask
+  while rest != 0 {
+    visit(rest.trailing_zeros())
+    rest &= rest - 1
+  }
+}
+
+// Returns all the lanes of each quarter that has any in the mask.
+pub inline fn any_of_quarter(mask: Mask) -> Mask {
+  pairs = mask | (mask >> 1)
+  ((pairs | (pairs >> 2)) & first_lanes) * 15
+}
+
+// Returns the lanes of each quarter that has all four in the mask.
+pub inline fn all_of_quarter(mask: Mask) -> Mask { ~any_of_quarter(~mask) }
+
+pub inline fn cell_mask(mask_for: fn(Quarter) -> Mask) -> CellMask {
+  u64(mask_for(0)) | (u64(mask_for(1)) << 16) | (u64(mask_for(2)) << 32) | (u64(mask_for(3)) << 48)
+}
+
+// Returns the lanes in which this one of the four cells is in the mask.
+pub inline fn lanes_of(cells: CellMask, cell: Quarter) -> Mask { u16.wrap(cells >> (16 * cell)) }
+
+pub inline fn any_of_part(cells: CellMask) -> Mask {
+  halves = cells | (cells >> 32)
+  u16.wrap(halves | (halves >> 16))
+}
+
+pub inline fn all_of_part(cells: CellMask) -> Mask { ~any_of_part(~cells) }
+
+// Returns the lane of the part in this column and row, of which only the lowest two bits count.
+pub inline fn lane_at(column: Int, row: Int) -> Lane {
+  (column & 1) + 2 * (row & 1) + 2 * (column & 2) + 4 * (row & 2)
+}
+
+pub inline fn column_of(lane: Lane) -> Int { (lane & 1) + ((lane >> 1) & 2) }
+
+pub inline fn row_of(lane: Lane) -> Int { ((lane >> 1) & 1) + ((lane >> 2) & 2) }
+
+pub inline fn part_of(place: Place, lane: Lane) -> Place {
+  require place.level >= 2
+
+  level = place.level - 2
+  Place { x: place.x + (column_of(lane) << level), y: place.y + (row_of(lane) << level), level }
+}
+
+// The lanes in the first few columns, and in the first few rows.
+const columns_before: [Mask; 5] = [0, 0x0505, 0x0f0f, 0x5f5f, 0xffff]
+const rows_before: [Mask; 5] = [0, 0x0033, 0x00ff, 0x33ff, 0xffff]
+
+// Returns the parts whose cell at (x, y), counted from their own first, is in the area.
+inline fn parts_with_cell_in(place: Place, area: Area, x: Int, y: Int) -> Mask {
+  require place.level >= 2
+
+  level = place.level - 2
+  (left, top) = (area.x - place.x - x, area.y - place.y - y)
+  columns_before[parts_before(left + area.width, level)]
+    & ~columns_before[parts_before(left, level)]
+    & rows_before[parts_before(top + area.height, level)]
+    & ~rows_before[parts_before(top, level)]
+}
+
+// Returns how many of four parts in a line begin less than this far from the first.
+inline fn parts_before(distance: Int, level: Int) -> Int {
+  (((distance - 1) >> level) + 1).clamp(0, 4)
+}
+
+// Returns the parts that share a cell with an area, which isn't empty.
+pub inline fn parts_meeting(place: Place, area: Area) -> Mask {
+  last = (1 << (place.level - 2)) - 1
+  wider = Area { ..area, width: area.width + last, height: area.height + last }
+  parts_with_cell_in(place, wider, last, last)
+}
+
+pub inline fn parts_inside(place: Place, area: Area) -> Mask {
+  last = (1 << (place.level - 2)) - 1
+  narrower = Area { ..area, width: area.width - last, height: area.height - last }
+  parts_with_cell_in(place, narrower, 0, 0)
+}
+
+pub inline fn cells_inside(tile: Place, area: Area) -> CellMask {
+  place = Place { ..tile, level: tile_level }
+  cell_mask(cell => parts_with_cell_in(place, area, cell % 2, cell / 2))
+}
+
+// The bounds of a square's quarters, or of its parts.
+pub data Squares { low: Values, high: Values, gaps: Mask }
+
+pub inline fn Squares.at(self, lane: Lane) -> Bounds {
+  Bounds { low: @low[lane], high: @high[lane], has_gaps: has(@gaps, lane) }
+}
+
+pub inline fn Squares.passing(self, test: fn(Bounds) -> Bool) -> Mask {
+  mask_of(lane => test(@at(lane)))
+}
+
+pub inline fn Squares.is_same(self, other: Squares) -> Bool {
+  moved = mask_of(lane => (@low[lane] != other.low[lane]) | (@high[lane] != other.high[lane]))
+  moved | (@gaps ^ other.gaps) == 0
+}
+
+// Takes the values away from these squares.
+pub inline fn Squares.emptied(self, empty: Mask) -> Squares {
+  Squares {
+    low: choose(empty, [nothing.low; 16], @low),
+    high: choose(empty, [nothing.high; 16], @high),
+    gaps: @gaps,
+  }
+}
+
+// Joins each square to the one whose lane differs from its own in this bit.
+inline fn Squares.joined_across(self, bit: Lane) -> Squares {
+  Squares {
+    low: values(lane => min(@low[lane], @low[lane ^ bit])),
+    high: values(lane => max(@high[lane], @high[lane ^ bit])),
+    gaps: @gaps,
+  }
+}
+
+// Returns the quarters that these parts make.
+pub inline fn Squares.quarters(self) -> Squares {
+  joined = @joined_across(1).joined_across(2)
+  Squares { low: joined.low, high: joined.high, gaps: any_of_quarter(@gaps) }
+}
+
+// Returns the square that these quarters make.
+pub inline fn Squares.whole(self) -> Bounds {
+  joined = @joined_across(4).joined_across(8)
+  Bounds { low: joined.low[0], high: joined.high[0], has_gaps: @gaps != 0 }
+}
+
+// A square that's outside the grid is stored as a copy of the first quarter of its parent. That one
+// is never further outside, so the copy has no effect on the bounds of any square in the grid.
+pub inline fn Squares.padded(self, in_grid: Mask) -> Squares {
+  Squares {
+    low: padded_values(@low, in_grid),
+    high: padded_values(@high, in_grid),
+    gaps: padded_mask(@gaps, in_grid),
+  }
+}
+
+inline fn padded_values(row: Values, in_grid: Mask) -> Values {
+  parts = choose(in_grid, row, values(lane => row[lane & 12]))
+  choose(any_of_quarter(in_grid), parts, values(lane => parts[lane & 3]))
+}
+
+inline fn padded_mask(mask: Mask, in_grid: Mask) -> Mask {
+  parts = (mask & in_grid) | (((mask & first_lanes) * 15) & ~in_grid)
+  quarters = any_of_quarter(in_grid)
+  (parts & quarters) | (((parts & 15) * first_lanes) & ~quarters)
+}
+
+// A tile's cells. `values` has each part's first cell, then each one's second, and so on. The value
+// of a cell that's in `missing` means nothing.
+pub data Cells { values: [Values; 4], missing: CellMask }
+
+pub inline fn Cells.padded(self, in_grid: CellMask) -> Cells {
+  parts = lanes_of(in_grid, 0)
+  var padded = [[i32(0); 16]; 4]
+  for cell in 0..4 {
+    padded[cell] = padded_values(choose(lanes_of(in_grid, cell), @values[cell], @values[0]), parts)
+  }
+
+  missing = (@missing & in_grid) | (cell_mask(_ => lanes_of(@missing, 0)) & ~in_grid)
+  Cells { values: padded, missing: cell_mask(cell => padded_mask(lanes_of(missing, cell), parts)) }
+}
+
+// Gives each missing cell its lane's value from the row.
+pub inline fn Cells.filled_with(self, row: Values) -> [Values; 4] {
+  var filled = [[i32(0); 16]; 4]
+  for cell in 0..4 {
+    filled[cell] = choose(lanes_of(@missing, cell), row, @values[cell])
+  }
+
+  filled
+}
+
+pub inline fn Cells.parts(self) -> Squares {
+  lows = @filled_with([nothing.low; 16])
+  highs = @filled_with([nothing.high; 16])
+  Squares {
+    low: values(lane => min(min(lows[0][lane], lows[3][lane]), min(lows[1][lane], lows[2][lane]))),
+    high: values(lane => {
+      max(max(highs[0][lane], highs[3][lane]), max(highs[1][lane], highs[2][lane]))
+    }),
+    gaps: any_of_part(@missing),
+  }
+}
