@@ -1,0 +1,259 @@
+// How squares are laid out as bytes.
+//
+// A *record* has two levels of the tree: a square's four quarters, and their sixteen parts. So the
+// squares of levels 3, 5, 7 and so on have one, unless they're uniform, and then they take no
+// bytes. `width` is that of the square's high minus its low, which is known before it's opened.
+//
+//   narrowing  1 byte. Its low half is how much narrower than `width` the parts' differences are,
+//              and its high half is the same for a tile's cells.
+//   gaps       Only if the square has missing cells. For a tile, it's a CellMask of them. Otherwise
+//              it's a Mask of the parts that have any, and then one of those that have no values.
+//   quarters   For each, its low minus the square's low, and the square's high minus its high.
+//   parts      The same for each part, from its quarter's. One with no values has zeros.
+//
+// A tile's part has its low in one cell and its high in another, so only two values are left:
+//
+//   order      Four Masks. Think of a part as two diagonals, one from its first cell and one from
+//              its second. These say whether each diagonal begins with its higher cell, whether the
+//              second has the part's low, and whether the first has its high.
+//   cells      For each part, the other diagonal's lower cell minus the low, and the high minus the
+//              other diagonal's higher cell. A missing cell is written as the low.
+//
+// Any larger square goes on with its parts' own bytes:
+//
+//   offsets    1 byte with their width, and then 17 fields, padded to a byte. They say where each
+//              part begins and the last one ends, counted from the end of these fields.
+//   the rest   Each part's record, and all that follows from it.
+//
+// Numbers are little-endian. What's outside the grid is filled in as `Squares.padded` says.
+import ./bounds { Bounds, all_missing }
+import ./fields { Differences, Width, add, difference, difference_width, field, subtract }
+import ./geometry { Level, Quarter }
+import ./lanes { CellMask, Cells, Lane, Mask, Squares, Values, choose, has, tile_level }
+
+// The most that a record can take, with room for the stores that reach past it.
+pub const max_record_size = 1 + 8 + 32 + 128 + 8 + 128 + 8
+
+const order_size = 8
+const offset_count = 17
+
+// A square's bounds, and where its bytes are. The default is for a uniform square.
+pub data Square { bounds: Bounds, start: Size = 0, end: Size = 0 }
+
+// A record that's being read. The positions are those of its quarters, its parts and what follows.
+pub type Record {
+  bytes: [u8],
+  bounds: Bounds,
+  gaps: u64,
+  width: Width,
+  part_width: Width,
+  cell_width: Width,
+  quarters_at: Size,
+  parts_at: Size,
+  rest_at: Size,
+}
+
+inline fn gaps_size(level: Level) -> Int {
+  if level == tile_level { 8 } else { 4 }
+}
+
+// Opens a square that isn't uniform. The bytes have to end with `fields.padding`.
+pub inline fn Record.open(bytes: [u8], square: Square, level: Level) -> Record {
+  bounds = square.bounds
+  width = u64(difference(bounds.low, bounds.high)).bit_width()
+  narrowing = Int(bytes[square.start])
+  part_width = width - narrowing % 16
+  quarters_at = square.start + 1 + if bounds.has_gaps { gaps_size(level) } else { 0 }
+  Record {
+    bytes,
+    bounds,
+    gaps: if bounds.has_gaps { bytes.load_le64(square.start + 1) } else { 0 },
+    width,
+    part_width,
+    cell_width: width - narrowing / 16,
+    quarters_at,
+    parts_at: quarters_at + width,
+    rest_at: quarters_at + width + 4 * part_width,
+  }
+}
+
+// Only the squares in `opened` take their differences. Any other stands in for its own quarters, so
+// whatever its bounds settled stays settled, and what's stored for it has no effect.
+inline fn narrowed(squares: Squares, by: Differences, opened: Mask) -> Squares {
+  Squares { low, high, gaps } = squares
+  Squares {
+    low: choose(opened, lanes.values(lane => add(low[lane], by.rise[lane])), low),
+    high: choose(opened, lanes.values(lane => subtract(high[lane], by.fall[lane])), high),
+    gaps,
+  }
+}
+
+// Returns the parts that have missing cells, and those that have no values.
+inline fn Record.part_gaps(self, level: Level) -> (Mask, Mask) {
+  if level == tile_level {
+    (lanes.any_of_part(@gaps), lanes.all_of_part(@gaps))
+  } else {
+    (u16.wrap(@gaps), u16.wrap(@gaps >> 16))
+  }
+}
+
+pub inline fn Record.quarters(self, level: Level) -> Squares {
+  by = fields.differences(@bytes, @quarters_at, @width, :by_quarter)
+  low = lanes.values(lane => add(@bounds.low, by.rise[lane]))
+  high = lanes.values(lane => subtract(@bounds.high, by.fall[lane]))
+  if not @bounds.has_gaps { return Squares { low, high, gaps: 0 } }
+
+  (gaps, empty) = @part_gaps(level)
+  Squares { low, high, gaps: lanes.any_of_quarter(gaps) }.emptied(lanes.all_of_quarter(empty))
+}
+
+// Opens some of the quarters.
+pub inline fn Record.parts(self, level: Level, quarters: Squares, opened: Mask) -> Squares {
+  parts = narrowed(quarters, fields.differences(@bytes, @parts_at, @part_width, :by_part), opened)
+  if not @bounds.has_gaps { return Squares { ..parts, gaps: 0 } }
+
+  (gaps, empty) = @part_gaps(level)
+  Squares { ..parts, gaps: (gaps & opened) | (quarters.gaps & ~opened) }.emptied(empty & opened)
+}
+
+// Opens some of a tile's parts. Each of the others has only its low and high for cells.
+pub inline fn Record.cells(self, parts: Squares, opened: Mask) -> Cells {
+  by = fields.differences(@bytes, @rest_at + order_size, @cell_width, :by_part)
+  others = narrowed(parts, by, opened)
+  order = @bytes.load_le64(@rest_at)
+  (low_1, low_2) = swapped(lanes.lanes_of(order, 2), parts.low, others.low)
+  (high_1, high_2) = swapped(lanes.lanes_of(order, 3), others.high, parts.high)
+  (a, d) = swapped(lanes.lanes_of(order, 0), low_1, high_1)
+  (b, c) = swapped(lanes.lanes_of(order, 1), low_2, high_2)
+  Cells { values: [a, b, c, d], missing: @gaps }
+}
+
+inline fn swapped(mask: Mask, first: Values, second: Values) -> (Values, Values) {
+  (choose(mask, second, first), choose(mask, first, second))
+}
+
+// Returns a part of a square that's larger than a tile, given that part's bounds.
+pub inline fn Record.square(self, lane: Lane, bounds: Bounds) -> Square {
+  width = Int(@bytes[@rest_at])
+  first = @rest_at + 1 + (offset_count * width + 7) / 8
+  Square {
+    bounds,
+    start: first + Int(field(@bytes, @rest_at + 1, width, lane)),
+    end: first + Int(field(@bytes, @rest_at + 1, width, lane + 1)),
+  }
+}
+
+// Returns one part's bounds, and reads only what that takes.
+pub inline fn Record.part(self, level: Level, lane: Lane) -> Bounds {
+  (quarter_rise, quarter_fall) = fields.pair(@bytes, @quarters_at, @width, lane / 4)
+  (rise, fall) = fields.pair(@bytes, @parts_at, @part_width, lane)
+  low = add(add(@bounds.low, quarter_rise), rise)
+  high = subtract(subtract(@bounds.high, quarter_fall), fall)
+  if not @bounds.has_gaps { return Bounds { low, high, has_gaps: false } }
+
+  (gaps, empty) = @part_gaps(level)
+  if has(empty, lane) { all_missing } else { Bounds { low, high, has_gaps: has(gaps, lane) } }
+}
+
+// Returns one of a tile's cells.
+pub inline fn Record.cell(self, lane: Lane, cell: Quarter) -> i32? {
+  if has(lanes.lanes_of(@gaps, cell), lane) { return none }
+
+  part = @part(tile_level, lane)
+  (rise, fall) = fields.pair(@bytes, @rest_at + order_size, @cell_width, lane)
+  order = @bytes.load_le64(@rest_at) >> lane
+  diagonal = (cell ^ (cell >> 1)) & 1
+  is_higher = Int((order >> (16 * diagonal)) & 1) ^ (cell >> 1)
+  is_inner = Int((order >> (32 + 16 * is_higher)) & 1) ^ diagonal ^ is_higher
+  choices = [part.low, add(part.low, rise), part.high, subtract(part.high, fall)]
+  choices[2 * is_higher + is_inner]
+}
+
+// Returns how far some squares' bounds are inside others'. Those with no values have zeros.
+inline fn differences_from(outer: Squares, inner: Squares, empty: Mask) -> Differences {
+  Differences {
+    rise: lanes.words(lane => {
+      if has(empty, lane) { 0 } else { difference(outer.low[lane], inner.low[lane]) }
+    }),
+    fall: lanes.words(lane => {
+      if has(empty, lane) { 0 } else { difference(inner.high[lane], outer.high[lane]) }
+    }),
+  }
+}
+
+// Returns the width to store differences at, which is as narrow as the record can say.
+inline fn stored_width(differences: Differences, bounds: Bounds) -> Width {
+  max(differences.width(), difference_width(bounds) - 15)
+}
+
+// Writes the quarters and the parts, and returns the parts' narrowing and where they end.
+inline fn put_levels(
+  edit out: [u8],
+  start: Size,
+  bounds: Bounds,
+  quarters: Squares,
+  parts: Squares,
+  empty: Mask,
+) -> (Int, Size) {
+  whole = Squares { low: [bounds.low; 16], high: [bounds.high; 16], gaps: 0 }
+  width = difference_width(bounds)
+  parts_at = differences_from(whole, quarters, lanes.all_of_quarter(empty))
+    .put(edit out, start, width, :by_quarter)
+  differences = differences_from(quarters, parts, empty)
+  part_width = stored_width(differences, bounds)
+  (width - part_width, differences.put(edit out, parts_at, part_width, :by_part))
+}
+
+// Writes a tile, and returns its bounds and where it ends.
+pub inline fn put_tile(edit out: [u8], start: Size, cells: Cells) -> (Bounds, Size) {
+  parts = cells.parts()
+  quarters = parts.quarters()
+  bounds = quarters.whole()
+  if bounds.is_uniform() { return (bounds, start) }
+
+  out.store_le64(start + 1, cells.missing)
+  quarters_at = start + 1 + if bounds.has_gaps { gaps_size(tile_level) } else { 0 }
+  empty = lanes.all_of_part(cells.missing)
+  (narrowing, order_at) = put_levels(edit out, quarters_at, bounds, quarters, parts, empty)
+
+  filled = cells.filled_with(parts.low)
+  (low_1, high_1, order_1) = sorted(filled[0], filled[3])
+  (low_2, high_2, order_2) = sorted(filled[1], filled[2])
+  (_, other_low, low_order) = sorted(low_1, low_2)
+  (other_high, _, high_order) = sorted(high_1, high_2)
+  for i, order in [order_1, order_2, low_order, high_order] {
+    out.store_le16(order_at + 2 * i, order)
+  }
+
+  others = differences_from(parts, Squares { low: other_low, high: other_high, gaps: 0 }, empty)
+  cell_width = stored_width(others, bounds)
+  out[start] = u8(narrowing + 16 * (difference_width(bounds) - cell_width))
+  (bounds, others.put(edit out, order_at + order_size, cell_width, :by_part))
+}
+
+// Returns each lane's lower value and its higher, and the lanes in which the first was higher.
+inline fn sorted(first: Values, second: Values) -> (Values, Values, Mask) {
+  (
+    lanes.values(lane => min(first[lane], second[lane])),
+    lanes.values(lane => max(first[lane], second[lane])),
+    lanes.mask_of(lane => first[lane] > second[lane]),
+  )
+}
+
+// Writes the record of a larger square, whose parts' bytes will follow it. `offsets` says where
+// those begin and end. It returns the square's bounds and the record's size.
+pub inline fn put_record(edit out: [u8], parts: Squares, offsets: [Size; 17]) -> (Bounds, Size) {
+  quarters = parts.quarters()
+  bounds = quarters.whole()
+  if bounds.is_uniform() { return (bounds, 0) }
+
+  empty = parts.passing(part => not part.has_values())
+  out.store_le32(1, u32(parts.gaps) | (u32(empty) << 16))
+  quarters_at = 1 + if bounds.has_gaps { gaps_size(tile_level + 2) } else { 0 }
+  (narrowing, offsets_at) = put_levels(edit out, quarters_at, bounds, quarters, parts, empty)
+  out[0] = u8(narrowing)
+
+  width = offsets[16].bit_width()
+  out[offsets_at] = u8(width)
+  (bounds, fields.put_fields(edit out, offsets_at + 1, width, offset_count, i => u64(offsets[i])))
+}
