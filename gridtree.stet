@@ -8,13 +8,16 @@
 
 pub module
 
+import ./tree/building
 import ./tree/comparison
 import ./tree/geometry
 import ./tree/query { Query }
 import ./tree/range as ranges
 import ./tree/region
 import ./tree/saved
-import ./tree/version1/tree { Tree }
+import ./tree/tree { Tree }
+import ./tree/version1/converting
+import ./tree/version1/tree as version1
 
 // A rectangle of cells: `Area { x, y, width, height }`.
 pub type Area = geometry.Area
@@ -36,7 +39,7 @@ pub type Comparison = comparison.Comparison
 pub const max_side = 1 << geometry.max_level
 
 // A grid never changes once it's built.
-pub type Grid { tree: Tree }
+pub type Grid { tree: Tree, version1: version1.Tree }
 
 // The lowest and highest values among some cells.
 pub data Extremes { low: i32, high: i32 }
@@ -86,7 +89,10 @@ pub fn Grid.new(width: Int, height: Int, cells: [i32?]) -> Grid fails BadSize | 
     fail WrongCellCount { expected: width * height, given: cells.size }
   }
 
-  Grid.build(width, height, (x, y) => cells[y * width + x])
+  Grid {
+    tree: building.from_list(Area { x: 0, y: 0, width, height }, cells),
+    version1: version1.Tree.build(width, height, (x, y) => cells[y * width + x]),
+  }
 }
 
 // Builds a grid by calling `cell_at(x, y)` once for each cell, in no set order. Use it to scale
@@ -95,7 +101,13 @@ pub fn Grid.new(width: Int, height: Int, cells: [i32?]) -> Grid fails BadSize | 
 pub fn Grid.build<E>(width: Int, height: Int, cell_at: fn(Int, Int) -> i32? fails E) -> Grid
     fails BadSize | E {
   check_size(width, height)
-  Grid { tree: Tree.build(width, height, cell_at) }
+  tree = building.from_function(Area { x: 0, y: 0, width, height }, cell_at)
+  Grid { tree, version1: version1.Tree.build(width, height, (x, y) => tree.cell(x, y)) }
+}
+
+// Until every call has moved to the new layout, a grid has both.
+fn with_both(take first: version1.Tree) -> Grid {
+  Grid { tree: converting.convert(first), version1: first }
 }
 
 fn check_size(width: Int, height: Int) {
@@ -103,16 +115,16 @@ fn check_size(width: Int, height: Int) {
 }
 
 // Returns bytes to save, which are the packed squares and 34 more.
-pub fn Grid.to_bytes(self) -> List<u8> { saved.encode(@tree) }
+pub fn Grid.to_bytes(self) -> List<u8> { saved.encode(@version1) }
 
 // Reads what `to_bytes` returned. It checks every square, but doesn't expand the grid. A few bytes
 // can stand for a huge uniform grid, so look at the size of a stranger's before you list its cells.
-pub fn Grid.from_bytes(bytes: [u8]) -> Grid fails Damaged { Grid { tree: saved.decode(bytes) } }
+pub fn Grid.from_bytes(bytes: [u8]) -> Grid fails Damaged { with_both(saved.decode(bytes)) }
 
 // Loads a grid many times as fast as `from_bytes`, by relying on its checksum. That catches damage,
 // but a forged file could make a query panic or answer wrongly, so use this only on your own.
 pub fn Grid.from_trusted_bytes(bytes: [u8]) -> Grid fails Damaged {
-  Grid { tree: saved.decode_trusted(bytes) }
+  with_both(saved.decode_trusted(bytes))
 }
 
 pub fn Grid.width(self) -> Int { @tree.area.width }
@@ -120,7 +132,7 @@ pub fn Grid.width(self) -> Int { @tree.area.width }
 pub fn Grid.height(self) -> Int { @tree.area.height }
 
 // Returns how many bytes of memory the squares take. A Grid has about 100 more of its own.
-pub fn Grid.packed_size(self) -> Size { @tree.bytes.size }
+pub fn Grid.packed_size(self) -> Size { @version1.bytes.size }
 
 // Returns a cell's value, or none if it's missing.
 pub fn Grid.get(self, x: Int, y: Int) -> i32? fails Outside {
@@ -163,11 +175,11 @@ pub fn Grid.compare(self, other: Grid, tolerance: u32, window: Area? = none) -> 
     fail DifferentSizes { first: @tree.area, second: other.tree.area }
   }
 
-  (found, _) = comparison.compare(@tree, other.tree, tolerance, @checked(window))
+  (found, _) = comparison.compare(@version1, other.version1, tolerance, @checked(window))
   found
 }
 
-fn Grid.query(self, window: Area?) -> Query { Query.new(@tree, @checked(window)) }
+fn Grid.query(self, window: Area?) -> Query { Query.new(@version1, @checked(window)) }
 
 // A window that sticks out is refused and not trimmed. One that was meant to wrap around the globe
 // would otherwise lose part of its answer, with no sign of it.

@@ -117,7 +117,7 @@ fn leaves_comparison_open(own: Summary, other: Summary, tolerance: u32) -> Bool 
 }
 
 fn opened_comparing(before: Grid, after: Grid, tolerance: u32, window: Area? = none) -> Int {
-  comparison.compare(before.tree, after.tree, tolerance, before.checked(window)).1
+  comparison.compare(before.version1, after.version1, tolerance, before.checked(window)).1
 }
 
 test "a comparison opens exactly the unsettled squares that aren't the same in both runs" (

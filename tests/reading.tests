@@ -106,3 +106,10 @@ test "a uniform grid takes no room, and a gentle slope takes little, however hig
   expect Grid.build(64, 64, (x, y) => i32(2_000_000_000 + x + y)).packed_size()
     == slope.packed_size()
 }
+
+test "a grid with more levels reads back, however it was built" (sample: samples.Large) {
+  plain = sample.plain()
+  expect_reads_back(plain)
+  built = Grid.build(plain.width, plain.height, (x, y) => plain.at(x, y))
+  expect built.to_bytes() == plain.packed().to_bytes()
+}

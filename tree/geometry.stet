@@ -3,6 +3,9 @@
 // A square of this level has 2^62 cells. A larger one's count of cells wouldn't fit in an Int.
 pub const max_level = 31
 
+// A *block* is a square of 128 by 128 cells. It's the unit of work that one thread is given.
+pub const block_level = 7
+
 pub type Level = Int where 0 <= it <= max_level
 
 // Quarters go in reading order: top left, top right, bottom left, bottom right.

@@ -1,0 +1,60 @@
+// Turns a tree in the first layout into one in today's. It passes over uniform squares that are
+// larger than a block, so the time depends on the tree's size and not on the grid's.
+import ../building { Block, Packed }
+import ../geometry { Area, Place, block_level }
+import ../lanes { part_of }
+import ../tree as current
+import ./packing { Reader, Square }
+import ./tree { Tree }
+
+pub fn convert(source: Tree) -> current.Tree {
+  place = current.root_place(source.area)
+  building.finish(source.area, pack(source, source.root, source.root_place().level, place))
+}
+
+// `level` is the square's own, which is below the place's only at the root.
+fn pack(source: Tree, square: Square, level: Int, place: Place) -> Packed {
+  decreases place.level
+
+  area = place.area().overlap(source.area) else return Packed {}
+  if square.bounds.is_uniform() { return Packed { bounds: square.bounds } }
+
+  reader = Reader.new(source.bytes)
+  if place.level <= block_level {
+    var block = Block.new(area)
+    expand(reader, square, Place { x: 0, y: 0, level }, Area { ..area, x: 0, y: 0 }, edit block)
+    return block.pack(place.level)
+  }
+
+  quarters = if level < place.level { [square; 4] } else { reader.open(square, level) }
+  building.pack_parts(source.area, place, lane => {
+    inner = part_of(place, lane)
+    if not source.area.has(inner.x, inner.y) { return Packed {} }
+
+    quarter = quarters[lane / 4]
+    if quarter.bounds.is_uniform() { return Packed { bounds: quarter.bounds } }
+    pack(source, reader.open(quarter, place.level - 1)[lane % 4], inner.level, inner)
+  })
+}
+
+fn expand(reader: Reader, square: Square, place: Place, area: Area, edit block: Block) {
+  decreases place.level
+
+  part = place.area().overlap(area) else return
+  if square.bounds.is_uniform() {
+    for y in part.y..part.y + part.height {
+      for x in part.x..part.x + part.width { block.put(x, y, square.bounds.cell()) }
+    }
+  } else if place.level == 1 {
+    cells = reader.open_cells(square)
+    for i in 0..4 {
+      inner = place.cell(i)
+      if area.has(inner.x, inner.y) { block.put(inner.x, inner.y, cells.get(i)) }
+    }
+  } else {
+    quarters = reader.open(square, place.level)
+    for i in 0..4 {
+      expand(reader, quarters[i], place.quarter(i), area, edit block)
+    }
+  }
+}
