@@ -17,6 +17,7 @@ import ./tree/region
 import ./tree/saved
 import ./tree/tree { Tree }
 import ./tree/version1/converting
+import ./tree/version1/query as first_query
 import ./tree/version1/tree as version1
 
 // A rectangle of cells: `Area { x, y, width, height }`.
@@ -154,12 +155,12 @@ pub fn Grid.extremes(self, window: Area? = none) -> Extremes? fails Outside {
 
 // Returns the cells whose values are in a range. A missing cell is in no range.
 pub fn Grid.find(self, range: Range, window: Area? = none) -> Region fails Outside {
-  @query(window).find(range)
+  @first_query(window).find(range)
 }
 
 // Returns how many cells `find` would, without listing them.
 pub fn Grid.count(self, range: Range, window: Area? = none) -> Int fails Outside {
-  @query(window).count(range)
+  @first_query(window).count(range)
 }
 
 // Whether `find` would return any cell. It stops as soon as a square's bounds show one.
@@ -179,7 +180,11 @@ pub fn Grid.compare(self, other: Grid, tolerance: u32, window: Area? = none) -> 
   found
 }
 
-fn Grid.query(self, window: Area?) -> Query { Query.new(@version1, @checked(window)) }
+fn Grid.query(self, window: Area?) -> Query { Query.new(@tree, @checked(window)) }
+
+fn Grid.first_query(self, window: Area?) -> first_query.Query {
+  first_query.Query.new(@version1, @checked(window))
+}
 
 // A window that sticks out is refused and not trimmed. One that was meant to wrap around the globe
 // would otherwise lose part of its answer, with no sign of it.

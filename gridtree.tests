@@ -11,9 +11,9 @@ fn summarize(plain: Plain, square: Area) -> Summary {
 }
 
 // Lists the squares of more than one cell that have a cell in the window, each cut to the grid.
-fn squares_meeting(plain: Plain, window: Area) -> List<Area> {
+fn squares_meeting(plain: Plain, window: Area, least_root: Int = 0) -> List<Area> {
   var squares = List<Area>(), side = 2
-  while side / 2 < max(plain.width, plain.height) {
+  while side / 2 < max(max(plain.width, plain.height), least_root) {
     for row in 0..plain.height.ceil_div(side) {
       for column in 0..plain.width.ceil_div(side) {
         (x, y) = (column * side, row * side)
@@ -36,6 +36,13 @@ fn squares_meeting(plain: Plain, window: Area) -> List<Area> {
   squares
 }
 
+// The root is 8 cells across, or 32, 128 and so on.
+fn root_side(plain: Plain) -> Int {
+  var side = 8
+  while side < max(plain.width, plain.height) { side *= 4 }
+  side
+}
+
 fn is_mixed(summary: Summary) -> Bool {
   summary.low != summary.high or (summary.has_gaps and summary.low is not none)
 }
@@ -56,12 +63,14 @@ test "a search opens exactly the squares whose bounds leave it open" (recipe: Re
   unsettled = squares_meeting(plain, window)
     .count(square => leaves_search_open(summarize(plain, square), range))
 
-  var finding = grid.query(window), counting = grid.query(window), detecting = grid.query(window)
+  var finding = grid.first_query(window), counting = grid.first_query(window)
+  var detecting = grid.query(window)
   _ = finding.find(range)
   _ = counting.count(range)
   _ = detecting.has_match(range)
   expect finding.opened == unsettled and counting.opened == unsettled
-  expect detecting.opened <= unsettled
+  expect detecting.opened <= squares_meeting(plain, window, root_side(plain))
+    .count(square => leaves_search_open(summarize(plain, square), range))
 }
 
 test "the tree stops at uniform squares" (recipe: Recipe, seed: u16) {
@@ -70,8 +79,8 @@ test "the tree stops at uniform squares" (recipe: Recipe, seed: u16) {
   window = plain.window(seed)
   var query = grid.query(window)
   _ = query.cells()
-  expect query.opened
-    == squares_meeting(plain, window).count(square => is_mixed(summarize(plain, square)))
+  expect query.opened == squares_meeting(plain, window, root_side(plain))
+    .count(square => is_mixed(summarize(plain, square)))
 }
 
 test "a whole grid's extremes, and whether it passes a threshold, need no square opened" (
@@ -97,7 +106,7 @@ test "a window that's one square is answered from that square's bounds" {
 
 test "one spike is found by opening one square on each level" {
   grid = Grid.build(64, 50, (x, y) => i32(if x == 37 and y == 21 { 900 } else { (x * y) % 100 }))
-  var query = grid.query(none)
+  var query = grid.first_query(none)
   expect query.find(Range.above(100)).points() == [Point { x: 37, y: 21 }]
   expect query.opened == 6
 }

@@ -49,7 +49,8 @@ pub inline fn Bounds.is_uniform(self) -> Bool {
 
   claim if not result { @allows(some(@low)) and (@allows(none) or @low < @high) }
 
-  not @has_values() or (@low == @high and not @has_gaps)
+  // `&` and `|` don't branch, so this can be worked out in lanes.
+  (@low > @high) | ((@low == @high) & (not @has_gaps))
 }
 
 // Returns what each cell of a uniform square holds.

@@ -207,6 +207,11 @@ inline fn padded_mask(mask: Mask, in_grid: Mask) -> Mask {
 // of a cell that's in `missing` means nothing.
 pub data Cells { values: [Values; 4], missing: CellMask }
 
+// Returns the cells that have a value, and whose value passes a test.
+pub inline fn Cells.passing(self, test: fn(i32) -> Bool) -> CellMask {
+  cell_mask(cell => mask_of(lane => test(@values[cell][lane]))) & ~@missing
+}
+
 pub inline fn Cells.padded(self, in_grid: CellMask) -> Cells {
   parts = lanes_of(in_grid, 0)
   var padded = [[i32(0); 16]; 4]

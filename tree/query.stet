@@ -1,134 +1,189 @@
-// Questions about a window of one grid. Each is a walk that opens only the squares that it must.
+// Questions about a window of one grid, whose answers don't depend on the order of the squares.
+// Each is a walk that opens only the squares that it must.
+import masks
+import cpu/simd512
 import ./bounds { Bounds, nothing }
 import ./geometry { Area, Place }
-import ./version1/packing { Reader, Square }
-import ./range { Range, has_match_at_an_end, judge }
-import ./region { Region }
-import ./version1/tree { Tree }
+import ./lanes { CellMask, Cells, Mask, Squares, each_lane, part_of, tile_level }
+import ./range { Limits, Range }
+import ./records { Record, Square }
+import ./tree { Tree }
+import ./window { Window }
+
+trait Question {
+  // Whether to open a square that meets the window. `is_whole` says that the window has all of it.
+  opens(self, bounds: Bounds, is_whole: Bool) -> Bool
+
+  // Takes a square that wasn't opened. `part` is its cells that are in the window.
+  add_square(edit self, bounds: Bounds, part: Area)
+
+  add_tile(edit self, tile: Tile)
+}
+
+// A tile that was opened. `closed` has its parts that meet the window and weren't, and `wanted`
+// has its cells that are in the window.
+data Tile { place: Place, parts: Squares, closed: Mask, cells: Cells, wanted: CellMask }
 
 // The window has to be inside the grid. The tests use `opened` to see how much work was done.
-pub type Query { tree: read Tree, window: Area, pub readonly opened: Int = 0 }
+pub type Query { tree: read Tree, window: Window, pub readonly opened: Int = 0 }
 
-pub fn Query.new(tree: Tree, window: Area) -> Query { Query { tree, window } }
+pub fn Query.new(tree: Tree, window: Area) -> Query {
+  Query { tree, window: Window.new(window, tree.area) }
+}
 
-// What to do with a square that a walk has reached.
-type Step = open | leave
-
-// A square that a walk has reached. `part` is its cells that are in the window, and isn't empty.
-data Visit { bounds: Bounds, place: Place, part: Area }
-
-// Visits the root, and then the quarters of each square that `visit` says to open, leaving out
-// those that are outside the window. A uniform square has no quarters, so it can't be opened.
-inline fn Query.walk(edit self, visit: fn(Visit) -> Step) {
-  place = @tree.root_place()
-  part = place.area().overlap(@window) else return
-  if visit(Visit { bounds: @tree.root.bounds, place, part }) is :leave { return }
-  if place.level == 1 {
-    @walk_cells(@tree.root, place, visit)
+inline fn Query.ask<Q: Question>(edit self, edit question: Q) {
+  place = tree.root_place(@tree.area)
+  part = place.area().overlap(@window.area) else return
+  if question.opens(@tree.root.bounds, part == @tree.area) {
+    @walk(edit question, @tree.root, place)
   } else {
-    @walk_quarters(@tree.root, place, visit)
+    question.add_square(@tree.root.bounds, part)
   }
 }
 
-fn Query.walk_quarters(edit self, square: Square, place: Place, visit: fn(Visit) -> Step) {
-  require place.level >= 2
+simd fn Query.walk<Q: Question>(edit self, edit question: Q, square: Square, place: Place) {
   decreases place.level
 
-  @opened += 1
-  quarters = Reader.new(@tree.bytes).open(square, place.level)
-  for i in 0..4 {
-    inner = place.quarter(i)
-    part = inner.area().overlap(@window) else continue
-    if visit(Visit { bounds: quarters[i].bounds, place: inner, part }) is :leave { continue }
-    if inner.level == 1 {
-      @walk_cells(quarters[i], inner, visit)
-    } else {
-      @walk_quarters(quarters[i], inner, visit)
-    }
+  simd512.enable()
+  meeting = lanes.parts_meeting(place, @window.area)
+  whole = lanes.parts_inside(place, @window.reach)
+  record = Record.open(@tree.bytes, square, place.level)
+  quarters = record.quarters(place.level)
+  open_quarters =
+    to_open(question, quarters, lanes.all_of_quarter(whole)) & lanes.any_of_quarter(meeting)
+  parts = record.parts(place.level, quarters, open_quarters)
+  open_parts = to_open(question, parts, whole) & open_quarters & meeting
+  @opened += 1 + open_quarters.count_ones() / 4
+
+  if place.level == tile_level {
+    @opened += open_parts.count_ones()
+    question.add_tile(Tile {
+      place,
+      parts,
+      closed: meeting & ~open_parts,
+      cells: record.cells(parts, open_parts),
+      wanted: lanes.cells_inside(place, @window.area),
+    })
+
+    return
   }
+
+  each_lane(meeting & ~open_parts, lane => {
+    question.add_square(parts.at(lane), @window.cut(part_of(place, lane)))
+  })
+
+  // What's been found since may have settled a part.
+  each_lane(open_parts, lane => {
+    if question.opens(parts.at(lane), lanes.has(whole, lane)) {
+      @walk(edit question, record.square(lane, parts.at(lane)), part_of(place, lane))
+    }
+  })
 }
 
-// Most squares are single cells, and here `visit` is compiled for just that case.
-inline fn Query.walk_cells(edit self, square: Square, place: Place, visit: fn(Visit) -> Step) {
-  @opened += 1
-  cells = Reader.new(@tree.bytes).open_cells(square)
-  for i in 0..4 {
-    inner = place.cell(i)
-    if @window.has(inner.x, inner.y) {
-      _ = visit(Visit { bounds: Bounds.of_cell(cells.get(i)), place: inner, part: inner.area() })
-    }
-  }
+inline fn to_open<Q: Question>(question: Q, squares: Squares, whole: Mask) -> Mask {
+  lanes.mask_of(lane => question.opens(squares.at(lane), lanes.has(whole, lane)))
 }
-
-// Whether the window has all the cells that the square's bounds describe.
-inline fn Visit.is_whole(self, grid: Area) -> Bool { @place.area().overlap(grid) == @part }
 
 // Returns the window's cells, a row at a time.
 pub fn Query.cells(edit self) -> List<i32?> {
-  window = @window
-  var cells = List<i32?>.filled(window.size(), none)
-  @walk(square => {
-    if not square.bounds.is_uniform() { return :open }
+  var reading = Reading { window: @window.area, cells: List.filled(@window.area.size(), none) }
+  @ask(edit reading)
+  take reading.cells
+}
 
-    part = square.part
+type Reading { window: Area, cells: List<i32?> }
+
+inline fn Reading.index(self, x: Int, y: Int) -> Int {
+  (y - @window.y) * @window.width + (x - @window.x)
+}
+
+Reading is Question {
+  inline fn opens(self, bounds: Bounds, _is_whole: Bool) -> Bool { not bounds.is_uniform() }
+
+  fn add_square(edit self, bounds: Bounds, part: Area) {
+    if not bounds.has_values() { return }
     for y in part.y..part.y + part.height {
-      first = (y - window.y) * window.width + (part.x - window.x)
-      cells[first..first + part.width].fill(square.bounds.cell())
+      first = @index(part.x, y)
+      @cells[first..first + part.width].fill(bounds.low)
+    }
+  }
+
+  // A closed part is uniform, so it stands in for its cells exactly.
+  inline fn add_tile(edit self, tile: Tile) {
+    values = tile.cells.values
+    corner = @index(tile.place.x, tile.place.y)
+    var present = tile.wanted & ~tile.cells.missing
+    if present == lanes.every_cell {
+      for y in 0..8 {
+        first = corner + y * @window.width
+        edit row = @cells[first..first + 8]
+        for x in 0..8 {
+          row[x] = values[x % 2 + 2 * (y % 2)][lanes.lane_at(x / 2, y / 2)]
+        }
+      }
+
+      return
     }
 
-    :leave
-  })
-
-  cells
+    while present != 0 {
+      bit = masks.first_set_bit(present)
+      (cell, lane) = (bit / 16, bit % 16)
+      (x, y) = (2 * lanes.column_of(lane) + cell % 2, 2 * lanes.row_of(lane) + cell / 2)
+      @cells[corner + y * @window.width + x] = values[cell][lane]
+      present = masks.clear_first_set_bit(present)
+    }
+  }
 }
 
 // Returns the lowest and highest values in the window, or none if it has no values.
 pub fn Query.extremes(edit self) -> (i32, i32)? {
-  grid = @tree.area
-  var found = nothing
-  @walk(square => {
-    bounds = square.bounds
-    if found.low <= bounds.low and bounds.high <= found.high { return :leave }
-    if not bounds.is_uniform() and not square.is_whole(grid) { return :open }
-    found = found.join(bounds)
-    :leave
-  })
-
-  if found.has_values() { (found.low, found.high) } else { none }
+  var widening = Widening { found: nothing }
+  @ask(edit widening)
+  if widening.found.has_values() { (widening.found.low, widening.found.high) } else { none }
 }
 
-// Calls `found` with each area whose cells are all in the range.
-inline fn Query.each_match(edit self, range: Range, found: fn(Area)) {
-  @walk(square => {
-    verdict = judge(square.bounds, range)
-    if verdict is :all_match { found(square.part) }
-    if verdict is :unsettled { :open } else { :leave }
-  })
-}
+type Widening { found: Bounds }
 
-pub fn Query.find(edit self, range: Range) -> Region {
-  var region = Region.new()
-  @each_match(range, area => region.add(area))
-  region
-}
+Widening is Question {
+  inline fn opens(self, bounds: Bounds, is_whole: Bool) -> Bool {
+    ((bounds.low < @found.low) | (bounds.high > @found.high))
+      & (not is_whole)
+      & (not bounds.is_uniform())
+  }
 
-pub fn Query.count(edit self, range: Range) -> Int {
-  var count = 0
-  @each_match(range, area => { count += area.size() })
-  count
+  inline fn add_square(edit self, bounds: Bounds, _part: Area) { @found = @found.join(bounds) }
+
+  inline fn add_tile(edit self, tile: Tile) {
+    from_cells = Cells { values: tile.cells.values, missing: tile.cells.missing | ~tile.wanted }
+    @found = @found
+      .join(tile.parts.emptied(~tile.closed).quarters().whole())
+      .join(from_cells.parts().quarters().whole())
+  }
 }
 
 pub fn Query.has_match(edit self, range: Range) -> Bool {
-  grid = @tree.area
-  var is_found = false
-  @walk(square => {
-    if is_found { return :leave }
+  var detecting = Detecting { limits: Limits.of(range) }
+  @ask(edit detecting)
+  detecting.is_found
+}
 
-    verdict = judge(square.bounds, range)
-    is_found =
-      verdict is :all_match or (has_match_at_an_end(square.bounds, range) and square.is_whole(grid))
-    if verdict is :unsettled and not is_found { :open } else { :leave }
-  })
+type Detecting { limits: Limits, is_found: Bool = false }
 
-  is_found
+// A square that's left closed has a match if it could have one, since its bounds are real values.
+Detecting is Question {
+  inline fn opens(self, bounds: Bounds, is_whole: Bool) -> Bool {
+    (not @is_found)
+      & @limits.is_unsettled(bounds)
+      & (not (is_whole & @limits.has_match_at_an_end(bounds)))
+  }
+
+  inline fn add_square(edit self, bounds: Bounds, _part: Area) {
+    @is_found = @is_found | @limits.could_match(bounds)
+  }
+
+  inline fn add_tile(edit self, tile: Tile) {
+    in_parts = tile.parts.passing(bounds => @limits.could_match(bounds)) & tile.closed
+    in_cells = tile.cells.passing(value => @limits.has(value)) & tile.wanted
+    @is_found = @is_found | (in_parts != 0) | (in_cells != 0)
+  }
 }

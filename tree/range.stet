@@ -80,11 +80,41 @@ pub inline fn judge(bounds: Bounds, range: Range) -> Verdict {
   :unsettled
 }
 
-// Whether the square is sure to have a match somewhere, as its low and high are real cells' values.
-pub inline fn has_match_at_an_end(bounds: Bounds, range: Range) -> Bool {
-  claim result
-    == (bounds.has_values() and (range.matches(bounds.low) or range.matches(bounds.high)))
+// A range whose ends are as wide as a cell, so that it can be tested in lanes.
+pub data Limits { low: i32, high: i32 }
 
-  bounds.has_values()
-    and (range.low <= bounds.low <= range.high or range.low <= bounds.high <= range.high)
+pub fn Limits.of(range: Range) -> Limits {
+  claim every value: i32 { result.has(value) == range.matches(value) }
+
+  low = i32.of(max(range.low, i32.min_value())) else return Limits { low: 1, high: 0 }
+  high = i32.of(min(range.high, i32.max_value())) else return Limits { low: 1, high: 0 }
+  Limits { low, high }
+}
+
+spec fn Limits.range(self) -> Range { Range { low: @low, high: @high } }
+
+pub inline fn Limits.has(self, value: i32) -> Bool {
+  claim result == @range().matches(value)
+
+  (@low <= value) & (value <= @high)
+}
+
+pub inline fn Limits.could_match(self, bounds: Bounds) -> Bool {
+  claim result == (judge(bounds, @range()) is not :none_match)
+
+  max(bounds.low, @low) <= min(bounds.high, @high)
+}
+
+pub inline fn Limits.is_unsettled(self, bounds: Bounds) -> Bool {
+  claim result == (judge(bounds, @range()) is :unsettled)
+
+  @could_match(bounds) & ((bounds.low < @low) | (bounds.high > @high) | bounds.has_gaps)
+}
+
+// Whether the square is sure to have a match somewhere, as its low and high are real cells' values.
+pub inline fn Limits.has_match_at_an_end(self, bounds: Bounds) -> Bool {
+  claim result
+    == (bounds.has_values() and (@range().matches(bounds.low) or @range().matches(bounds.high)))
+
+  bounds.has_values() & (@has(bounds.low) | @has(bounds.high))
 }
