@@ -15,9 +15,9 @@ import ./tree/query { Query }
 import ./tree/range as ranges
 import ./tree/region
 import ./tree/saved
+import ./tree/search
 import ./tree/tree { Tree }
 import ./tree/version1/converting
-import ./tree/version1/query as first_query
 import ./tree/version1/tree as version1
 
 // A rectangle of cells: `Area { x, y, width, height }`.
@@ -155,12 +155,14 @@ pub fn Grid.extremes(self, window: Area? = none) -> Extremes? fails Outside {
 
 // Returns the cells whose values are in a range. A missing cell is in no range.
 pub fn Grid.find(self, range: Range, window: Area? = none) -> Region fails Outside {
-  @first_query(window).find(range)
+  (found, _) = search.find(@tree, range, @checked(window))
+  found
 }
 
 // Returns how many cells `find` would, without listing them.
 pub fn Grid.count(self, range: Range, window: Area? = none) -> Int fails Outside {
-  @first_query(window).count(range)
+  (matches, _) = search.count(@tree, range, @checked(window))
+  matches
 }
 
 // Whether `find` would return any cell. It stops as soon as a square's bounds show one.
@@ -181,10 +183,6 @@ pub fn Grid.compare(self, other: Grid, tolerance: u32, window: Area? = none) -> 
 }
 
 fn Grid.query(self, window: Area?) -> Query { Query.new(@tree, @checked(window)) }
-
-fn Grid.first_query(self, window: Area?) -> first_query.Query {
-  first_query.Query.new(@version1, @checked(window))
-}
 
 // A window that sticks out is refused and not trimmed. One that was meant to wrap around the globe
 // would otherwise lose part of its answer, with no sign of it.

@@ -60,17 +60,14 @@ test "a search opens exactly the squares whose bounds leave it open" (recipe: Re
   grid = plain.packed()
   window = plain.window(seed)
   range = plain.range(seed)
-  unsettled = squares_meeting(plain, window)
+  unsettled = squares_meeting(plain, window, root_side(plain))
     .count(square => leaves_search_open(summarize(plain, square), range))
 
-  var finding = grid.first_query(window), counting = grid.first_query(window)
   var detecting = grid.query(window)
-  _ = finding.find(range)
-  _ = counting.count(range)
   _ = detecting.has_match(range)
-  expect finding.opened == unsettled and counting.opened == unsettled
-  expect detecting.opened <= squares_meeting(plain, window, root_side(plain))
-    .count(square => leaves_search_open(summarize(plain, square), range))
+  expect search.find(grid.tree, range, window).1 == unsettled
+  expect search.count(grid.tree, range, window).1 == unsettled
+  expect detecting.opened <= unsettled
 }
 
 test "the tree stops at uniform squares" (recipe: Recipe, seed: u16) {
@@ -106,9 +103,9 @@ test "a window that's one square is answered from that square's bounds" {
 
 test "one spike is found by opening one square on each level" {
   grid = Grid.build(64, 50, (x, y) => i32(if x == 37 and y == 21 { 900 } else { (x * y) % 100 }))
-  var query = grid.first_query(none)
-  expect query.find(Range.above(100)).points() == [Point { x: 37, y: 21 }]
-  expect query.opened == 6
+  (found, opened) = search.find(grid.tree, Range.above(100), grid.tree.area)
+  expect found.points() == [Point { x: 37, y: 21 }]
+  expect opened == 7  // The root is 128 cells across.
 }
 
 // Whether a square's own bounds leave anything open, beside those of the other run's square.

@@ -97,6 +97,17 @@ pub inline fn part_of(place: Place, lane: Lane) -> Place {
   Place { x: place.x + (column_of(lane) << level), y: place.y + (row_of(lane) << level), level }
 }
 
+// Returns a lane for each of these quarters, and for each of these parts that isn't in one of them.
+pub inline fn first_lanes_of(quarters: Mask, parts: Mask) -> Mask {
+  (quarters & first_lanes) | (parts & ~quarters)
+}
+
+// Returns the square that one of those lanes stands for.
+pub inline fn largest_at(place: Place, quarters: Mask, lane: Lane) -> Place {
+  part = part_of(place, lane)
+  Place { ..part, level: part.level + Int(has(quarters, lane)) }
+}
+
 // The lanes in the first few columns, and in the first few rows.
 const columns_before: [Mask; 5] = [0, 0x0505, 0x0f0f, 0x5f5f, 0xffff]
 const rows_before: [Mask; 5] = [0, 0x0033, 0x00ff, 0x33ff, 0xffff]

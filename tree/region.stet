@@ -1,5 +1,8 @@
 // The answer to a search: a set of cells, kept as rectangles so that a large one can stay small.
+import parallel
+import cpu/simd512
 import ./geometry { Area, Point }
+import ./marks { Marks }
 
 // The areas don't overlap, and none is empty. They're in the tree's order, quarter by quarter.
 // `size` is the number of cells.
@@ -10,6 +13,65 @@ internal fn Region.new() -> Region { Region {} }
 internal inline fn Region.add(edit self, area: Area) {
   @areas.push(area)
   @size += area.size()
+}
+
+// Some of a Region's areas: a single one, or those of a block.
+internal type Piece = area(Area) | block(Marks)
+
+fn Piece.area_count(self) -> Size {
+  match self {
+    :area(_) => 1
+    :block(marks) => marks.area_count()
+  }
+}
+
+fn Piece.size(self) -> Int {
+  match self {
+    :area(area) => area.size()
+    :block(marks) => marks.size
+  }
+}
+
+// Threads can only fill a list that's been cleared first, which undoes the gain on a smaller one.
+const min_shared_areas = 500_000
+
+// The pieces have to be in the tree's order.
+internal fn Region.of(pieces: [Piece]) -> Region {
+  count = pieces.sum(piece => piece.area_count())
+  areas = if count < min_shared_areas { areas_in_turn(pieces, count) } else { areas_shared(pieces) }
+  Region { areas, size: pieces.sum(piece => piece.size()) }
+}
+
+simd fn areas_in_turn(pieces: [Piece], count: Int) -> List<Area> {
+  simd512.enable()
+  var areas = List<Area>()
+  areas.reserve_exact(count)
+  for piece in pieces {
+    match piece {
+      :area(area) => areas.push(area)
+      :block(marks) => marks.each_area((_, area) => areas.push(area))
+    }
+  }
+
+  areas
+}
+
+fn areas_shared(pieces: [Piece]) -> List<Area> {
+  var starts: List<Int> = [0]
+  for i, piece in pieces { starts.push(starts[i] + piece.area_count()) }
+  var areas = List.filled(starts[pieces.size], Area { x: 0, y: 0, width: 0, height: 0 })
+  parallel.parts(edit areas, starts, (i, edit part) => pieces[i].copy_to(edit part))
+  areas
+}
+
+simd fn Piece.copy_to(self, edit areas: [Area]) {
+  require areas.size == @area_count()
+
+  simd512.enable()
+  match self {
+    :area(area) => areas[0] = area
+    :block(marks) => marks.each_area((i, area) => { areas[i] = area })
+  }
 }
 
 pub fn Region.is_empty(self) -> Bool { @size == 0 }

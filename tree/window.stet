@@ -1,5 +1,6 @@
 // The part of a grid that a question is about.
 import ./geometry { Area, Place, max_level }
+import ./lanes { CellMask, Mask }
 
 // `reach` is the area, extended past those of the grid's edges that it touches. So a square is
 // inside `reach` if the window has all of its cells that are in the grid.
@@ -21,3 +22,16 @@ pub fn Window.new(area: Area, grid: Area) -> Window {
 pub inline fn Window.cut(self, place: Place) -> Area {
   place.area().overlap(@area) else panic("the square meets the window")
 }
+
+// Returns a square's parts that meet the window, and those that are inside it.
+pub inline fn Window.parts_of(self, place: Place) -> (Mask, Mask) {
+  side = 1 << place.level
+  (x, y) = (place.x - @area.x, place.y - @area.y)
+  if (min(x, y) >= 0) & (x + side <= @area.width) & (y + side <= @area.height) {
+    return (lanes.every_lane, lanes.every_lane)
+  }
+
+  (lanes.parts_meeting(place, @area), lanes.parts_inside(place, @area))
+}
+
+pub inline fn Window.cells_of(self, tile: Place) -> CellMask { lanes.cells_inside(tile, @area) }

@@ -1,0 +1,10 @@
+// Decides when work is worth sharing with other threads.
+import parallel
+
+// Going through this many of a tree's bytes takes about as long as waking the other threads.
+const min_shared_work = 100_000
+
+// Returns `f(x)` for each item, in order. `work` is about how many bytes they'll go through.
+pub inline fn map<T, U>(items: [T], work: Int, f: pure fn(T) -> U) -> List<U> {
+  if work >= min_shared_work { parallel.map(items, f) } else { items.map(f) }
+}
