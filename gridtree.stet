@@ -178,7 +178,7 @@ pub fn Grid.compare(self, other: Grid, tolerance: u32, window: Area? = none) -> 
     fail DifferentSizes { first: @tree.area, second: other.tree.area }
   }
 
-  (found, _) = comparison.compare(@version1, other.version1, tolerance, @checked(window))
+  (found, _) = comparison.compare(@tree, other.tree, tolerance, @checked(window))
   found
 }
 

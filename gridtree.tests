@@ -10,23 +10,25 @@ fn summarize(plain: Plain, square: Area) -> Summary {
   Summary { low: values.min(), high: values.max(), has_gaps: plain.cells_in(square).has(none) }
 }
 
-// Lists the squares of more than one cell that have a cell in the window, each cut to the grid.
-fn squares_meeting(plain: Plain, window: Area, least_root: Int = 0) -> List<Area> {
-  var squares = List<Area>(), side = 2
-  while side / 2 < max(max(plain.width, plain.height), least_root) {
+// A square's side, and its cells that are in the grid.
+data Cut { side: Int, area: Area }
+
+fn cut_at(plain: Plain, x: Int, y: Int, side: Int) -> Cut {
+  (left, top) = (x - x % side, y - y % side)
+  (width, height) = (min(side, plain.width - left), min(side, plain.height - top))
+  Cut { side, area: Area { x: left, y: top, width, height } }
+}
+
+// Lists the squares of more than one cell that have a cell in the window.
+fn squares_meeting(plain: Plain, window: Area) -> List<Cut> {
+  var squares = List<Cut>(), side = 2
+  while side <= side_with_bytes(max(plain.width, plain.height)) {
     for row in 0..plain.height.ceil_div(side) {
       for column in 0..plain.width.ceil_div(side) {
         (x, y) = (column * side, row * side)
         shares_columns = max(x, window.x) < min(x + side, window.x + window.width)
         shares_rows = max(y, window.y) < min(y + side, window.y + window.height)
-        if shares_columns and shares_rows {
-          squares.push(Area {
-            x,
-            y,
-            width: min(side, plain.width - x),
-            height: min(side, plain.height - y),
-          })
-        }
+        if shares_columns and shares_rows { squares.push(cut_at(plain, x, y, side)) }
       }
     }
 
@@ -36,10 +38,11 @@ fn squares_meeting(plain: Plain, window: Area, least_root: Int = 0) -> List<Area
   squares
 }
 
-// The root is 8 cells across, or 32, 128 and so on.
-fn root_side(plain: Plain) -> Int {
+// The squares that have bytes of their own, as the root does, are 8 cells across, or 32, 128 and so
+// on.
+fn side_with_bytes(at_least: Int) -> Int {
   var side = 8
-  while side < max(plain.width, plain.height) { side *= 4 }
+  while side < at_least { side *= 4 }
   side
 }
 
@@ -60,8 +63,8 @@ test "a search opens exactly the squares whose bounds leave it open" (recipe: Re
   grid = plain.packed()
   window = plain.window(seed)
   range = plain.range(seed)
-  unsettled = squares_meeting(plain, window, root_side(plain))
-    .count(square => leaves_search_open(summarize(plain, square), range))
+  unsettled = squares_meeting(plain, window)
+    .count(square => leaves_search_open(summarize(plain, square.area), range))
 
   var detecting = grid.query(window)
   _ = detecting.has_match(range)
@@ -76,8 +79,8 @@ test "the tree stops at uniform squares" (recipe: Recipe, seed: u16) {
   window = plain.window(seed)
   var query = grid.query(window)
   _ = query.cells()
-  expect query.opened == squares_meeting(plain, window, root_side(plain))
-    .count(square => is_mixed(summarize(plain, square)))
+  expect query.opened
+    == squares_meeting(plain, window).count(square => is_mixed(summarize(plain, square.area)))
 }
 
 test "a whole grid's extremes, and whether it passes a threshold, need no square opened" (
@@ -123,7 +126,7 @@ fn leaves_comparison_open(own: Summary, other: Summary, tolerance: u32) -> Bool 
 }
 
 fn opened_comparing(before: Grid, after: Grid, tolerance: u32, window: Area? = none) -> Int {
-  comparison.compare(before.version1, after.version1, tolerance, before.checked(window)).1
+  comparison.compare(before.tree, after.tree, tolerance, before.checked(window)).1
 }
 
 test "a comparison opens exactly the unsettled squares that aren't the same in both runs" (
@@ -135,11 +138,12 @@ test "a comparison opens exactly the unsettled squares that aren't the same in b
   window = before.window(seed)
   tolerance = some_tolerance(seed)
   unsettled = squares_meeting(before, window).sum(square => {
-    if square.overlap(window) == square and before.cells_in(square) == after.cells_in(square) {
+    holder = cut_at(before, square.area.x, square.area.y, side_with_bytes(square.side)).area
+    if holder.overlap(window) == holder and before.cells_in(holder) == after.cells_in(holder) {
       return 0
     }
 
-    (a, b) = (summarize(before, square), summarize(after, square))
+    (a, b) = (summarize(before, square.area), summarize(after, square.area))
     Int(leaves_comparison_open(a, b, tolerance)) + Int(leaves_comparison_open(b, a, tolerance))
   })
 
@@ -158,9 +162,11 @@ test "a hole in one run doesn't open the other run's squares" {
   expect opened_comparing(before, after, 100) == 5
 }
 
-test "runs that are the same but for one cell are opened only on the way to it" {
+test "runs that are the same but for one cell open only the records on the way to it" {
   before = Grid.build(32, 32, (x, y) => i32((x * y) % 19))
   after = Grid.build(32, 32, (x, y) => i32((x * y) % 19 + Int(x == 9 and y == 30)))
   expect opened_comparing(before, before, 0) == 0
-  expect opened_comparing(before, after, 0) == 2 * 5
+
+  // These are the root and its quarters, and then just one tile, with its quarters and parts.
+  expect opened_comparing(before, after, 0) == 2 * (1 + 4 + 1 + 4 + 16)
 }

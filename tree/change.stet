@@ -1,5 +1,6 @@
 // How a cell can change between two runs, and what two squares' bounds say about it.
 import ./bounds { Bounds }
+import ./fields { difference }
 
 pub type Change = unchanged | differing | lost | gained
 
@@ -17,30 +18,40 @@ pub spec fn change_of(before: i32?, after: i32?, tolerance: u32) -> Change {
   }
 }
 
-pub inline fn cell_change(before: i32?, after: i32?, tolerance: u32) -> Change {
-  claim result == change_of(before, after, tolerance)
+// What follows is worked out in lanes, so it keeps to 32 bits, and uses `&` and `|`, which don't
+// branch.
+pub inline fn values_differ(before: i32, after: i32, tolerance: u32) -> Bool {
+  claim result == (change_of(before, after, tolerance) is :differing)
 
-  a = before else return if after is none { :unchanged } else { :gained }
-  b = after else return :lost
-  if (Int(a) - b).abs() > tolerance { :differing } else { :unchanged }
+  difference(min(before, after), max(before, after)) > tolerance
+}
+
+inline fn exceeds(value: i32, other: i32, tolerance: u32) -> Bool {
+  claim result == (Int(value) - other > tolerance)
+
+  (value > other) & (difference(other, value) > tolerance)
+}
+
+// Whether both squares have values, and every pair of them is more than the tolerance apart.
+pub inline fn are_apart(before: Bounds, after: Bounds, tolerance: u32) -> Bool {
+  before.has_values()
+    & after.has_values()
+    & exceeds(max(before.low, after.low), min(before.high, after.high), tolerance)
 }
 
 // Whether the bounds leave it open if the squares' values are within the tolerance of each other.
 inline fn values_are_unsettled(before: Bounds, after: Bounds, tolerance: u32) -> Bool {
-  farthest = max(Int(before.high) - after.low, Int(after.high) - before.low)
-  before.has_values() and after.has_values() and distance(before, after) <= tolerance < farthest
-}
-
-// Returns the gap between two squares' values, which isn't positive if they overlap.
-inline fn distance(before: Bounds, after: Bounds) -> Int {
-  max(Int(before.low) - after.high, Int(after.low) - before.high)
+  before.has_values()
+    & after.has_values()
+    & (exceeds(before.high, after.low, tolerance) | exceeds(after.high, before.low, tolerance))
+    & (not are_apart(before, after, tolerance))
 }
 
 // Whether a square has to be opened to compare it with the same square of the other run.
 pub inline fn must_open(own: Bounds, other: Bounds, tolerance: u32) -> Bool {
   claim if own.is_uniform() { not result }
 
-  not own.is_uniform() and (own.has_gaps or values_are_unsettled(own, other, tolerance))
+  (not own.is_uniform()) & (own.has_gaps | values_are_unsettled(own, other, tolerance))
 }
 
 // Returns how all the cells changed, for two squares of which neither has to be opened.
@@ -55,7 +66,7 @@ pub inline fn settled_change(before: Bounds, after: Bounds, tolerance: u32) -> C
   claim if result is :differing { before.has_values() and after.has_values() }
 
   match (before.has_values(), after.has_values()) {
-    (true, true) => if distance(before, after) > tolerance { :differing } else { :unchanged }
+    (true, true) => if are_apart(before, after, tolerance) { :differing } else { :unchanged }
     (true, false) => :lost
     (false, true) => :gained
     (false, false) => :unchanged

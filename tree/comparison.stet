@@ -1,9 +1,15 @@
-// Compares two runs by walking both trees together.
-import ./change { Change, cell_change, must_open, settled_change }
-import ./geometry { Area, Place }
-import ./version1/packing { FourCells, Reader, Square }
-import ./region { Region }
-import ./version1/tree { Tree }
+// Compares two runs by walking both trees together. As in a search, a walk down to the blocks lists
+// those that are unsettled, and then each of them is compared by itself.
+import cpu/simd512
+import ./change { Change, are_apart, must_open, settled_change, values_differ }
+import ./geometry { Area, Place, block_level }
+import ./lanes { CellMask, Lane, Mask, Squares, each_lane, has, part_of, tile_level }
+import ./marks { Marks, TileMarks }
+import ./records { Record, Square }
+import ./region { Piece, Region }
+import ./sharing
+import ./tree { Tree }
+import ./window { Window }
 
 pub data Comparison {
   // The cells that have a value in both runs, where those are more than the tolerance apart.
@@ -21,114 +27,288 @@ pub fn Comparison.is_empty(self) -> Bool {
   @differing.is_empty() and @lost.is_empty() and @gained.is_empty()
 }
 
-type Walk {
-  before: Reader,
-  after: Reader,
-  tolerance: u32,
-  grid: Area,
-  window: Area,
-  found: Comparison,
-  opened: Int = 0,
-}
+type Walk { before: [u8], after: [u8], tolerance: u32, window: Window }
+
+// The same square in both runs, of which at least one has to be opened. The other may have just the
+// bounds of a larger square that was left closed, since those hold for its parts too.
+data Pair { before: Square, after: Square, opens_before: Bool, opens_after: Bool }
+
+// What's left of a comparison above the blocks, in the tree's order.
+type Step = settled(Change, Area) | unsettled(Pair, Place)
+
+type Plan { steps: List<Step> = [], work: Int = 0, opened: Int = 0 }
+
+type Changes { differing: Marks, lost: Marks, gained: Marks, opened: Int = 0 }
+
+type Outcome = settled(Change, Area) | block(Changes)
 
 // Returns the comparison, and how many squares were opened in the two trees together. The window
 // has to be inside the grids.
 pub fn compare(before: Tree, after: Tree, tolerance: u32, window: Area) -> (Comparison, Int) {
   require before.area == after.area
 
-  var walk = Walk {
-    before: Reader.new(before.bytes),
-    after: Reader.new(after.bytes),
+  walk = Walk {
+    before: before.bytes,
+    after: after.bytes,
     tolerance,
-    grid: before.area,
-    window,
-    found: Comparison { differing: Region.new(), lost: Region.new(), gained: Region.new() },
+    window: Window.new(window, before.area),
   }
 
-  place = before.root_place()
-  if not walk.settle(before.root, after.root, place) {
-    if place.level == 1 {
-      walk.compare_cells(before.root, after.root, place)
-    } else {
-      walk.compare_quarters(before.root, after.root, place)
+  plan = walk.plan(before.root, after.root, before.area)
+  outcomes = sharing.map(plan.steps, plan.work, step => match step {
+    :settled(change, area) => Outcome.settled(change, area)
+    :unsettled(pair, place) => {
+      empty = Marks.new(walk.window.cut(place))
+      var changes = Changes { differing: empty, lost: empty, gained: empty }
+      walk.mark(pair, place, edit changes)
+      Outcome.block(changes)
+    }
+  })
+
+  var differing = List<Piece>(), lost = List<Piece>(), gained = List<Piece>(), opened = plan.opened
+  for outcome in take outcomes {
+    match take outcome {
+      :settled(:differing, area) => differing.push(:area(area))
+      :settled(:lost, area) => lost.push(:area(area))
+      :settled(:gained, area) => gained.push(:area(area))
+      :settled(:unchanged, _) => {}
+      :block(changes) => {
+        opened += changes.opened
+        if changes.differing.size > 0 { differing.push(:block(changes.differing)) }
+        if changes.lost.size > 0 { lost.push(:block(changes.lost)) }
+        if changes.gained.size > 0 { gained.push(:block(changes.gained)) }
+      }
     }
   }
 
-  (take walk.found, walk.opened)
+  (
+    Comparison {
+      differing: Region.of(differing),
+      lost: Region.of(lost),
+      gained: Region.of(gained),
+    },
+    opened,
+  )
 }
 
-// Records how a square's cells changed, if that's known without opening it, or else returns false.
-inline fn Walk.settle(edit self, before: Square, after: Square, place: Place) -> Bool {
-  part = place.area().overlap(@window) else return true
-  opens_before = must_open(before.bounds, after.bounds, @tolerance)
-  opens_after = must_open(after.bounds, before.bounds, @tolerance)
-  if not opens_before and not opens_after {
-    @record(settled_change(before.bounds, after.bounds, @tolerance), part)
-    return true
+fn Walk.plan(self, before: Square, after: Square, grid: Area) -> Plan {
+  var plan = Plan {}
+  if @window.area.is_empty() { return plan }
+
+  pair = Pair {
+    before,
+    after,
+    opens_before: must_open(before.bounds, after.bounds, @tolerance),
+    opens_after: must_open(after.bounds, before.bounds, @tolerance),
   }
 
-  // Two runs are often the same in most places, which bounds alone can't show. The bits are
-  // compared only if the window has the whole square, so that a small window stays cheap.
-  opens_before
-    and opens_after
-    and place.area().overlap(@grid) == part
-    and @before.is_same(before, @after, after)
-}
-
-inline fn Walk.record(edit self, change: Change, area: Area) {
-  match change {
-    :unchanged => {}
-    :differing => @found.differing.add(area)
-    :lost => @found.lost.add(area)
-    :gained => @found.gained.add(area)
+  if not pair.opens_before and not pair.opens_after {
+    plan.steps.push(:settled(settled_change(before.bounds, after.bounds, @tolerance), @window.area))
+  } else if not (@window.area == grid and before.bounds == after.bounds and @has_same_bytes(pair)) {
+    @extend_plan(edit plan, pair, tree.root_place(grid))
   }
+
+  plan
 }
 
-// Often only one of the two squares has to be opened. The other's bounds hold for its quarters too.
-fn Walk.compare_quarters(edit self, before: Square, after: Square, place: Place) {
-  require place.level >= 2
+// Two runs are often the same in most places, which bounds alone can't show. With the same bounds,
+// the same bytes mean the same cells. They're compared only if the window has the whole square, so
+// that a small window stays cheap.
+inline fn Walk.has_same_bytes(self, pair: Pair) -> Bool {
+  Pair { before, after, .. } = pair
+  before.end - before.start == after.end - after.start
+    and @before[before.start..before.end] == @after[after.start..after.end]
+}
+
+simd fn Walk.extend_plan(self, edit plan: Plan, pair: Pair, place: Place) {
   decreases place.level
 
-  (opens_before, opens_after) = @choose(before, after)
-  befores = if opens_before { @before.open(before, place.level) } else { [before; 4] }
-  afters = if opens_after { @after.open(after, place.level) } else { [after; 4] }
-  for i in 0..4 {
-    inner = place.quarter(i)
-    if @settle(befores[i], afters[i], inner) { continue }
-    if inner.level == 1 {
-      @compare_cells(befores[i], afters[i], inner)
+  simd512.enable()
+  if place.level <= block_level {
+    plan.steps.push(:unsettled(pair, place))
+    plan.work += (pair.before.end - pair.before.start) + (pair.after.end - pair.after.start)
+    return
+  }
+
+  opened = @open(pair, place.level, lanes.parts_meeting(place, @window.area))
+  plan.opened += opened.count
+  twins = @possible_twins(opened, place)
+  each_lane(opened.listed(), lane => {
+    if has(opened.parts.unsettled(), lane) {
+      inner = opened.pair(lane)
+      if has(twins, lane) and @has_same_bytes(inner) { return }
+      @extend_plan(edit plan, inner, part_of(place, lane))
     } else {
-      @compare_quarters(befores[i], afters[i], inner)
+      square = lanes.largest_at(place, opened.quarters.changed(), lane)
+      plan.steps.push(:settled(opened.change(lane), @window.cut(square)))
     }
+  })
+}
+
+// What the bounds say about one level of a record: which squares have to be opened in each run, and
+// how the others changed. The masks have only what meets the window.
+data Verdicts { opens_before: Mask, opens_after: Mask, differing: Mask, lost: Mask, gained: Mask }
+
+inline fn Verdicts.unsettled(self) -> Mask { @opens_before | @opens_after }
+
+inline fn Verdicts.changed(self) -> Mask { @differing | @lost | @gained }
+
+inline fn Verdicts.opened(self) -> Int { @opens_before.count_ones() + @opens_after.count_ones() }
+
+inline fn Walk.judge(self, before: Squares, after: Squares, meeting: Mask) -> Verdicts {
+  tolerance = @tolerance
+  opens_before = lanes.mask_of(lane => must_open(before.at(lane), after.at(lane), tolerance))
+  opens_after = lanes.mask_of(lane => must_open(after.at(lane), before.at(lane), tolerance))
+  settled = meeting & ~(opens_before | opens_after)
+
+  // A square with gaps that's left closed has no values at all.
+  Verdicts {
+    opens_before: opens_before & meeting,
+    opens_after: opens_after & meeting,
+    differing: settled
+      & lanes.mask_of(lane => are_apart(before.at(lane), after.at(lane), tolerance)),
+    lost: settled & after.gaps & ~before.gaps,
+    gained: settled & before.gaps & ~after.gaps,
   }
 }
 
-// Any cell that a closed square could hold gives the same answer, so one stands in for all four.
-inline fn Walk.compare_cells(edit self, before: Square, after: Square, place: Place) {
-  (opens_before, opens_after) = @choose(before, after)
-  befores = if opens_before {
-    @before.open_cells(before)
-  } else {
-    FourCells.filled(before.bounds.cell())
-  }
+// Two records whose unsettled quarters have been opened. `count` is how many squares that took.
+type Opened {
+  before: Record,
+  after: Record,
+  before_parts: Squares,
+  after_parts: Squares,
+  quarters: Verdicts,
+  parts: Verdicts,
+  count: Int,
+}
 
-  afters = if opens_after {
-    @after.open_cells(after)
-  } else {
-    FourCells.filled(after.bounds.cell())
-  }
-
-  for i in 0..4 {
-    change = cell_change(befores.get(i), afters.get(i), @tolerance)
-    inner = place.cell(i)
-    if change is not :unchanged and @window.has(inner.x, inner.y) { @record(change, inner.area()) }
+inline fn Walk.open(self, pair: Pair, level: Int, meeting: Mask) -> Opened {
+  before = Record.open_if(pair.opens_before, @before, pair.before, level)
+  after = Record.open_if(pair.opens_after, @after, pair.after, level)
+  before_quarters = before.quarters(level)
+  after_quarters = after.quarters(level)
+  quarters = @judge(before_quarters, after_quarters, lanes.any_of_quarter(meeting))
+  before_parts = before.parts(level, before_quarters, quarters.opens_before)
+  after_parts = after.parts(level, after_quarters, quarters.opens_after)
+  Opened {
+    before,
+    after,
+    before_parts,
+    after_parts,
+    quarters,
+    parts: @judge(before_parts, after_parts, meeting),
+    count: Int(pair.opens_before) + Int(pair.opens_after) + quarters.opened() / 4,
   }
 }
 
-// Says which of two squares to open, and counts them.
-inline fn Walk.choose(edit self, before: Square, after: Square) -> (Bool, Bool) {
-  opens_before = must_open(before.bounds, after.bounds, @tolerance)
-  opens_after = must_open(after.bounds, before.bounds, @tolerance)
-  @opened += Int(opens_before) + Int(opens_after)
-  (opens_before, opens_after)
+// Returns the unsettled parts, and the first lane of each of the largest squares that all changed.
+inline fn Opened.listed(self) -> Mask {
+  lanes.first_lanes_of(@quarters.changed(), @parts.changed()) | @parts.unsettled()
+}
+
+// Says how the square that one of those first lanes stands for changed.
+inline fn Opened.change(self, lane: Lane) -> Change {
+  if has(@quarters.differing | @parts.differing, lane) { return :differing }
+  if has(@quarters.lost | @parts.lost, lane) { :lost } else { :gained }
+}
+
+inline fn Opened.pair(self, lane: Lane) -> Pair {
+  (opens_before, opens_after) = (has(@parts.opens_before, lane), has(@parts.opens_after, lane))
+  (before, after) = (@before_parts.at(lane), @after_parts.at(lane))
+  Pair {
+    before: if opens_before { @before.square(lane, before) } else { Square { bounds: before } },
+    after: if opens_after { @after.square(lane, after) } else { Square { bounds: after } },
+    opens_before,
+    opens_after,
+  }
+}
+
+// Returns the parts whose bytes are worth comparing.
+inline fn Walk.possible_twins(self, opened: Opened, place: Place) -> Mask {
+  opened.parts.opens_before
+    & opened.parts.opens_after
+    & ~opened.before_parts.differences(opened.after_parts)
+    & lanes.parts_inside(place, @window.reach)
+}
+
+// Marks how the cells of a square in a block changed.
+simd fn Walk.mark(self, pair: Pair, place: Place, edit changes: Changes) {
+  decreases place.level
+
+  simd512.enable()
+  if place.level == tile_level {
+    @mark_tile(pair, place, @window.cells_of(place), edit changes)
+    return
+  }
+
+  (meeting, inside) = @window.parts_of(place)
+  opened = @open(pair, place.level, meeting)
+  changes.opened += opened.count
+  twins = @possible_twins(opened, place)
+  gaps = opened.before_parts.gaps | opened.after_parts.gaps
+  plain_tiles = if place.level == tile_level + 2 { inside & ~gaps } else { 0 }
+  each_lane(opened.listed(), lane => {
+    if not has(opened.parts.unsettled(), lane) {
+      square = lanes.largest_at(place, opened.quarters.changed(), lane)
+      match opened.change(lane) {
+        :differing => changes.differing.add(square)
+        :lost => changes.lost.add(square)
+        :gained => changes.gained.add(square)
+        :unchanged => {}
+      }
+
+      return
+    }
+
+    inner = opened.pair(lane)
+    if has(twins, lane) and @has_same_bytes(inner) { return }
+    if has(plain_tiles, lane) {
+      // Most tiles come here, where the code has nothing in it for gaps or edges.
+      plain = Pair {
+        ..inner,
+        before: inner.before.without_gaps(),
+        after: inner.after.without_gaps(),
+      }
+
+      @mark_tile(plain, part_of(place, lane), lanes.every_cell, edit changes)
+    } else {
+      @mark(inner, part_of(place, lane), edit changes)
+    }
+  })
+}
+
+inline fn Walk.mark_tile(self, pair: Pair, place: Place, wanted: CellMask, edit changes: Changes) {
+  opened = @open(pair, tile_level, lanes.any_of_part(wanted))
+  Opened { quarters, parts, .. } = opened
+  changes.opened += opened.count + parts.opened()
+  before = opened.before.cells(opened.before_parts, parts.opens_before)
+  after = opened.after.cells(opened.after_parts, parts.opens_after)
+  tolerance = @tolerance
+  differing = wanted & ~(before.missing | after.missing) & lanes.cell_mask(cell => {
+    lanes.mask_of(
+      lane => values_differ(before.values[cell][lane], after.values[cell][lane], tolerance)
+    )
+  })
+
+  if differing != 0 {
+    found = TileMarks { quarters: quarters.differing, parts: parts.differing, cells: differing }
+    changes.differing.add_tile(place.x, place.y, found)
+  }
+
+  if before.missing == after.missing { return }
+
+  lost = wanted & after.missing & ~before.missing
+  changes.lost.add_tile(place.x, place.y, TileMarks {
+    quarters: quarters.lost,
+    parts: parts.lost,
+    cells: lost,
+  })
+
+  gained = wanted & before.missing & ~after.missing
+  changes.gained.add_tile(place.x, place.y, TileMarks {
+    quarters: quarters.gained,
+    parts: parts.gained,
+    cells: gained,
+  })
 }

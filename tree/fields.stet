@@ -3,8 +3,10 @@ import hint
 import ./bounds { Bounds }
 import ./lanes { Lane, Words }
 
-// A load may reach this far past the field that it's for, and so may a store.
-pub const padding = 64
+const row_size = 64
+
+// A load may reach this far past the record that it's for.
+pub const padding = row_size + 8
 
 // One load is sure to have this many bits, wherever in a byte they start.
 pub const max_field = 57
@@ -122,7 +124,7 @@ pub inline fn differences(bytes: [u8], start: Size, width: Width, pairs: Pairs) 
   }
 
   plan = if pairs is :by_part { part_unpackings[width] } else { quarter_unpackings[width] }
-  source = bytes[start..start + padding]
+  source = bytes[start..start + row_size]
   words = lanes.words(lane => source.load_le32(4 * lane))
   next = lanes.words(lane => words[(lane + 1) & 15] <<% 1)
   both = lanes.words(lane => {

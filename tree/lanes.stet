@@ -158,9 +158,10 @@ pub inline fn Squares.passing(self, test: fn(Bounds) -> Bool) -> Mask {
   mask_of(lane => test(@at(lane)))
 }
 
-pub inline fn Squares.is_same(self, other: Squares) -> Bool {
+// Returns the lanes in which the bounds aren't the same.
+pub inline fn Squares.differences(self, other: Squares) -> Mask {
   moved = mask_of(lane => (@low[lane] != other.low[lane]) | (@high[lane] != other.high[lane]))
-  moved | (@gaps ^ other.gaps) == 0
+  moved | (@gaps ^ other.gaps)
 }
 
 // Takes the values away from these squares.

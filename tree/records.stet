@@ -40,6 +40,11 @@ const offset_count = 17
 // A square's bounds, and where its bytes are. The default is for a uniform square.
 pub data Square { bounds: Bounds, start: Size = 0, end: Size = 0 }
 
+// For a square that's known to have no gaps, this lets the compiler leave out the code for them.
+pub inline fn Square.without_gaps(self) -> Square {
+  Square { ..self, bounds: Bounds { ..@bounds, has_gaps: false } }
+}
+
 // A record that's being read. The positions are those of its quarters, its parts and what follows.
 pub type Record {
   bytes: [u8],
@@ -74,6 +79,25 @@ pub inline fn Record.open(bytes: [u8], square: Square, level: Level) -> Record {
     quarters_at,
     parts_at: quarters_at + width,
     rest_at: quarters_at + width + 4 * part_width,
+  }
+}
+
+// Opens a square, or else returns a record in which it stands in for all that's inside it. A square
+// with gaps can be left closed only if it has no values.
+pub inline fn Record.open_if(opens: Bool, bytes: [u8], square: Square, level: Level) -> Record {
+  if opens { return Record.open(bytes, square, level) }
+
+  bounds = square.bounds
+  Record {
+    bytes,
+    bounds,
+    gaps: if bounds.has_gaps { lanes.every_cell } else { 0 },
+    width: 0,
+    part_width: 0,
+    cell_width: 0,
+    quarters_at: 0,
+    parts_at: 0,
+    rest_at: 0,
   }
 }
 

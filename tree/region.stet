@@ -8,13 +8,6 @@ import ./marks { Marks }
 // `size` is the number of cells.
 pub type Region { pub readonly areas: List<Area> = [], pub readonly size: Int = 0 }
 
-internal fn Region.new() -> Region { Region {} }
-
-internal inline fn Region.add(edit self, area: Area) {
-  @areas.push(area)
-  @size += area.size()
-}
-
 // Some of a Region's areas: a single one, or those of a block.
 internal type Piece = area(Area) | block(Marks)
 
