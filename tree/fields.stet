@@ -88,11 +88,18 @@ pub inline fn Differences.width(self) -> Width {
   u64(all).bit_width()
 }
 
-// Whether there's a pair for each lane, or one for each quarter's four.
-pub table Pairs | lanes_each: Int {
-  by_part       | 1
-  by_quarter    | 4
+// A bit for each of a square's quarters.
+pub type QuarterSet = Int where 0 <= it < 16
+
+// Returns how many of the set's quarters come before this one.
+pub inline fn rank(set: QuarterSet, quarter: Int) -> Int {
+  require 0 <= quarter <= 4
+
+  u64(set & ((1 << quarter) - 1)).count_ones()
 }
+
+// Which pairs are stored: one for each quarter's four lanes, or one for each lane of some quarters.
+pub type Pairs = of_quarters | of_parts(QuarterSet)
 
 // A pair of this width fits in a lane.
 const max_lane_width = 16
@@ -101,9 +108,9 @@ const max_lane_width = 16
 // after its first.
 data Unpacking { word: Words, before: Words, after: Words, mask: u32, width: u32 }
 
-fn unpackings(pairs: Pairs) -> List<Unpacking> {
+fn unpackings(lanes_each: Int) -> List<Unpacking> {
   List.filled_by(max_lane_width + 1, width => {
-    positions = lanes.words(lane => u32(2 * width * (lane / pairs.lanes_each)))
+    positions = lanes.words(lane => u32(2 * width * (lane / lanes_each)))
     Unpacking {
       word: lanes.words(lane => positions[lane] / 32),
       before: lanes.words(lane => positions[lane] % 32),
@@ -114,23 +121,33 @@ fn unpackings(pairs: Pairs) -> List<Unpacking> {
   })
 }
 
-const part_unpackings = unpackings(:by_part)
-const quarter_unpackings = unpackings(:by_quarter)
+const part_unpackings = unpackings(1)
+const quarter_unpackings = unpackings(4)
 
+// For each set of quarters, which of the stored pairs each lane takes.
+const spreads =
+  List.filled_by(16, set => lanes.words(lane => u32(4 * rank(set, lane / 4) + lane % 4)))
+
+// Reads differences. The lanes of a quarter whose parts aren't stored mean nothing.
 pub inline fn differences(bytes: [u8], start: Size, width: Width, pairs: Pairs) -> Differences {
   if width > max_lane_width {
     hint.cold_path()
     return wide_differences(bytes, start, width, pairs)
   }
 
-  plan = if pairs is :by_part { part_unpackings[width] } else { quarter_unpackings[width] }
+  plan = if pairs is :of_parts(_) { part_unpackings[width] } else { quarter_unpackings[width] }
   source = bytes[start..start + row_size]
   words = lanes.words(lane => source.load_le32(4 * lane))
   next = lanes.words(lane => words[(lane + 1) & 15] <<% 1)
-  both = lanes.words(lane => {
+  stored = lanes.words(lane => {
     word = Int(plan.word[lane] & 15)
     (words[word] >> Int(plan.before[lane] & 31)) | (next[word] <<% Int(plan.after[lane] & 31))
   })
+
+  both = match pairs {
+    :of_quarters => stored
+    :of_parts(set) => lanes.words(lane => stored[Int(spreads[set][lane] & 15)])
+  }
 
   Differences {
     rise: lanes.words(lane => both[lane] & plan.mask),
@@ -140,11 +157,21 @@ pub inline fn differences(bytes: [u8], start: Size, width: Width, pairs: Pairs) 
 
 fn wide_differences(bytes: [u8], start: Size, width: Width, pairs: Pairs) -> Differences {
   hint.no_inline()
-  shift = pairs.lanes_each.trailing_zeros()
-  Differences {
-    rise: lanes.words(lane => u32(field(bytes, start, width, 2 * (lane >> shift)))),
-    fall: lanes.words(lane => u32(field(bytes, start, width, 2 * (lane >> shift) + 1))),
+  var found = Differences { rise: [0; 16], fall: [0; 16] }
+  for lane in 0..16 {
+    index = match pairs {
+      :of_quarters => lane / 4
+      :of_parts(set) => if (set >> (lane / 4)) & 1 != 0 {
+        Int(spreads[set][lane])
+      } else {
+        continue
+      }
+    }
+
+    (found.rise[lane], found.fall[lane]) = pair(bytes, start, width, index)
   }
+
+  found
 }
 
 // Writes differences that fit the width, and returns where they end.
@@ -155,31 +182,53 @@ pub inline fn Differences.put(
   width: Width,
   pairs: Pairs,
 ) -> Size {
-  if width > 8 { return @put_wide(edit out, start, width, pairs) }
-
-  // Four pairs fit in one store.
-  step = pairs.lanes_each
-  one = lanes.words(lane => @rise[lane] | (@fall[lane] <<% width))
-  two = lanes.words(lane => one[lane] | (one[lane ^ step] <<% (2 * width)))
-  for group in 0..4 / step {
-    first = 4 * step * group
-    four = u64(two[first]) | (u64(two[first + 2 * step]) <<% (4 * width))
-    out.store_le64(start + group * width, four)
+  match pairs {
+    :of_quarters => @put_groups(edit out, start, width, 4, 1)
+    :of_parts(set) => @put_groups(edit out, start, width, 1, set)
   }
-
-  start + 4 / step * width
 }
 
-fn Differences.put_wide(self, edit out: [u8], start: Size, width: Width, pairs: Pairs) -> Size {
+// Takes the pair from every `step`th lane, and writes those groups of four that are in the set.
+inline fn Differences.put_groups(
+  self,
+  edit out: [u8],
+  start: Size,
+  width: Width,
+  step: Int,
+  set: QuarterSet,
+) -> Size {
+  if width > 8 { return @put_wide_groups(edit out, start, width, step, set) }
+
+  // A group fits in one store. One that isn't wanted is overwritten.
+  one = lanes.words(lane => @rise[lane] | (@fall[lane] <<% width))
+  two = lanes.words(lane => one[lane] | (one[lane ^ step] <<% (2 * width)))
+  var at = start
+  for group in 0..4 / step {
+    first = 4 * step * group
+    out.store_le64(at, u64(two[first]) | (u64(two[first + 2 * step]) <<% (4 * width)))
+    at += width * ((set >> group) & 1)
+  }
+
+  at
+}
+
+fn Differences.put_wide_groups(
+  self,
+  edit out: [u8],
+  start: Size,
+  width: Width,
+  step: Int,
+  set: QuarterSet,
+) -> Size {
   hint.no_inline()
-  step = pairs.lanes_each
-  if 2 * width < max_field {
-    put_fields(edit out, start, 2 * width, 16 / step, index => {
-      u64(@rise[index * step]) | (u64(@fall[index * step]) <<% width)
-    })
-  } else {
-    put_fields(edit out, start, width, 32 / step, index => {
-      if index % 2 == 0 { @rise[index / 2 * step] } else { @fall[index / 2 * step] }
+  var at = start
+  for group in 0..4 {
+    if (set >> group) & 1 == 0 { continue }
+    at = put_fields(edit out, at, width, 8, index => {
+      lane = (4 * group + index / 2) * step
+      if index % 2 == 0 { @rise[lane] } else { @fall[lane] }
     })
   }
+
+  at
 }

@@ -12,20 +12,30 @@ test "a field of any width reads back" {
   }
 }
 
-test "differences of every width read back, in lanes and one at a time" (seed: u8) {
-  var rng = random.new(seed)
-  pairs = each(Pairs.all)
-  step = pairs.lanes_each
-  for width in 0..=32 {
-    numbers = List.filled_by(32 / step, _ => u32(rng.below(1 << width)))
-    written = Differences {
-      rise: lanes.words(lane => numbers[2 * (lane / step)]),
-      fall: lanes.words(lane => numbers[2 * (lane / step) + 1]),
-    }
+fn expect_read_back(rng_seed: u8, width: Width, pairs: Pairs, stored_lanes: [Lane]) {
+  var rng = random.new(rng_seed)
+  written = Differences {
+    rise: lanes.words(_ => u32(rng.below(1 << width))),
+    fall: lanes.words(_ => u32(rng.below(1 << width))),
+  }
 
-    var bytes = List.filled(1 + 4 * width + padding, u8(0xff))
-    expect written.put(edit bytes, 1, width, pairs) == 1 + 4 / step * width
-    expect differences(bytes, 1, width, pairs) == written
-    for index, number in numbers { expect field(bytes, 1, width, index) == number }
+  var bytes = List.filled(1 + 4 * width + padding, u8(0xff))
+  expect written.put(edit bytes, 1, width, pairs) == 1 + stored_lanes.size / 4 * width
+  unpacked = differences(bytes, 1, width, pairs)
+  for index, lane in stored_lanes {
+    expected = (written.rise[lane], written.fall[lane])
+    expect (unpacked.rise[lane], unpacked.fall[lane]) == expected
+    expect pair(bytes, 1, width, index) == expected
+  }
+}
+
+test "differences of every width read back, in lanes and one at a time" (
+  seed: u8,
+  set: QuarterSet,
+) {
+  stored_lanes = List<Lane>.filled_by(16, lane => lane).filter(lane => (set >> (lane / 4)) & 1 != 0)
+  for width in 0..=32 {
+    expect_read_back(seed, width, :of_quarters, [0, 4, 8, 12])
+    expect_read_back(seed, width, :of_parts(set), stored_lanes)
   }
 }

@@ -4,20 +4,20 @@
 // squares of levels 3, 5, 7 and so on have one, unless they're uniform, and then they take no
 // bytes. `width` is that of the square's high minus its low, which is known before it's opened.
 //
-//   narrowing  1 byte. Its low half is how much narrower than `width` the parts' differences are,
-//              and its high half is the same for a tile's cells.
+//   header     1 byte. Four bits say which quarters are *mixed*, that is, not uniform. Two say how
+//              much narrower than `width` the parts' fields are, and two the same for a tile's cells.
 //   gaps       Only if the square has missing cells. For a tile, it's a CellMask of them. Otherwise
 //              it's a Mask of the parts that have any, and then one of those that have no values.
 //   quarters   For each, its low minus the square's low, and the square's high minus its high.
-//   parts      The same for each part, from its quarter's. One with no values has zeros.
+//   parts      The same for each part of a mixed quarter, from that quarter's. With no values, zeros.
 //
 // A tile's part has its low in one cell and its high in another, so only two values are left:
 //
 //   order      Four Masks. Think of a part as two diagonals, one from its first cell and one from
 //              its second. These say whether each diagonal begins with its higher cell, whether the
 //              second has the part's low, and whether the first has its high.
-//   cells      For each part, the other diagonal's lower cell minus the low, and the high minus the
-//              other diagonal's higher cell. A missing cell is written as the low.
+//   cells      For each part of a mixed quarter, the other diagonal's lower cell minus the low, and
+//              the high minus the other's higher cell. A missing cell is written as the low.
 //
 // Any larger square goes on with its parts' own bytes:
 //
@@ -27,7 +27,9 @@
 //
 // Numbers are little-endian. What's outside the grid is filled in as `Squares.padded` says.
 import ./bounds { Bounds, all_missing }
-import ./fields { Differences, Width, add, difference, difference_width, field, subtract }
+import ./fields {
+  Differences, QuarterSet, Width, add, difference, difference_width, field, subtract,
+}
 import ./geometry { Level, Quarter }
 import ./lanes { CellMask, Cells, Lane, Mask, Squares, Values, choose, has, tile_level }
 
@@ -50,6 +52,7 @@ pub type Record {
   bytes: [u8],
   bounds: Bounds,
   gaps: u64,
+  mixed: QuarterSet,
   width: Width,
   part_width: Width,
   cell_width: Width,
@@ -66,19 +69,21 @@ inline fn gaps_size(level: Level) -> Int {
 pub inline fn Record.open(bytes: [u8], square: Square, level: Level) -> Record {
   bounds = square.bounds
   width = u64(difference(bounds.low, bounds.high)).bit_width()
-  narrowing = Int(bytes[square.start])
-  part_width = width - narrowing % 16
+  header = Int(bytes[square.start])
+  mixed = header % 16
+  part_width = width - header / 16 % 4
   quarters_at = square.start + 1 + if bounds.has_gaps { gaps_size(level) } else { 0 }
   Record {
     bytes,
     bounds,
     gaps: if bounds.has_gaps { bytes.load_le64(square.start + 1) } else { 0 },
+    mixed,
     width,
     part_width,
-    cell_width: width - narrowing / 16,
+    cell_width: width - header / 64,
     quarters_at,
     parts_at: quarters_at + width,
-    rest_at: quarters_at + width + 4 * part_width,
+    rest_at: quarters_at + width + mixed.count_ones() * part_width,
   }
 }
 
@@ -92,6 +97,7 @@ pub inline fn Record.open_if(opens: Bool, bytes: [u8], square: Square, level: Le
     bytes,
     bounds,
     gaps: if bounds.has_gaps { lanes.every_cell } else { 0 },
+    mixed: 0,
     width: 0,
     part_width: 0,
     cell_width: 0,
@@ -122,7 +128,7 @@ inline fn Record.part_gaps(self, level: Level) -> (Mask, Mask) {
 }
 
 pub inline fn Record.quarters(self, level: Level) -> Squares {
-  by = fields.differences(@bytes, @quarters_at, @width, :by_quarter)
+  by = fields.differences(@bytes, @quarters_at, @width, :of_quarters)
   low = lanes.values(lane => add(@bounds.low, by.rise[lane]))
   high = lanes.values(lane => subtract(@bounds.high, by.fall[lane]))
   if not @bounds.has_gaps { return Squares { low, high, gaps: 0 } }
@@ -131,9 +137,13 @@ pub inline fn Record.quarters(self, level: Level) -> Squares {
   Squares { low, high, gaps: lanes.any_of_quarter(gaps) }.emptied(lanes.all_of_quarter(empty))
 }
 
-// Opens some of the quarters.
+// Opens some of the mixed quarters.
 pub inline fn Record.parts(self, level: Level, quarters: Squares, opened: Mask) -> Squares {
-  parts = narrowed(quarters, fields.differences(@bytes, @parts_at, @part_width, :by_part), opened)
+  parts = narrowed(
+    quarters,
+    fields.differences(@bytes, @parts_at, @part_width, :of_parts(@mixed)),
+    opened,
+  )
   if not @bounds.has_gaps { return Squares { ..parts, gaps: 0 } }
 
   (gaps, empty) = @part_gaps(level)
@@ -142,7 +152,7 @@ pub inline fn Record.parts(self, level: Level, quarters: Squares, opened: Mask) 
 
 // Opens some of a tile's parts. Each of the others has only its low and high for cells.
 pub inline fn Record.cells(self, parts: Squares, opened: Mask) -> Cells {
-  by = fields.differences(@bytes, @rest_at + order_size, @cell_width, :by_part)
+  by = fields.differences(@bytes, @rest_at + order_size, @cell_width, :of_parts(@mixed))
   others = narrowed(parts, by, opened)
   order = @bytes.load_le64(@rest_at)
   (low_1, low_2) = swapped(lanes.lanes_of(order, 2), parts.low, others.low)
@@ -167,10 +177,15 @@ pub inline fn Record.square(self, lane: Lane, bounds: Bounds) -> Square {
   }
 }
 
+inline fn Record.pair(self, start: Size, width: Width, lane: Lane) -> (u32, u32) {
+  if (@mixed >> (lane / 4)) & 1 == 0 { return (0, 0) }
+  fields.pair(@bytes, start, width, 4 * fields.rank(@mixed, lane / 4) + lane % 4)
+}
+
 // Returns one part's bounds, and reads only what that takes.
 pub inline fn Record.part(self, level: Level, lane: Lane) -> Bounds {
   (quarter_rise, quarter_fall) = fields.pair(@bytes, @quarters_at, @width, lane / 4)
-  (rise, fall) = fields.pair(@bytes, @parts_at, @part_width, lane)
+  (rise, fall) = @pair(@parts_at, @part_width, lane)
   low = add(add(@bounds.low, quarter_rise), rise)
   high = subtract(subtract(@bounds.high, quarter_fall), fall)
   if not @bounds.has_gaps { return Bounds { low, high, has_gaps: false } }
@@ -184,7 +199,7 @@ pub inline fn Record.cell(self, lane: Lane, cell: Quarter) -> i32? {
   if has(lanes.lanes_of(@gaps, cell), lane) { return none }
 
   part = @part(tile_level, lane)
-  (rise, fall) = fields.pair(@bytes, @rest_at + order_size, @cell_width, lane)
+  (rise, fall) = @pair(@rest_at + order_size, @cell_width, lane)
   order = @bytes.load_le64(@rest_at) >> lane
   diagonal = (cell ^ (cell >> 1)) & 1
   is_higher = Int((order >> (16 * diagonal)) & 1) ^ (cell >> 1)
@@ -207,10 +222,17 @@ inline fn differences_from(outer: Squares, inner: Squares, empty: Mask) -> Diffe
 
 // Returns the width to store differences at, which is as narrow as the record can say.
 inline fn stored_width(differences: Differences, bounds: Bounds) -> Width {
-  max(differences.width(), difference_width(bounds) - 15)
+  max(differences.width(), difference_width(bounds) - 3)
 }
 
-// Writes the quarters and the parts, and returns the parts' narrowing and where they end.
+inline fn mixed_quarters(quarters: Squares) -> QuarterSet {
+  firsts = quarters.passing(quarter => not quarter.is_uniform()) & lanes.first_lanes
+
+  // The product has bits 0, 4, 8 and 12 side by side, at the top.
+  Int((firsts *% 0x1248) >> 12)
+}
+
+// Writes the quarters and the parts, and returns the header so far and where they end.
 inline fn put_levels(
   edit out: [u8],
   start: Size,
@@ -222,10 +244,14 @@ inline fn put_levels(
   whole = Squares { low: [bounds.low; 16], high: [bounds.high; 16], gaps: 0 }
   width = difference_width(bounds)
   parts_at = differences_from(whole, quarters, lanes.all_of_quarter(empty))
-    .put(edit out, start, width, :by_quarter)
+    .put(edit out, start, width, :of_quarters)
   differences = differences_from(quarters, parts, empty)
   part_width = stored_width(differences, bounds)
-  (width - part_width, differences.put(edit out, parts_at, part_width, :by_part))
+  mixed = mixed_quarters(quarters)
+  (
+    mixed + 16 * (width - part_width),
+    differences.put(edit out, parts_at, part_width, :of_parts(mixed)),
+  )
 }
 
 // Writes a tile, and returns its bounds and where it ends.
@@ -238,7 +264,7 @@ pub inline fn put_tile(edit out: [u8], start: Size, cells: Cells) -> (Bounds, Si
   out.store_le64(start + 1, cells.missing)
   quarters_at = start + 1 + if bounds.has_gaps { gaps_size(tile_level) } else { 0 }
   empty = lanes.all_of_part(cells.missing)
-  (narrowing, order_at) = put_levels(edit out, quarters_at, bounds, quarters, parts, empty)
+  (header, order_at) = put_levels(edit out, quarters_at, bounds, quarters, parts, empty)
 
   filled = cells.filled_with(parts.low)
   (low_1, high_1, order_1) = sorted(filled[0], filled[3])
@@ -251,8 +277,8 @@ pub inline fn put_tile(edit out: [u8], start: Size, cells: Cells) -> (Bounds, Si
 
   others = differences_from(parts, Squares { low: other_low, high: other_high, gaps: 0 }, empty)
   cell_width = stored_width(others, bounds)
-  out[start] = u8(narrowing + 16 * (difference_width(bounds) - cell_width))
-  (bounds, others.put(edit out, order_at + order_size, cell_width, :by_part))
+  out[start] = u8(header + 64 * (difference_width(bounds) - cell_width))
+  (bounds, others.put(edit out, order_at + order_size, cell_width, :of_parts(header % 16)))
 }
 
 // Returns each lane's lower value and its higher, and the lanes in which the first was higher.
@@ -274,8 +300,8 @@ pub inline fn put_record(edit out: [u8], parts: Squares, offsets: [Size; 17]) ->
   empty = parts.passing(part => not part.has_values())
   out.store_le32(1, u32(parts.gaps) | (u32(empty) << 16))
   quarters_at = 1 + if bounds.has_gaps { gaps_size(tile_level + 2) } else { 0 }
-  (narrowing, offsets_at) = put_levels(edit out, quarters_at, bounds, quarters, parts, empty)
-  out[0] = u8(narrowing)
+  (header, offsets_at) = put_levels(edit out, quarters_at, bounds, quarters, parts, empty)
+  out[0] = u8(header)
 
   width = offsets[16].bit_width()
   out[offsets_at] = u8(width)

@@ -4,9 +4,11 @@ import random
 fn some_cells(seed: u16, width: Width) -> Cells {
   var rng = random.new(seed), values = [[i32(0); 16]; 4], missing: CellMask = 0
   gap_share = [0.0, 0.0, 0.1, 0.9][rng.below(4)]
+  flat_quarter = rng.below(8)
   for cell in 0..4 {
     for lane in 0..16 {
-      values[cell][lane] = i32(i32.min_value() + rng.below(1 << width))
+      rise = if lane / 4 == flat_quarter { 0 } else { rng.below(1 << width) }
+      values[cell][lane] = i32(i32.min_value() + rise)
       missing |= u64(rng.chance(gap_share)) << (16 * cell + lane)
     }
   }
@@ -18,6 +20,8 @@ fn cell_of(cells: Cells, lane: Lane, cell: Quarter) -> i32? {
   if has(lanes.lanes_of(cells.missing, cell), lane) { none } else { cells.values[cell][lane] }
 }
 
+fn mixed(squares: Squares) -> Mask { squares.passing(bounds => not bounds.is_uniform()) }
+
 test "a tile reads back, in lanes and a cell at a time" (seed: u16, width: Width) {
   cells = some_cells(seed, width)
   var bytes = List.filled(max_record_size + fields.padding, u8(0xff))
@@ -27,10 +31,10 @@ test "a tile reads back, in lanes and a cell at a time" (seed: u16, width: Width
 
   record = Record.open(bytes[..end + fields.padding], Square { bounds, end }, tile_level)
   quarters = record.quarters(tile_level)
-  parts = record.parts(tile_level, quarters, lanes.every_lane)
+  parts = record.parts(tile_level, quarters, mixed(quarters))
   expect parts == cells.parts() and quarters == parts.quarters()
 
-  unpacked = record.cells(parts, lanes.every_lane)
+  unpacked = record.cells(parts, mixed(parts))
   for lane in 0..16 {
     expect record.part(tile_level, lane) == parts.at(lane)
     for cell in 0..4 {
@@ -48,7 +52,7 @@ test "a larger square's parts read back" (seed: u16, width: Width, sizes: [u32; 
   if bounds.is_uniform() { return }
 
   record = Record.open(bytes, Square { bounds, end }, 5)
-  expect record.parts(5, record.quarters(5), lanes.every_lane) == parts
+  expect record.parts(5, record.quarters(5), mixed(parts.quarters())) == parts
   for lane in 0..16 {
     expect record.square(lane, record.part(5, lane))
       == Square { bounds: parts.at(lane), start: end + offsets[lane], end: end + offsets[lane + 1] }
