@@ -17,8 +17,6 @@ import ./tree/region
 import ./tree/saved
 import ./tree/search
 import ./tree/tree { Tree }
-import ./tree/version1/converting
-import ./tree/version1/tree as version1
 
 // A rectangle of cells: `Area { x, y, width, height }`.
 pub type Area = geometry.Area
@@ -40,7 +38,7 @@ pub type Comparison = comparison.Comparison
 pub const max_side = 1 << geometry.max_level
 
 // A grid never changes once it's built.
-pub type Grid { tree: Tree, version1: version1.Tree }
+pub type Grid { tree: Tree }
 
 // The lowest and highest values among some cells.
 pub data Extremes { low: i32, high: i32 }
@@ -90,10 +88,7 @@ pub fn Grid.new(width: Int, height: Int, cells: [i32?]) -> Grid fails BadSize | 
     fail WrongCellCount { expected: width * height, given: cells.size }
   }
 
-  Grid {
-    tree: building.from_list(Area { x: 0, y: 0, width, height }, cells),
-    version1: version1.Tree.build(width, height, (x, y) => cells[y * width + x]),
-  }
+  Grid { tree: building.from_list(Area { x: 0, y: 0, width, height }, cells) }
 }
 
 // Builds a grid by calling `cell_at(x, y)` once for each cell, in no set order. Use it to scale
@@ -102,13 +97,7 @@ pub fn Grid.new(width: Int, height: Int, cells: [i32?]) -> Grid fails BadSize | 
 pub fn Grid.build<E>(width: Int, height: Int, cell_at: fn(Int, Int) -> i32? fails E) -> Grid
     fails BadSize | E {
   check_size(width, height)
-  tree = building.from_function(Area { x: 0, y: 0, width, height }, cell_at)
-  Grid { tree, version1: version1.Tree.build(width, height, (x, y) => tree.cell(x, y)) }
-}
-
-// Until every call has moved to the new layout, a grid has both.
-fn with_both(take first: version1.Tree) -> Grid {
-  Grid { tree: converting.convert(first), version1: first }
+  Grid { tree: building.from_function(Area { x: 0, y: 0, width, height }, cell_at) }
 }
 
 fn check_size(width: Int, height: Int) {
@@ -116,24 +105,24 @@ fn check_size(width: Int, height: Int) {
 }
 
 // Returns bytes to save, which are the packed squares and 34 more.
-pub fn Grid.to_bytes(self) -> List<u8> { saved.encode(@version1) }
+pub fn Grid.to_bytes(self) -> List<u8> { saved.encode(@tree) }
 
 // Reads what `to_bytes` returned. It checks every square, but doesn't expand the grid. A few bytes
 // can stand for a huge uniform grid, so look at the size of a stranger's before you list its cells.
-pub fn Grid.from_bytes(bytes: [u8]) -> Grid fails Damaged { with_both(saved.decode(bytes)) }
+pub fn Grid.from_bytes(bytes: [u8]) -> Grid fails Damaged { Grid { tree: saved.decode(bytes) } }
 
 // Loads a grid many times as fast as `from_bytes`, by relying on its checksum. That catches damage,
 // but a forged file could make a query panic or answer wrongly, so use this only on your own.
 pub fn Grid.from_trusted_bytes(bytes: [u8]) -> Grid fails Damaged {
-  with_both(saved.decode_trusted(bytes))
+  Grid { tree: saved.decode_trusted(bytes) }
 }
 
 pub fn Grid.width(self) -> Int { @tree.area.width }
 
 pub fn Grid.height(self) -> Int { @tree.area.height }
 
-// Returns how many bytes of memory the squares take. A Grid has about 100 more of its own.
-pub fn Grid.packed_size(self) -> Size { @version1.bytes.size }
+// Returns how many bytes of memory the squares take. A Grid has about 160 more of its own.
+pub fn Grid.packed_size(self) -> Size { @tree.root.end }
 
 // Returns a cell's value, or none if it's missing.
 pub fn Grid.get(self, x: Int, y: Int) -> i32? fails Outside {

@@ -14,6 +14,6 @@ test "each refusal says what was wrong" {
     == "the 3 by 1 window at (1, 0) isn't inside the 2 by 1 grid"
   expect message_of(() => grid.compare(Grid.new(1, 2, [1, 2]), 0))
     == "a 2 by 1 grid can't be compared with one that's 1 by 2"
-  expect message_of(() => Grid.from_bytes("K2RG\u{2}"))
-    == "the grid is in version 2 of the format, and not 1"
+  expect message_of(() => Grid.from_bytes("K2RG\u{3}"))
+    == "the grid is in version 3 of the format, and not 1 or 2"
 }

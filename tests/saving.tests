@@ -1,7 +1,10 @@
 import crc
 import gridtree { Area, Grid, Range }
 import random
-import ./samples { Plain, Recipe }
+import ./samples { Large, Plain, Recipe }
+import ./version1
+
+type Version = u8 where 1 <= it <= 2
 
 fn with_checksum(contents: [u8]) -> List<u8> {
   concat([contents, crc.crc32(0, contents).le_bytes()])
@@ -9,6 +12,7 @@ fn with_checksum(contents: [u8]) -> List<u8> {
 
 // Returns a file that follows the description in saved.stet, whatever it's given.
 fn file(
+  version: Version,
   width: u32,
   height: u32,
   low: i32,
@@ -17,12 +21,20 @@ fn file(
   bits: u64,
   squares: [u8],
 ) -> List<u8> {
-  var out = concat(["K2RG", [1], width.le_bytes(), height.le_bytes()])
+  var out = concat(["K2RG", [version], width.le_bytes(), height.le_bytes()])
   out.put_le32(u32.wrap(low))
   out.put_le32(u32.wrap(high))
   out.push(gaps)
   out.put_le64(bits)
   with_checksum(concat([out, squares]))
+}
+
+fn saved_as(version: Version, plain: Plain) -> List<u8> {
+  if version == 2 { return plain.packed().to_bytes() }
+
+  (root, squares) = version1.build(plain.width, plain.height, (x, y) => plain.at(x, y))
+  (low, high, gaps) = (root.bounds.low, root.bounds.high, u8(root.bounds.has_gaps))
+  file(1, u32(plain.width), u32(plain.height), low, high, gaps, u64(root.end), squares)
 }
 
 // Packs runs of fields, each a width and some values, one bit at a time.
@@ -36,9 +48,42 @@ fn packed_fields(runs: [(Int, List<Int>)]) -> List<u8> {
   bytes
 }
 
-// If this fails, grids that people have saved will no longer load.
+// If this test or the next fails, grids that people have saved will no longer load.
 test "the format, worked by hand" {
-  grid = Grid.new(5, 2, [11, 17, 12, 12, 20, 10, 13, 12, 12, none])
+  grid = Grid.new(9, 2, [11, 17, 12, 12, 12, 12, 12, 12, 20, 10, 13, 12, 12, 12, 12, 12, 12, none])
+
+  squares = packed_fields([
+    // The root goes from 10 to 20. Its first quarter has two tiles, and the rest are copies. These
+    // are its header, its gaps, its quarters, its parts and their offsets.
+    (8, [0b00_00_1111]),
+    (16, [0x2222, 0]),
+    (4, [0, 0].repeat(4)),
+    (4, [0, 3, 10, 0, 0, 3, 0, 3].repeat(4)),
+    (8, [6]),
+    (6, [0, 28].list() + [45].repeat(15)),
+    (2, [0]),
+
+    // The first tile goes from 10 to 17, and its second quarter is all 12. The first part's
+    // diagonals are 11, 13 and 17, 10. These are its header, quarters, parts, order and cells.
+    (8, [0b00_00_1101]),
+    (3, [0, 0, 2, 5, 0, 0, 0, 0]),
+    (3, [0, 0, 2, 5, 0, 0, 0, 0].repeat(3)),
+    (4, [0b0110, 0, 0b0110, 0b0110].repeat(3)),
+    (3, [1, 4, 0, 0, 1, 4, 1, 4].repeat(3)),
+
+    // The second tile has one value, so it needs only its header, its gaps and its order.
+    (8, [0b00_00_1111]),
+    (16, [0, 0, 0xffff, 0]),
+    (4, [0].repeat(16)),
+  ])
+
+  bytes = file(2, 9, 2, 10, 20, 1, 8 * (39 + 28 + 17), squares)
+  expect grid.to_bytes() == bytes
+  expect Grid.from_bytes(bytes).cells() == grid.cells()
+}
+
+test "version 1 of the format, worked by hand" {
+  plain = Plain { width: 5, height: 2, cells: [11, 17, 12, 12, 20, 10, 13, 12, 12, none] }
 
   squares = packed_fields([
     // The first four cells: the low is in cell 2 and the high in 1, and then come cells 3 and 0.
@@ -58,9 +103,21 @@ test "the format, worked by hand" {
     (7, [34, 46, 46]),
   ])
 
-  bytes = file(5, 2, 10, 20, 1, 107, squares)
-  expect grid.to_bytes() == bytes
-  expect Grid.from_bytes(bytes).cells() == grid.cells()
+  bytes = file(1, 5, 2, 10, 20, 1, 107, squares)
+  expect saved_as(1, plain) == bytes
+  expect Grid.from_bytes(bytes).cells() == plain.cells
+}
+
+test "a file in either version loads as the grid that its cells build" (
+  recipe: Recipe,
+  sample: Large,
+  version: Version,
+) {
+  for plain in [recipe.plain(), sample.plain()] {
+    bytes = saved_as(version, plain)
+    expect Grid.from_bytes(bytes).to_bytes() == plain.packed().to_bytes()
+    expect Grid.from_trusted_bytes(bytes).to_bytes() == plain.packed().to_bytes()
+  }
 }
 
 test "a saved grid loads as it was" (recipe: Recipe) {
@@ -73,7 +130,12 @@ test "a saved grid loads as it was" (recipe: Recipe) {
 }
 
 fn sample_file() -> List<u8> {
-  Grid.build(11, 9, (x, y) => if x + y == 6 { none } else { i32(x * y / 4 - 3) }).to_bytes()
+  cells = List.filled_by(11 * 9, i => {
+    (x, y) = (i % 11, i / 11)
+    if x + y == 6 { none } else { some(i32(x * y / 4 - 3)) }
+  })
+
+  saved_as(each(u8(1), 2), Plain { width: 11, height: 9, cells })
 }
 
 test "a file that's cut short, extended or has any bit flipped is refused" {
@@ -92,20 +154,22 @@ test "a file that's cut short, extended or has any bit flipped is refused" {
 test "a refusal says what's wrong" {
   expect Grid.from_bytes("") fails :not_a_grid
   expect Grid.from_bytes("GRIB and more") fails :not_a_grid
-  expect Grid.from_bytes(concat(["K2RG", [2]])) fails :unknown_version(2)
-  expect Grid.from_bytes(file(1, 1, 5, 5, 0, u64.max_value(), [])) fails :truncated
+  expect Grid.from_bytes(concat(["K2RG", [3]])) fails :unknown_version(3)
+  expect Grid.from_bytes(concat(["K2RG", [0]])) fails :unknown_version(0)
+  expect Grid.from_bytes(file(2, 1, 1, 5, 5, 0, u64.max_value(), [])) fails :truncated
 }
 
 test "a header that describes no grid is refused, even with the right checksum" {
+  version = each(u8(1), 2)
   bytes = each(
-    file(0x8000_0001, 1, 5, 5, 0, 0, []),  // It's too wide.
-    file(1, 1, 5, 6, 0, 0, []),            // One cell has two values.
-    file(4, 4, 5, 6, 0, 0, []),            // It needs quarters, and has none.
-    file(4, 4, 6, 5, 0, 0, []),            // Its cells are neither present nor missing.
-    file(0, 4, 5, 5, 0, 0, []),            // It has a value, but no cells.
-    file(4, 4, 5, 5, 2, 0, []),
-    file(4, 4, 5, 5, 0, 8, [0]),
-    file(4, 4, 5, 5, 0, 0, [0]),
+    file(version, 0x8000_0001, 1, 5, 5, 0, 0, []),  // It's too wide.
+    file(version, 1, 1, 5, 6, 0, 0, []),            // One cell has two values.
+    file(version, 4, 4, 5, 6, 0, 0, []),            // It needs quarters, and has none.
+    file(version, 4, 4, 6, 5, 0, 0, []),            // Its cells are neither present nor missing.
+    file(version, 0, 4, 5, 5, 0, 0, []),            // It has a value, but no cells.
+    file(version, 4, 4, 5, 5, 2, 0, []),
+    file(version, 4, 4, 5, 5, 0, 8, [0]),
+    file(version, 4, 4, 5, 5, 0, 0, [0]),
   )
 
   expect Grid.from_bytes(bytes) fails :inconsistent
@@ -116,6 +180,7 @@ fn expect_refused_or_truthful(forged: [u8]) {
   grid = Grid.from_bytes(forged) catch _ { return }
   window = Area { x: 0, y: 0, width: min(grid.width(), 32), height: min(grid.height(), 32) }
   cells = grid.cells(window)
+  for i, cell in cells { expect grid.get(i % window.width, i / window.width) == cell }
   values = cells.filter_map(cell => cell)
   expect grid.extremes(window)?.low == values.min() and grid.extremes(window)?.high == values.max()
   expect grid.count(Range.at_least(i32.min_value()), window) == values.size
@@ -133,8 +198,8 @@ test "a flipped bit under a mended checksum can't make a grid that lies" {
   }
 }
 
-test "nor can random bytes under a mended checksum" (recipe: Recipe, seed: u16) {
-  bytes = recipe.plain().packed().to_bytes()
+test "nor can random bytes under a mended checksum" (recipe: Recipe, version: Version, seed: u16) {
+  bytes = saved_as(version, recipe.plain())
   var rng = random.new(seed)
   for _ in 0..10 {
     var contents = copy bytes[..bytes.size - 4]
@@ -145,8 +210,9 @@ test "nor can random bytes under a mended checksum" (recipe: Recipe, seed: u16) 
 
 test "the largest grid is queried without being expanded" {
   side = gridtree.max_side
-  grid = Grid.from_bytes(file(u32(side), u32(side), 5, 5, 0, 0, []))
-  other = Grid.from_bytes(file(u32(side), u32(side), 9, 9, 0, 0, []))
+  version = each(u8(1), 2)
+  grid = Grid.from_bytes(file(version, u32(side), u32(side), 5, 5, 0, 0, []))
+  other = Grid.from_bytes(file(version, u32(side), u32(side), 9, 9, 0, 0, []))
   expect grid.get(side - 1, side - 1) == 5
   expect grid.count(Range.above(4)) == 1 << 62
   expect grid.cells(Area { x: side - 2, y: side - 1, width: 2, height: 1 }) == [5, 5]

@@ -3,10 +3,8 @@ import hint
 import ./bounds { Bounds }
 import ./lanes { Lane, Words }
 
-const row_size = 64
-
 // A load may reach this far past the record that it's for.
-pub const padding = row_size + 8
+pub const padding = 64
 
 // One load is sure to have this many bits, wherever in a byte they start.
 pub const max_field = 57
@@ -136,7 +134,7 @@ pub inline fn differences(bytes: [u8], start: Size, width: Width, pairs: Pairs) 
   }
 
   plan = if pairs is :of_parts(_) { part_unpackings[width] } else { quarter_unpackings[width] }
-  source = bytes[start..start + row_size]
+  source = bytes[start..start + padding]
   words = lanes.words(lane => source.load_le32(4 * lane))
   next = lanes.words(lane => words[(lane + 1) & 15] <<% 1)
   stored = lanes.words(lane => {
@@ -228,6 +226,26 @@ fn Differences.put_wide_groups(
       lane = (4 * group + index / 2) * step
       if index % 2 == 0 { @rise[lane] } else { @fall[lane] }
     })
+  }
+
+  at
+}
+
+// Reads four bits for each part of some quarters. They're the low bits of each lane.
+pub inline fn nibbles(bytes: [u8], start: Size, set: QuarterSet) -> Words {
+  source = bytes[start..start + padding]
+  groups = lanes.words(lane => u32(source.load_le16(2 * lane)))
+  lanes.words(lane => groups[Int(spreads[set][lane] >> 2) & 15] >> (4 * (lane % 4)))
+}
+
+// Writes what `nibbles` reads, and returns where they end.
+pub inline fn put_nibbles(edit out: [u8], start: Size, row: Words, set: QuarterSet) -> Size {
+  one = lanes.words(lane => row[lane] <<% (4 * (lane % 4)))
+  two = lanes.words(lane => one[lane] | one[lane ^ 1])
+  var at = start
+  for group in 0..4 {
+    out.store_le16(at, u16.wrap(two[4 * group] | two[4 * group + 2]))
+    at += 2 * ((set >> group) & 1)
   }
 
   at

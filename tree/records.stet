@@ -13,9 +13,10 @@
 //
 // A tile's part has its low in one cell and its high in another, so only two values are left:
 //
-//   order      Four Masks. Think of a part as two diagonals, one from its first cell and one from
-//              its second. These say whether each diagonal begins with its higher cell, whether the
-//              second has the part's low, and whether the first has its high.
+//   order      Four bits for each part of a mixed quarter. Think of it as two diagonals, one from
+//              its first cell and one from its second. The bits say whether each diagonal begins
+//              with its higher cell, whether the second has the low, and whether the first has the
+//              high.
 //   cells      For each part of a mixed quarter, the other diagonal's lower cell minus the low, and
 //              the high minus the other's higher cell. A missing cell is written as the low.
 //
@@ -31,12 +32,12 @@ import ./fields {
   Differences, QuarterSet, Width, add, difference, difference_width, field, subtract,
 }
 import ./geometry { Level, Quarter }
-import ./lanes { CellMask, Cells, Lane, Mask, Squares, Values, choose, has, tile_level }
+import ./lanes { CellMask, Cells, Lane, Mask, Squares, Values, Words, choose, has, tile_level }
 
 // The most that a record can take, with room for the stores that reach past it.
 pub const max_record_size = 1 + 8 + 32 + 128 + 8 + 128 + 8
 
-const order_size = 8
+const order_width = 2
 const offset_count = 17
 
 // A square's bounds, and where its bytes are. The default is for a uniform square.
@@ -107,6 +108,48 @@ pub inline fn Record.open_if(opens: Bool, bytes: [u8], square: Square, level: Le
   }
 }
 
+// Opens a square that isn't uniform, unless its record doesn't fit its bytes. Those have to be
+// among the tree's. The offsets of a larger square's parts may still be wrong.
+pub inline fn Record.open_checked(bytes: [u8], square: Square, level: Level) -> Record? {
+  if square.start == square.end { return none }
+
+  header = Int(bytes[square.start])
+  if max(header / 16 % 4, header / 64) > difference_width(square.bounds) { return none }
+
+  record = Record.open(bytes, square, level)
+  if level == tile_level {
+    size = record.mixed.count_ones() * (order_width + record.cell_width)
+    return if record.rest_at + size == square.end { record } else { none }
+  }
+
+  if record.rest_at >= square.end or bytes[record.rest_at] >= fields.max_field { return none }
+  if record.parts_start() <= square.end { record } else { none }
+}
+
+// Whether the quarters and parts that were read from a record, and all else that it says about
+// them, are what its square's actual parts make them.
+pub inline fn Record.describes(
+  self,
+  level: Level,
+  quarters: Squares,
+  parts: Squares,
+  actual: Squares,
+) -> Bool {
+  joined = actual.quarters()
+  (gaps, empty) = @part_gaps(level)
+  wrong = parts.differences(actual)
+    | quarters.differences(joined)
+    | (gaps ^ actual.gaps)
+    | (empty ^ actual.passing(part => not part.has_values()))
+  (wrong == 0) & (mixed_quarters(joined) == @mixed) & (joined.whole() == @bounds)
+}
+
+// The lanes of each set of quarters.
+const lanes_of_quarters =
+  List.filled_by(16, set => lanes.mask_of(lane => (set >> (lane / 4)) & 1 != 0))
+
+pub inline fn Record.mixed_lanes(self) -> Mask { lanes_of_quarters[@mixed] }
+
 // Only the squares in `opened` take their differences. Any other stands in for its own quarters, so
 // whatever its bounds settled stays settled, and what's stored for it has no effect.
 inline fn narrowed(squares: Squares, by: Differences, opened: Mask) -> Squares {
@@ -150,26 +193,36 @@ pub inline fn Record.parts(self, level: Level, quarters: Squares, opened: Mask) 
   Squares { ..parts, gaps: (gaps & opened) | (quarters.gaps & ~opened) }.emptied(empty & opened)
 }
 
+inline fn Record.cells_at(self) -> Size { @rest_at + order_width * @mixed.count_ones() }
+
 // Opens some of a tile's parts. Each of the others has only its low and high for cells.
 pub inline fn Record.cells(self, parts: Squares, opened: Mask) -> Cells {
-  by = fields.differences(@bytes, @rest_at + order_size, @cell_width, :of_parts(@mixed))
+  by = fields.differences(@bytes, @cells_at(), @cell_width, :of_parts(@mixed))
   others = narrowed(parts, by, opened)
-  order = @bytes.load_le64(@rest_at)
-  (low_1, low_2) = swapped(lanes.lanes_of(order, 2), parts.low, others.low)
-  (high_1, high_2) = swapped(lanes.lanes_of(order, 3), others.high, parts.high)
-  (a, d) = swapped(lanes.lanes_of(order, 0), low_1, high_1)
-  (b, c) = swapped(lanes.lanes_of(order, 1), low_2, high_2)
+  order = fields.nibbles(@bytes, @rest_at, @mixed)
+  (low_1, low_2) = swapped(order, 2, parts.low, others.low)
+  (high_1, high_2) = swapped(order, 3, others.high, parts.high)
+  (a, d) = swapped(order, 0, low_1, high_1)
+  (b, c) = swapped(order, 1, low_2, high_2)
   Cells { values: [a, b, c, d], missing: @gaps }
 }
 
-inline fn swapped(mask: Mask, first: Values, second: Values) -> (Values, Values) {
-  (choose(mask, second, first), choose(mask, first, second))
+// Swaps two values in the lanes whose order has this bit.
+inline fn swapped(order: Words, bit: Int, first: Values, second: Values) -> (Values, Values) {
+  (
+    lanes.values(lane => if order[lane] & (1 << bit) != 0 { second[lane] } else { first[lane] }),
+    lanes.values(lane => if order[lane] & (1 << bit) != 0 { first[lane] } else { second[lane] }),
+  )
+}
+
+inline fn Record.parts_start(self) -> Size {
+  @rest_at + 1 + (offset_count * Int(@bytes[@rest_at]) + 7) / 8
 }
 
 // Returns a part of a square that's larger than a tile, given that part's bounds.
 pub inline fn Record.square(self, lane: Lane, bounds: Bounds) -> Square {
   width = Int(@bytes[@rest_at])
-  first = @rest_at + 1 + (offset_count * width + 7) / 8
+  first = @parts_start()
   Square {
     bounds,
     start: first + Int(field(@bytes, @rest_at + 1, width, lane)),
@@ -199,11 +252,11 @@ pub inline fn Record.cell(self, lane: Lane, cell: Quarter) -> i32? {
   if has(lanes.lanes_of(@gaps, cell), lane) { return none }
 
   part = @part(tile_level, lane)
-  (rise, fall) = @pair(@rest_at + order_size, @cell_width, lane)
-  order = @bytes.load_le64(@rest_at) >> lane
+  (rise, fall) = @pair(@cells_at(), @cell_width, lane)
+  (starts, ends) = @pair(@rest_at, order_width, lane)
   diagonal = (cell ^ (cell >> 1)) & 1
-  is_higher = Int((order >> (16 * diagonal)) & 1) ^ (cell >> 1)
-  is_inner = Int((order >> (32 + 16 * is_higher)) & 1) ^ diagonal ^ is_higher
+  is_higher = Int((starts >> diagonal) & 1) ^ (cell >> 1)
+  is_inner = Int((ends >> is_higher) & 1) ^ diagonal ^ is_higher
   choices = [part.low, add(part.low, rise), part.high, subtract(part.high, fall)]
   choices[2 * is_higher + is_inner]
 }
@@ -271,22 +324,24 @@ pub inline fn put_tile(edit out: [u8], start: Size, cells: Cells) -> (Bounds, Si
   (low_2, high_2, order_2) = sorted(filled[1], filled[2])
   (_, other_low, low_order) = sorted(low_1, low_2)
   (other_high, _, high_order) = sorted(high_1, high_2)
-  for i, order in [order_1, order_2, low_order, high_order] {
-    out.store_le16(order_at + 2 * i, order)
-  }
+  order = lanes.words(lane => {
+    order_1[lane] | (order_2[lane] <<% 1) | (low_order[lane] <<% 2) | (high_order[lane] <<% 3)
+  })
+
+  cells_at = fields.put_nibbles(edit out, order_at, order, header % 16)
 
   others = differences_from(parts, Squares { low: other_low, high: other_high, gaps: 0 }, empty)
   cell_width = stored_width(others, bounds)
   out[start] = u8(header + 64 * (difference_width(bounds) - cell_width))
-  (bounds, others.put(edit out, order_at + order_size, cell_width, :of_parts(header % 16)))
+  (bounds, others.put(edit out, cells_at, cell_width, :of_parts(header % 16)))
 }
 
-// Returns each lane's lower value and its higher, and the lanes in which the first was higher.
-inline fn sorted(first: Values, second: Values) -> (Values, Values, Mask) {
+// Returns each lane's lower value and its higher, and 1 if the first was higher.
+inline fn sorted(first: Values, second: Values) -> (Values, Values, Words) {
   (
     lanes.values(lane => min(first[lane], second[lane])),
     lanes.values(lane => max(first[lane], second[lane])),
-    lanes.mask_of(lane => first[lane] > second[lane]),
+    lanes.words(lane => u32(first[lane] > second[lane])),
   )
 }
 

@@ -1,21 +1,29 @@
 // A tree as bytes for a file. Numbers are little-endian.
 //
 //   4 bytes   "K2RG"
-//   1 byte    the format's version, which is 1
+//   1 byte    the format's version, which is 2
 //   4 and 4   the grid's width and height
 //   4 and 4   the root's low and high, signed. With no values, they're the highest and lowest i32
 //   1 byte    1 if any cell is missing, or else 0
 //   8 bytes   how many bits the squares take
-//   the rest  the squares, as packing.stet lays them out, lowest bit first and padded to a byte
+//   the rest  the squares, as records.stet lays them out
 //   4 bytes   the CRC-32 of all that came before
+//
+// Version 1 had its squares as version1/packing.stet lays them out, padded to a byte. Such a file
+// is converted as it's loaded.
 import crc
-import ./bounds { Bounds, nothing }
-import ./geometry { Area, Place, max_level }
-import ./version1/packing { Reader, Square }
-import ./version1/tree { Tree }
+import ./bounds { Bounds }
+import ./checking
+import ./fields { padding }
+import ./geometry { Area, max_level }
+import ./records { Square }
+import ./tree { Tree }
+import ./version1/converting
+import ./version1/packing
+import ./version1/tree as version1
 
 const magic = "K2RG"
-const version = 1
+const version = 2
 const header_size = 30
 const checksum_size = 4
 
@@ -26,7 +34,7 @@ Damaged is Shown {
   fn text(self) -> Text {
     match self {
       :not_a_grid => "this isn't a saved grid"
-      :unknown_version(found) => "the grid is in version {found} of the format, and not {version}"
+      :unknown_version(found) => "the grid is in version {found} of the format, and not 1 or 2"
       :truncated => "the saved grid is cut short"
       :bad_checksum => "the saved grid doesn't match its checksum"
       :inconsistent => "the saved grid's contents contradict each other"
@@ -34,38 +42,43 @@ Damaged is Shown {
   }
 }
 
-pub fn encode(tree: Tree) -> List<u8> {
+pub fn encode(source: Tree) -> List<u8> {
   var out = copy magic.bytes
-  out.reserve(header_size + tree.bytes.size + checksum_size)
+  out.reserve_exact(header_size + source.root.end + checksum_size)
   out.push(version)
-  out.put_le32(u32(tree.area.width))
-  out.put_le32(u32(tree.area.height))
-  out.put_le32(u32.wrap(tree.root.bounds.low))
-  out.put_le32(u32.wrap(tree.root.bounds.high))
-  out.push(u8(tree.root.bounds.has_gaps))
-  out.put_le64(u64(tree.root.end))
-  out.extend(tree.bytes)
+  out.put_le32(u32(source.area.width))
+  out.put_le32(u32(source.area.height))
+  out.put_le32(u32.wrap(source.root.bounds.low))
+  out.put_le32(u32.wrap(source.root.bounds.high))
+  out.push(u8(source.root.bounds.has_gaps))
+  out.put_le64(u64(8 * source.root.end))
+  out.extend(source.bytes[..source.root.end])
   out.put_le32(crc.crc32(0, out))
   out
 }
 
 pub fn decode(input: [u8]) -> Tree fails Damaged {
-  tree = decode_trusted(input)
-  is_consistent = if tree.area.is_empty() {
-    tree.root == Square { bounds: nothing }
-  } else {
-    is_sound(Reader.new(tree.bytes), tree.area, tree.root, tree.root_place())
-  }
+  file = File.read(input)
+  if file.version == 1 { return file.converted() }
 
-  if not is_consistent { fail :inconsistent }
-  tree
+  loaded = file.tree()
+  if not checking.is_sound(loaded) { fail :inconsistent }
+  loaded
 }
 
-// Checks the header and the checksum, but not the squares.
+// Checks the header and the checksum, but not the squares of a file in today's version.
 pub fn decode_trusted(input: [u8]) -> Tree fails Damaged {
+  file = File.read(input)
+  if file.version == 1 { file.converted() } else { file.tree() }
+}
+
+// A file whose header and checksum are right.
+type File { version: u8, area: Area, bounds: Bounds, bit_count: Size, bytes: [u8] }
+
+fn File.read(input: [u8]) -> File fails Damaged {
   if not input.starts_with(magic) { fail :not_a_grid }
   found_version = input.get(4) else fail :truncated
-  if found_version != version { fail :unknown_version(found_version) }
+  if not (1 <= found_version <= version) { fail :unknown_version(found_version) }
   if input.size < header_size + checksum_size { fail :truncated }
 
   checked = input[..input.size - checksum_size]
@@ -84,38 +97,23 @@ pub fn decode_trusted(input: [u8]) -> Tree fails Damaged {
     has_gaps: input[21] == 1,
   }
 
-  Tree { area, root: Square { bounds, start: 0, end: Int(bit_count) }, bytes: copy bytes }
+  File { version: found_version, area, bounds, bit_count: Int(bit_count), bytes }
 }
 
-// Whether a square can be opened all the way down, and has exactly the bounds of its cells. Queries
-// trust both, and a checksum only shows that the bytes are what someone wrote. Each square that
-// this opens has bits of its own, so the time depends on the input's size and not on the grid's.
-fn is_sound(reader: Reader, grid: Area, square: Square, place: Place) -> Bool {
-  decreases place.level
+fn File.tree(self) -> Tree fails Damaged {
+  if @bit_count % 8 != 0 { fail :inconsistent }
 
-  if square.bounds.is_uniform() {
-    return square.start == square.end and square.bounds == Bounds.of_cell(square.bounds.cell())
-  }
+  var bytes = List<u8>()
+  bytes.reserve_exact(@bytes.size + padding)
+  bytes.extend(@bytes)
+  bytes.grow_by(padding, 0)
+  Tree { area: @area, root: Square { bounds: @bounds, end: @bytes.size }, bytes }
+}
 
-  if place.level == 0 or not square.can_open(place.level) { return false }
-
-  var joined = nothing
-  if place.level == 1 {
-    cells = reader.open_cells(square)
-    for i in 0..4 {
-      inner = place.cell(i)
-      if grid.has(inner.x, inner.y) { joined = joined.join(Bounds.of_cell(cells.get(i))) }
-    }
-  } else {
-    quarters = reader.open(square, place.level)
-    if quarters.any(quarter => quarter.end < quarter.start) { return false }
-    for i in 0..4 {
-      inner = place.quarter(i)
-      if not grid.has(inner.x, inner.y) { continue }
-      if not is_sound(reader, grid, quarters[i], inner) { return false }
-      joined = joined.join(quarters[i].bounds)
-    }
-  }
-
-  joined == square.bounds
+// Converting opens every square, so it checks them even if the file is trusted.
+fn File.converted(self) -> Tree fails Damaged {
+  root = packing.Square { bounds: @bounds, end: @bit_count }
+  source = version1.Tree { area: @area, root, bytes: @bytes }
+  if not version1.is_sound(source) { fail :inconsistent }
+  converting.convert(source)
 }

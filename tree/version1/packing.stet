@@ -1,4 +1,4 @@
-// How squares are laid out as bits.
+// How squares were laid out as bits in version 1 of the format, which is now only read.
 //
 // A uniform square takes no bits, since its bounds say everything. Any other square of four cells
 // has its low in one cell and its high in another, so only two values are left to store:
@@ -20,12 +20,8 @@
 // offset is as wide as the square's size in bits. Both are known before the square is opened.
 import cursor/low_bits
 import ../bounds { Bounds, all_missing }
+import ../fields { Width, add, difference_width, max_field, subtract }
 import ../geometry { Level, Quarter }
-
-// One load is sure to have this many bits, wherever in a byte they start.
-const max_field = 57
-
-type DifferenceWidth = Int where 0 <= it <= 32
 
 // A square's bounds, and the positions of its bits. The default is for a uniform square.
 pub data Square { bounds: Bounds, start: Int = 0, end: Int = 0 }
@@ -33,31 +29,8 @@ pub data Square { bounds: Bounds, start: Int = 0, end: Int = 0 }
 // The cells of a square of level 1. `missing` has a bit for each, and hides its value.
 pub type FourCells { values: [i32; 4], missing: u64 }
 
-pub inline fn FourCells.filled(cell: i32?) -> FourCells {
-  FourCells { values: [cell else 0; 4], missing: if cell is none { 0b1111 } else { 0 } }
-}
-
 pub inline fn FourCells.get(self, quarter: Quarter) -> i32? {
   if (@missing >> quarter) & 1 == 0 { @values[quarter] } else { none }
-}
-
-// Returns high - low, for any two values in that order. It wraps as an i32, but fits in a u32.
-inline fn difference(low: i32, high: i32) -> u32 {
-  claim if low <= high { Int(result) == Int(high) - Int(low) }
-  claim add(low, result) == high and subtract(high, result) == low
-
-  u32.wrap(high -% low)
-}
-
-inline fn add(low: i32, rise: u32) -> i32 { low +% i32.wrap(rise) }
-
-inline fn subtract(high: i32, fall: u32) -> i32 { high -% i32.wrap(fall) }
-
-inline fn difference_width(bounds: Bounds) -> DifferenceWidth {
-  // There's room for the difference between any two of the square's values.
-  claim Int(bounds.high) - Int(bounds.low) < 1 << result
-
-  if bounds.has_values() { u64(difference(bounds.low, bounds.high)).bit_width() } else { 0 }
 }
 
 // Returns the size of a square of four cells, which is 0 if it's uniform.
@@ -68,7 +41,7 @@ inline fn four_cells_size(bounds: Bounds) -> Int {
 inline fn ends_size(bounds: Bounds) -> Int { 4 * Int(bounds.low < bounds.high) }
 
 // Returns the two cells of a square of four that aren't these two.
-inline fn other_cells(a: Quarter, b: Quarter) -> (Quarter, Quarter) {
+pub inline fn other_cells(a: Quarter, b: Quarter) -> (Quarter, Quarter) {
   claim if a != b {
     (1 << a) | (1 << b) | (1 << result.0) | (1 << result.1) == 0b1111
   }
@@ -100,85 +73,6 @@ pub inline fn Square.can_open(self, level: Level) -> Bool {
   }
 }
 
-pub type Writer { bits: low_bits.Writer }
-
-pub fn Writer.new() -> Writer { Writer { bits: low_bits.Writer.new() } }
-
-pub inline fn Writer.position(self) -> Int { 8 * @bits.out.size + @bits.pending }
-
-pub fn Writer.finish(take self) -> List<u8> {
-  var bytes = @bits.finish()
-  bytes.shrink_to_fit()
-  bytes
-}
-
-// Writes a square of level 1 that isn't uniform. A cell outside the grid is written as the low.
-pub inline fn Writer.put_cells(edit self, bounds: Bounds, cells: [Bounds; 4]) {
-  if bounds.has_gaps {
-    for cell in cells { @bits.put(Int(cell.has_gaps), 1) }
-  }
-
-  if bounds.low == bounds.high { return }
-
-  var lowest: Quarter = 0, highest: Quarter = 0
-  for i in 1..4 {
-    lowest = if cells[i].low == bounds.low { i } else { lowest }
-    highest = if cells[i].high == bounds.high { i } else { highest }
-  }
-
-  @bits.put(lowest + 4 * highest, 4)
-  (third, fourth) = other_cells(lowest, highest)
-  @put_rise(bounds, cells[third])
-  @put_rise(bounds, cells[fourth])
-}
-
-inline fn Writer.put_rise(edit self, bounds: Bounds, cell: Bounds) {
-  rise = if cell.has_values() { difference(bounds.low, cell.low) } else { 0 }
-  @bits.put(rise, difference_width(bounds))
-}
-
-// Writes the record of a higher square that isn't uniform, just after its quarters.
-pub fn Writer.put_record(edit self, bounds: Bounds, level: Level, quarters: [Square; 4]) {
-  if bounds.has_gaps {
-    for quarter in quarters { @bits.put(Int(quarter.bounds.has_gaps), 1) }
-    for quarter in quarters { @bits.put(Int(not quarter.bounds.has_values()), 1) }
-  }
-
-  width = difference_width(bounds)
-  for quarter in quarters {
-    inner = if quarter.bounds.has_values() { quarter.bounds } else { bounds }
-    @bits.put(difference(bounds.low, inner.low), width)
-    @bits.put(difference(inner.high, bounds.high), width)
-  }
-
-  if level > 2 {
-    start = quarters[0].start
-    offset_bits = width_of_offsets_after(@position() - start)
-    for quarter in quarters[..3] { @put_offset(quarter.end - start, offset_bits) }
-  }
-}
-
-// The offsets count toward the size that sets their width, so this looks for a width that agrees
-// with the size that it leads to.
-fn width_of_offsets_after(size: Size) -> Int {
-  claim result == (size + 3 * result).bit_width()
-
-  var width = size.bit_width()
-  while (size + 3 * width).bit_width() > width {
-    decreases 58 - width
-
-    width += 1
-  }
-
-  width
-}
-
-// The library writes at most 32 bits at a time, and a square of over 512 MB has wider offsets.
-inline fn Writer.put_offset(edit self, offset: Int, width: Int) {
-  @bits.put(offset, min(width, 32))
-  if width > 32 { @bits.put(offset >> 32, width - 32) }
-}
-
 pub type Reader { bytes: [u8] }
 
 pub inline fn Reader.new(bytes: [u8]) -> Reader { Reader { bytes } }
@@ -208,17 +102,6 @@ pub inline fn Reader.open(self, square: Square, level: Level) -> [Square; 4] {
   ]
 }
 
-// Returns one of the quarters that `open` would, and reads less where it can.
-pub inline fn Reader.open_one(self, square: Square, level: Level, quarter: Quarter) -> Square {
-  if level == 2 { return @open(square, level)[quarter] }
-
-  Square {
-    bounds: @quarter_bounds(@record(square, level), quarter),
-    start: if quarter == 0 { square.start } else { @quarter_end(square, level, quarter - 1) },
-    end: @quarter_end(square, level, quarter),
-  }
-}
-
 // Returns the cells of a square of level 1 that isn't uniform.
 pub inline fn Reader.open_cells(self, square: Square) -> FourCells {
   bounds = square.bounds
@@ -237,23 +120,8 @@ pub inline fn Reader.open_cells(self, square: Square) -> FourCells {
   FourCells { values, missing: if bounds.has_gaps { @field(square.start, 4) } else { 0 } }
 }
 
-// Whether two squares at the same place have the same bounds and bits, and so the same cells. It
-// decodes nothing, and is many times quicker than opening them.
-pub inline fn Reader.is_same(self, own: Square, other_reader: Reader, other: Square) -> Bool {
-  size = own.end - own.start
-  if size != other.end - other.start or own.bounds != other.bounds { return false }
-  for done in 0..size by max_field {
-    width = min(size - done, max_field)
-    if @field(own.start + done, width) != other_reader.field(other.start + done, width) {
-      return false
-    }
-  }
-
-  true
-}
-
 // What it takes to read any quarter's bounds. `first` is the position of the first difference.
-data Record { parent: Bounds, flags: u64, first: Int, width: DifferenceWidth }
+data Record { parent: Bounds, flags: u64, first: Int, width: Width }
 
 inline fn Reader.record(self, square: Square, level: Level) -> Record {
   parent = square.bounds
@@ -275,7 +143,7 @@ inline fn Reader.quarter_bounds(self, record: Record, quarter: Quarter) -> Bound
 }
 
 // One load has both, unless they're unusually wide.
-inline fn Reader.two_differences(self, position: Int, width: DifferenceWidth) -> (u32, u32) {
+inline fn Reader.two_differences(self, position: Int, width: Width) -> (u32, u32) {
   word = low_bits.peek_at(@bytes, position)
   rest = if 2 * width <= max_field {
     word >> width

@@ -1,10 +1,6 @@
 test "an offset of any width reads back" {
   for width in 1..=57 {
-    offset = (1 << (width - 1)) | 1
-    var writer = Writer.new()
-    writer.put_offset(0, 7)
-    writer.put_offset(offset, width)
-    bytes = writer.finish()
-    expect Int(Reader.new(bytes).field(7, width)) == offset
+    offset = (u64(1) << (width - 1)) | 1
+    expect Reader.new((offset << 7).le_bytes()).field(7, width) == offset
   }
 }

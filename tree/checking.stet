@@ -1,0 +1,98 @@
+// Checks a tree that came from outside. Queries trust that each square can be opened all the way
+// down and has exactly the bounds of its cells, and a checksum only shows that the bytes are what
+// someone wrote. Each square that this opens has bytes of its own, so the time depends on the
+// input's size and not on the grid's.
+import cpu/simd512
+import ./bounds { Bounds, nothing }
+import ./geometry { Area, Place, block_level }
+import ./lanes { CellMask, has, part_of, tile_level }
+import ./records { Record, Square }
+import ./sharing
+import ./tree { Tree }
+
+type Checker { bytes: [u8], grid: Area }
+
+pub fn is_sound(source: Tree) -> Bool {
+  if source.area.is_empty() { return source.root == Square { bounds: nothing } }
+
+  checker = Checker { bytes: source.bytes, grid: source.area }
+  var blocks = List<(Square, Place)>()
+  checker.is_sound_above_blocks(source.root, tree.root_place(source.area), edit blocks)
+    and sharing
+      .map(blocks, source.root.end, ((square, place)) => checker.is_sound(square, place))
+      .all(is_sound => is_sound)
+}
+
+// Lists the blocks, and checks the rest.
+simd fn Checker.is_sound_above_blocks(
+  self,
+  square: Square,
+  place: Place,
+  edit blocks: List<(Square, Place)>,
+) -> Bool {
+  decreases place.level
+
+  simd512.enable()
+  if square.bounds.is_uniform() { return is_sound_uniform(square) }
+  if place.level <= block_level {
+    blocks.push((square, place))
+    return true
+  }
+
+  @has_sound_parts(square, place, (part, inner) => @is_sound_above_blocks(part, inner, edit blocks))
+}
+
+simd fn Checker.is_sound(self, square: Square, place: Place) -> Bool {
+  decreases place.level
+
+  simd512.enable()
+  if square.bounds.is_uniform() { return is_sound_uniform(square) }
+  if place.level == tile_level {
+    return @is_sound_tile(square, lanes.cells_inside(place, @grid))
+  }
+
+  has_inner_tiles =
+    place.level == tile_level + 2 and place.area().fits_in(@grid.width, @grid.height)
+  @has_sound_parts(square, place, (part, inner) => {
+    if not has_inner_tiles or part.bounds.has_gaps { return @is_sound(part, inner) }
+    if part.bounds.is_uniform() { return is_sound_uniform(part) }
+
+    // Most tiles come here, where the code has nothing in it for gaps or edges.
+    @is_sound_tile(part.without_gaps(), lanes.every_cell)
+  })
+}
+
+inline fn is_sound_uniform(square: Square) -> Bool {
+  square.start == square.end and square.bounds == Bounds.of_cell(square.bounds.cell())
+}
+
+// Checks the record of a square that's larger than a tile, and has each part in the grid checked.
+inline fn Checker.has_sound_parts(
+  self,
+  square: Square,
+  place: Place,
+  is_sound_part: fn(Square, Place) -> Bool,
+) -> Bool {
+  record = Record.open_checked(@bytes, square, place.level) else return false
+  quarters = record.quarters(place.level)
+  parts = record.parts(place.level, quarters, record.mixed_lanes())
+  in_grid = lanes.parts_meeting(place, @grid)
+  if not record.describes(place.level, quarters, parts, parts.padded(in_grid)) { return false }
+
+  for lane in 0..16 {
+    part = record.square(lane, parts.at(lane))
+    if part.start > part.end or part.end > square.end { return false }
+    if has(in_grid, lane) and not is_sound_part(part, part_of(place, lane)) { return false }
+  }
+
+  true
+}
+
+inline fn Checker.is_sound_tile(self, square: Square, in_grid: CellMask) -> Bool {
+  record = Record.open_checked(@bytes, square, tile_level) else return false
+  quarters = record.quarters(tile_level)
+  parts = record.parts(tile_level, quarters, record.mixed_lanes())
+  cells = record.cells(parts, record.mixed_lanes())
+  actual = if in_grid == lanes.every_cell { cells.parts() } else { cells.padded(in_grid).parts() }
+  record.describes(tile_level, quarters, parts, actual)
+}
