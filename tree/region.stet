@@ -25,8 +25,9 @@ fn Piece.size(self) -> Int {
   }
 }
 
-// Threads can only fill a list that's been cleared first, which undoes the gain on a smaller one.
-const min_shared_areas = 500_000
+// Threads can only fill a list that has been cleared first, which undoes the gain on one that fits
+// in a single core's cache.
+const min_shared_areas = 100_000
 
 // The pieces have to be in the tree's order.
 internal fn Region.of(pieces: [Piece]) -> Region {
