@@ -26,32 +26,37 @@ pub inline fn values_differ(before: i32, after: i32, tolerance: u32) -> Bool {
   difference(min(before, after), max(before, after)) > tolerance
 }
 
-inline fn exceeds(value: i32, other: i32, tolerance: u32) -> Bool {
-  claim result == (Int(value) - other > tolerance)
+// Returns how far one value is above another, or 0 if it isn't.
+inline fn excess(value: i32, other: i32) -> u32 {
+  claim Int(result) == max(Int(value) - other, 0)
 
-  (value > other) & (difference(other, value) > tolerance)
+  difference(other, max(value, other))
 }
 
-// Whether both squares have values, and every pair of them is more than the tolerance apart.
+// For two squares that have values, whether every pair of those is more than the tolerance apart.
 pub inline fn are_apart(before: Bounds, after: Bounds, tolerance: u32) -> Bool {
-  before.has_values()
-    & after.has_values()
-    & exceeds(max(before.low, after.low), min(before.high, after.high), tolerance)
+  excess(max(before.low, after.low), min(before.high, after.high)) > tolerance
 }
 
-// Whether the bounds leave it open if the squares' values are within the tolerance of each other.
+// For two squares that have values, whether some of them could be apart and some not.
 inline fn values_are_unsettled(before: Bounds, after: Bounds, tolerance: u32) -> Bool {
-  before.has_values()
-    & after.has_values()
-    & (exceeds(before.high, after.low, tolerance) | exceeds(after.high, before.low, tolerance))
-    & (not are_apart(before, after, tolerance))
+  farthest = max(excess(before.high, after.low), excess(after.high, before.low))
+  (farthest > tolerance) & (not are_apart(before, after, tolerance))
 }
 
 // Whether a square has to be opened to compare it with the same square of the other run.
 pub inline fn must_open(own: Bounds, other: Bounds, tolerance: u32) -> Bool {
   claim if own.is_uniform() { not result }
 
-  (not own.is_uniform()) & (own.has_gaps | values_are_unsettled(own, other, tolerance))
+  (not own.is_uniform())
+    & (own.has_gaps | (other.has_values() & values_are_unsettled(own, other, tolerance)))
+}
+
+// Does what `must_open` does, for two squares in which no cell is missing.
+pub inline fn must_open_without_gaps(own: Bounds, other: Bounds, tolerance: u32) -> Bool {
+  claim if not own.has_gaps and other.has_values() { result == must_open(own, other, tolerance) }
+
+  (own.low < own.high) & values_are_unsettled(own, other, tolerance)
 }
 
 // Returns how all the cells changed, for two squares of which neither has to be opened.

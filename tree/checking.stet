@@ -79,9 +79,14 @@ inline fn Checker.has_sound_parts(
   in_grid = lanes.parts_meeting(place, @grid)
   if not record.describes(place.level, quarters, parts, parts.padded(in_grid)) { return false }
 
+  offsets = record.offsets()
+  var start = offsets.at(0)
   for lane in 0..16 {
-    part = record.square(lane, parts.at(lane))
-    if part.start > part.end or part.end > square.end { return false }
+    end = offsets.at(lane + 1)
+    if start > end or end > square.end { return false }
+
+    part = Square { bounds: parts.at(lane), start, end }
+    start = end
     if has(in_grid, lane) and not is_sound_part(part, part_of(place, lane)) { return false }
   }
 

@@ -1,11 +1,15 @@
 // Compares two runs by walking both trees together. As in a search, a walk down to the blocks lists
 // those that are unsettled, and then each of them is compared by itself.
+import masks
+import masks
 import cpu/simd512
-import ./change { Change, are_apart, must_open, settled_change, values_differ }
+import ./change {
+  Change, are_apart, must_open, must_open_without_gaps, settled_change, values_differ,
+}
 import ./geometry { Area, Place, block_level }
 import ./lanes { CellMask, Lane, Mask, Squares, each_lane, has, part_of, tile_level }
-import ./marks { Marks, TileMarks }
-import ./records { Record, Square }
+import ./marks { Corner, Marks, TileMarks }
+import ./records { Offsets, Record, Square }
 import ./region { Piece, Region }
 import ./sharing
 import ./tree { Tree }
@@ -120,6 +124,16 @@ inline fn Walk.has_same_bytes(self, pair: Pair) -> Bool {
     and @before[before.start..before.end] == @after[after.start..after.end]
 }
 
+// Does the same for two tiles, nearly always without a branch that depends on them. A tile's own
+// bytes say where it ends, so the two can't differ only in their sizes.
+inline fn Walk.has_same_tile(self, before_start: Size, after_start: Size, size: Int) -> Bool {
+  before = @before[before_start..before_start + 64]
+  after = @after[after_start..after_start + 64]
+  shared = masks.first_set_bit(masks.bitmask_x64(i => before[i] != after[i]))
+  shared >= min(size, 64)
+    and @after[after_start..].starts_with(@before[before_start..before_start + size])
+}
+
 simd fn Walk.extend_plan(self, edit plan: Plan, pair: Pair, place: Place) {
   decreases place.level
 
@@ -157,16 +171,26 @@ inline fn Verdicts.opened(self) -> Int { @opens_before.count_ones() + @opens_aft
 
 inline fn Walk.judge(self, before: Squares, after: Squares, meeting: Mask) -> Verdicts {
   tolerance = @tolerance
-  opens_before = lanes.mask_of(lane => must_open(before.at(lane), after.at(lane), tolerance))
-  opens_after = lanes.mask_of(lane => must_open(after.at(lane), before.at(lane), tolerance))
-  settled = meeting & ~(opens_before | opens_after)
+  gaps = before.gaps | after.gaps
+  (opens_before, opens_after) = if gaps == 0 {
+    (
+      lanes.mask_of(lane => must_open_without_gaps(before.at(lane), after.at(lane), tolerance)),
+      lanes.mask_of(lane => must_open_without_gaps(after.at(lane), before.at(lane), tolerance)),
+    )
+  } else {
+    (
+      lanes.mask_of(lane => must_open(before.at(lane), after.at(lane), tolerance)),
+      lanes.mask_of(lane => must_open(after.at(lane), before.at(lane), tolerance)),
+    )
+  }
 
   // A square with gaps that's left closed has no values at all.
+  settled = meeting & ~(opens_before | opens_after)
+  apart = lanes.mask_of(lane => are_apart(before.at(lane), after.at(lane), tolerance))
   Verdicts {
     opens_before: opens_before & meeting,
     opens_after: opens_after & meeting,
-    differing: settled
-      & lanes.mask_of(lane => are_apart(before.at(lane), after.at(lane), tolerance)),
+    differing: settled & apart & ~gaps,
     lost: settled & after.gaps & ~before.gaps,
     gained: settled & before.gaps & ~after.gaps,
   }
@@ -217,8 +241,16 @@ inline fn Opened.pair(self, lane: Lane) -> Pair {
   (opens_before, opens_after) = (has(@parts.opens_before, lane), has(@parts.opens_after, lane))
   (before, after) = (@before_parts.at(lane), @after_parts.at(lane))
   Pair {
-    before: if opens_before { @before.square(lane, before) } else { Square { bounds: before } },
-    after: if opens_after { @after.square(lane, after) } else { Square { bounds: after } },
+    before: if opens_before {
+      @before.offsets().square(lane, before)
+    } else {
+      Square { bounds: before }
+    },
+    after: if opens_after {
+      @after.offsets().square(lane, after)
+    } else {
+      Square { bounds: after }
+    },
     opens_before,
     opens_after,
   }
@@ -238,7 +270,7 @@ simd fn Walk.mark(self, pair: Pair, place: Place, edit changes: Changes) {
 
   simd512.enable()
   if place.level == tile_level {
-    @mark_tile(pair, place, @window.cells_of(place), edit changes)
+    @mark_tile(pair, Corner.of(place), @window.cells_of(place), edit changes)
     return
   }
 
@@ -246,9 +278,36 @@ simd fn Walk.mark(self, pair: Pair, place: Place, edit changes: Changes) {
   opened = @open(pair, place.level, meeting)
   changes.opened += opened.count
   twins = @possible_twins(opened, place)
+
+  // Most parts are tiles inside the window that have no gaps. The code for them is inlined, and has
+  // nothing in it for gaps or edges.
   gaps = opened.before_parts.gaps | opened.after_parts.gaps
-  plain_tiles = if place.level == tile_level + 2 { inside & ~gaps } else { 0 }
+  plain_tiles = if place.level == tile_level + 2 {
+    opened.parts.unsettled() & inside & ~gaps
+  } else {
+    0
+  }
+
+  befores = if pair.opens_before { opened.before.offsets() } else { Offsets.closed(@before) }
+  afters = if pair.opens_after { opened.after.offsets() } else { Offsets.closed(@after) }
   each_lane(opened.listed(), lane => {
+    if has(plain_tiles, lane) {
+      tiles = Pair {
+        before: befores.plain_tile(lane, opened.before_parts),
+        after: afters.plain_tile(lane, opened.after_parts),
+        opens_before: has(opened.parts.opens_before, lane),
+        opens_after: has(opened.parts.opens_after, lane),
+      }
+
+      (start, other_start) = (tiles.before.start, tiles.after.start)
+      if has(twins, lane) and @has_same_tile(start, other_start, befores.at(lane + 1) - start) {
+        return
+      }
+
+      @mark_tile(tiles, Corner.of_part(place, lane), lanes.every_cell, edit changes)
+      return
+    }
+
     if not has(opened.parts.unsettled(), lane) {
       square = lanes.largest_at(place, opened.quarters.changed(), lane)
       match opened.change(lane) {
@@ -263,22 +322,17 @@ simd fn Walk.mark(self, pair: Pair, place: Place, edit changes: Changes) {
 
     inner = opened.pair(lane)
     if has(twins, lane) and @has_same_bytes(inner) { return }
-    if has(plain_tiles, lane) {
-      // Most tiles come here, where the code has nothing in it for gaps or edges.
-      plain = Pair {
-        ..inner,
-        before: inner.before.without_gaps(),
-        after: inner.after.without_gaps(),
-      }
-
-      @mark_tile(plain, part_of(place, lane), lanes.every_cell, edit changes)
-    } else {
-      @mark(inner, part_of(place, lane), edit changes)
-    }
+    @mark(inner, part_of(place, lane), edit changes)
   })
 }
 
-inline fn Walk.mark_tile(self, pair: Pair, place: Place, wanted: CellMask, edit changes: Changes) {
+inline fn Walk.mark_tile(
+  self,
+  pair: Pair,
+  corner: Corner,
+  wanted: CellMask,
+  edit changes: Changes,
+) {
   opened = @open(pair, tile_level, lanes.any_of_part(wanted))
   Opened { quarters, parts, .. } = opened
   changes.opened += opened.count + parts.opened()
@@ -293,20 +347,20 @@ inline fn Walk.mark_tile(self, pair: Pair, place: Place, wanted: CellMask, edit 
 
   if differing != 0 {
     found = TileMarks { quarters: quarters.differing, parts: parts.differing, cells: differing }
-    changes.differing.add_tile(place.x, place.y, found)
+    changes.differing.add_tile(corner, found)
   }
 
   if before.missing == after.missing { return }
 
   lost = wanted & after.missing & ~before.missing
-  changes.lost.add_tile(place.x, place.y, TileMarks {
+  changes.lost.add_tile(corner, TileMarks {
     quarters: quarters.lost,
     parts: parts.lost,
     cells: lost,
   })
 
   gained = wanted & before.missing & ~after.missing
-  changes.gained.add_tile(place.x, place.y, TileMarks {
+  changes.gained.add_tile(corner, TileMarks {
     quarters: quarters.gained,
     parts: parts.gained,
     cells: gained,

@@ -1,5 +1,7 @@
 // Differences between values, and packing them as fields of a few bits, lowest bit first.
+import arrays
 import hint
+import cpu/simd512
 import ./bounds { Bounds }
 import ./lanes { Lane, Words }
 
@@ -9,6 +11,9 @@ pub const padding = 64
 // One load is sure to have this many bits, wherever in a byte they start.
 pub const max_field = 57
 
+pub type FieldWidth = Int where 0 <= it <= max_field
+
+// The width of a difference.
 pub type Width = Int where 0 <= it <= 32
 
 // Returns high - low, for any two values in that order. It wraps as an i32, but fits in a u32.
@@ -31,8 +36,8 @@ pub inline fn difference_width(bounds: Bounds) -> Width {
 }
 
 // Returns one of a run of fields that begins at byte `start`.
-pub inline fn field(bytes: [u8], start: Size, width: Int, index: Int) -> u64 {
-  require 0 <= width <= max_field, 0 <= index < 64
+pub inline fn field(bytes: [u8], start: Size, width: FieldWidth, index: Int) -> u64 {
+  require 0 <= index < 64
 
   position = index * width
   (bytes.load_le64(start + position / 8) >> (position % 8)) & ((u64(1) << width) - 1)
@@ -96,80 +101,100 @@ pub inline fn rank(set: QuarterSet, quarter: Int) -> Int {
   u64(set & ((1 << quarter) - 1)).count_ones()
 }
 
-// Which pairs are stored: one for each quarter's four lanes, or one for each lane of some quarters.
-pub type Pairs = of_quarters | of_parts(QuarterSet)
+// Which pairs are stored. A QuarterSet means one for each part of those quarters.
+pub type Pairs = Int where 0 <= it <= of_quarters
 
-// A pair of this width fits in a lane.
-const max_lane_width = 16
+// There's one pair for each quarter, which all its four lanes take.
+pub const of_quarters = 16
 
-// For one width, which word each lane's pair begins in, and how many bits of it come before and
-// after its first.
-data Unpacking { word: Words, before: Words, after: Words, mask: u32, width: u32 }
-
-fn unpackings(lanes_each: Int) -> List<Unpacking> {
-  List.filled_by(max_lane_width + 1, width => {
-    positions = lanes.words(lane => u32(2 * width * (lane / lanes_each)))
-    Unpacking {
-      word: lanes.words(lane => positions[lane] / 32),
-      before: lanes.words(lane => positions[lane] % 32),
-      after: lanes.words(lane => 31 - positions[lane] % 32),
-      mask: (u32(1) << width) - 1,
-      width: u32(width),
-    }
-  })
+// Returns which of the stored pairs a lane takes, or 0 if there's none for it.
+inline fn pair_index(pairs: Pairs, lane: Lane) -> Lane {
+  if pairs == of_quarters { return lane / 4 }
+  if (pairs >> (lane / 4)) & 1 != 0 { 4 * rank(pairs, lane / 4) + lane % 4 } else { 0 }
 }
 
-const part_unpackings = unpackings(1)
-const quarter_unpackings = unpackings(4)
+// Most fields are this narrow. A pair of them is then all inside one of sixteen 32-bit *windows*,
+// of which eight begin at multiples of four bytes, and eight are two bytes after those.
+const max_narrow_width = 8
 
-// For each set of quarters, which of the stored pairs each lane takes.
-const spreads =
-  List.filled_by(16, set => lanes.words(lane => u32(4 * rank(set, lane / 4) + lane % 4)))
+type Window = u32 where it < 16
+type Shift = u32 where it < 32
+
+// For each lane, the window that its pair is in, and how far along it each field is.
+data Unpacking { window: [Window; 16], rise_shift: [Shift; 16], fall_shift: [Shift; 16] }
+
+fn unpacking(pairs: Pairs, width: Int) -> Unpacking {
+  var plan = Unpacking { window: [0; 16], rise_shift: [0; 16], fall_shift: [0; 16] }
+  for lane in 0..16 {
+    position = 2 * width * pair_index(pairs, lane)
+    plan.window[lane] = u32(position / 32 + 8 * (position / 16 % 2))
+    plan.rise_shift[lane] = u32(position % 16)
+    plan.fall_shift[lane] = u32(position % 16 + width)
+  }
+
+  plan
+}
+
+const unpackings: [[Unpacking; 9]; 17] =
+  arrays.filled_by(pairs => arrays.filled_by(width => unpacking(pairs, width)))
+
+const field_masks: [u32; 9] = arrays.filled_by(width => (u32(1) << width) - 1)
+
+inline fn windows_for(plan: Unpacking, bytes: [u8], start: Size) -> Words {
+  source = bytes[start..start + padding]
+  var windows = [u32(0); 16]
+  for i in 0..8 { windows[i] = source.load_le32(4 * i) }
+  for i in 0..8 { windows[8 + i] = source.load_le32(2 + 4 * i) }
+  lanes.words(lane => windows[Int(plan.window[lane])])
+}
 
 // Reads differences. The lanes of a quarter whose parts aren't stored mean nothing.
 pub inline fn differences(bytes: [u8], start: Size, width: Width, pairs: Pairs) -> Differences {
-  if width > max_lane_width {
+  if width > max_narrow_width {
     hint.cold_path()
     return wide_differences(bytes, start, width, pairs)
   }
 
-  plan = if pairs is :of_parts(_) { part_unpackings[width] } else { quarter_unpackings[width] }
-  source = bytes[start..start + padding]
-  words = lanes.words(lane => source.load_le32(4 * lane))
-  next = lanes.words(lane => words[(lane + 1) & 15] <<% 1)
-  stored = lanes.words(lane => {
-    word = Int(plan.word[lane] & 15)
-    (words[word] >> Int(plan.before[lane] & 31)) | (next[word] <<% Int(plan.after[lane] & 31))
-  })
-
-  both = match pairs {
-    :of_quarters => stored
-    :of_parts(set) => lanes.words(lane => stored[Int(spreads[set][lane] & 15)])
-  }
-
+  plan = unpackings[pairs][width]
+  windows = windows_for(plan, bytes, start)
+  mask = field_masks[width]
   Differences {
-    rise: lanes.words(lane => both[lane] & plan.mask),
-    fall: lanes.words(lane => (both[lane] >> Int(plan.width & 31)) & plan.mask),
+    rise: lanes.words(lane => (windows[lane] >> Int(plan.rise_shift[lane])) & mask),
+    fall: lanes.words(lane => (windows[lane] >> Int(plan.fall_shift[lane])) & mask),
   }
 }
 
-fn wide_differences(bytes: [u8], start: Size, width: Width, pairs: Pairs) -> Differences {
+const pair_indexes: [Words; 17] =
+  arrays.filled_by(pairs => lanes.words(lane => u32(pair_index(pairs, lane))))
+
+simd fn wide_differences(bytes: [u8], start: Size, width: Width, pairs: Pairs) -> Differences {
   hint.no_inline()
-  var found = Differences { rise: [0; 16], fall: [0; 16] }
-  for lane in 0..16 {
-    index = match pairs {
-      :of_quarters => lane / 4
-      :of_parts(set) => if (set >> (lane / 4)) & 1 != 0 {
-        Int(spreads[set][lane])
-      } else {
-        continue
-      }
+  simd512.enable()
+  indexes = pair_indexes[pairs]
+  if width > 16 {
+    var found = Differences { rise: [0; 16], fall: [0; 16] }
+    for lane in 0..16 {
+      (found.rise[lane], found.fall[lane]) = pair(bytes, start, width, Int(indexes[lane]))
     }
 
-    (found.rise[lane], found.fall[lane]) = pair(bytes, start, width, index)
+    return found
   }
 
-  found
+  // A pair still fits in a lane, and is in two words at most.
+  source = bytes[start..start + padding]
+  words = lanes.words(lane => source.load_le32(4 * lane))
+  next = lanes.words(lane => words[(lane + 1) & 15] <<% 1)
+  both = lanes.words(lane => {
+    position = indexes[lane] *% u32(2 * width)
+    (word, before) = (Int((position >> 5) & 15), Int(position & 31))
+    (words[word] >> before) | (next[word] <<% (31 - before))
+  })
+
+  mask = (u32(1) << width) - 1
+  Differences {
+    rise: lanes.words(lane => both[lane] & mask),
+    fall: lanes.words(lane => (both[lane] >> width) & mask),
+  }
 }
 
 // Writes differences that fit the width, and returns where they end.
@@ -180,10 +205,8 @@ pub inline fn Differences.put(
   width: Width,
   pairs: Pairs,
 ) -> Size {
-  match pairs {
-    :of_quarters => @put_groups(edit out, start, width, 4, 1)
-    :of_parts(set) => @put_groups(edit out, start, width, 1, set)
-  }
+  if pairs == of_quarters { return @put_groups(edit out, start, width, 4, 1) }
+  @put_groups(edit out, start, width, 1, pairs)
 }
 
 // Takes the pair from every `step`th lane, and writes those groups of four that are in the set.
@@ -195,15 +218,19 @@ inline fn Differences.put_groups(
   step: Int,
   set: QuarterSet,
 ) -> Size {
-  if width > 8 { return @put_wide_groups(edit out, start, width, step, set) }
+  if width > max_narrow_width { return @put_wide_groups(edit out, start, width, step, set) }
 
   // A group fits in one store. One that isn't wanted is overwritten.
   one = lanes.words(lane => @rise[lane] | (@fall[lane] <<% width))
   two = lanes.words(lane => one[lane] | (one[lane ^ step] <<% (2 * width)))
-  var at = start
+  var groups = [u64(0); 4], at = start
   for group in 0..4 / step {
     first = 4 * step * group
-    out.store_le64(at, u64(two[first]) | (u64(two[first + 2 * step]) <<% (4 * width)))
+    groups[group] = u64(two[first]) | (u64(two[first + 2 * step]) <<% (4 * width))
+  }
+
+  for group in 0..4 / step {
+    out.store_le64(at, groups[group])
     at += width * ((set >> group) & 1)
   }
 
@@ -233,18 +260,19 @@ fn Differences.put_wide_groups(
 
 // Reads four bits for each part of some quarters. They're the low bits of each lane.
 pub inline fn nibbles(bytes: [u8], start: Size, set: QuarterSet) -> Words {
-  source = bytes[start..start + padding]
-  groups = lanes.words(lane => u32(source.load_le16(2 * lane)))
-  lanes.words(lane => groups[Int(spreads[set][lane] >> 2) & 15] >> (4 * (lane % 4)))
+  plan = unpackings[set][2]
+  windows = windows_for(plan, bytes, start)
+  lanes.words(lane => windows[lane] >> Int(plan.rise_shift[lane]))
 }
 
 // Writes what `nibbles` reads, and returns where they end.
 pub inline fn put_nibbles(edit out: [u8], start: Size, row: Words, set: QuarterSet) -> Size {
   one = lanes.words(lane => row[lane] <<% (4 * (lane % 4)))
   two = lanes.words(lane => one[lane] | one[lane ^ 1])
-  var at = start
+  var groups = [u16(0); 16], at = start
+  for lane in 0..16 { groups[lane] = u16.wrap(two[lane] | two[lane ^ 2]) }
   for group in 0..4 {
-    out.store_le16(at, u16.wrap(two[4 * group] | two[4 * group + 2]))
+    out.store_le16(at, groups[4 * group])
     at += 2 * ((set >> group) & 1)
   }
 

@@ -35,7 +35,7 @@ test "differences of every width read back, in lanes and one at a time" (
 ) {
   stored_lanes = List<Lane>.filled_by(16, lane => lane).filter(lane => (set >> (lane / 4)) & 1 != 0)
   for width in 0..=32 {
-    expect_read_back(seed, width, :of_quarters, [0, 4, 8, 12])
-    expect_read_back(seed, width, :of_parts(set), stored_lanes)
+    expect_read_back(seed, width, of_quarters, [0, 4, 8, 12])
+    expect_read_back(seed, width, set, stored_lanes)
   }
 }

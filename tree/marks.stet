@@ -1,7 +1,9 @@
 // The squares of one block that belong in an answer. Each takes two bytes here and 32 as an Area,
 // so threads collect these, and the areas are written once, when their number is known.
+import arrays
+import hint
 import ./geometry { Area, Place, block_level }
-import ./lanes { CellMask, Mask, has }
+import ./lanes { CellMask, Lane, Mask, has, tile_side }
 
 const block_side = 1 << block_level
 
@@ -14,16 +16,50 @@ inline fn code_of(x: Int, y: Int, side: Int) -> Code {
 }
 
 // `part` is the block's cells that are in the window, and `size` is how many of them are marked.
-pub type Marks { part: Area, codes: List<Code> = [], pub readonly size: Int = 0 }
+// Only the first `area_count` codes are in use.
+pub type Marks {
+  part: Area,
+  codes: List<Code> = [],
+  pub readonly area_count: Size = 0,
+  pub readonly size: Int = 0,
+}
 
 pub fn Marks.new(part: Area) -> Marks { Marks { part } }
 
-pub fn Marks.area_count(self) -> Size { @codes.size }
+// The most codes that a tile can write.
+const tile_room = 64
+
+inline fn Marks.make_room(edit self) {
+  if @codes.size - @area_count < tile_room { @grow() }
+}
+
+fn Marks.grow(edit self) {
+  hint.no_inline()
+  size = min(max(4 * @codes.size, 512), @part.size() + tile_room)
+  @codes.reserve_exact(size - @codes.size)
+  @codes.grow_to(size, 0)
+}
 
 // Marks a square that meets the window. Squares have to be marked in the tree's order.
 pub inline fn Marks.add(edit self, place: Place) {
-  @codes.push(code_of(place.x, place.y, 1 << place.level))
+  @make_room()
+  @codes[@area_count] = code_of(place.x, place.y, 1 << place.level)
+  @area_count += 1
   if place.area().overlap(@part) is some(area) { @size += area.size() }
+}
+
+// Where a tile is in its block.
+pub type Corner { code: Code }
+
+pub inline fn Corner.of(tile: Place) -> Corner { Corner { code: code_of(tile.x, tile.y, 0) } }
+
+const tile_corners: [Code; 16] = arrays.filled_by(
+  lane => code_of(tile_side * lanes.column_of(lane), tile_side * lanes.row_of(lane), 0)
+)
+
+// Returns the corner of a tile that's a part of this square.
+pub inline fn Corner.of_part(place: Place, lane: Lane) -> Corner {
+  Corner { code: code_of(place.x, place.y, 0) +% tile_corners[lane] }
 }
 
 // What to mark in a tile: some whole quarters, some whole parts, and single cells. A mask also has
@@ -33,7 +69,10 @@ pub data TileMarks { quarters: Mask, parts: Mask, cells: CellMask }
 // A part's *state* is a bit for each of its single cells, or else one of these.
 const whole_part = 16
 const whole_quarter = 17
-const state_count = 18
+
+// A whole quarter is listed by its first part.
+const quarter_states: [u16; 16] =
+  arrays.filled_by(lane => if lane % 4 == 0 { whole_quarter } else { 0 })
 
 // Returns the codes for a part whose first cell is at (x, 0).
 fn codes_for(state: Int, x: Int) -> List<Code> {
@@ -44,44 +83,56 @@ fn codes_for(state: Int, x: Int) -> List<Code> {
     .map(cell => code_of(x + cell % 2, cell / 2, 1))
 }
 
-fn codes_for_pair(pair: Int) -> List<Code> {
-  codes_for(pair % state_count, 0) + codes_for(pair / state_count, 2)
-}
+type PairCount = u8 where it <= 8
 
-// For the states of two parts that are side by side, their codes, padded to eight, and how many
-// there are. The tables go on to a power of two, so that any nine bits can index them.
-const pair_codes = List.filled_by(512 * 8, i => codes_for_pair(i / 8).get(i % 8) else 0)
-const pair_counts = List.filled_by(512, pair => u8(codes_for_pair(pair).size))
+fn codes_for_pair(pair: Int) -> List<Code> { codes_for(pair % 32, 0) + codes_for(pair / 32, 2) }
+
+// For the states of two parts that are side by side, five bits each, their codes, padded to eight,
+// and how many there are.
+const pair_codes: [[Code; 8]; 1024] =
+  arrays.filled_by(pair => arrays.filled_by(i => codes_for_pair(pair).get(i) else 0))
+
+const pair_counts: [PairCount; 1024] = arrays.filled_by(pair => u8(codes_for_pair(pair).size))
+
+const pair_corners: [[Code; 8]; 8] = arrays.filled_by(pair => {
+  [code_of(2 * lanes.column_of(2 * pair), 2 * lanes.row_of(2 * pair), 0); 8]
+})
 
 // It takes no branch that depends on the marks, since those are as rough as the weather.
-pub inline fn Marks.add_tile(edit self, x: Int, y: Int, marks: TileMarks) {
-  states = lanes.words(lane => {
-    var state: u32 = 0
-    for cell in 0..4 {
-      state = if has(lanes.lanes_of(marks.cells, cell), lane) { state | (1 << cell) } else { state }
+pub inline fn Marks.add_tile(edit self, tile: Corner, marks: TileMarks) {
+  var states = [u16(0); 16], pairs = [u16(0); 16]
+  for cell in 0..4 {
+    marked = lanes.lanes_of(marks.cells, cell)
+    for lane in 0..16 {
+      states[lane] += if has(marked, lane) { 1 << cell } else { 0 }
     }
-
-    state = if has(marks.parts, lane) { whole_part } else { state }
-    in_quarter: u32 = if lane % 4 == 0 { whole_quarter } else { 0 }
-    if has(marks.quarters, lane) { in_quarter } else { state }
-  })
-
-  pairs = lanes.words(lane => states[lane] +% states[lane ^ 1] *% state_count)
-  corner = code_of(x, y, 0)
-  start = @codes.size
-  @codes.grow_by(64, 0)
-  edit room = @codes[start..start + 64]
-  var count = 0
-  for lane in 0..16 by 2 {
-    pair = Int(pairs[lane] & 511)
-    offset = corner +% code_of(2 * lanes.column_of(lane), 2 * lanes.row_of(lane), 0)
-    var row = [u16(0); 8]
-    for i in 0..8 { row[i] = pair_codes[8 * pair + i] +% offset }
-    room[count..count + 8].copy_from(row)
-    count += pair_counts[pair]
   }
 
-  @codes.truncate(start + count)
+  for lane in 0..16 {
+    in_part = if has(marks.parts, lane) { whole_part } else { states[lane] }
+    states[lane] = if has(marks.quarters, lane) { quarter_states[lane] } else { in_part }
+  }
+
+  for lane in 0..16 {
+    pairs[lane] = (states[lane] | (states[lane ^ 1] <<% 5)) & 1023
+  }
+
+  @make_room()
+  corner = [tile.code; 8]
+  edit room = @codes[@area_count..@area_count + tile_room]
+  var count = 0
+  for pair in 0..8 {
+    state = Int(pairs[2 * pair])
+    var row = [u16(0); 8]
+    for i in 0..8 {
+      row[i] = corner[i] +% pair_corners[pair][i] +% pair_codes[state][i]
+    }
+
+    room[count..count + 8].copy_from(row)
+    count += pair_counts[state]
+  }
+
+  @area_count += count
   @size += marks.cells.count_ones()
 }
 
@@ -91,7 +142,7 @@ pub inline fn Marks.each_area(self, put: fn(Size, Area)) {
   (block_x, block_y) = (part.x & -block_side, part.y & -block_side)
   (left, top) = (u32(part.x - block_x), u32(part.y - block_y))
   (right, bottom) = (left + u32(part.width), top + u32(part.height))
-  for i, code in @codes {
+  for i, code in @codes[..@area_count] {
     across = u32(code & 0xff)
     side = across & (0 -% across)
     (x, y) = ((across -% side) >> 1, u32(code >> 8))

@@ -75,7 +75,7 @@ simd fn Query.walk<Q: Question>(edit self, edit question: Q, square: Square, pla
   // What's been found since may have settled a part.
   each_lane(open_parts, lane => {
     if question.opens(parts.at(lane), lanes.has(whole, lane)) {
-      @walk(edit question, record.square(lane, parts.at(lane)), part_of(place, lane))
+      @walk(edit question, record.offsets().square(lane, parts.at(lane)), part_of(place, lane))
     }
   })
 }

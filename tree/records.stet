@@ -71,7 +71,7 @@ pub inline fn Record.open(bytes: [u8], square: Square, level: Level) -> Record {
   bounds = square.bounds
   width = u64(difference(bounds.low, bounds.high)).bit_width()
   header = Int(bytes[square.start])
-  mixed = header % 16
+  mixed = header & 15
   part_width = width - header / 16 % 4
   quarters_at = square.start + 1 + if bounds.has_gaps { gaps_size(level) } else { 0 }
   Record {
@@ -123,7 +123,7 @@ pub inline fn Record.open_checked(bytes: [u8], square: Square, level: Level) -> 
   }
 
   if record.rest_at >= square.end or bytes[record.rest_at] >= fields.max_field { return none }
-  if record.parts_start() <= square.end { record } else { none }
+  if record.offsets().first <= square.end { record } else { none }
 }
 
 // Whether the quarters and parts that were read from a record, and all else that it says about
@@ -171,7 +171,7 @@ inline fn Record.part_gaps(self, level: Level) -> (Mask, Mask) {
 }
 
 pub inline fn Record.quarters(self, level: Level) -> Squares {
-  by = fields.differences(@bytes, @quarters_at, @width, :of_quarters)
+  by = fields.differences(@bytes, @quarters_at, @width, fields.of_quarters)
   low = lanes.values(lane => add(@bounds.low, by.rise[lane]))
   high = lanes.values(lane => subtract(@bounds.high, by.fall[lane]))
   if not @bounds.has_gaps { return Squares { low, high, gaps: 0 } }
@@ -182,11 +182,7 @@ pub inline fn Record.quarters(self, level: Level) -> Squares {
 
 // Opens some of the mixed quarters.
 pub inline fn Record.parts(self, level: Level, quarters: Squares, opened: Mask) -> Squares {
-  parts = narrowed(
-    quarters,
-    fields.differences(@bytes, @parts_at, @part_width, :of_parts(@mixed)),
-    opened,
-  )
+  parts = narrowed(quarters, fields.differences(@bytes, @parts_at, @part_width, @mixed), opened)
   if not @bounds.has_gaps { return Squares { ..parts, gaps: 0 } }
 
   (gaps, empty) = @part_gaps(level)
@@ -197,7 +193,7 @@ inline fn Record.cells_at(self) -> Size { @rest_at + order_width * @mixed.count_
 
 // Opens some of a tile's parts. Each of the others has only its low and high for cells.
 pub inline fn Record.cells(self, parts: Squares, opened: Mask) -> Cells {
-  by = fields.differences(@bytes, @cells_at(), @cell_width, :of_parts(@mixed))
+  by = fields.differences(@bytes, @cells_at(), @cell_width, @mixed)
   others = narrowed(parts, by, opened)
   order = fields.nibbles(@bytes, @rest_at, @mixed)
   (low_1, low_2) = swapped(order, 2, parts.low, others.low)
@@ -215,18 +211,39 @@ inline fn swapped(order: Words, bit: Int, first: Values, second: Values) -> (Val
   )
 }
 
-inline fn Record.parts_start(self) -> Size {
-  @rest_at + 1 + (offset_count * Int(@bytes[@rest_at]) + 7) / 8
+// Where the parts of a square that's larger than a tile are.
+pub type Offsets { bytes: [u8], start: Size, width: fields.FieldWidth, first: Size }
+
+pub inline fn Record.offsets(self) -> Offsets {
+  width = Int(@bytes[@rest_at])
+  start = @rest_at + 1
+  Offsets { bytes: @bytes, start, width, first: start + (offset_count * width + 7) / 8 }
 }
 
-// Returns a part of a square that's larger than a tile, given that part's bounds.
-pub inline fn Record.square(self, lane: Lane, bounds: Bounds) -> Square {
-  width = Int(@bytes[@rest_at])
-  first = @parts_start()
+// Stands in for the offsets of a square that isn't opened, whose parts then have no bytes.
+pub inline fn Offsets.closed(bytes: [u8]) -> Offsets {
+  Offsets { bytes, start: 0, width: 0, first: 0 }
+}
+
+// Returns where a part begins, or for 16, where the last one ends.
+pub inline fn Offsets.at(self, index: Int) -> Int {
+  require 0 <= index < offset_count
+
+  @first + Int(field(@bytes, @start, @width, index))
+}
+
+pub inline fn Offsets.square(self, lane: Lane, bounds: Bounds) -> Square {
+  Square { bounds, start: @at(lane), end: @at(lane + 1) }
+}
+
+// Returns a tile that has no gaps. That lets the compiler leave out the code for them, and its end
+// is left out too, since opening it doesn't need that.
+pub inline fn Offsets.plain_tile(self, lane: Lane, parts: Squares) -> Square {
+  start = @at(lane)
   Square {
-    bounds,
-    start: first + Int(field(@bytes, @rest_at + 1, width, lane)),
-    end: first + Int(field(@bytes, @rest_at + 1, width, lane + 1)),
+    bounds: Bounds { low: parts.low[lane], high: parts.high[lane], has_gaps: false },
+    start,
+    end: start,
   }
 }
 
@@ -297,14 +314,11 @@ inline fn put_levels(
   whole = Squares { low: [bounds.low; 16], high: [bounds.high; 16], gaps: 0 }
   width = difference_width(bounds)
   parts_at = differences_from(whole, quarters, lanes.all_of_quarter(empty))
-    .put(edit out, start, width, :of_quarters)
+    .put(edit out, start, width, fields.of_quarters)
   differences = differences_from(quarters, parts, empty)
   part_width = stored_width(differences, bounds)
   mixed = mixed_quarters(quarters)
-  (
-    mixed + 16 * (width - part_width),
-    differences.put(edit out, parts_at, part_width, :of_parts(mixed)),
-  )
+  (mixed + 16 * (width - part_width), differences.put(edit out, parts_at, part_width, mixed))
 }
 
 // Writes a tile, and returns its bounds and where it ends.
@@ -328,12 +342,12 @@ pub inline fn put_tile(edit out: [u8], start: Size, cells: Cells) -> (Bounds, Si
     order_1[lane] | (order_2[lane] <<% 1) | (low_order[lane] <<% 2) | (high_order[lane] <<% 3)
   })
 
-  cells_at = fields.put_nibbles(edit out, order_at, order, header % 16)
+  cells_at = fields.put_nibbles(edit out, order_at, order, header & 15)
 
   others = differences_from(parts, Squares { low: other_low, high: other_high, gaps: 0 }, empty)
   cell_width = stored_width(others, bounds)
   out[start] = u8(header + 64 * (difference_width(bounds) - cell_width))
-  (bounds, others.put(edit out, cells_at, cell_width, :of_parts(header % 16)))
+  (bounds, others.put(edit out, cells_at, cell_width, header & 15))
 }
 
 // Returns each lane's lower value and its higher, and 1 if the first was higher.

@@ -54,7 +54,7 @@ test "a larger square's parts read back" (seed: u16, width: Width, sizes: [u32; 
   record = Record.open(bytes, Square { bounds, end }, 5)
   expect record.parts(5, record.quarters(5), mixed(parts.quarters())) == parts
   for lane in 0..16 {
-    expect record.square(lane, record.part(5, lane))
+    expect record.offsets().square(lane, record.part(5, lane))
       == Square { bounds: parts.at(lane), start: end + offsets[lane], end: end + offsets[lane + 1] }
   }
 }

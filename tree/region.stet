@@ -14,7 +14,7 @@ internal type Piece = area(Area) | block(Marks)
 fn Piece.area_count(self) -> Size {
   match self {
     :area(_) => 1
-    :block(marks) => marks.area_count()
+    :block(marks) => marks.area_count
   }
 }
 

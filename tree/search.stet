@@ -3,7 +3,7 @@
 import cpu/simd512
 import ./geometry { Area, Place, block_level }
 import ./lanes { CellMask, Lane, Mask, Squares, each_lane, has, part_of, tile_level }
-import ./marks { Marks, TileMarks }
+import ./marks { Corner, Marks, TileMarks }
 import ./range { Limits, Range, judge }
 import ./records { Record, Square }
 import ./region { Piece, Region }
@@ -122,7 +122,15 @@ inline fn Search.open(self, square: Square, level: Int, meeting: Mask) -> Opened
   }
 }
 
-inline fn Opened.square(self, lane: Lane) -> Square { @record.square(lane, @parts.at(lane)) }
+inline fn Opened.square(self, lane: Lane) -> Square {
+  @record.offsets().square(lane, @parts.at(lane))
+}
+
+// Returns the unsettled parts that are tiles inside the window and have no gaps, as most are. The
+// code for them is inlined, and has nothing in it for gaps or edges.
+inline fn Opened.plain_tiles(self, place: Place, inside: Mask) -> Mask {
+  if place.level == tile_level + 2 { @unsettled & inside & ~@parts.gaps } else { 0 }
+}
 
 // Returns the unsettled parts, and the first lane of each of the largest squares that all match.
 inline fn Opened.listed(self) -> Mask {
@@ -134,8 +142,7 @@ inline fn Opened.matching_place(self, place: Place, lane: Lane) -> Place {
 }
 
 // Returns what matches in an unsettled tile, and how many squares were opened.
-inline fn Search.tile(self, square: Square, place: Place, is_inside: Bool) -> (TileMarks, Int) {
-  wanted = if is_inside { lanes.every_cell } else { @window.cells_of(place) }
+inline fn Search.tile(self, square: Square, wanted: CellMask) -> (TileMarks, Int) {
   opened = @open(square, tile_level, lanes.any_of_part(wanted))
   limits = @limits
   cells = opened.record.cells(opened.parts, opened.unsettled).passing(value => limits.has(value))
@@ -154,24 +161,25 @@ simd fn Search.mark(self, square: Square, place: Place, edit marks: Marks) -> In
 
   simd512.enable()
   if place.level == tile_level {
-    (found, count) = @tile(square, place, false)
-    marks.add_tile(place.x, place.y, found)
+    (found, count) = @tile(square, @window.cells_of(place))
+    marks.add_tile(Corner.of(place), found)
     return count
   }
 
   (meeting, inside) = @window.parts_of(place)
   opened = @open(square, place.level, meeting)
   var count = opened.count
+  plain_tiles = opened.plain_tiles(place, inside)
+  offsets = opened.record.offsets()
   each_lane(opened.listed(), lane => {
-    part = part_of(place, lane)
-    if not has(opened.unsettled, lane) {
-      marks.add(opened.matching_place(place, lane))
-    } else if part.level == tile_level and has(inside, lane) {
-      (found, in_tile) = @tile(opened.square(lane), part, true)
-      marks.add_tile(part.x, part.y, found)
+    if has(plain_tiles, lane) {
+      (found, in_tile) = @tile(offsets.plain_tile(lane, opened.parts), lanes.every_cell)
+      marks.add_tile(Corner.of_part(place, lane), found)
       count += in_tile
+    } else if has(opened.unsettled, lane) {
+      count += @mark(opened.square(lane), part_of(place, lane), edit marks)
     } else {
-      count += @mark(opened.square(lane), part, edit marks)
+      marks.add(opened.matching_place(place, lane))
     }
   })
 
@@ -184,7 +192,7 @@ simd fn Search.count(self, square: Square, place: Place) -> (Int, Int) {
 
   simd512.enable()
   if place.level == tile_level {
-    (found, count) = @tile(square, place, false)
+    (found, count) = @tile(square, @window.cells_of(place))
     return (found.cells.count_ones(), count)
   }
 
@@ -196,14 +204,15 @@ simd fn Search.count(self, square: Square, place: Place) -> (Int, Int) {
     matches += @window.cut(part_of(place, lane)).size()
   })
 
-  inner_tiles = if place.level == tile_level + 2 { opened.unsettled & inside } else { 0 }
-  each_lane(inner_tiles, lane => {
-    (found, in_tile) = @tile(opened.square(lane), place, true)
+  plain_tiles = opened.plain_tiles(place, inside)
+  offsets = opened.record.offsets()
+  each_lane(plain_tiles, lane => {
+    (found, in_tile) = @tile(offsets.plain_tile(lane, opened.parts), lanes.every_cell)
     matches += found.cells.count_ones()
     count += in_tile
   })
 
-  each_lane(opened.unsettled & ~inner_tiles, lane => {
+  each_lane(opened.unsettled & ~plain_tiles, lane => {
     (in_part, opened_in_part) = @count(opened.square(lane), part_of(place, lane))
     matches += in_part
     count += opened_in_part

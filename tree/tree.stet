@@ -24,7 +24,7 @@ pub simd fn Tree.cell(self, x: Int, y: Int) -> i32? {
     }
 
     record = Record.open(@bytes, square, level)
-    square = record.square(lane, record.part(level, lane))
+    square = record.offsets().square(lane, record.part(level, lane))
     level -= 2
   }
 
