@@ -102,6 +102,19 @@ fn Region.points_by_row(self, top: Int, bottom: Int) -> List<Point> {
 
   var points = List.filled(@size, Point { x: 0, y: 0 })
   for area in @areas {
+    // Most areas are 1 or 2 cells across, at random. Writing their corners doesn't branch on which.
+    if max(area.width, area.height) <= 2 {
+      (right, last) = (area.width - 1, area.y + area.height - 1)
+      (upper, lower) = (next[area.y - top], next[last - top])
+      next[area.y - top] = upper + area.width
+      next[last - top] = lower + area.width
+      points[upper] = Point { x: area.x, y: area.y }
+      points[upper + right] = Point { x: area.x + right, y: area.y }
+      points[lower] = Point { x: area.x, y: last }
+      points[lower + right] = Point { x: area.x + right, y: last }
+      continue
+    }
+
     for y in area.y..area.y + area.height {
       first = next[y - top]
       next[y - top] = first + area.width

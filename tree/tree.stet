@@ -23,6 +23,12 @@ pub simd fn Tree.cell(self, x: Int, y: Int) -> i32? {
       return Record.open(@bytes, square, tile_level).cell(lane, (x & 1) + 2 * (y & 1))
     }
 
+    // Parts are of much the same size, so this one's bytes can be on their way while the record's
+    // are.
+    guess = square.start + (square.end - square.start) / 17 * (lane + 1)
+    @bytes.prefetch(guess)
+    @bytes.prefetch(guess + 64)
+
     record = Record.open(@bytes, square, level)
     square = record.offsets().square(lane, record.part(level, lane))
     level -= 2
