@@ -59,25 +59,27 @@ test "the format, worked by hand" {
     (16, [0x2222, 0]),
     (4, [0, 0].repeat(4)),
     (4, [0, 3, 10, 0, 0, 3, 0, 3].repeat(4)),
-    (8, [6]),
-    (6, [0, 28].list() + [45].repeat(15)),
-    (2, [0]),
+    (8, [5]),
+    (5, [0, 12].list() + [23].repeat(15)),
+    (3, [0]),
 
-    // The first tile goes from 10 to 17, and its second quarter is all 12. The first part's
-    // diagonals are 11, 13 and 17, 10. These are its header, quarters, parts, order and cells.
-    (8, [0b00_00_1101]),
+    // The first tile goes from 10 to 17. Its second quarter is all 12, and the two outside are all
+    // 11. The first part's diagonals are 11, 13 and 17, 10, and the last two parts are copies of
+    //     it.
+    // These are its header, quarters, parts, order and cells.
+    (8, [0b00_00_0001]),
+    (3, [0, 0, 2, 5, 1, 6, 1, 6]),
     (3, [0, 0, 2, 5, 0, 0, 0, 0]),
-    (3, [0, 0, 2, 5, 0, 0, 0, 0].repeat(3)),
-    (4, [0b0110, 0, 0b0110, 0b0110].repeat(3)),
-    (3, [1, 4, 0, 0, 1, 4, 1, 4].repeat(3)),
+    (4, [0b0110, 0, 0b0110, 0b0110]),
+    (3, [1, 4, 0, 0, 1, 4, 1, 4]),
 
     // The second tile has one value, so it needs only its header, its gaps and its order.
-    (8, [0b00_00_1111]),
-    (16, [0, 0, 0xffff, 0]),
-    (4, [0].repeat(16)),
+    (8, [0b00_00_0001]),
+    (16, [0, 0, 0b1111, 0]),
+    (4, [0, 0, 0, 0]),
   ])
 
-  bytes = file(2, 9, 2, 10, 20, 1, 8 * (39 + 28 + 17), squares)
+  bytes = file(2, 9, 2, 10, 20, 1, 8 * (37 + 12 + 11), squares)
   expect grid.to_bytes() == bytes
   expect Grid.from_bytes(bytes).cells() == grid.cells()
 }

@@ -1,7 +1,6 @@
 // Compares two runs by walking both trees together. As in a search, a walk down to the blocks lists
 // those that are unsettled, and then each of them is compared by itself.
 import masks
-import masks
 import cpu/simd512
 import ./change {
   Change, are_apart, must_open, must_open_without_gaps, settled_change, values_differ,

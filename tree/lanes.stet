@@ -224,15 +224,21 @@ pub inline fn Cells.passing(self, test: fn(i32) -> Bool) -> CellMask {
   cell_mask(cell => mask_of(lane => test(@values[cell][lane]))) & ~@missing
 }
 
+// Pads as `Squares.padded` does, except that a quarter that's all outside is filled with the tile's
+// first cell. It's then uniform, and takes no room.
 pub inline fn Cells.padded(self, in_grid: CellMask) -> Cells {
   parts = lanes_of(in_grid, 0)
+  quarters = any_of_quarter(parts)
   var padded = [[i32(0); 16]; 4]
   for cell in 0..4 {
-    padded[cell] = padded_values(choose(lanes_of(in_grid, cell), @values[cell], @values[0]), parts)
+    row = padded_values(choose(lanes_of(in_grid, cell), @values[cell], @values[0]), parts)
+    padded[cell] = choose(quarters, row, [@values[0][0]; 16])
   }
 
-  missing = (@missing & in_grid) | (cell_mask(_ => lanes_of(@missing, 0)) & ~in_grid)
-  Cells { values: padded, missing: cell_mask(cell => padded_mask(lanes_of(missing, cell), parts)) }
+  in_parts = (@missing & in_grid) | (cell_mask(_ => lanes_of(@missing, 0)) & ~in_grid)
+  outside = if @missing & 1 != 0 { ~quarters } else { 0 }
+  missing = cell_mask(cell => (padded_mask(lanes_of(in_parts, cell), parts) & quarters) | outside)
+  Cells { values: padded, missing }
 }
 
 // Gives each missing cell its lane's value from the row.

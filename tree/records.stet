@@ -26,7 +26,8 @@
 //              part begins and the last one ends, counted from the end of these fields.
 //   the rest   Each part's record, and all that follows from it.
 //
-// Numbers are little-endian. What's outside the grid is filled in as `Squares.padded` says.
+// Numbers are little-endian. What's outside the grid is filled in as the `padded` functions in
+// lanes.stet say.
 import ./bounds { Bounds, all_missing }
 import ./fields {
   Differences, QuarterSet, Width, add, difference, difference_width, field, subtract,
