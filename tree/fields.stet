@@ -69,7 +69,7 @@ pub inline fn put_fields(
 
   var at = start, waiting: u64 = 0, waiting_width = 0
   for index in 0..count {
-    waiting |= field_at(index) <<% waiting_width
+    waiting |= field_at(index) << waiting_width
     waiting_width += width
     out.store_le64(at, waiting)
     at += waiting_width / 8
@@ -185,7 +185,7 @@ simd fn wide_differences(bytes: [u8], start: Size, width: Width, pairs: Pairs) -
   words = lanes.words(lane => source.load_le32(4 * lane))
   next = lanes.words(lane => words[(lane + 1) & 15] <<% 1)
   both = lanes.words(lane => {
-    position = indexes[lane] *% u32(2 * width)
+    position = indexes[lane] * u32(2 * width)
     (word, before) = (Int((position >> 5) & 15), Int(position & 31))
     (words[word] >> before) | (next[word] <<% (31 - before))
   })
@@ -221,12 +221,16 @@ inline fn Differences.put_groups(
   if width > max_narrow_width { return @put_wide_groups(edit out, start, width, step, set) }
 
   // A group fits in one store. One that isn't wanted is overwritten.
-  one = lanes.words(lane => @rise[lane] | (@fall[lane] <<% width))
-  two = lanes.words(lane => one[lane] | (one[lane ^ step] <<% (2 * width)))
+  var one = [u16(0); 16]
+  for lane in 0..16 {
+    one[lane] = u16(u32(u8(@rise[lane])) | (u32(u8(@fall[lane])) << width))
+  }
+
+  two = lanes.words(lane => u32(one[lane]) | (u32(one[lane ^ step]) << (2 * width)))
   var groups = [u64(0); 4], at = start
   for group in 0..4 / step {
     first = 4 * step * group
-    groups[group] = u64(two[first]) | (u64(two[first + 2 * step]) <<% (4 * width))
+    groups[group] = u64(two[first]) | (u64(two[first + 2 * step]) << (4 * width))
   }
 
   for group in 0..4 / step {
@@ -258,6 +262,8 @@ fn Differences.put_wide_groups(
   at
 }
 
+pub type Nibble = u32 where it < 16
+
 // Reads four bits for each part of some quarters. They're the low bits of each lane.
 pub inline fn nibbles(bytes: [u8], start: Size, set: QuarterSet) -> Words {
   plan = unpackings[set][2]
@@ -266,11 +272,11 @@ pub inline fn nibbles(bytes: [u8], start: Size, set: QuarterSet) -> Words {
 }
 
 // Writes what `nibbles` reads, and returns where they end.
-pub inline fn put_nibbles(edit out: [u8], start: Size, row: Words, set: QuarterSet) -> Size {
-  one = lanes.words(lane => row[lane] <<% (4 * (lane % 4)))
+pub inline fn put_nibbles(edit out: [u8], start: Size, row: [Nibble; 16], set: QuarterSet) -> Size {
+  one = lanes.words(lane => row[lane] << (4 * (lane % 4)))
   two = lanes.words(lane => one[lane] | one[lane ^ 1])
   var groups = [u16(0); 16], at = start
-  for lane in 0..16 { groups[lane] = u16.wrap(two[lane] | two[lane ^ 2]) }
+  for lane in 0..16 { groups[lane] = u16(two[lane] | two[lane ^ 2]) }
   for group in 0..4 {
     out.store_le16(at, groups[4 * group])
     at += 2 * ((set >> group) & 1)

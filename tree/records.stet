@@ -30,7 +30,7 @@
 // lanes.stet say.
 import ./bounds { Bounds, all_missing }
 import ./fields {
-  Differences, QuarterSet, Width, add, difference, difference_width, field, subtract,
+  Differences, Nibble, QuarterSet, Width, add, difference, difference_width, field, subtract,
 }
 import ./geometry { Level, Quarter }
 import ./lanes { CellMask, Cells, Lane, Mask, Squares, Values, Words, choose, has, tile_level }
@@ -335,13 +335,17 @@ pub inline fn put_tile(edit out: [u8], start: Size, cells: Cells) -> (Bounds, Si
   (header, order_at) = put_levels(edit out, quarters_at, bounds, quarters, parts, empty)
 
   filled = cells.filled_with(parts.low)
-  (low_1, high_1, order_1) = sorted(filled[0], filled[3])
-  (low_2, high_2, order_2) = sorted(filled[1], filled[2])
-  (_, other_low, low_order) = sorted(low_1, low_2)
-  (other_high, _, high_order) = sorted(high_1, high_2)
-  order = lanes.words(lane => {
-    order_1[lane] | (order_2[lane] <<% 1) | (low_order[lane] <<% 2) | (high_order[lane] <<% 3)
-  })
+  (low_1, high_1) = sorted(filled[0], filled[3])
+  (low_2, high_2) = sorted(filled[1], filled[2])
+  (_, other_low) = sorted(low_1, low_2)
+  (other_high, _) = sorted(high_1, high_2)
+  var order: [Nibble; 16] = [0; 16]
+  for lane in 0..16 {
+    order[lane] = u32(filled[0][lane] > filled[3][lane])
+      | (u32(filled[1][lane] > filled[2][lane]) << 1)
+      | (u32(low_1[lane] > low_2[lane]) << 2)
+      | (u32(high_1[lane] > high_2[lane]) << 3)
+  }
 
   cells_at = fields.put_nibbles(edit out, order_at, order, header & 15)
 
@@ -351,12 +355,11 @@ pub inline fn put_tile(edit out: [u8], start: Size, cells: Cells) -> (Bounds, Si
   (bounds, others.put(edit out, cells_at, cell_width, header & 15))
 }
 
-// Returns each lane's lower value and its higher, and 1 if the first was higher.
-inline fn sorted(first: Values, second: Values) -> (Values, Values, Words) {
+// Returns each lane's lower value and its higher.
+inline fn sorted(first: Values, second: Values) -> (Values, Values) {
   (
     lanes.values(lane => min(first[lane], second[lane])),
     lanes.values(lane => max(first[lane], second[lane])),
-    lanes.words(lane => u32(first[lane] > second[lane])),
   )
 }
 

@@ -76,7 +76,7 @@ pub inline fn Tiles.put_row<E>(edit self, y: Size, width: Size, cell_at: fn(Int)
       }
     }
 
-    if gaps != 0 { missing[column] |= gaps <<% start }
+    if gaps != 0 { missing[column] |= gaps << start }
     at += tile_cells
   }
 
