@@ -81,7 +81,8 @@ DifferentSizes is Shown {
   }
 }
 
-// Builds a grid from its cells, which are given a row at a time.
+// Builds a grid from its cells, which are given a row at a time. It can use several threads, which
+// `build` can't.
 pub fn Grid.new(width: Int, height: Int, cells: [i32?]) -> Grid fails BadSize | WrongCellCount {
   check_size(width, height)
   if cells.size != width * height {
@@ -107,12 +108,14 @@ fn check_size(width: Int, height: Int) {
 // Returns bytes to save, which are the packed squares and 34 more.
 pub fn Grid.to_bytes(self) -> List<u8> { saved.encode(@tree) }
 
-// Reads what `to_bytes` returned. It checks every square, but doesn't expand the grid. A few bytes
-// can stand for a huge uniform grid, so look at the size of a stranger's before you list its cells.
+// Reads what `to_bytes` returned, in this version or the first. It checks every square, but doesn't
+// expand the grid. A few bytes can stand for a huge uniform grid, so look at the size of a
+// stranger's before you list its cells.
 pub fn Grid.from_bytes(bytes: [u8]) -> Grid fails Damaged { Grid { tree: saved.decode(bytes) } }
 
 // Loads a grid many times as fast as `from_bytes`, by relying on its checksum. That catches damage,
-// but a forged file could make a query panic or answer wrongly, so use this only on your own.
+// but a forged file could make a query panic or answer wrongly, so use this only on your own. A
+// file in the first version of the format loads no faster, until it's saved again.
 pub fn Grid.from_trusted_bytes(bytes: [u8]) -> Grid fails Damaged {
   Grid { tree: saved.decode_trusted(bytes) }
 }

@@ -59,4 +59,7 @@ fn main() {
   check_field(air, sea, 7)
   check_field(sea, air, 5)
   check_field(rain, weather.with_storm(rain), 2)
+
+  // These two differ in enough places for several threads to write the answer.
+  check_field(sea, weather.other_member(sea, 4), 5)
 }

@@ -1,14 +1,14 @@
 // A Region's areas are part of its answer. These tests work them out from the plain cells, by
 // dividing the grid into quarters until each square's bounds settle the question.
-import gridtree { Area, Range }
-import ./samples { Plain, Recipe, some_tolerance }
+import gridtree { Area, Grid, Range }
+import ./samples { Plain, Recipe, Texture, some_tolerance }
 
 type Outcome = listed | left_out | divided
 
 // Returns the listed squares in the tree's order, each cut to the window. `outcome_of` is given a
 // square that's cut to the grid.
 fn plain_areas(plain: Plain, window: Area, outcome_of: fn(Area) -> Outcome) -> List<Area> {
-  var areas = List<Area>(), waiting: List<Area> = [Area { x: 0, y: 0, width: 1024, height: 1024 }]
+  var areas = List<Area>(), waiting: List<Area> = [Area { x: 0, y: 0, width: 4096, height: 4096 }]
   while waiting.pop() is some(square) {
     part = square.overlap(window) else continue
     match outcome_of(square.overlap(plain.area()) else panic("the window is in the grid")) {
@@ -84,4 +84,15 @@ test "so do both on a grid with more levels" (sample: samples.Large, seed: u16) 
   window = before.window(seed)
   expect_plain_search_areas(before, before.range(seed), window)
   expect_plain_comparison_areas(before, before.rerun(seed), some_tolerance(seed), window)
+}
+
+// Past 2,048 cells, a grid is built in several sheets.
+test "and on a grid that's thousands of cells long" {
+  (width, height) = each((2100, 2), (2, 2100))
+  before = samples.textured(width, height, each(Texture.slope, :few_values), 7)
+  expect before.packed().cells() == before.cells
+  expect Grid.build(width, height, (x, y) => before.at(x, y)).to_bytes()
+    == before.packed().to_bytes()
+  expect_plain_search_areas(before, Range.at_least(0), before.area())
+  expect_plain_comparison_areas(before, before.rerun(1), 1, before.area())
 }

@@ -31,7 +31,7 @@ pub fn Large.plain(self) -> Plain {
 }
 
 // Returns a texture with a few patches painted over it, which are flat, missing or speckled.
-fn textured(width: Int, height: Int, texture: Texture, seed: u16) -> Plain {
+pub fn textured(width: Int, height: Int, texture: Texture, seed: u16) -> Plain {
   var rng = random.new(seed)
   noise_limit = 1 << rng.below(32)
   cells = List.filled_by(width * height, i => {

@@ -1,7 +1,7 @@
 import crc
 import gridtree { Area, Grid, Range }
 import random
-import ./samples { Large, Plain, Recipe }
+import ./samples { Large, Plain, Recipe, Texture }
 import ./version1
 
 type Version = u8 where 1 <= it <= 2
@@ -180,12 +180,20 @@ test "a header that describes no grid is refused, even with the right checksum" 
 // Some changes just make another grid. The danger is one whose bounds hide cells from a search.
 fn expect_refused_or_truthful(forged: [u8]) {
   grid = Grid.from_bytes(forged) catch _ { return }
-  window = Area { x: 0, y: 0, width: min(grid.width(), 32), height: min(grid.height(), 32) }
+  window = Area { x: 0, y: 0, width: min(grid.width(), 40), height: min(grid.height(), 40) }
   cells = grid.cells(window)
   for i, cell in cells { expect grid.get(i % window.width, i / window.width) == cell }
   values = cells.filter_map(cell => cell)
   expect grid.extremes(window)?.low == values.min() and grid.extremes(window)?.high == values.max()
   expect grid.count(Range.at_least(i32.min_value()), window) == values.size
+  if window.width == grid.width() and window.height == grid.height() {
+    // Comparisons, and the areas that are listed, depend on the bounds of every square.
+    honest = Grid.new(window.width, window.height, cells)
+    shifted = Grid.new(window.width, window.height, cells.reversed())
+    expect grid.compare(honest, 0).is_empty()
+    expect grid.compare(shifted, 1).differing.areas == honest.compare(shifted, 1).differing.areas
+  }
+
   if values.get(values.size / 2) is some(middle) {
     expect grid.count(Range.above(middle), window) == values.count(value => value > middle)
   }
@@ -206,6 +214,17 @@ test "nor can random bytes under a mended checksum" (recipe: Recipe, version: Ve
   for _ in 0..10 {
     var contents = copy bytes[..bytes.size - 4]
     for _ in 0..=rng.below(3) { contents[rng.below(contents.size)] = u8(rng.below(256)) }
+    expect_refused_or_truthful(with_checksum(contents))
+  }
+}
+
+// Only a grid with a whole square of 32 by 32 has tiles that are checked by the quickest code.
+test "nor in a larger grid" (texture: Texture, seed: u16) {
+  bytes = samples.textured(40, 33, texture, seed).packed().to_bytes()
+  var rng = random.new(seed)
+  for _ in 0..5 {
+    var contents = copy bytes[..bytes.size - 4]
+    contents[rng.below(contents.size)] ^= u8(1) << rng.below(8)
     expect_refused_or_truthful(with_checksum(contents))
   }
 }

@@ -13,7 +13,7 @@ import ./tree { Tree, root_place }
 
 const sheet_level = 11
 
-// Waking other threads takes about as long as packing this many cells.
+// A smaller sheet is packed in about the time that it takes to wake the other threads.
 const min_shared_cells = 1 << 16
 
 // A strip of a list is read this many columns at a time, which fit in the nearest cache.

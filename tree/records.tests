@@ -58,3 +58,18 @@ test "a larger square's parts read back" (seed: u16, width: Width, sizes: [u32; 
       == Square { bounds: parts.at(lane), start: end + offsets[lane], end: end + offsets[lane + 1] }
   }
 }
+
+test "what's stored for a square that's left closed has no effect" (seed: u16, width: Width) {
+  var bytes = List.filled(max_record_size + fields.padding, u8(0))
+  (bounds, end) = put_tile(edit bytes, 0, Cells { ..some_cells(seed, width), missing: 0 })
+  if bounds.is_uniform() { return }
+
+  record = Record.open(bytes, Square { bounds, end }, tile_level)
+  quarters = record.quarters(tile_level)
+  expect record.parts(tile_level, quarters, 0) == quarters
+  for row in record.cells(quarters, 0).values {
+    for lane, value in row {
+      expect value == quarters.low[lane] or value == quarters.high[lane]
+    }
+  }
+}

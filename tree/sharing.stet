@@ -1,7 +1,7 @@
 // Decides when work is worth sharing with other threads.
 import parallel
 
-// Going through this many of a tree's bytes takes about as long as waking the other threads.
+// With fewer of a tree's bytes than this to go through, other threads gained nothing when timed.
 const min_shared_work = 100_000
 
 // Returns `f(x)` for each item, in order. `work` is about how many bytes they'll go through.

@@ -66,7 +66,7 @@ pub inline fn Tiles.put_row<E>(edit self, y: Size, width: Size, cell_at: fn(Int)
   edit missing = @missing[first..first + whole]
   var at = first * tile_cells + start
   for column in 0..whole {
-    edit tile = values[at..at + 22]
+    edit tile = values[at..=at + slot(tile_side - 1, 0)]
     var gaps: CellMask = 0
     for x in 0..tile_side {
       if cell_at(tile_side * column + x) is some(value) {

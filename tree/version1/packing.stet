@@ -155,8 +155,8 @@ inline fn Reader.two_differences(self, position: Int, width: Width) -> (u32, u32
   (u32(word & mask), u32(rest & mask))
 }
 
+// Returns where one of the first three quarters ends.
 inline fn Reader.quarter_end(self, square: Square, level: Level, quarter: Quarter) -> Int {
-  if quarter == 3 { return record_start(square, level) }
   width = offset_width(square, level)
   square.start + Int(@field(square.end - (3 - quarter) * width, width))
 }
