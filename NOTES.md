@@ -4,6 +4,7 @@
 - **Does a cell that's missing in just one run "differ by more than the tolerance"?** It has no value to subtract, so it isn't listed as differing. But a run that lost its data shouldn't look unchanged, so a comparison lists such cells separately, as lost or gained.
 - **Do a square's bounds settle a search if it has missing cells too?** They can rule it out. They can't rule it in, since they don't say which cells are missing, so it's opened as far as it takes to find those.
 - **How large is a "scaled whole number"?** A cell is any signed 32-bit number. The scale is the caller's to keep, and two runs are taken to have the same one.
+- **Is a square "opened" if its bits are fetched along with its neighbor's?** Not as I read it. A square's four quarters are stored and unpacked together, so when one of them has to be opened, the others' lanes are filled too. Those lanes are switched off, and nothing below them is visited. For the same reason a uniform 2 by 2 square keeps its place among its neighbors, as zeros. Larger uniform squares store nothing but their bounds.
 
 ## Rules that must always hold
 1. Every cell reads back exactly as I stored it, and a missing cell reads back as missing.
@@ -19,5 +20,5 @@
 - A range whose low is above its high matches nothing.
 - A cell that's missing in both runs is unchanged.
 - Grids of different widths or heights can't be compared, even within a window that both have.
-- A comparison skips a square whose packed bits are the same in both runs, without opening it.
+- A comparison skips a square whose bytes are the same in both runs, without opening it, if the window has all of that square. Only squares that are 8, 32, 128 and so on cells across have bytes of their own.
 - A Region's areas come in the tree's order, and neighboring ones aren't merged.

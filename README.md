@@ -33,7 +33,7 @@ A cell is an `i32`, or `none` if it's missing. `x` is its column and `y` its row
 
 | Call | What it does |
 |-|-|
-| `Grid.new(width, height, cells)` | Builds a grid from a list. |
+| `Grid.new(width, height, cells)` | Builds a grid from a list. It's the faster way, as it can use several threads. |
 | `Grid.build(width, height, (x, y) => …)` | Builds one from a function, such as one that scales floats or turns a fill value into `none`. |
 | `get(x, y)`, `cells(window)` | Read one cell, or a window's cells a row at a time. |
 | `extremes(window)` | Returns the `low` and `high`, or `none` if there are no values. |
@@ -46,38 +46,42 @@ A cell is an `i32`, or `none` if it's missing. `x` is its column and `y` its row
 
 A range is `Range.above(n)`, `at_least(n)`, `below(n)`, `at_most(n)` or `between(low, high)`, which includes both ends. A `Region` has its number of cells as `size`, and the cells as rectangles that don't overlap in `areas`. `points()` lists them one by one, a row at a time.
 
-tree/packing.stet describes the layout of the bits, and tree/saved.stet that of a file.
+tree/records.stet describes the layout of the bytes, and tree/saved.stet that of a file. Files are written as version 2, which earlier copies of this package can't read. A version 1 file still loads, but it's checked and converted each time, even by `from_trusted_bytes`. That takes about 11 ms for a global grid, so save it again.
 
 ## Size and speed
-bench/main.stet measures made-up fields of 1440 by 721 cells. These times are from one core of a 2.1 GHz Xeon.
+Two levels of the tree are stored together, so that sixteen squares are unpacked and judged side by side in vector lanes. On a large grid, `Grid.new`, `from_bytes`, `find`, `count` and `compare` share their work among threads. `STET_CORES` limits how many, and the answers don't depend on it.
+
+bench/main.stet measures made-up fields of 1440 by 721 cells. These times are from a 2.1 GHz Xeon with AVX-512, on four cores and, in brackets, on one. With only AVX2, expect about 30% more.
 
 | | Temperature in tenths | Sea temperature, with land missing | Rain |
 |-|-:|-:|-:|
-| Bits a cell | 5.9 | 4.5 | 1.6 |
-| Build | 9 ms | 8 ms | 5 ms |
-| Load, and load trusted | 8 ms, 0.04 ms | 7 ms, 0.03 ms | 2 ms, 0.01 ms |
-| Read one cell | 150 ns | 150 ns | 100 ns |
-| Read all cells | 12 ms | 9 ms | 3 ms |
-| Find the top 1% | 0.05 ms | 0.04 ms | 0.1 ms |
-| Find all above the median | 0.2 ms | 0.7 ms | 0.9 ms |
-| Compare runs that differ in one storm | 0.3 ms | 0.2 ms | 0.1 ms |
-| Compare runs where no bounds help | 15 ms | 12 ms | 3 ms |
+| Bits a cell | 5.7 | 4.5 | 1.7 |
+| Build | 0.5 (1.4) ms | 0.5 (1.6) ms | 0.3 (0.9) ms |
+| Load | 170 (410) µs | 170 (420) µs | 70 (130) µs |
+| Load trusted | 30 µs | 20 µs | 8 µs |
+| Read one cell | 77 ns | 77 ns | 63 ns |
+| Read all cells | 3.5 (1.8) ms | 2.9 (1.6) ms | 2.1 (1.1) ms |
+| Find the top 1% | 11 (15) µs | 10 (12) µs | 19 (32) µs |
+| Find all above the median | 27 (43) µs | 68 (140) µs | 68 (135) µs |
+| Compare runs that differ in one storm | 31 µs | 31 µs | 13 µs |
+| Compare runs where no bounds help | 170 (620) µs | 180 (660) µs | 57 (170) µs |
 
-Scanning a list that's already expanded takes about 0.8 ms to search and 1.3 ms to compare, so the tree is slower when it has to open everything. Pure noise also takes more room than its plain values would. 2,000 of the temperature grids take 1.5 GB, and finding the 430 hottest cells in every one takes 26 ms in all.
+Scanning a list that's already expanded takes one core about 700 µs to search and 1,100 µs to compare. Pure noise takes more room than its plain values would. 2,000 of the temperature grids take 1.5 GB, and finding the 430 hottest cells in every one takes 13 ms in all.
+
+bench/archive.stet builds, saves, loads, searches, reads and compares an archive of 150 rougher grids. The package's calls take 1.0 s of that on four cores and 2.3 s on one, and the grids take 78 MB. bench/unusual.stet times tiny, thin, flat and noisy grids.
 
 ## What's proved
-The decisions that are made about each square are proved, for all values:
+The rules that are applied to each square are proved, for all values:
 - When a square's bounds settle a search, the answer is right for every cell that those bounds allow. A missing cell never matches, and each `Range` call means what its name says.
-- When two squares' bounds settle a comparison, the answer is right for every pair of cells that they allow, and so is the comparison of two single cells. A missing cell is never judged to differ.
+- When two squares' bounds settle a comparison, the rule's answer is right for every pair of cells that they allow, and it never says that a missing cell differs. Two cells that both have values are compared correctly.
 - The rules for searching and comparing call a square unsettled only if its bounds allow two different answers.
-- Joining two squares' bounds covers the cells of both, and is no wider than it has to be.
-- A difference from a parent's low or high fits the width that it's given, and gives back the exact value.
-- A square's four quarters cover each of its cells once.
+- A difference from a parent's low or high gives back the exact value, and the parent's width has room for it. The narrower widths that are often stored are only tested.
+- A square's four quarters cover each of its cells once. The places of the sixteen lanes are only tested against that.
 
 ## What's only tested
-Building the tree, packing and unpacking its bits, the walks that apply those decisions, and saving and loading aren't proved. So these promises as a whole rest on tests:
-- Every cell reads back exactly, and searches and comparisons list exactly the right cells. They're checked against scans of plain lists, on generated grids, on all tiny grids of a few values, and on grids of a million cells (test/). slow/limits.stet tries the widest grid, one of over 512 MB, and 2,000 at once.
-- Settled squares aren't opened. For `find`, `count`, `cells` and `compare`, the number of squares opened has to equal a count made from the plain cells. `has_match` may open no more than `find`, and `extremes` is checked on examples.
-- A saved grid loads as it was. One that's cut short or has a flipped bit is refused, and one that's forged is either refused by `from_bytes` or answers truthfully about its cells.
+Building the tree and working out its bounds, packing and unpacking its bytes, the walks that apply those rules, and saving and loading aren't proved. Nor are the masks with which the walks leave out missing cells, and sort them into lost and gained. So these promises as a whole rest on tests:
+- Every cell reads back exactly, and searches and comparisons list exactly the right cells. They're checked against scans of plain lists, on generated grids, on all tiny grids of a few values, and on grids of a million cells (test/). The areas and their order are checked against a plain model. slow/limits.stet tries the widest grid, one of over 512 MB, and 2,000 at once.
+- Settled squares aren't opened. For `find`, `count`, `cells` and `compare`, the number of squares opened has to equal a count made from the plain cells. `has_match` may open no more than `find`, and `extremes` is checked on examples. What's stored for a square that's left closed has no effect on the lanes around it.
+- A saved grid of either version loads as it was. One that's cut short or has a flipped bit is refused, and one that's forged is either refused by `from_bytes` or answers truthfully about its cells.
 
 Indexes and arithmetic that aren't proved safe are checked at run time.

@@ -1,4 +1,4 @@
-// Tries the largest inputs, which takes over a minute and about 1.5 GB of memory.
+// Tries the largest inputs, which takes half a minute on four cores and about 1.5 GB of memory.
 import gridtree { Area, Grid, Point, Range, max_side }
 import /bench/weather { height, width }
 
@@ -33,7 +33,7 @@ fn noise(x: Int, y: Int) -> i32 {
   i32.wrap(((mixed ^ (mixed >> 29)) *% 0xbf58_476d_1ce4_e5b9) >> 32)
 }
 
-// The first quarter alone takes over 2^32 bits, so the root's offsets need more than 32.
+// The squares take over 2^32 bits, so the offsets are wide, and so is the size in the header.
 fn wide_offsets() {
   grid = Grid.from_bytes(Grid.build(16_400, 8_000, (x, y) => noise(x, y)).to_bytes())
   confirm(grid.packed_size() > 1 << 29, "the size that this test needs")
