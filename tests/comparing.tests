@@ -1,4 +1,5 @@
 import gridtree { Area, DifferentSizes, Grid, Outside, Point }
+import random
 import ./samples { Plain, Recipe, points_where, some_tolerance }
 
 fn expect_comparison_matches_scan(before: Plain, after: Plain, tolerance: u32, window: Area) {
@@ -53,6 +54,44 @@ test "two neighbors that trade places are noticed, wherever they are" {
     after.cells.swap(at, at + 1)
     expect_comparison_matches_scan(before, after, 0, Area { x: 0, y: 0, width: 12, height: 10 })
   }
+}
+
+// A change of 1 in noise seldom moves any bounds, so only a few bits show it. The wider the noise,
+// the further those can be from the start of the square's bytes. Tiles with gaps, or that aren't
+// among a square's parts, are compared by other code.
+test "a change of 1 to any one cell of noise is noticed" {
+  side = each(8, 32)
+  (limit, has_gaps) = each((100, false), (100_000, false), (100_000, true), (1 << 31, false))
+  var rng = random.new(limit)
+  cells = List.filled_by(side * side, i => {
+    if has_gaps and i % 7 == 0 { none } else { some(i32(rng.below(limit))) }
+  })
+
+  before = Grid.new(side, side, cells)
+  for at, cell in cells {
+    var changed = copy cells
+    changed[at] = (cell else continue) ^ 1
+    found = before.compare(Grid.new(side, side, changed), 0)
+    expect found.differing.points() == [Point { x: at % side, y: at / side }]
+    expect found.lost.is_empty() and found.gained.is_empty()
+  }
+}
+
+// The last bits of a tile are the highest of its last part's field for an inner value.
+test "so is a change to just the last byte of a tile" {
+  side = each(8, 32)
+  var rng = random.new(1)
+  var cells = List.filled_by(side * side, _ => some(i32(rng.below(1 << 20))))
+  (above, last) = (side * (side - 1) - 1, side * side - 1)
+  (cells[above - 1], cells[above]) = (0, 0)
+  (cells[last - 1], cells[last]) = (1 << 19, (1 << 20) - 1)
+  before = Grid.new(side, side, cells)
+  cells[last - 1] = 0
+  after = Grid.new(side, side, cells)
+
+  shared = 30 + before.packed_size() - 1
+  expect before.to_bytes()[..shared] == after.to_bytes()[..shared]
+  expect before.compare(after, 0).differing.points() == [Point { x: side - 2, y: side - 1 }]
 }
 
 test "a difference of exactly the tolerance isn't listed" {
