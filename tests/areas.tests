@@ -1,7 +1,7 @@
 // A Region's areas are part of its answer. These tests work them out from the plain cells, by
 // dividing the grid into quarters until each square's bounds settle the question.
 import gridtree { Area, Grid, Range }
-import ./samples { Plain, Recipe, Texture, some_tolerance }
+import ./samples { Patchwork, Plain, Recipe, Texture, some_tolerance }
 
 type Outcome = listed | left_out | divided
 
@@ -84,6 +84,13 @@ test "so do both on a grid with more levels" (sample: samples.Large, seed: u16) 
   window = before.window(seed)
   expect_plain_search_areas(before, before.range(seed), window)
   expect_plain_comparison_areas(before, before.rerun(seed), some_tolerance(seed), window)
+}
+
+test "and where squares of a block or more are settled" (sample: Patchwork, seed: u16) {
+  before = sample.plain()
+  window = before.window(seed)
+  expect_plain_search_areas(before, before.range(seed), window)
+  expect_plain_comparison_areas(before, before.patched(seed), some_tolerance(seed), window)
 }
 
 // Past 2,048 cells, a grid is built in several sheets.

@@ -111,6 +111,23 @@ test "a run that lost its data has no differing cells, but doesn't pass for the 
   expect found.differing.is_empty() and found.lost.size == 2 and not found.is_empty()
 }
 
+test "a block or more that's lost, gained or shifted is listed whole" {
+  (side, height) = each((128, 128), (256, 3), (512, 3), (2048, 1))
+  left = Area { x: 0, y: 0, width: side, height }
+  whole = Grid.build(2 * side, height, (x, y) => i32((x + y) % 5))
+  holed = Grid.build(2 * side, height, (x, y) => if x < side { none } else { i32((x + y) % 5) })
+  shifted = Grid.build(2 * side, height, (x, y) => i32((x + y) % 5 + 100 * Int(x < side)))
+
+  expect listed_areas(whole, holed) == ([], [left], [])
+  expect listed_areas(holed, whole) == ([], [], [left])
+  expect listed_areas(whole, shifted) == ([left], [], [])
+}
+
+fn listed_areas(before: Grid, after: Grid) -> (List<Area>, List<Area>, List<Area>) {
+  found = before.compare(after, 0)
+  (found.differing.areas, found.lost.areas, found.gained.areas)
+}
+
 test "grids of different shapes, and a window that sticks out, are refused" {
   row = Grid.new(2, 1, [1, 2])
   expect row.compare(Grid.new(1, 2, [1, 2]), 0) fails DifferentSizes { .. }

@@ -1,6 +1,6 @@
 import gridtree { Area, BadSize, Extremes, Grid, Outside, WrongCellCount }
 import random
-import ./samples { Plain, Recipe }
+import ./samples { Patchwork, Plain, Recipe }
 
 fn expect_reads_back(plain: Plain) {
   grid = plain.packed()
@@ -65,18 +65,20 @@ test "impossible sizes are refused" {
   expect Grid.new(0, gridtree.max_side, []) succeeds
 }
 
-test "a window reads back exactly" (recipe: Recipe, seed: u16) {
-  plain = recipe.plain()
-  window = plain.window(seed)
-  expect plain.packed().cells(window) == plain.cells_in(window)
+test "a window reads back exactly" (recipe: Recipe, sample: Patchwork, seed: u16) {
+  for plain in [recipe.plain(), sample.plain()] {
+    window = plain.window(seed)
+    expect plain.packed().cells(window) == plain.cells_in(window)
+  }
 }
 
-test "a window's extremes are those of its values" (recipe: Recipe, seed: u16) {
-  plain = recipe.plain()
-  window = plain.window(seed)
-  values = plain.values_in(window)
-  extremes = plain.packed().extremes(window)
-  expect extremes?.low == values.min() and extremes?.high == values.max()
+test "a window's extremes are those of its values" (recipe: Recipe, sample: Patchwork, seed: u16) {
+  for plain in [recipe.plain(), sample.plain()] {
+    window = plain.window(seed)
+    values = plain.values_in(window)
+    extremes = plain.packed().extremes(window)
+    expect extremes?.low == values.min() and extremes?.high == values.max()
+  }
 }
 
 test "missing cells aren't among the extremes" {
@@ -112,4 +114,8 @@ test "a grid with more levels reads back, however it was built" (sample: samples
   expect_reads_back(plain)
   built = Grid.build(plain.width, plain.height, (x, y) => plain.at(x, y))
   expect built.to_bytes() == plain.packed().to_bytes()
+}
+
+test "so does one with uniform squares of a block or more" (sample: Patchwork) {
+  expect_reads_back(sample.plain())
 }

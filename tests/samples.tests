@@ -65,6 +65,44 @@ pub fn Plain.painted(self, edit rng: Rng) -> Plain {
   Plain { ..self, cells }
 }
 
+// A recipe for a grid of several blocks, in which squares of every size are flat, missing or in a
+// narrow band of values. So bounds settle questions above the blocks too. It's thin, to be cheap.
+pub data Patchwork { seed: u16 }
+
+pub fn Patchwork.plain(self) -> Plain {
+  var rng = random.stream(@seed, 4)
+  long = rng.between(129, [300, 600, 1100][rng.below(3)])
+  short = rng.between(1, 1500 / long)
+  if rng.chance(0.5) { patchwork(long, short, @seed) } else { patchwork(short, long, @seed) }
+}
+
+pub fn patchwork(width: Int, height: Int, seed: u16) -> Plain {
+  textured(width, height, :few_values, seed).patched(seed)
+}
+
+// Paints over some of the squares that the grid is divided into, and leaves the others as they are.
+pub fn Plain.patched(self, seed: u16) -> Plain {
+  var rng = random.stream(seed, 5), patched = copy self
+  var waiting: List<Area> = [Area { x: 0, y: 0, width: 4096, height: 4096 }]
+  while waiting.pop() is some(square) {
+    part = square.overlap(@area()) else continue
+    if square.width > 1 and (part == @area() or rng.chance(0.4)) {
+      half = square.width / 2
+      for i in 0..4 {
+        (x, y) = (square.x + half * (i % 2), square.y + half * (i / 2))
+        waiting.push(Area { x, y, width: half, height: half })
+      }
+    } else if rng.chance(0.7) {
+      (is_missing, base, band) = (rng.chance(0.3), 20 * rng.between(-2, 2), 1 + rng.below(4))
+      for Point { x, y } in points_where(part, (_, _) => true) {
+        patched.cells[y * @width + x] = if is_missing { none } else { i32(base + rng.below(band)) }
+      }
+    }
+  }
+
+  patched
+}
+
 // Returns some window of the grid, which is often all of it, and may be empty.
 pub fn Plain.window(self, seed: u16) -> Area {
   if seed % 3 == 0 { return @area() }
