@@ -1,4 +1,5 @@
 // Runs every call on grids of a million cells, and checks each answer against the plain cells.
+import crc
 import gridtree { Area, Grid, Point, Range }
 import /bench/weather { height, width }
 
@@ -52,6 +53,28 @@ fn check_field(cells: [i32?], rerun: [i32?], max_bits_a_cell: Int) {
   }
 }
 
+fn is_refused(bytes: [u8]) -> Bool {
+  _ = Grid.from_bytes(bytes) catch e { return e is :inconsistent }
+  false
+}
+
+// A file of this size is checked on several threads. This forges one tile of each block in turn.
+fn check_forgeries(cells: [i32?]) {
+  grid = Grid.new(width, height, cells)
+  bytes = grid.to_bytes()
+  for y in 0..height by 128 {
+    for x in 0..width by 128 {
+      // A tile has the same bytes in any grid. Its first bit says whether a quarter is mixed.
+      alone = Grid.new(8, 8, grid.cells(Area { x, y, width: 8, height: 8 })).to_bytes()
+      start = bytes.find_bytes(alone[30..alone.size - 4]) else panic("the tile is in the file")
+      var forged = copy bytes[..bytes.size - 4]
+      forged[start] ^= 1
+      forged.put_le32(crc.crc32(0, forged))
+      confirm(is_refused(forged), "a forged tile")
+    }
+  }
+}
+
 fn main() {
   air = weather.temperature(1, 10.0)
   sea = weather.sea_temperature(2)
@@ -62,4 +85,6 @@ fn main() {
 
   // These two differ in enough places for several threads to write the answer.
   check_field(sea, weather.other_member(sea, 4), 5)
+
+  check_forgeries(air)
 }

@@ -1,7 +1,7 @@
 import crc
 import gridtree { Area, Grid, Range }
 import random
-import ./samples { Large, Plain, Recipe, Texture }
+import ./samples { Large, Patchwork, Plain, Recipe, Texture }
 import ./version1
 
 type Version = u8 where 1 <= it <= 2
@@ -113,9 +113,10 @@ test "version 1 of the format, worked by hand" {
 test "a file in either version loads as the grid that its cells build" (
   recipe: Recipe,
   sample: Large,
+  patchwork: Patchwork,
   version: Version,
 ) {
-  for plain in [recipe.plain(), sample.plain()] {
+  for plain in [recipe.plain(), sample.plain(), patchwork.plain()] {
     bytes = saved_as(version, plain)
     expect Grid.from_bytes(bytes).to_bytes() == plain.packed().to_bytes()
     expect Grid.from_trusted_bytes(bytes).to_bytes() == plain.packed().to_bytes()
@@ -172,6 +173,9 @@ test "a header that describes no grid is refused, even with the right checksum" 
     file(version, 4, 4, 5, 5, 2, 0, []),
     file(version, 4, 4, 5, 5, 0, 8, [0]),
     file(version, 4, 4, 5, 5, 0, 0, [0]),
+    file(version, 600, 600, 5, 6, 0, 0, []),  // The checks above the blocks are other code.
+    file(version, 600, 600, 6, 5, 0, 0, []),
+    file(version, 600, 600, 5, 5, 0, 8, [0]),
   )
 
   expect Grid.from_bytes(bytes) fails :inconsistent
@@ -180,7 +184,10 @@ test "a header that describes no grid is refused, even with the right checksum" 
 // Some changes just make another grid. The danger is one whose bounds hide cells from a search.
 fn expect_refused_or_truthful(forged: [u8]) {
   grid = Grid.from_bytes(forged) catch _ { return }
-  window = Area { x: 0, y: 0, width: min(grid.width(), 40), height: min(grid.height(), 40) }
+
+  // A forged header can make a grid that's too large to look at all over.
+  reach = if grid.width() * grid.height() <= 2000 { gridtree.max_side } else { 40 }
+  window = Area { x: 0, y: 0, width: min(grid.width(), reach), height: min(grid.height(), reach) }
   cells = grid.cells(window)
   for i, cell in cells { expect grid.get(i % window.width, i / window.width) == cell }
   values = cells.filter_map(cell => cell)
@@ -190,6 +197,7 @@ fn expect_refused_or_truthful(forged: [u8]) {
     // Comparisons, and the areas that are listed, depend on the bounds of every square.
     honest = Grid.new(window.width, window.height, cells)
     shifted = Grid.new(window.width, window.height, cells.reversed())
+    expect forged[5..22] == honest.to_bytes()[5..22]  // The header has its true size and bounds.
     expect grid.compare(honest, 0).is_empty()
     expect grid.compare(shifted, 1).differing.areas == honest.compare(shifted, 1).differing.areas
   }
@@ -226,6 +234,43 @@ test "nor in a larger grid" (texture: Texture, seed: u16) {
     var contents = copy bytes[..bytes.size - 4]
     contents[rng.below(contents.size)] ^= u8(1) << rng.below(8)
     expect_refused_or_truthful(with_checksum(contents))
+  }
+}
+
+test "nor in a grid of several blocks" (sample: Patchwork, version: Version, seed: u16) {
+  bytes = saved_as(version, sample.plain())
+  var rng = random.new(seed)
+  for _ in 0..5 {
+    var contents = copy bytes[..bytes.size - 4]
+    contents[rng.below(contents.size)] ^= u8(1) << rng.below(8)
+    expect_refused_or_truthful(with_checksum(contents))
+  }
+}
+
+// The first block is flat, the second is missing, and the last has two values in its last tile.
+test "nor can any bit of the records above the blocks" {
+  cells = List.filled_by(260, x => if x / 128 == 1 { none } else { some(i32(5 * Int(x == 259))) })
+  bytes = saved_as(each(u8(1), 2), Plain { width: 260, height: 1, cells })
+  for bit in 0..8 * (bytes.size - 4) {
+    var contents = copy bytes[..bytes.size - 4]
+    contents[bit / 8] ^= u8(1) << (bit % 8)
+    expect_refused_or_truthful(with_checksum(contents))
+  }
+}
+
+test "a forged tile is refused, whichever block it's in" {
+  (width, height) = each((200, 8), (8, 600))
+  var rng = random.new(1)
+  plain = Plain { width, height, cells: List.filled_by(width * height, _ => i32(rng.below(100))) }
+  bytes = plain.packed().to_bytes()
+  expect Grid.from_bytes(bytes) succeeds
+  for corner in samples.points_where(plain.area(), (x, y) => x % 8 == 0 and y % 8 == 0) {
+    // A tile has the same bytes in any grid. Its first bit says that its first quarter is mixed.
+    alone = Grid.build(8, 8, (x, y) => plain.at(corner.x + x, corner.y + y)).to_bytes()
+    start = bytes.find_bytes(alone[30..alone.size - 4]) else panic("the tile is in the file")
+    var contents = copy bytes[..bytes.size - 4]
+    contents[start] ^= 1
+    expect Grid.from_bytes(with_checksum(contents)) fails :inconsistent
   }
 }
 
