@@ -1,6 +1,6 @@
 // These tests count the squares that a question opens. The expected counts are worked out from the
 // plain cells, by looking at every square that the grid could be divided into.
-import ./tests/samples { Plain, Recipe, some_tolerance }
+import ./tests/samples { Patchwork, Plain, Recipe, some_tolerance }
 
 // What a square's cells add up to. The low and high are none if it has no values.
 data Summary { low: i32?, high: i32?, has_gaps: Bool }
@@ -58,11 +58,8 @@ fn leaves_search_open(summary: Summary, range: Range) -> Bool {
   could_match and could_miss
 }
 
-test "a search opens exactly the squares whose bounds leave it open" (recipe: Recipe, seed: u16) {
-  plain = recipe.plain()
+fn expect_search_opens_the_unsettled(plain: Plain, range: Range, window: Area) {
   grid = plain.packed()
-  window = plain.window(seed)
-  range = plain.range(seed)
   unsettled = squares_meeting(plain, window)
     .count(square => leaves_search_open(summarize(plain, square.area), range))
 
@@ -73,14 +70,123 @@ test "a search opens exactly the squares whose bounds leave it open" (recipe: Re
   expect detecting.opened <= unsettled
 }
 
-test "the tree stops at uniform squares" (recipe: Recipe, seed: u16) {
-  plain = recipe.plain()
+test "a search opens exactly the squares whose bounds leave it open" (
+  recipe: Recipe,
+  sample: Patchwork,
+  seed: u16,
+) {
+  for plain in [recipe.plain(), sample.plain()] {
+    expect_search_opens_the_unsettled(plain, plain.range(seed), plain.window(seed))
+  }
+}
+
+test "the tree stops at uniform squares" (recipe: Recipe, sample: Patchwork, seed: u16) {
+  for plain in [recipe.plain(), sample.plain()] {
+    grid = plain.packed()
+    window = plain.window(seed)
+    var query = grid.query(window)
+    _ = query.cells()
+    expect query.opened
+      == squares_meeting(plain, window).count(square => is_mixed(summarize(plain, square.area)))
+  }
+}
+
+// What `extremes` and `has_match` leave closed depends on what they've found so far. This follows
+// them on the plain cells. With no range, it's looking for the extremes.
+type Hunt { plain: read Plain, window: Area, range: Range?, seen: List<i32> = [], opened: Int = 0 }
+
+fn Hunt.opens(self, square: Cut) -> Bool {
+  summary = summarize(@plain, square.area)
+  is_whole = square.area.overlap(@window) == square.area
+  low = summary.low else return false
+  high = summary.high else return false
+  if @range is some(range) {
+    is_found = @seen.any(value => range.low <= value <= range.high)
+    ends_match = range.low <= low <= range.high or range.low <= high <= range.high
+    return not is_found and leaves_search_open(summary, range) and not (is_whole and ends_match)
+  }
+
+  is_known = @seen.any(value => value <= low) and @seen.any(value => value >= high)
+  is_mixed(summary) and not is_whole and not is_known
+}
+
+fn Hunt.quarters(self, square: Cut) -> List<Cut> {
+  half = square.side / 2
+  [(0, 0), (half, 0), (0, half), (half, half)]
+    .map(((right, down)) => (square.area.x + right, square.area.y + down))
+    .filter(((x, y)) => @plain.area().has(x, y))
+    .map(((x, y)) => cut_at(@plain, x, y, half))
+    .filter(quarter => quarter.area.overlap(@window) is not none)
+}
+
+// Returns the quarters of those squares that have to be opened, and the squares that don't.
+fn Hunt.open(edit self, squares: [Cut]) -> (List<Cut>, List<Cut>) {
+  open = squares.filter(square => @opens(square))
+  @opened += open.size
+  (open.flat_map(square => @quarters(square)), squares.filter(square => not @opens(square)))
+}
+
+// The squares of one record are judged side by side, before any of them adds to what's been found.
+fn Hunt.visit(edit self, square: Cut) {
+  (quarters, _) = @open([square])
+  (parts, closed) = @open(quarters)
+  if square.side == 8 { _ = @open(parts) }
+  (waiting, done) = if square.side == 8 {
+    (List<Cut>(), parts)
+  } else {
+    (parts.filter(part => @opens(part)), parts.filter(part => not @opens(part)))
+  }
+
+  for each_square in closed + done {
+    in_window = each_square.area.overlap(@window) else continue
+    @seen.extend(@plain.values_in(in_window))
+  }
+
+  for part in waiting { @visit(part) }
+}
+
+fn opened_hunting(plain: Plain, window: Area, range: Range?) -> Int {
+  if window.is_empty() { return 0 }
+
+  var hunt = Hunt { plain, window, range }
+  hunt.visit(cut_at(plain, 0, 0, side_with_bytes(max(plain.width, plain.height))))
+  hunt.opened
+}
+
+fn expect_hunts_open_the_unsettled(plain: Plain, range: Range, window: Area) {
   grid = plain.packed()
-  window = plain.window(seed)
-  var query = grid.query(window)
-  _ = query.cells()
-  expect query.opened
-    == squares_meeting(plain, window).count(square => is_mixed(summarize(plain, square.area)))
+  var widening = grid.query(window), detecting = grid.query(window)
+  _ = widening.extremes()
+  _ = detecting.has_match(range)
+  expect widening.opened == opened_hunting(plain, window, none)
+  expect detecting.opened == opened_hunting(plain, window, range)
+}
+
+test "extremes and has_match open exactly the squares that could change what they've found" (
+  recipe: Recipe,
+  sample: Patchwork,
+  seed: u16,
+) {
+  for plain in [recipe.plain(), sample.plain()] {
+    expect_hunts_open_the_unsettled(plain, plain.range(seed), plain.window(seed))
+  }
+}
+
+test "the counts are the same on a grid that has blocks both across and down" {
+  seed = each(u16(1), 2, 3)
+  plain = samples.patchwork(140, 132, seed)
+  window = Area { x: 3 * Int(seed), y: 5, width: 130, height: 126 }
+  expect_search_opens_the_unsettled(plain, plain.range(seed), window)
+  expect_hunts_open_the_unsettled(plain, plain.range(seed), window)
+}
+
+test "once a window's extremes or a match are found, its edges aren't opened" {
+  grid = Grid.build(512, 2, (x, y) => i32(if x == 200 { 1000 * y - 500 } else { (x + y) % 9 }))
+  var query = grid.query(Area { x: 1, y: 0, width: 510, height: 2 })
+  expect query.extremes() == (-500, 500)
+  expect query.opened == 3  // These are the root and two quarters. The spikes' block is whole.
+  expect query.has_match(Range.between(3, 500))
+  expect query.opened == 6
 }
 
 test "a whole grid's extremes, and whether it passes a threshold, need no square opened" (
@@ -129,14 +235,12 @@ fn opened_comparing(before: Grid, after: Grid, tolerance: u32, window: Area? = n
   comparison.compare(before.tree, after.tree, tolerance, before.checked(window)).1
 }
 
-test "a comparison opens exactly the unsettled squares that aren't the same in both runs" (
-  recipe: Recipe,
-  seed: u16,
+fn expect_comparison_opens_the_unsettled(
+  before: Plain,
+  after: Plain,
+  tolerance: u32,
+  window: Area,
 ) {
-  before = recipe.plain()
-  after = before.rerun(seed)
-  window = before.window(seed)
-  tolerance = some_tolerance(seed)
   unsettled = squares_meeting(before, window).sum(square => {
     holder = cut_at(before, square.area.x, square.area.y, side_with_bytes(square.side)).area
     if holder.overlap(window) == holder and before.cells_in(holder) == after.cells_in(holder) {
@@ -148,6 +252,21 @@ test "a comparison opens exactly the unsettled squares that aren't the same in b
   })
 
   expect opened_comparing(before.packed(), after.packed(), tolerance, window) == unsettled
+}
+
+test "a comparison opens exactly the unsettled squares that aren't the same in both runs" (
+  recipe: Recipe,
+  seed: u16,
+) {
+  before = recipe.plain()
+  after = before.rerun(seed)
+  expect_comparison_opens_the_unsettled(before, after, some_tolerance(seed), before.window(seed))
+}
+
+test "so does one of several blocks" (sample: Patchwork, seed: u16) {
+  before = sample.plain()
+  after = before.patched(seed)
+  expect_comparison_opens_the_unsettled(before, after, some_tolerance(seed), before.window(seed))
 }
 
 test "runs that are far apart, or well within the tolerance, are compared without opening" {
