@@ -31,22 +31,34 @@ pub const every_cell: CellMask = u64.max_value()
 pub const first_lanes: Mask = 0x1111
 
 pub inline fn values(value_of: fn(Lane) -> i32) -> Values {
+  claim every lane in 0..16 { result[lane] == value_of(lane) }
+
   var row = [i32(0); 16]
   for lane in 0..16 { row[lane] = value_of(lane) }
   row
 }
 
 pub inline fn words(word_of: fn(Lane) -> u32) -> Words {
+  claim every lane in 0..16 { result[lane] == word_of(lane) }
+
   var row = [u32(0); 16]
   for lane in 0..16 { row[lane] = word_of(lane) }
   row
 }
 
-pub inline fn mask_of(is_set: fn(Lane) -> Bool) -> Mask { masks.bitmask_x16(is_set) }
+pub inline fn mask_of(is_set: fn(Lane) -> Bool) -> Mask {
+  claim every lane in 0..16 { has(result, lane) == is_set(lane) }
+
+  masks.bitmask_x16(is_set)
+}
 
 pub inline fn has(mask: Mask, lane: Lane) -> Bool { (mask >> lane) & 1 != 0 }
 
 pub inline fn choose(mask: Mask, if_set: Values, if_clear: Values) -> Values {
+  claim every lane in 0..16 {
+    result[lane] == if has(mask, lane) { if_set[lane] } else { if_clear[lane] }
+  }
+
   values(lane => if has(mask, lane) { if_set[lane] } else { if_clear[lane] })
 }
 
@@ -60,26 +72,55 @@ pub inline fn each_lane(mask: Mask, visit: fn(Lane)) {
 
 // Returns all the lanes of each quarter that has any in the mask.
 pub inline fn any_of_quarter(mask: Mask) -> Mask {
+  claim every lane in 0..16 {
+    first = lane - lane % 4
+    has(result, lane)
+      == (has(mask, first) or has(mask, first + 1) or has(mask, first + 2) or has(mask, first + 3))
+  }
+
   pairs = mask | (mask >> 1)
   ((pairs | (pairs >> 2)) & first_lanes) * 15
 }
 
 // Returns the lanes of each quarter that has all four in the mask.
-pub inline fn all_of_quarter(mask: Mask) -> Mask { ~any_of_quarter(~mask) }
+pub inline fn all_of_quarter(mask: Mask) -> Mask {
+  claim every lane in 0..16 {
+    first = lane - lane % 4
+    has(result, lane)
+      == (has(mask, first)
+        and has(mask, first + 1)
+        and has(mask, first + 2)
+        and has(mask, first + 3))
+  }
+
+  ~any_of_quarter(~mask)
+}
 
 pub inline fn cell_mask(mask_for: fn(Quarter) -> Mask) -> CellMask {
+  claim every cell in 0..4 { lanes_of(result, cell) == mask_for(cell) }
+
   u64(mask_for(0)) | (u64(mask_for(1)) << 16) | (u64(mask_for(2)) << 32) | (u64(mask_for(3)) << 48)
 }
 
 // Returns the lanes in which this one of the four cells is in the mask.
 pub inline fn lanes_of(cells: CellMask, cell: Quarter) -> Mask { u16.wrap(cells >> (16 * cell)) }
 
+pub spec fn has_cell(cells: CellMask, lane: Lane, cell: Quarter) -> Bool {
+  has(lanes_of(cells, cell), lane)
+}
+
 pub inline fn any_of_part(cells: CellMask) -> Mask {
+  claim result == lanes_of(cells, 0) | lanes_of(cells, 1) | lanes_of(cells, 2) | lanes_of(cells, 3)
+
   halves = cells | (cells >> 32)
   u16.wrap(halves | (halves >> 16))
 }
 
-pub inline fn all_of_part(cells: CellMask) -> Mask { ~any_of_part(~cells) }
+pub inline fn all_of_part(cells: CellMask) -> Mask {
+  claim result == lanes_of(cells, 0) & lanes_of(cells, 1) & lanes_of(cells, 2) & lanes_of(cells, 3)
+
+  ~any_of_part(~cells)
+}
 
 // Returns the lane of the part in this column and row, of which only the lowest two bits count.
 pub inline fn lane_at(column: Int, row: Int) -> Lane {
@@ -155,11 +196,15 @@ pub inline fn Squares.at(self, lane: Lane) -> Bounds {
 }
 
 pub inline fn Squares.passing(self, test: fn(Bounds) -> Bool) -> Mask {
+  claim every lane in 0..16 { has(result, lane) == test(@at(lane)) }
+
   mask_of(lane => test(@at(lane)))
 }
 
 // Returns the lanes in which the bounds aren't the same.
 pub inline fn Squares.differences(self, other: Squares) -> Mask {
+  claim every lane in 0..16 { has(result, lane) == (@at(lane) != other.at(lane)) }
+
   moved = mask_of(lane => (@low[lane] != other.low[lane]) | (@high[lane] != other.high[lane]))
   moved | (@gaps ^ other.gaps)
 }
@@ -173,6 +218,15 @@ pub inline fn Squares.emptied(self, empty: Mask) -> Squares {
   }
 }
 
+pub spec fn join_four(a: Bounds, b: Bounds, c: Bounds, d: Bounds) -> Bounds {
+  a.join(b).join(c.join(d))
+}
+
+// Whether each quarter is repeated in its parts' lanes.
+pub spec fn Squares.are_quarters(self) -> Bool {
+  every lane in 0..16 { @at(lane) == @at(lane - lane % 4) }
+}
+
 // Joins each square to the one whose lane differs from its own in this bit.
 inline fn Squares.joined_across(self, bit: Lane) -> Squares {
   Squares {
@@ -184,12 +238,20 @@ inline fn Squares.joined_across(self, bit: Lane) -> Squares {
 
 // Returns the quarters that these parts make.
 pub inline fn Squares.quarters(self) -> Squares {
+  claim every lane in 0..16 {
+    first = lane - lane % 4
+    result.at(lane) == join_four(@at(first), @at(first + 1), @at(first + 2), @at(first + 3))
+  }
+
   joined = @joined_across(1).joined_across(2)
   Squares { low: joined.low, high: joined.high, gaps: any_of_quarter(@gaps) }
 }
 
 // Returns the square that these quarters make.
 pub inline fn Squares.whole(self) -> Bounds {
+  proved require @are_quarters()
+  claim result == join_four(@at(0), @at(4), @at(8), @at(12))
+
   joined = @joined_across(4).joined_across(8)
   Bounds { low: joined.low[0], high: joined.high[0], has_gaps: @gaps != 0 }
 }
@@ -219,8 +281,16 @@ inline fn padded_mask(mask: Mask, in_grid: Mask) -> Mask {
 // of a cell that's in `missing` means nothing.
 pub data Cells { values: [Values; 4], missing: CellMask }
 
+pub spec fn Cells.at(self, lane: Lane, cell: Quarter) -> i32? {
+  if has_cell(@missing, lane, cell) { none } else { @values[cell][lane] }
+}
+
 // Returns the cells that have a value, and whose value passes a test.
 pub inline fn Cells.passing(self, test: fn(i32) -> Bool) -> CellMask {
+  claim every lane in 0..16, cell in 0..4 {
+    has_cell(result, lane, cell) == (@at(lane, cell) is some(value) and test(value))
+  }
+
   cell_mask(cell => mask_of(lane => test(@values[cell][lane]))) & ~@missing
 }
 
@@ -243,6 +313,8 @@ pub inline fn Cells.padded(self, in_grid: CellMask) -> Cells {
 
 // Gives each missing cell its lane's value from the row.
 pub inline fn Cells.filled_with(self, row: Values) -> [Values; 4] {
+  claim every lane in 0..16, cell in 0..4 { result[cell][lane] == (@at(lane, cell) else row[lane]) }
+
   var filled = [[i32(0); 16]; 4]
   for cell in 0..4 {
     filled[cell] = choose(lanes_of(@missing, cell), row, @values[cell])
@@ -252,6 +324,15 @@ pub inline fn Cells.filled_with(self, row: Values) -> [Values; 4] {
 }
 
 pub inline fn Cells.parts(self) -> Squares {
+  claim every lane in 0..16 {
+    result.at(lane) == join_four(
+      Bounds.of_cell(@at(lane, 0)),
+      Bounds.of_cell(@at(lane, 1)),
+      Bounds.of_cell(@at(lane, 2)),
+      Bounds.of_cell(@at(lane, 3)),
+    )
+  }
+
   lows = @filled_with([nothing.low; 16])
   highs = @filled_with([nothing.high; 16])
   Squares {
