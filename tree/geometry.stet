@@ -84,6 +84,14 @@ pub inline fn Place.cell(self, quarter: Quarter) -> Place {
   Place { x: @x + quarter % 2, y: @y + quarter / 2, level: 0 }
 }
 
+// Whether a square is one of those that a grid is divided into.
+pub spec fn Place.is_aligned(self) -> Bool {
+  0 <= @x < 1 << max_level
+    and 0 <= @y < 1 << max_level
+    and @x % (1 << @level) == 0
+    and @y % (1 << @level) == 0
+}
+
 pub spec fn covers(area: Area, x: Int, y: Int) -> Bool {
   area.x <= x < area.x + area.width and area.y <= y < area.y + area.height
 }

@@ -11,7 +11,7 @@
 // A *tile* is a square of 8 by 8 cells, so each of its parts has four cells.
 import masks
 import ./bounds { Bounds, nothing }
-import ./geometry { Area, Place, Quarter }
+import ./geometry { Area, Place, Quarter, covers }
 
 pub const tile_level = 3
 pub const tile_side = 8
@@ -124,6 +124,8 @@ pub inline fn all_of_part(cells: CellMask) -> Mask {
 
 // Returns the lane of the part in this column and row, of which only the lowest two bits count.
 pub inline fn lane_at(column: Int, row: Int) -> Lane {
+  claim column_of(result) == column.floor_mod(4) and row_of(result) == row.floor_mod(4)
+
   (column & 1) + 2 * (row & 1) + 2 * (column & 2) + 4 * (row & 2)
 }
 
@@ -134,8 +136,18 @@ pub inline fn row_of(lane: Lane) -> Int { ((lane >> 1) & 1) + ((lane >> 2) & 2) 
 pub inline fn part_of(place: Place, lane: Lane) -> Place {
   require place.level >= 2
 
+  claim result == place.quarter(lane / 4).quarter(lane % 4)
+
   level = place.level - 2
   Place { x: place.x + (column_of(lane) << level), y: place.y + (row_of(lane) << level), level }
+}
+
+// The lane that's worked out from a cell's position is that of the only part that has the cell.
+pub proof fn cell_is_in_its_lane(place: Place, x: Size, y: Size, lane: Lane) {
+  require place.level >= 2, place.is_aligned(), covers(place.area(), x, y)
+
+  claim covers(part_of(place, lane).area(), x, y)
+    == (lane == lane_at(x >> (place.level - 2), y >> (place.level - 2)))
 }
 
 // Returns a lane for each of these quarters, and for each of these parts that isn't in one of them.
@@ -145,6 +157,9 @@ pub inline fn first_lanes_of(quarters: Mask, parts: Mask) -> Mask {
 
 // Returns the square that one of those lanes stands for.
 pub inline fn largest_at(place: Place, quarters: Mask, lane: Lane) -> Place {
+  claim if not has(quarters, lane) { result == part_of(place, lane) }
+  claim if has(quarters, lane) and lane % 4 == 0 { result == place.quarter(lane / 4) }
+
   part = part_of(place, lane)
   Place { ..part, level: part.level + Int(has(quarters, lane)) }
 }
@@ -157,33 +172,70 @@ const rows_before: [Mask; 5] = [0, 0x0033, 0x00ff, 0x33ff, 0xffff]
 inline fn parts_with_cell_in(place: Place, area: Area, x: Int, y: Int) -> Mask {
   require place.level >= 2
 
+  claim every lane in 0..16 {
+    has(result, lane) == covers(area, part_of(place, lane).x + x, part_of(place, lane).y + y)
+  }
+
   level = place.level - 2
   (left, top) = (area.x - place.x - x, area.y - place.y - y)
-  columns_before[parts_before(left + area.width, level)]
-    & ~columns_before[parts_before(left, level)]
-    & rows_before[parts_before(top + area.height, level)]
-    & ~rows_before[parts_before(top, level)]
+  lanes_between(
+    parts_before(left, level),
+    parts_before(left + area.width, level),
+    parts_before(top, level),
+    parts_before(top + area.height, level),
+  )
+}
+
+// A number of parts in a line.
+type Count = Int where 0 <= it <= 4
+
+inline fn lanes_between(left: Count, right: Count, top: Count, bottom: Count) -> Mask {
+  claim every lane in 0..16 {
+    has(result, lane) == (left <= column_of(lane) < right and top <= row_of(lane) < bottom)
+  }
+
+  columns_before[right] & ~columns_before[left] & rows_before[bottom] & ~rows_before[top]
 }
 
 // Returns how many of four parts in a line begin less than this far from the first.
-inline fn parts_before(distance: Int, level: Int) -> Int {
+inline fn parts_before(distance: Int, level: Int) -> Count {
+  claim every i in 0..4 { (i < result) == (i << level < distance) }
+
   (((distance - 1) >> level) + 1).clamp(0, 4)
 }
 
 // Returns the parts that share a cell with an area, which isn't empty.
 pub inline fn parts_meeting(place: Place, area: Area) -> Mask {
+  claim if not area.is_empty() {
+    every lane in 0..16 {
+      has(result, lane) == (part_of(place, lane).area().overlap(area) is not none)
+    }
+  }
+
+  claim if covers(area, place.x, place.y) { is_top_left(result) }
+
   last = (1 << (place.level - 2)) - 1
   wider = Area { ..area, width: area.width + last, height: area.height + last }
   parts_with_cell_in(place, wider, last, last)
 }
 
 pub inline fn parts_inside(place: Place, area: Area) -> Mask {
+  claim every lane in 0..16 {
+    part = part_of(place, lane).area()
+    has(result, lane) == (part.overlap(area) == part)
+  }
+
   last = (1 << (place.level - 2)) - 1
   narrower = Area { ..area, width: area.width - last, height: area.height - last }
   parts_with_cell_in(place, narrower, 0, 0)
 }
 
 pub inline fn cells_inside(tile: Place, area: Area) -> CellMask {
+  claim every lane in 0..16, cell in 0..4 {
+    inner = part_of(Place { ..tile, level: tile_level }, lane).quarter(cell)
+    has_cell(result, lane, cell) == covers(area, inner.x, inner.y)
+  }
+
   place = Place { ..tile, level: tile_level }
   cell_mask(cell => parts_with_cell_in(place, area, cell % 2, cell / 2))
 }
@@ -259,6 +311,8 @@ pub inline fn Squares.whole(self) -> Bounds {
 // A square that's outside the grid is stored as a copy of the first quarter of its parent. That one
 // is never further outside, so the copy has no effect on the bounds of any square in the grid.
 pub inline fn Squares.padded(self, in_grid: Mask) -> Squares {
+  claim every lane in 0..16 { result.at(lane) == @at(stand_in(in_grid, lane)) }
+
   Squares {
     low: padded_values(@low, in_grid),
     high: padded_values(@high, in_grid),
@@ -266,12 +320,35 @@ pub inline fn Squares.padded(self, in_grid: Mask) -> Squares {
   }
 }
 
+// Whether these parts could be all that a square has in a grid, which begins at (0, 0).
+spec fn is_top_left(parts: Mask) -> Bool {
+  has(parts, 0) and every lane in 0..16 {
+    if has(parts, lane) { has(parts, lane - lane % 4) and has(parts, lane % 4) }
+  }
+}
+
+// Returns the part that's stored in a lane, which is its own if that's in the grid.
+spec fn stand_in(in_grid: Mask, lane: Lane) -> Lane {
+  claim if has(in_grid, lane) { result == lane }
+
+  // A copy is of a part that's in the grid, and in the same quarter if any of that one is.
+  claim if is_top_left(in_grid) { has(in_grid, result) }
+  claim if has(any_of_quarter(in_grid), lane) { result / 4 == lane / 4 }
+
+  inner = if has(any_of_quarter(in_grid), lane) { lane } else { lane % 4 }
+  if has(in_grid, inner) { inner } else { inner - inner % 4 }
+}
+
 inline fn padded_values(row: Values, in_grid: Mask) -> Values {
+  claim every lane in 0..16 { result[lane] == row[stand_in(in_grid, lane)] }
+
   parts = choose(in_grid, row, values(lane => row[lane & 12]))
   choose(any_of_quarter(in_grid), parts, values(lane => parts[lane & 3]))
 }
 
 inline fn padded_mask(mask: Mask, in_grid: Mask) -> Mask {
+  claim every lane in 0..16 { has(result, lane) == has(mask, stand_in(in_grid, lane)) }
+
   parts = (mask & in_grid) | (((mask & first_lanes) * 15) & ~in_grid)
   quarters = any_of_quarter(in_grid)
   (parts & quarters) | (((parts & 15) * first_lanes) & ~quarters)
@@ -297,18 +374,50 @@ pub inline fn Cells.passing(self, test: fn(i32) -> Bool) -> CellMask {
 // Pads as `Squares.padded` does, except that a quarter that's all outside is filled with the tile's
 // first cell. It's then uniform, and takes no room.
 pub inline fn Cells.padded(self, in_grid: CellMask) -> Cells {
+  claim every lane in 0..16, cell in 0..4 {
+    (from_lane, from_cell) = cell_stand_in(in_grid, lane, cell)
+    result.values[cell][lane] == @values[from_cell][from_lane]
+      and has_cell(result.missing, lane, cell) == has_cell(@missing, from_lane, from_cell)
+  }
+
   parts = lanes_of(in_grid, 0)
   quarters = any_of_quarter(parts)
   var padded = [[i32(0); 16]; 4]
   for cell in 0..4 {
+    invariant every lane in 0..16, done in 0..cell {
+      (from_lane, from_cell) = cell_stand_in(in_grid, lane, done)
+      padded[done][lane] == @values[from_cell][from_lane]
+    }
+
     row = padded_values(choose(lanes_of(in_grid, cell), @values[cell], @values[0]), parts)
     padded[cell] = choose(quarters, row, [@values[0][0]; 16])
   }
 
-  in_parts = (@missing & in_grid) | (cell_mask(_ => lanes_of(@missing, 0)) & ~in_grid)
-  outside = if @missing & 1 != 0 { ~quarters } else { 0 }
-  missing = cell_mask(cell => (padded_mask(lanes_of(in_parts, cell), parts) & quarters) | outside)
-  Cells { values: padded, missing }
+  Cells { values: padded, missing: padded_cell_mask(@missing, in_grid) }
+}
+
+inline fn padded_cell_mask(mask: CellMask, in_grid: CellMask) -> CellMask {
+  claim every lane in 0..16, cell in 0..4 {
+    (from_lane, from_cell) = cell_stand_in(in_grid, lane, cell)
+    has_cell(result, lane, cell) == has_cell(mask, from_lane, from_cell)
+  }
+
+  parts = lanes_of(in_grid, 0)
+  quarters = any_of_quarter(parts)
+  in_parts = (mask & in_grid) | (cell_mask(_ => lanes_of(mask, 0)) & ~in_grid)
+  outside = if mask & 1 != 0 { ~quarters } else { 0 }
+  cell_mask(cell => (padded_mask(lanes_of(in_parts, cell), parts) & quarters) | outside)
+}
+
+// Returns the cell that's stored in a cell's place.
+spec fn cell_stand_in(in_grid: CellMask, lane: Lane, cell: Quarter) -> (Lane, Quarter) {
+  claim if has_cell(in_grid, lane, 0) and has_cell(in_grid, lane, cell) { result == (lane, cell) }
+  claim if is_top_left(lanes_of(in_grid, 0)) { has_cell(in_grid, result.0, result.1) }
+
+  parts = lanes_of(in_grid, 0)
+  if not has(any_of_quarter(parts), lane) { return (0, 0) }
+  part = stand_in(parts, lane)
+  (part, if has_cell(in_grid, part, cell) { cell } else { 0 })
 }
 
 // Gives each missing cell its lane's value from the row.

@@ -25,6 +25,14 @@ pub inline fn Window.cut(self, place: Place) -> Area {
 
 // Returns a square's parts that meet the window, and those that are inside it.
 pub inline fn Window.parts_of(self, place: Place) -> (Mask, Mask) {
+  claim if place.level >= 2 and not @area.is_empty() {
+    every lane in 0..16 {
+      part = lanes.part_of(place, lane).area()
+      lanes.has(result.0, lane) == (part.overlap(@area) is not none)
+        and lanes.has(result.1, lane) == (part.overlap(@area) == part)
+    }
+  }
+
   side = 1 << place.level
   (x, y) = (place.x - @area.x, place.y - @area.y)
   if (min(x, y) >= 0) & (x + side <= @area.width) & (y + side <= @area.height) {
