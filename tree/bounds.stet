@@ -62,3 +62,6 @@ pub inline fn Bounds.cell(self) -> i32? {
 pub spec fn Bounds.allows(self, cell: i32?) -> Bool {
   if cell is some(value) { @low <= value <= @high } else { @has_gaps }
 }
+
+// Whether these could be the bounds of a square that has cells.
+pub spec fn Bounds.is_possible(self) -> Bool { @has_values() or @has_gaps }

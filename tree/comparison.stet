@@ -3,10 +3,12 @@
 import masks
 import cpu/simd512
 import ./change {
-  Change, are_apart, must_open, must_open_without_gaps, settled_change, values_differ,
+  Change, are_apart, change_of, must_open, must_open_without_gaps, settled_change, values_differ,
 }
 import ./geometry { Area, Place, block_level }
-import ./lanes { CellMask, Lane, Mask, Squares, each_lane, has, part_of, tile_level }
+import ./lanes {
+  CellMask, Cells, Lane, Mask, Squares, each_lane, has, has_cell, part_of, tile_level,
+}
 import ./marks { Corner, Marks, TileMarks }
 import ./records { Offsets, Record, Square }
 import ./region { Piece, Region }
@@ -118,6 +120,12 @@ fn Walk.plan(self, before: Square, after: Square, grid: Area) -> Plan {
 // the same bytes mean the same cells. They're compared only if the window has the whole square, so
 // that a small window stays cheap.
 inline fn Walk.has_same_bytes(self, pair: Pair) -> Bool {
+  claim if pair.after.start <= pair.after.end <= @after.size
+      and pair.before.start <= pair.before.end <= @before.size {
+    result
+      == (@before[pair.before.start..pair.before.end] == @after[pair.after.start..pair.after.end])
+  }
+
   Pair { before, after, .. } = pair
   before.end - before.start == after.end - after.start
     and @before[before.start..before.end] == @after[after.start..after.end]
@@ -126,6 +134,10 @@ inline fn Walk.has_same_bytes(self, pair: Pair) -> Bool {
 // Does the same for two tiles, nearly always without a branch that depends on them. A tile's own
 // bytes say where it ends, so the two can't differ only in their sizes.
 inline fn Walk.has_same_tile(self, before_start: Size, after_start: Size, size: Int) -> Bool {
+  claim if size >= 0 and before_start + size <= @before.size {
+    result == @after[after_start..].starts_with(@before[before_start..before_start + size])
+  }
+
   before = @before[before_start..before_start + 64]
   after = @after[after_start..after_start + 64]
   shared = masks.first_set_bit(masks.bitmask_x64(i => before[i] != after[i]))
@@ -168,7 +180,34 @@ inline fn Verdicts.changed(self) -> Mask { @differing | @lost | @gained }
 
 inline fn Verdicts.opened(self) -> Int { @opens_before.count_ones() + @opens_after.count_ones() }
 
+// Whether a lane is listed under this change and no other. An unchanged one isn't listed.
+spec fn Verdicts.lists(self, lane: Lane, change: Change) -> Bool {
+  has(@differing, lane) == (change is :differing)
+    and has(@lost, lane) == (change is :lost)
+    and has(@gained, lane) == (change is :gained)
+}
+
 inline fn Walk.judge(self, before: Squares, after: Squares, meeting: Mask) -> Verdicts {
+  // A square is opened just when the rule for one square says so.
+  claim every lane in 0..16 {
+    (a, b, meets) = (before.at(lane), after.at(lane), has(meeting, lane))
+    if a.is_possible() and b.is_possible() {
+      has(result.opens_before, lane) == (meets and must_open(a, b, @tolerance))
+        and has(result.opens_after, lane) == (meets and must_open(b, a, @tolerance))
+    }
+  }
+
+  // One that's left closed is listed under the change of every pair of cells that it could hold.
+  claim every lane in 0..16, a: i32?, b: i32? {
+    is_settled = has(meeting, lane) and not has(result.unsettled(), lane)
+    if is_settled and before.at(lane).allows(a) and after.at(lane).allows(b) {
+      result.lists(lane, change_of(a, b, @tolerance))
+    }
+  }
+
+  // No other is listed.
+  claim result.changed() & (result.unsettled() | ~meeting) == 0
+
   tolerance = @tolerance
   gaps = before.gaps | after.gaps
   (opens_before, opens_after) = if gaps == 0 {
@@ -337,13 +376,7 @@ inline fn Walk.mark_tile(
   changes.opened += opened.count + parts.opened()
   before = opened.before.cells(opened.before_parts, parts.opens_before)
   after = opened.after.cells(opened.after_parts, parts.opens_after)
-  tolerance = @tolerance
-  differing = wanted & ~(before.missing | after.missing) & lanes.cell_mask(cell => {
-    lanes.mask_of(
-      lane => values_differ(before.values[cell][lane], after.values[cell][lane], tolerance)
-    )
-  })
-
+  CellChanges { differing, lost, gained } = cell_changes(before, after, wanted, @tolerance)
   if differing != 0 {
     found = TileMarks { quarters: quarters.differing, parts: parts.differing, cells: differing }
     changes.differing.add_tile(corner, found)
@@ -351,17 +384,47 @@ inline fn Walk.mark_tile(
 
   if before.missing == after.missing { return }
 
-  lost = wanted & after.missing & ~before.missing
   changes.lost.add_tile(corner, TileMarks {
     quarters: quarters.lost,
     parts: parts.lost,
     cells: lost,
   })
 
-  gained = wanted & before.missing & ~after.missing
   changes.gained.add_tile(corner, TileMarks {
     quarters: quarters.gained,
     parts: parts.gained,
     cells: gained,
   })
+}
+
+data CellChanges { differing: CellMask, lost: CellMask, gained: CellMask }
+
+// Says how each of a tile's cells that's wanted changed.
+inline fn cell_changes(
+  before: Cells,
+  after: Cells,
+  wanted: CellMask,
+  tolerance: u32,
+) -> CellChanges {
+  claim every lane in 0..16, cell in 0..4 {
+    change = change_of(before.at(lane, cell), after.at(lane, cell), tolerance)
+    is_wanted = has_cell(wanted, lane, cell)
+    has_cell(result.differing, lane, cell) == (is_wanted and change is :differing)
+      and has_cell(result.lost, lane, cell) == (is_wanted and change is :lost)
+      and has_cell(result.gained, lane, cell) == (is_wanted and change is :gained)
+  }
+
+  claim if before.missing == after.missing { result.lost == 0 and result.gained == 0 }
+
+  apart = lanes.cell_mask(cell => {
+    lanes.mask_of(
+      lane => values_differ(before.values[cell][lane], after.values[cell][lane], tolerance)
+    )
+  })
+
+  CellChanges {
+    differing: wanted & ~(before.missing | after.missing) & apart,
+    lost: wanted & after.missing & ~before.missing,
+    gained: wanted & before.missing & ~after.missing,
+  }
 }

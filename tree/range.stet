@@ -91,7 +91,7 @@ pub fn Limits.of(range: Range) -> Limits {
   Limits { low, high }
 }
 
-spec fn Limits.range(self) -> Range { Range { low: @low, high: @high } }
+pub spec fn Limits.range(self) -> Range { Range { low: @low, high: @high } }
 
 pub inline fn Limits.has(self, value: i32) -> Bool {
   claim result == @range().matches(value)

@@ -103,6 +103,19 @@ type Opened {
 }
 
 inline fn Search.open(self, square: Square, level: Int, meeting: Mask) -> Opened {
+  // Each mask has just the squares that the rule for one square puts there.
+  claim every lane in 0..16 {
+    verdict = judge(result.parts.at(lane), @limits.range())
+    has(result.matching, lane) == (has(meeting, lane) and verdict is :all_match)
+      and has(result.unsettled, lane) == (has(meeting, lane) and verdict is :unsettled)
+  }
+
+  claim every lane in 0..16 {
+    verdict = judge(result.record.quarters(level).at(lane), @limits.range())
+    has(result.matching_quarters, lane)
+      == (has(lanes.any_of_quarter(meeting), lane) and verdict is :all_match)
+  }
+
   limits = @limits
   record = Record.open(@bytes, square, level)
   quarters = record.quarters(level)
