@@ -65,3 +65,8 @@ pub spec fn Bounds.allows(self, cell: i32?) -> Bool {
 
 // Whether these could be the bounds of a square that has cells.
 pub spec fn Bounds.is_possible(self) -> Bool { @has_values() or @has_gaps }
+
+// Whether a square has values, and they're all between another's low and high.
+pub spec fn Bounds.is_within(self, outer: Bounds) -> Bool {
+  outer.low <= @low <= @high <= outer.high
+}

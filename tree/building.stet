@@ -124,6 +124,8 @@ pub fn finish(grid: Area, take root: Packed) -> Tree {
 
 // Packs a square whose sixteen parts are packed.
 pub fn join(grid: Area, place: Place, packed: [Packed]) -> Packed {
+  require packed.size == 16
+
   var parts = Parts.new(), size = 0, bytes = List<u8>()
   for lane, part in packed {
     size += part.bytes.size

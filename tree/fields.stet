@@ -1,8 +1,12 @@
 // Differences between values, and packing them as fields of a few bits, lowest bit first.
+part proofs/fields
+
 import arrays
 import hint
 import cpu/simd512
+import cursor/low_bits { bit_at, number_at }
 import ./bounds { Bounds }
+import ./geometry { Quarter }
 import ./lanes { Lane, Words }
 
 // A load may reach this far past the record that it's for.
@@ -35,16 +39,42 @@ pub inline fn difference_width(bounds: Bounds) -> Width {
   if bounds.has_values() { u64(difference(bounds.low, bounds.high)).bit_width() } else { 0 }
 }
 
-// Returns one of a run of fields that begins at byte `start`.
+// This is what it means for a run of fields that begins at byte `start` to have a number in it.
+pub spec fn stored(bytes: [u8], start: Int, width: Int, index: Int) -> Int {
+  number_at(bytes, 8 * start + index * width, width)
+}
+
+// Whether some bytes of one list are also in another.
+pub spec fn has_copy(from: [u8], start: Int, to: [u8], at: Int, size: Int) -> Bool {
+  0 <= start <= from.size - size
+    and 0 <= at <= to.size - size
+    and every i in start..start + size { to[at - start + i] == from[i] }
+}
+
+// Whether a write has left alone all that's before this position.
+pub spec fn is_kept(before: [u8], after: [u8], end: Int) -> Bool {
+  after.size == before.size and every i in 0..min(end, after.size) { after[i] == before[i] }
+}
+
+// Returns one of a run of fields.
 pub inline fn field(bytes: [u8], start: Size, width: FieldWidth, index: Int) -> u64 {
   require 0 <= index < 64
 
+  claim result == stored(bytes, start, width, index)
+
   position = index * width
+  proof if start + position / 8 + 8 <= bytes.size {
+    field_of_load(bytes, start + position / 8, position % 8, width)
+  }
+
   (bytes.load_le64(start + position / 8) >> (position % 8)) & ((u64(1) << width) - 1)
 }
 
 // Returns one of a run of pairs of fields. One load has both, unless they're unusually wide.
 pub inline fn pair(bytes: [u8], start: Size, width: Width, index: Lane) -> (u32, u32) {
+  claim result.0 == stored(bytes, start, width, 2 * index)
+  claim result.1 == stored(bytes, start, width, 2 * index + 1)
+
   if 2 * width > max_field {
     hint.cold_path()
     return (
@@ -54,6 +84,7 @@ pub inline fn pair(bytes: [u8], start: Size, width: Width, index: Lane) -> (u32,
   }
 
   both = field(bytes, start, 2 * width, index)
+  proof halves(bytes, 8 * start + 2 * index * width, width, both)
   (u32.wrap(both & ((u64(1) << width) - 1)), u32.wrap(both >> width))
 }
 
@@ -67,11 +98,39 @@ pub inline fn put_fields(
 ) -> Size {
   require 0 <= width < max_field
 
+  proved require count >= 0, every index in 0..count { field_at(index) < 1 << width }
+
+  claim every index in 0..count { stored(out, start, width, index) == field_at(index) }
+  claim result == start + (count * width + 7) / 8
+  claim is_kept(old out, out, start)
+  claim if count > 0 { result <= out.size }
+
   var at = start, waiting: u64 = 0, waiting_width = 0
   for index in 0..count {
+    invariant 0 <= waiting_width < 8 and 8 * at + waiting_width == 8 * start + index * width
+    invariant start <= at and waiting == number_at(out, 8 * at, waiting_width)
+    invariant is_kept(old out, out, start) and (index == 0 or at < out.size)
+    invariant every done in 0..index { stored(out, start, width, done) == field_at(done) }
+
+    spec before = out
+    spec (waited, waited_width) = (waiting, waiting_width)
     waiting |= field_at(index) << waiting_width
     waiting_width += width
     out.store_le64(at, waiting)
+    proof store_appends(before, out, at, waited, waited_width, field_at(index), width)
+    prove every done in 0..index {
+      stored(out, start, width, done) == stored(before, start, width, done)
+    } by {
+      prove done * width + width <= index * width
+      low_bits.same_bits_give_same_number(
+        out,
+        8 * start + done * width,
+        before,
+        8 * start + done * width,
+        width,
+      )
+    }
+
     at += waiting_width / 8
     waiting >>= waiting_width & 56
     waiting_width &= 7
@@ -84,8 +143,17 @@ pub inline fn put_fields(
 // stored as pairs of fields, so four pairs take as many bytes as a field has bits.
 pub data Differences { rise: Words, fall: Words }
 
+pub spec fn Differences.fit(self, width: Int) -> Bool {
+  0 <= width and every lane in 0..16 { @rise[lane] < 1 << width and @fall[lane] < 1 << width }
+}
+
 // Returns the width that's needed for them all.
 pub inline fn Differences.width(self) -> Width {
+  claim @fit(result)
+  claim every width in 0..33 {
+    if @fit(width) { result <= width }
+  }
+
   var all: u32 = 0
   for lane in 0..16 { all |= @rise[lane] | @fall[lane] }
   u64(all).bit_width()
@@ -93,6 +161,8 @@ pub inline fn Differences.width(self) -> Width {
 
 // A bit for each of a square's quarters.
 pub type QuarterSet = Int where 0 <= it < 16
+
+pub spec fn is_in(set: Int, quarter: Quarter) -> Bool { (set >> quarter) & 1 != 0 }
 
 // Returns how many of the set's quarters come before this one.
 pub inline fn rank(set: QuarterSet, quarter: Int) -> Int {
@@ -108,9 +178,34 @@ pub type Pairs = Int where 0 <= it <= of_quarters
 pub const of_quarters = 16
 
 // Returns which of the stored pairs a lane takes, or 0 if there's none for it.
-inline fn pair_index(pairs: Pairs, lane: Lane) -> Lane {
+pub inline fn pair_index(pairs: Pairs, lane: Lane) -> Lane {
   if pairs == of_quarters { return lane / 4 }
   if (pairs >> (lane / 4)) & 1 != 0 { 4 * rank(pairs, lane / 4) + lane % 4 } else { 0 }
+}
+
+pub spec fn has_pair(pairs: Pairs, lane: Lane) -> Bool {
+  pairs == of_quarters or is_in(pairs, lane / 4)
+}
+
+// Returns how many bytes the pairs take.
+pub spec fn size_of(pairs: Pairs, width: Width) -> Int {
+  width * if pairs == of_quarters { 1 } else { rank(pairs, 4) }
+}
+
+// Whether each lane that has a pair stored has its own differences there.
+pub spec fn Differences.are_stored(
+  self,
+  bytes: [u8],
+  start: Int,
+  width: Int,
+  pairs: Pairs,
+) -> Bool {
+  every lane in 0..16 {
+    if has_pair(pairs, lane) {
+      @rise[lane] == stored(bytes, start, width, 2 * pair_index(pairs, lane))
+        and @fall[lane] == stored(bytes, start, width, 2 * pair_index(pairs, lane) + 1)
+    }
+  }
 }
 
 // Most fields are this narrow. A pair of them is then all inside one of sixteen 32-bit *windows*,
@@ -205,6 +300,17 @@ pub inline fn Differences.put(
   width: Width,
   pairs: Pairs,
 ) -> Size {
+  proved require @fit(width), start <= out.size
+  proved require if pairs == of_quarters {
+    every lane in 0..16 {
+      @rise[lane] == @rise[lane - lane % 4] and @fall[lane] == @fall[lane - lane % 4]
+    }
+  }
+
+  claim @are_stored(out, start, width, pairs)
+  claim result == start + size_of(pairs, width) and result <= out.size
+  claim is_kept(old out, out, start)
+
   if pairs == of_quarters { return @put_groups(edit out, start, width, 4, 1) }
   @put_groups(edit out, start, width, 1, pairs)
 }
@@ -218,27 +324,64 @@ inline fn Differences.put_groups(
   step: Int,
   set: QuarterSet,
 ) -> Size {
+  proved require @fit(width), start <= out.size, step == 1 or (step == 4 and set == 1)
+
+  claim @has_groups(out, start, width, step, set, 4)
+  claim result == start + width * rank(set, 4) and result <= out.size
+  claim is_kept(old out, out, start)
+
   if width > max_narrow_width { return @put_wide_groups(edit out, start, width, step, set) }
 
   // A group fits in one store. One that isn't wanted is overwritten.
+  groups = @narrow_groups(width, step)
+  var at = start
+  for group in 0..4 / step {
+    invariant at == start + width * rank(set, group)
+      and at <= out.size
+      and is_kept(old out, out, start)
+    invariant @has_groups(out, start, width, step, set, group)
+
+    spec before = out
+    out.store_le64(at, groups[group])
+    proof fields_of_word(out, at, width)
+    proof @add_group(before, out, start, width, step, set, group)
+    at += width * ((set >> group) & 1)
+  }
+
+  at
+}
+
+inline fn Differences.narrow_groups(self, width: Width, step: Int) -> [u64; 4] {
+  proved require @fit(width), width <= max_narrow_width, step == 1 or step == 4
+
+  claim every group in 0..4 / step, index in 0..8 {
+    bits_of(result[group], index * width, width) == @nth(step, group, index)
+  }
+
   var one = [u16(0); 16]
   for lane in 0..16 {
     one[lane] = u16(u32(u8(@rise[lane])) | (u32(u8(@fall[lane])) << width))
   }
 
   two = lanes.words(lane => u32(one[lane]) | (u32(one[lane ^ step]) << (2 * width)))
-  var groups = [u64(0); 4], at = start
+  var groups = [u64(0); 4]
   for group in 0..4 / step {
+    invariant every done in 0..group, index in 0..8 {
+      bits_of(groups[done], index * width, width) == @nth(step, done, index)
+    }
+
     first = 4 * step * group
     groups[group] = u64(two[first]) | (u64(two[first + 2 * step]) << (4 * width))
+    spec (a, b, c, d) = (first, first + step, first + 2 * step, first + 3 * step)
+    prove a ^ step == b and c ^ step == d
+    proof eight_fields(
+      [@rise[a], @fall[a], @rise[b], @fall[b], @rise[c], @fall[c], @rise[d], @fall[d]],
+      width,
+      groups[group],
+    )
   }
 
-  for group in 0..4 / step {
-    out.store_le64(at, groups[group])
-    at += width * ((set >> group) & 1)
-  }
-
-  at
+  groups
 }
 
 fn Differences.put_wide_groups(
@@ -249,20 +392,46 @@ fn Differences.put_wide_groups(
   step: Int,
   set: QuarterSet,
 ) -> Size {
+  proved require @fit(width), start <= out.size, step == 1 or (step == 4 and set == 1)
+
+  claim @has_groups(out, start, width, step, set, 4)
+  claim result == start + width * rank(set, 4) and result <= out.size
+  claim is_kept(old out, out, start)
+
   hint.no_inline()
   var at = start
   for group in 0..4 {
+    invariant at == start + width * rank(set, group)
+      and at <= out.size
+      and is_kept(old out, out, start)
+    invariant @has_groups(out, start, width, step, set, group)
+
+    spec before = out
     if (set >> group) & 1 == 0 { continue }
     at = put_fields(edit out, at, width, 8, index => {
       lane = (4 * group + index / 2) * step
       if index % 2 == 0 { @rise[lane] } else { @fall[lane] }
     })
+
+    proof @add_group(before, out, start, width, step, set, group)
   }
 
   at
 }
 
 pub type Nibble = u32 where it < 16
+
+// A nibble is stored as a pair of fields of two bits.
+pub spec fn as_pairs(row: Words) -> Differences {
+  claim every lane in 0..16 {
+    result.rise[lane] == row[lane] & 3 and result.fall[lane] == (row[lane] >> 2) & 3
+  }
+
+  Differences {
+    rise: lanes.words(lane => row[lane] & 3),
+    fall: lanes.words(lane => (row[lane] >> 2) & 3),
+  }
+}
 
 // Reads four bits for each part of some quarters. They're the low bits of each lane.
 pub inline fn nibbles(bytes: [u8], start: Size, set: QuarterSet) -> Words {
@@ -273,12 +442,28 @@ pub inline fn nibbles(bytes: [u8], start: Size, set: QuarterSet) -> Words {
 
 // Writes what `nibbles` reads, and returns where they end.
 pub inline fn put_nibbles(edit out: [u8], start: Size, row: [Nibble; 16], set: QuarterSet) -> Size {
+  proved require start <= out.size
+
+  claim as_pairs(row).are_stored(out, start, 2, set)
+  claim result == start + size_of(set, 2) and result <= out.size
+  claim is_kept(old out, out, start)
+
   one = lanes.words(lane => row[lane] << (4 * (lane % 4)))
   two = lanes.words(lane => one[lane] | one[lane ^ 1])
   var groups = [u16(0); 16], at = start
   for lane in 0..16 { groups[lane] = u16(two[lane] | two[lane ^ 2]) }
   for group in 0..4 {
+    invariant at == start + 2 * rank(set, group) and at <= out.size and is_kept(old out, out, start)
+    invariant as_pairs(row).has_groups(out, start, 2, 1, set, group)
+
+    spec before = out
+    spec first = 4 * group
+    prove first ^ 1 == first + 1 and first ^ 2 == first + 2 and (first + 2) ^ 1 == first + 3
+    prove groups[first]
+      == row[first] | (row[first + 1] << 4) | (row[first + 2] << 8) | (row[first + 3] << 12)
     out.store_le16(at, groups[4 * group])
+    proof four_nibbles(out, at, row, group)
+    proof as_pairs(row).add_group(before, out, start, 2, 1, set, group)
     at += 2 * ((set >> group) & 1)
   }
 

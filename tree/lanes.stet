@@ -274,6 +274,21 @@ pub spec fn join_four(a: Bounds, b: Bounds, c: Bounds, d: Bounds) -> Bounds {
   a.join(b).join(c.join(d))
 }
 
+// Returns the quarter that a part is in.
+pub spec fn Squares.quarter_at(self, lane: Lane) -> Bounds {
+  first = lane - lane % 4
+  join_four(@at(first), @at(first + 1), @at(first + 2), @at(first + 3))
+}
+
+// Returns the square that these parts make.
+pub spec fn Squares.joined(self) -> Bounds {
+  claim every lane in 0..16 {
+    if @quarter_at(lane).has_values() { @quarter_at(lane).is_within(result) }
+  }
+
+  join_four(@quarter_at(0), @quarter_at(4), @quarter_at(8), @quarter_at(12))
+}
+
 // Whether each quarter is repeated in its parts' lanes.
 pub spec fn Squares.are_quarters(self) -> Bool {
   every lane in 0..16 { @at(lane) == @at(lane - lane % 4) }
@@ -290,10 +305,7 @@ inline fn Squares.joined_across(self, bit: Lane) -> Squares {
 
 // Returns the quarters that these parts make.
 pub inline fn Squares.quarters(self) -> Squares {
-  claim every lane in 0..16 {
-    first = lane - lane % 4
-    result.at(lane) == join_four(@at(first), @at(first + 1), @at(first + 2), @at(first + 3))
-  }
+  claim every lane in 0..16 { result.at(lane) == @quarter_at(lane) }
 
   joined = @joined_across(1).joined_across(2)
   Squares { low: joined.low, high: joined.high, gaps: any_of_quarter(@gaps) }

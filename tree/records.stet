@@ -30,7 +30,7 @@
 // lanes.stet say.
 import ./bounds { Bounds, all_missing }
 import ./fields {
-  Differences, Nibble, QuarterSet, Width, add, difference, difference_width, field, subtract,
+  Differences, Nibble, QuarterSet, Width, add, difference, difference_width, field, is_in, subtract,
 }
 import ./geometry { Level, Quarter }
 import ./lanes { CellMask, Cells, Lane, Mask, Squares, Values, Words, choose, has, tile_level }
@@ -281,6 +281,15 @@ pub inline fn Record.cell(self, lane: Lane, cell: Quarter) -> i32? {
 
 // Returns how far some squares' bounds are inside others'. Those with no values have zeros.
 inline fn differences_from(outer: Squares, inner: Squares, empty: Mask) -> Differences {
+  claim every lane in 0..16 {
+    if has(empty, lane) {
+      result.rise[lane] == 0 and result.fall[lane] == 0
+    } else if inner.at(lane).is_within(outer.at(lane)) {
+      result.rise[lane] == inner.low[lane] - outer.low[lane]
+        and result.fall[lane] == outer.high[lane] - inner.high[lane]
+    }
+  }
+
   Differences {
     rise: lanes.words(lane => {
       if has(empty, lane) { 0 } else { difference(outer.low[lane], inner.low[lane]) }
@@ -293,10 +302,19 @@ inline fn differences_from(outer: Squares, inner: Squares, empty: Mask) -> Diffe
 
 // Returns the width to store differences at, which is as narrow as the record can say.
 inline fn stored_width(differences: Differences, bounds: Bounds) -> Width {
+  claim differences.fit(result)
+
+  // The header has two bits to say how much narrower it is.
+  claim if differences.fit(difference_width(bounds)) { 0 <= difference_width(bounds) - result <= 3 }
+
   max(differences.width(), difference_width(bounds) - 3)
 }
 
 inline fn mixed_quarters(quarters: Squares) -> QuarterSet {
+  claim every quarter in 0..4 {
+    is_in(result, quarter) == not quarters.at(4 * quarter).is_uniform()
+  }
+
   firsts = quarters.passing(quarter => not quarter.is_uniform()) & lanes.first_lanes
 
   // The product has bits 0, 4, 8 and 12 side by side, at the top.
@@ -312,6 +330,14 @@ inline fn put_levels(
   parts: Squares,
   empty: Mask,
 ) -> (Int, Size) {
+  proved require start <= out.size, bounds == parts.joined()
+  proved require every lane in 0..16 {
+    quarters.at(lane) == parts.quarter_at(lane)
+      and has(empty, lane) == not parts.at(lane).has_values()
+  }
+
+  claim start <= result.1 <= out.size
+
   whole = Squares { low: [bounds.low; 16], high: [bounds.high; 16], gaps: 0 }
   width = difference_width(bounds)
   parts_at = differences_from(whole, quarters, lanes.all_of_quarter(empty))
@@ -324,6 +350,10 @@ inline fn put_levels(
 
 // Writes a tile, and returns its bounds and where it ends.
 pub inline fn put_tile(edit out: [u8], start: Size, cells: Cells) -> (Bounds, Size) {
+  proved require start <= out.size
+
+  claim start <= result.1 <= out.size
+
   parts = cells.parts()
   quarters = parts.quarters()
   bounds = quarters.whole()
@@ -366,6 +396,9 @@ inline fn sorted(first: Values, second: Values) -> (Values, Values) {
 // Writes the record of a larger square, whose parts' bytes will follow it. `offsets` says where
 // those begin and end. It returns the square's bounds and the record's size.
 pub inline fn put_record(edit out: [u8], parts: Squares, offsets: [Size; 17]) -> (Bounds, Size) {
+  // The offsets' width is worked out from the last of them.
+  proved require every offset in offsets { offset <= offsets[16] }
+
   quarters = parts.quarters()
   bounds = quarters.whole()
   if bounds.is_uniform() { return (bounds, 0) }

@@ -134,10 +134,27 @@ pub type Parts {
   offsets: [Size; 17] = [0; 17],
 }
 
-pub fn Parts.new() -> Parts { Parts {} }
+pub fn Parts.new() -> Parts {
+  claim result.are_put_before(0, 0)
+
+  Parts {}
+}
+
+// Whether the first few parts all end by this offset.
+pub spec fn Parts.are_put_before(self, count: Int, end: Int) -> Bool {
+  every i in 0..17 {
+    if i <= count { @offsets[i] <= end }
+  }
+}
+
+pub spec fn Parts.are_all_put(self) -> Bool { @are_put_before(16, @offsets[16]) }
 
 // `end` is the size of this part and those before it.
 pub inline fn Parts.put(edit self, lane: Lane, bounds: Bounds, end: Size) {
+  proved require @are_put_before(lane, end)
+
+  claim @are_put_before(lane + 1, end) and @offsets[lane + 1] == end
+
   @squares.low[lane] = bounds.low
   @squares.high[lane] = bounds.high
   @squares.gaps |= u16(bounds.has_gaps) << lane
@@ -146,6 +163,8 @@ pub inline fn Parts.put(edit self, lane: Lane, bounds: Bounds, end: Size) {
 
 // Adds the square's record, which its parts have to follow, and returns its bounds.
 pub simd fn Parts.put_record(self, in_grid: Mask, edit out: List<u8>) -> Bounds {
+  proved require @are_all_put()
+
   simd512.enable()
   start = out.size
   out.grow_by(max_record_size, 0)
