@@ -235,7 +235,14 @@ const unpackings: [[Unpacking; 9]; 17] =
 
 const field_masks: [u32; 9] = arrays.filled_by(width => (u32(1) << width) - 1)
 
+spec fn window_start(window: Window) -> Int { 4 * Int(window % 8) + 2 * Int(window / 8) }
+
 inline fn windows_for(plan: Unpacking, bytes: [u8], start: Size) -> Words {
+  claim start + padding <= bytes.size
+  claim every lane in 0..16 {
+    result[lane] == bytes.load_le32(start + window_start(plan.window[lane]))
+  }
+
   source = bytes[start..start + padding]
   var windows = [u32(0); 16]
   for i in 0..8 { windows[i] = source.load_le32(4 * i) }
@@ -245,6 +252,8 @@ inline fn windows_for(plan: Unpacking, bytes: [u8], start: Size) -> Words {
 
 // Reads differences. The lanes of a quarter whose parts aren't stored mean nothing.
 pub inline fn differences(bytes: [u8], start: Size, width: Width, pairs: Pairs) -> Differences {
+  claim result.are_stored(bytes, start, width, pairs)
+
   if width > max_narrow_width {
     hint.cold_path()
     return wide_differences(bytes, start, width, pairs)
@@ -253,6 +262,8 @@ pub inline fn differences(bytes: [u8], start: Size, width: Width, pairs: Pairs) 
   plan = unpackings[pairs][width]
   windows = windows_for(plan, bytes, start)
   mask = field_masks[width]
+  proof windows_have_pairs(bytes, start, width, pairs, windows)
+  prove mask == (1 << width) - 1 by { cases width }
   Differences {
     rise: lanes.words(lane => (windows[lane] >> Int(plan.rise_shift[lane])) & mask),
     fall: lanes.words(lane => (windows[lane] >> Int(plan.fall_shift[lane])) & mask),
@@ -263,12 +274,20 @@ const pair_indexes: [Words; 17] =
   arrays.filled_by(pairs => lanes.words(lane => u32(pair_index(pairs, lane))))
 
 simd fn wide_differences(bytes: [u8], start: Size, width: Width, pairs: Pairs) -> Differences {
+  claim result.are_stored(bytes, start, width, pairs)
+
   hint.no_inline()
   simd512.enable()
   indexes = pair_indexes[pairs]
+  proof tables_are_right(pairs, 0)
   if width > 16 {
     var found = Differences { rise: [0; 16], fall: [0; 16] }
     for lane in 0..16 {
+      invariant every done in 0..lane {
+        found.rise[done] == stored(bytes, start, width, 2 * pair_index(pairs, done))
+          and found.fall[done] == stored(bytes, start, width, 2 * pair_index(pairs, done) + 1)
+      }
+
       (found.rise[lane], found.fall[lane]) = pair(bytes, start, width, Int(indexes[lane]))
     }
 
@@ -284,6 +303,12 @@ simd fn wide_differences(bytes: [u8], start: Size, width: Width, pairs: Pairs) -
     (word, before) = (Int((position >> 5) & 15), Int(position & 31))
     (words[word] >> before) | (next[word] <<% (31 - before))
   })
+
+  prove every lane in 0..16 {
+    has_pair_at(both[lane], 0, bytes, start, width, pair_index(pairs, lane))
+  } by {
+    pair_of_two_words(bytes, start, width, pair_index(pairs, lane), both[lane])
+  }
 
   mask = (u32(1) << width) - 1
   Differences {
@@ -435,8 +460,11 @@ pub spec fn as_pairs(row: Words) -> Differences {
 
 // Reads four bits for each part of some quarters. They're the low bits of each lane.
 pub inline fn nibbles(bytes: [u8], start: Size, set: QuarterSet) -> Words {
+  claim as_pairs(result).are_stored(bytes, start, 2, set)
+
   plan = unpackings[set][2]
   windows = windows_for(plan, bytes, start)
+  proof windows_have_pairs(bytes, start, 2, set, windows)
   lanes.words(lane => windows[lane] >> Int(plan.rise_shift[lane]))
 }
 

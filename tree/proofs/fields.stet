@@ -225,3 +225,123 @@ proof fn four_nibbles(bytes: [u8], at: Int, row: [Nibble; 16], group: Int) {
     cases index
   }
 }
+
+// Whether a lane's entries in the tables say where its pair is.
+fn has_right_entries(pairs: Pairs, width: Int, lane: Lane) -> Bool {
+  require 0 <= width <= max_narrow_width
+
+  plan = unpackings[pairs][width]
+  window = Int(plan.window[lane])
+  shift = Int(plan.rise_shift[lane])
+  pair_indexes[pairs][lane] == pair_index(pairs, lane)
+    and 32 * (window % 8) + 16 * (window / 8) + shift == 2 * pair_index(pairs, lane) * width
+    and shift < 16
+    and plan.fall_shift[lane] == shift + width
+}
+
+fn has_right_tables() -> Bool {
+  claim if result {
+    every pairs in 0..17, width in 0..9, lane in 0..16 { has_right_entries(pairs, width, lane) }
+  }
+
+  for pairs in 0..17 {
+    for width in 0..9 {
+      for lane in 0..16 {
+        if not has_right_entries(pairs, width, lane) { return false }
+      }
+    }
+  }
+
+  true
+}
+
+// The build works this out, since a proof can't follow the loops that fill the tables.
+const are_tables_right: Bool = has_right_tables()
+
+proof fn tables_are_right(pairs: Pairs, width: Int) {
+  require 0 <= width <= max_narrow_width
+
+  claim every lane in 0..16 { has_right_entries(pairs, width, lane) }
+
+  prove are_tables_right
+}
+
+// Whether a word has one of the stored pairs, this far along it.
+spec fn has_pair_at(
+  word: u32,
+  shift: Int,
+  bytes: [u8],
+  start: Int,
+  width: Int,
+  index: Int,
+) -> Bool {
+  0 <= shift
+    and 0 <= width
+    and shift + 2 * width <= 32
+    and bits_of(word, shift, width) == stored(bytes, start, width, 2 * index)
+    and bits_of(word, shift + width, width) == stored(bytes, start, width, 2 * index + 1)
+}
+
+proof fn pair_of_one_word(bytes: [u8], start: Int, width: Int, index: Int, at: Int, shift: Int) {
+  require 0 <= at, at + 4 <= bytes.size, 0 <= shift, 0 <= width, shift + 2 * width <= 32
+  require 8 * at + shift == 8 * start + 2 * index * width
+
+  claim has_pair_at(bytes.load_le32(at), shift, bytes, start, width, index)
+
+  field_of_word(bytes.load_le32(at), 4, bytes, at, shift, width)
+  field_of_word(bytes.load_le32(at), 4, bytes, at, shift + width, width)
+}
+
+proof fn windows_have_pairs(bytes: [u8], start: Size, width: Int, pairs: Pairs, windows: Words) {
+  require 0 <= width <= max_narrow_width, start + padding <= bytes.size
+  require every lane in 0..16 {
+    windows[lane] == bytes.load_le32(start + window_start(unpackings[pairs][width].window[lane]))
+  }
+
+  claim every lane in 0..16 {
+    plan = unpackings[pairs][width]
+    plan.fall_shift[lane] == plan.rise_shift[lane] + width
+      and has_pair_at(
+        windows[lane],
+        plan.rise_shift[lane],
+        bytes,
+        start,
+        width,
+        pair_index(pairs, lane),
+      )
+  } by {
+    plan = unpackings[pairs][width]
+    at = start + window_start(plan.window[lane])
+    tables_are_right(pairs, width)
+    prove has_right_entries(pairs, width, lane)
+    pair_of_one_word(bytes, start, width, pair_index(pairs, lane), at, plan.rise_shift[lane])
+  }
+}
+
+// A pair that begins in one word ends in that one or the next. After the last comes the first, but
+// a pair that begins in the last word ends there.
+proof fn pair_of_two_words(bytes: [u8], start: Size, width: Int, index: Lane, both: u32) {
+  spec position = 2 * index * width
+  spec (word, before) = (position / 32, position % 32)
+
+  require 0 <= width <= 16, start + padding <= bytes.size, 0 <= position <= 480
+  require both
+    == (bytes.load_le32(start + 4 * word) >> before)
+      | ((bytes.load_le32(start + 4 * ((word + 1) % 16)) <<% 1) <<% (31 - before))
+
+  claim has_pair_at(both, 0, bytes, start, width, index)
+
+  at = start + 4 * word
+  if before == 0 {
+    prove both == bytes.load_le32(at)
+    pair_of_one_word(bytes, start, width, index, at, 0)
+  } else {
+    two = bytes.load_le64(at)
+    prove two == u64(bytes.load_le32(at)) | (u64(bytes.load_le32(at + 4)) << 32)
+    prove both == u32.wrap(two >> before)
+    prove bits_of(both, 0, width) == bits_of(two, before, width)
+    prove bits_of(both, width, width) == bits_of(two, before + width, width)
+    field_of_load(bytes, at, before, width)
+    field_of_load(bytes, at, before + width, width)
+  }
+}
