@@ -10,7 +10,7 @@
 //
 // A *tile* is a square of 8 by 8 cells, so each of its parts has four cells.
 import masks
-import ./bounds { Bounds, nothing }
+import ./bounds { Bounds, all_missing, nothing }
 import ./geometry { Area, Place, Quarter, covers }
 
 pub const tile_level = 3
@@ -253,6 +253,13 @@ pub inline fn Squares.passing(self, test: fn(Bounds) -> Bool) -> Mask {
   mask_of(lane => test(@at(lane)))
 }
 
+// Returns the squares that have no values.
+pub inline fn Squares.empty(self) -> Mask {
+  claim every lane in 0..16 { has(result, lane) == not @at(lane).has_values() }
+
+  @passing(square => not square.has_values())
+}
+
 // Returns the lanes in which the bounds aren't the same.
 pub inline fn Squares.differences(self, other: Squares) -> Mask {
   claim every lane in 0..16 { has(result, lane) == (@at(lane) != other.at(lane)) }
@@ -263,6 +270,12 @@ pub inline fn Squares.differences(self, other: Squares) -> Mask {
 
 // Takes the values away from these squares.
 pub inline fn Squares.emptied(self, empty: Mask) -> Squares {
+  claim result.gaps == @gaps
+  claim every lane in 0..16 {
+    result.at(lane)
+      == if has(empty, lane) { Bounds { ..nothing, has_gaps: has(@gaps, lane) } } else { @at(lane) }
+  }
+
   Squares {
     low: choose(empty, [nothing.low; 16], @low),
     high: choose(empty, [nothing.high; 16], @high),
@@ -287,6 +300,11 @@ pub spec fn Squares.joined(self) -> Bounds {
   }
 
   join_four(@quarter_at(0), @quarter_at(4), @quarter_at(8), @quarter_at(12))
+}
+
+// Whether each square has values, or else just missing cells.
+pub spec fn Squares.have_cells(self) -> Bool {
+  every lane in 0..16 { @at(lane).has_values() or @at(lane) == all_missing }
 }
 
 // Whether each quarter is repeated in its parts' lanes.

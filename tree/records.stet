@@ -28,9 +28,12 @@
 //
 // Numbers are little-endian. What's outside the grid is filled in as the `padded` functions in
 // lanes.stet say.
+part proofs/records
+
 import ./bounds { Bounds, all_missing }
 import ./fields {
-  Differences, Nibble, QuarterSet, Width, add, difference, difference_width, field, is_in, subtract,
+  Differences, Nibble, QuarterSet, Width, add, difference, difference_width, field, has_copy, is_in,
+  pair_index, size_of, stored, subtract,
 }
 import ./geometry { Level, Quarter }
 import ./lanes { CellMask, Cells, Lane, Mask, Squares, Values, Words, choose, has, tile_level }
@@ -69,6 +72,8 @@ inline fn gaps_size(level: Level) -> Int {
 
 // Opens a square that isn't uniform. The bytes have to end with `fields.padding`.
 pub inline fn Record.open(bytes: [u8], square: Square, level: Level) -> Record {
+  claim result.is_opened_from(bytes, square, level)
+
   bounds = square.bounds
   width = u64(difference(bounds.low, bounds.high)).bit_width()
   header = Int(bytes[square.start])
@@ -141,7 +146,7 @@ pub inline fn Record.describes(
   wrong = parts.differences(actual)
     | quarters.differences(joined)
     | (gaps ^ actual.gaps)
-    | (empty ^ actual.passing(part => not part.has_values()))
+    | (empty ^ actual.empty())
   (wrong == 0) & (mixed_quarters(joined) == @mixed) & (joined.whole() == @bounds)
 }
 
@@ -149,11 +154,26 @@ pub inline fn Record.describes(
 const lanes_of_quarters =
   List.filled_by(16, set => lanes.mask_of(lane => (set >> (lane / 4)) & 1 != 0))
 
-pub inline fn Record.mixed_lanes(self) -> Mask { lanes_of_quarters[@mixed] }
+pub inline fn Record.mixed_lanes(self) -> Mask {
+  claim every lane in 0..16 { has(result, lane) == is_in(@mixed, lane / 4) } by { cases @mixed }
+
+  lanes_of_quarters[@mixed]
+}
 
 // Only the squares in `opened` take their differences. Any other stands in for its own quarters, so
 // whatever its bounds settled stays settled, and what's stored for it has no effect.
 inline fn narrowed(squares: Squares, by: Differences, opened: Mask) -> Squares {
+  claim result.gaps == squares.gaps
+  claim every lane in 0..16 {
+    (low, high) = (squares.low[lane], squares.high[lane])
+    (result.low[lane], result.high[lane])
+      == if has(opened, lane) {
+        (add(low, by.rise[lane]), subtract(high, by.fall[lane]))
+      } else {
+        (low, high)
+      }
+  }
+
   Squares { low, high, gaps } = squares
   Squares {
     low: choose(opened, lanes.values(lane => add(low[lane], by.rise[lane])), low),
@@ -172,9 +192,20 @@ inline fn Record.part_gaps(self, level: Level) -> (Mask, Mask) {
 }
 
 pub inline fn Record.quarters(self, level: Level) -> Squares {
+  claim every lane in 0..16 { result.at(lane) == @stored_quarter(level, lane) }
+  claim every written: Squares, lane: Lane {
+    if @has_parts(level, written) { result.at(lane) == written.quarter_at(lane) }
+  } by {
+    stored_bounds_are_right(self, level, written, lane)
+  }
+
   by = fields.differences(@bytes, @quarters_at, @width, fields.of_quarters)
   low = lanes.values(lane => add(@bounds.low, by.rise[lane]))
   high = lanes.values(lane => subtract(@bounds.high, by.fall[lane]))
+  prove every lane in 0..16 {
+    (low[lane], high[lane]) == ends_at(@bytes, @quarters_at, @width, lane / 4, @bounds)
+  }
+
   if not @bounds.has_gaps { return Squares { low, high, gaps: 0 } }
 
   (gaps, empty) = @part_gaps(level)
@@ -183,7 +214,40 @@ pub inline fn Record.quarters(self, level: Level) -> Squares {
 
 // Opens some of the mixed quarters.
 pub inline fn Record.parts(self, level: Level, quarters: Squares, opened: Mask) -> Squares {
+  claim every lane in 0..16 {
+    if has(opened, lane) and is_in(@mixed, lane / 4) {
+      result.at(lane) == @stored_part(level, quarters.at(lane), lane)
+    }
+  }
+
+  claim every lane in 0..16 {
+    if not has(opened, lane) and (@bounds.has_gaps or not has(quarters.gaps, lane)) {
+      result.at(lane) == quarters.at(lane)
+    }
+  }
+
+  // An opened quarter has the parts that were written, and a closed one stands in for them.
+  claim every written: Squares, lane: Lane {
+    quarter = quarters.at(lane)
+    if @has_parts(level, written) and quarter == written.quarter_at(lane) {
+      if has(opened, lane) {
+        quarter.is_uniform() or result.at(lane) == written.at(lane)
+      } else {
+        result.at(lane) == quarter
+      }
+    }
+  } by {
+    stored_bounds_are_right(self, level, written, lane)
+  }
+
   parts = narrowed(quarters, fields.differences(@bytes, @parts_at, @part_width, @mixed), opened)
+  prove every lane in 0..16 {
+    if has(opened, lane) and is_in(@mixed, lane / 4) {
+      (parts.low[lane], parts.high[lane])
+        == ends_at(@bytes, @parts_at, @part_width, pair_index(@mixed, lane), quarters.at(lane))
+    }
+  }
+
   if not @bounds.has_gaps { return Squares { ..parts, gaps: 0 } }
 
   (gaps, empty) = @part_gaps(level)
@@ -230,6 +294,8 @@ pub inline fn Offsets.closed(bytes: [u8]) -> Offsets {
 pub inline fn Offsets.at(self, index: Int) -> Int {
   require 0 <= index < offset_count
 
+  claim result == @first + stored(@bytes, @start, @width, index)
+
   @first + Int(field(@bytes, @start, @width, index))
 }
 
@@ -249,16 +315,38 @@ pub inline fn Offsets.plain_tile(self, lane: Lane, parts: Squares) -> Square {
 }
 
 inline fn Record.pair(self, start: Size, width: Width, lane: Lane) -> (u32, u32) {
+  claim if is_in(@mixed, lane / 4) {
+    result.0 == stored(@bytes, start, width, 2 * pair_index(@mixed, lane))
+      and result.1 == stored(@bytes, start, width, 2 * pair_index(@mixed, lane) + 1)
+  } else {
+    result == (0, 0)
+  }
+
   if (@mixed >> (lane / 4)) & 1 == 0 { return (0, 0) }
   fields.pair(@bytes, start, width, 4 * fields.rank(@mixed, lane / 4) + lane % 4)
 }
 
 // Returns one part's bounds, and reads only what that takes.
 pub inline fn Record.part(self, level: Level, lane: Lane) -> Bounds {
+  claim if has(@gap_masks(level).1, lane) {
+    result == all_missing
+  } else {
+    result == @stored_part(level, @stored_quarter(level, lane), lane)
+  }
+
+  claim every written: Squares {
+    if @has_parts(level, written) { result == written.at(lane) }
+  } by {
+    stored_bounds_are_right(self, level, written, lane)
+  }
+
   (quarter_rise, quarter_fall) = fields.pair(@bytes, @quarters_at, @width, lane / 4)
   (rise, fall) = @pair(@parts_at, @part_width, lane)
   low = add(add(@bounds.low, quarter_rise), rise)
   high = subtract(subtract(@bounds.high, quarter_fall), fall)
+  prove ends_at(@bytes, @quarters_at, @width, lane / 4, @bounds)
+    == (add(@bounds.low, quarter_rise), subtract(@bounds.high, quarter_fall))
+  prove if has(lanes.all_of_quarter(@gap_masks(level).1), lane) { has(@gap_masks(level).1, lane) }
   if not @bounds.has_gaps { return Bounds { low, high, has_gaps: false } }
 
   (gaps, empty) = @part_gaps(level)
@@ -336,16 +424,62 @@ inline fn put_levels(
       and has(empty, lane) == not parts.at(lane).has_values()
   }
 
-  claim start <= result.1 <= out.size
+  claim 0 <= result.0 < 64 and result.0 / 16 <= difference_width(bounds)
+  claim result.1 == start + levels_size(result.0, bounds)
+  claim if parts.have_cells() { has_levels_by(result.0, out, start, parts) }
+
+  claim start <= result.1 <= out.size and fields.is_kept(old out, out, start)
 
   whole = Squares { low: [bounds.low; 16], high: [bounds.high; 16], gaps: 0 }
   width = difference_width(bounds)
-  parts_at = differences_from(whole, quarters, lanes.all_of_quarter(empty))
-    .put(edit out, start, width, fields.of_quarters)
+  outer = differences_from(whole, quarters, lanes.all_of_quarter(empty))
+  prove every lane in 0..16 {
+    if quarters.at(lane).has_values() and not has(lanes.all_of_quarter(empty), lane) {
+      outer.rise[lane] == quarters.low[lane] - bounds.low
+        and outer.fall[lane] == bounds.high - quarters.high[lane]
+    }
+  }
+
+  parts_at = outer.put(edit out, start, width, fields.of_quarters)
   differences = differences_from(quarters, parts, empty)
   part_width = stored_width(differences, bounds)
   mixed = mixed_quarters(quarters)
-  (mixed + 16 * (width - part_width), differences.put(edit out, parts_at, part_width, mixed))
+  prove differences.fit(width)
+  spec before = out
+  end = differences.put(edit out, parts_at, part_width, mixed)
+  proof fields.copied_pairs(before, start, out, start, width, fields.of_quarters)
+  prove outer.are_stored(out, start, width, fields.of_quarters)
+  prove every lane in 0..16 {
+    if parts.have_cells() {
+      has_bounds(out, start, width, lane / 4, bounds, quarters.at(lane))
+    }
+  } by {
+    if parts.have_cells() {
+      part_follows_quarter(parts, lane)
+      prove whole.at(lane).low == bounds.low and whole.at(lane).high == bounds.high
+      differences_give_bounds(out, start, width, fields.of_quarters, whole, quarters, outer, lane)
+    }
+  }
+
+  prove every lane in 0..16 {
+    if is_in(mixed, lane / 4) {
+      has_bounds(
+        out,
+        parts_at,
+        part_width,
+        pair_index(mixed, lane),
+        quarters.at(lane),
+        parts.at(lane),
+      )
+    }
+  } by {
+    if is_in(mixed, lane / 4) {
+      differences_give_bounds(out, parts_at, part_width, mixed, quarters, parts, differences, lane)
+    }
+  }
+
+  prove if parts.have_cells() { has_levels(out, start, width, part_width, mixed, parts) }
+  (mixed + 16 * (width - part_width), end)
 }
 
 // Writes a tile, and returns its bounds and where it ends.
@@ -399,17 +533,33 @@ pub inline fn put_record(edit out: [u8], parts: Squares, offsets: [Size; 17]) ->
   // The offsets' width is worked out from the last of them.
   proved require every offset in offsets { offset <= offsets[16] }
 
+  claim result.0 == parts.joined()
+  claim if result.0.is_uniform() {
+    result.1 == 0
+  } else if parts.have_cells() {
+    is_record(out, 0, result.1, parts, offsets)
+  }
+
   quarters = parts.quarters()
   bounds = quarters.whole()
   if bounds.is_uniform() { return (bounds, 0) }
 
-  empty = parts.passing(part => not part.has_values())
+  empty = parts.empty()
   out.store_le32(1, u32(parts.gaps) | (u32(empty) << 16))
   quarters_at = 1 + if bounds.has_gaps { gaps_size(tile_level + 2) } else { 0 }
   (header, offsets_at) = put_levels(edit out, quarters_at, bounds, quarters, parts, empty)
+  spec levels = out
   out[0] = u8(header)
 
   width = offsets[16].bit_width()
   out[offsets_at] = u8(width)
-  (bounds, fields.put_fields(edit out, offsets_at + 1, width, offset_count, i => u64(offsets[i])))
+  end = fields.put_fields(edit out, offsets_at + 1, width, offset_count, i => u64(offsets[i]))
+  proof if parts.have_cells() {
+    copied_levels(levels, quarters_at, out, quarters_at, header, parts)
+    prove out[0] == header and out[offsets_at] == width
+    prove starts_record(out, 0, quarters_at, parts) and has_offsets(out, offsets_at, end, offsets)
+    prove if bounds.has_gaps { out.load_le32(1) == u32(parts.gaps) | (u32(empty) << 16) }
+  }
+
+  (bounds, end)
 }

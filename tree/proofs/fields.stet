@@ -100,6 +100,23 @@ pub proof fn copied_fields(from: [u8], start: Int, to: [u8], at: Int, width: Int
   }
 }
 
+pub proof fn copied_pairs(from: [u8], start: Int, to: [u8], at: Int, width: Width, pairs: Pairs) {
+  require has_copy(from, start, to, at, size_of(pairs, width))
+
+  claim every lane in 0..16 {
+    index = 2 * pair_index(pairs, lane)
+    if has_pair(pairs, lane) {
+      stored(to, at, width, index) == stored(from, start, width, index)
+        and stored(to, at, width, index + 1) == stored(from, start, width, index + 1)
+    }
+  } by {
+    index = 2 * pair_index(pairs, lane)
+    copied_fields(from, start, to, at, width, size_of(pairs, width))
+    if has_pair(pairs, lane) and pairs != of_quarters { prove index + 2 <= 8 * rank(pairs, 4) }
+    prove if has_pair(pairs, lane) { (index + 2) * width <= 8 * size_of(pairs, width) }
+  }
+}
+
 // Returns one of the eight fields of a group, whose pairs are from every `step`th lane.
 spec fn Differences.nth(self, step: Int, group: Int, index: Int) -> u32 {
   lane = ((4 * group + index / 2) * step).floor_mod(16)
