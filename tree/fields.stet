@@ -147,6 +147,13 @@ pub spec fn Differences.fit(self, width: Int) -> Bool {
   0 <= width and every lane in 0..16 { @rise[lane] < 1 << width and @fall[lane] < 1 << width }
 }
 
+// Whether each quarter's four lanes are the same.
+pub spec fn Differences.are_of_quarters(self) -> Bool {
+  every lane in 0..16 {
+    @rise[lane] == @rise[lane - lane % 4] and @fall[lane] == @fall[lane - lane % 4]
+  }
+}
+
 // Returns the width that's needed for them all.
 pub inline fn Differences.width(self) -> Width {
   claim @fit(result)
@@ -326,13 +333,8 @@ pub inline fn Differences.put(
   pairs: Pairs,
 ) -> Size {
   proved require @fit(width), start <= out.size
-  proved require if pairs == of_quarters {
-    every lane in 0..16 {
-      @rise[lane] == @rise[lane - lane % 4] and @fall[lane] == @fall[lane - lane % 4]
-    }
-  }
 
-  claim @are_stored(out, start, width, pairs)
+  claim if pairs != of_quarters or @are_of_quarters() { @are_stored(out, start, width, pairs) }
   claim result == start + size_of(pairs, width) and result <= out.size
   claim is_kept(old out, out, start)
 

@@ -462,15 +462,20 @@ pub inline fn Cells.filled_with(self, row: Values) -> [Values; 4] {
   filled
 }
 
-pub inline fn Cells.parts(self) -> Squares {
-  claim every lane in 0..16 {
-    result.at(lane) == join_four(
+// Whether each part has exactly the bounds of its four cells.
+pub spec fn Cells.make(self, parts: Squares) -> Bool {
+  every lane in 0..16 {
+    parts.at(lane) == join_four(
       Bounds.of_cell(@at(lane, 0)),
       Bounds.of_cell(@at(lane, 1)),
       Bounds.of_cell(@at(lane, 2)),
       Bounds.of_cell(@at(lane, 3)),
     )
   }
+}
+
+pub inline fn Cells.parts(self) -> Squares {
+  claim @make(result)
 
   lows = @filled_with([nothing.low; 16])
   highs = @filled_with([nothing.high; 16])

@@ -28,7 +28,7 @@
 //
 // Numbers are little-endian. What's outside the grid is filled in as the `padded` functions in
 // lanes.stet say.
-part proofs/records
+part proofs/records, proofs/tiles
 
 import ./bounds { Bounds, all_missing }
 import ./fields {
@@ -258,6 +258,16 @@ inline fn Record.cells_at(self) -> Size { @rest_at + order_width * @mixed.count_
 
 // Opens some of a tile's parts. Each of the others has only its low and high for cells.
 pub inline fn Record.cells(self, parts: Squares, opened: Mask) -> Cells {
+  claim result.missing == @gaps
+  claim every lane in 0..16, cell in 0..4 {
+    (part, value) = (parts.at(lane), result.values[cell][lane])
+    if not has(opened, lane) {
+      value == part.low or value == part.high
+    } else if is_in(@mixed, lane / 4) {
+      value == value_at(@bytes, @rest_at, @cell_width, @mixed, part, lane, cell)
+    }
+  }
+
   by = fields.differences(@bytes, @cells_at(), @cell_width, @mixed)
   others = narrowed(parts, by, opened)
   order = fields.nibbles(@bytes, @rest_at, @mixed)
@@ -265,11 +275,33 @@ pub inline fn Record.cells(self, parts: Squares, opened: Mask) -> Cells {
   (high_1, high_2) = swapped(order, 3, others.high, parts.high)
   (a, d) = swapped(order, 0, low_1, high_1)
   (b, c) = swapped(order, 1, low_2, high_2)
+  prove every lane in 0..16, cell in 0..4 {
+    [a, b, c, d][cell][lane] == chosen(
+      parts.at(lane),
+      (others.low[lane], others.high[lane]),
+      order[lane] & 3,
+      (order[lane] >> 2) & 3,
+      cell,
+    )
+  } by {
+    cases cell
+  }
+
+  prove @cells_at() == @rest_at + size_of(@mixed, order_width)
   Cells { values: [a, b, c, d], missing: @gaps }
 }
 
 // Swaps two values in the lanes whose order has this bit.
 inline fn swapped(order: Words, bit: Int, first: Values, second: Values) -> (Values, Values) {
+  claim every lane in 0..16 {
+    (result.0[lane], result.1[lane])
+      == if order[lane] & (1 << bit) != 0 {
+        (second[lane], first[lane])
+      } else {
+        (first[lane], second[lane])
+      }
+  }
+
   (
     lanes.values(lane => if order[lane] & (1 << bit) != 0 { second[lane] } else { first[lane] }),
     lanes.values(lane => if order[lane] & (1 << bit) != 0 { first[lane] } else { second[lane] }),
@@ -355,6 +387,8 @@ pub inline fn Record.part(self, level: Level, lane: Lane) -> Bounds {
 
 // Returns one of a tile's cells.
 pub inline fn Record.cell(self, lane: Lane, cell: Quarter) -> i32? {
+  claim result == @stored_cell(lane, cell)
+
   if has(lanes.lanes_of(@gaps, cell), lane) { return none }
 
   part = @part(tile_level, lane)
@@ -364,6 +398,12 @@ pub inline fn Record.cell(self, lane: Lane, cell: Quarter) -> i32? {
   is_higher = Int((starts >> diagonal) & 1) ^ (cell >> 1)
   is_inner = Int((ends >> is_higher) & 1) ^ diagonal ^ is_higher
   choices = [part.low, add(part.low, rise), part.high, subtract(part.high, fall)]
+  prove choices[2 * is_higher + is_inner]
+      == chosen(part, (add(part.low, rise), subtract(part.high, fall)), starts, ends, cell) by {
+    cases cell
+  }
+
+  prove @cells_at() == @rest_at + size_of(@mixed, order_width)
   choices[2 * is_higher + is_inner]
 }
 
@@ -372,7 +412,7 @@ inline fn differences_from(outer: Squares, inner: Squares, empty: Mask) -> Diffe
   claim every lane in 0..16 {
     if has(empty, lane) {
       result.rise[lane] == 0 and result.fall[lane] == 0
-    } else if inner.at(lane).is_within(outer.at(lane)) {
+    } else if outer.low[lane] <= inner.low[lane] and inner.high[lane] <= outer.high[lane] {
       result.rise[lane] == inner.low[lane] - outer.low[lane]
         and result.fall[lane] == outer.high[lane] - inner.high[lane]
     }
@@ -486,17 +526,66 @@ inline fn put_levels(
 pub inline fn put_tile(edit out: [u8], start: Size, cells: Cells) -> (Bounds, Size) {
   proved require start <= out.size
 
-  claim start <= result.1 <= out.size
+  claim result.0 == cells.parts().joined()
+  claim if result.0.is_uniform() {
+    result.1 == start
+  } else {
+    is_tile(out, start, result.1, cells, cells.parts())
+  }
+
+  claim start <= result.1 <= out.size and fields.is_kept(old out, out, start)
 
   parts = cells.parts()
   quarters = parts.quarters()
   bounds = quarters.whole()
   if bounds.is_uniform() { return (bounds, start) }
 
+  proof parts_follow_cells(cells, parts)
   out.store_le64(start + 1, cells.missing)
+  spec with_gaps = out
   quarters_at = start + 1 + if bounds.has_gaps { gaps_size(tile_level) } else { 0 }
   empty = lanes.all_of_part(cells.missing)
   (header, order_at) = put_levels(edit out, quarters_at, bounds, quarters, parts, empty)
+  spec with_levels = out
+
+  (order, other_diagonals) = arranged(cells, parts)
+  cells_at = fields.put_nibbles(edit out, order_at, order, header & 15)
+  spec with_order = out
+
+  others = differences_from(parts, other_diagonals, empty)
+  cell_width = stored_width(others, bounds)
+  proof others_fit(cells, parts, order, other_diagonals, others)
+  spec whole_header = header + 64 * (difference_width(bounds) - cell_width)
+  out[start] = u8(header + 64 * (difference_width(bounds) - cell_width))
+  end = others.put(edit out, cells_at, cell_width, header & 15)
+
+  prove out[start] == whole_header
+    and whole_header % 16 == header & 15
+    and whole_header / 16 % 4 == header / 16
+  prove levels_size(whole_header, bounds) == levels_size(header, bounds)
+  prove has_levels_by(whole_header, with_levels, quarters_at, parts)
+  proof copied_levels(with_levels, quarters_at, out, quarters_at, whole_header, parts)
+  proof fields.copied_pairs(with_order, order_at, out, order_at, order_width, header & 15)
+  proof values_are_stored(
+    out,
+    order_at,
+    cell_width,
+    header & 15,
+    cells,
+    parts,
+    order,
+    other_diagonals,
+    others,
+  )
+  proof if bounds.has_gaps { copied_gaps(with_gaps, start + 1, out, start + 1) }
+  (bounds, end)
+}
+
+// Returns the order of each part's cells, and the two values that its bounds don't give.
+inline fn arranged(cells: Cells, parts: Squares) -> ([Nibble; 16], Squares) {
+  proved require cells.make(parts)
+
+  claim is_arrangement(cells, parts, result.0, result.1)
 
   filled = cells.filled_with(parts.low)
   (low_1, high_1) = sorted(filled[0], filled[3])
@@ -511,16 +600,23 @@ pub inline fn put_tile(edit out: [u8], start: Size, cells: Cells) -> (Bounds, Si
       | (u32(high_1[lane] > high_2[lane]) << 3)
   }
 
-  cells_at = fields.put_nibbles(edit out, order_at, order, header & 15)
+  prove every lane in 0..16 {
+    if parts.at(lane).has_values() {
+      min(low_1[lane], low_2[lane]) == parts.low[lane]
+        and max(high_1[lane], high_2[lane]) == parts.high[lane]
+    }
+  }
 
-  others = differences_from(parts, Squares { low: other_low, high: other_high, gaps: 0 }, empty)
-  cell_width = stored_width(others, bounds)
-  out[start] = u8(header + 64 * (difference_width(bounds) - cell_width))
-  (bounds, others.put(edit out, cells_at, cell_width, header & 15))
+  (order, Squares { low: other_low, high: other_high, gaps: 0 })
 }
 
 // Returns each lane's lower value and its higher.
 inline fn sorted(first: Values, second: Values) -> (Values, Values) {
+  claim every lane in 0..16 {
+    result.0[lane] == min(first[lane], second[lane])
+      and result.1[lane] == max(first[lane], second[lane])
+  }
+
   (
     lanes.values(lane => min(first[lane], second[lane])),
     lanes.values(lane => max(first[lane], second[lane])),
