@@ -58,15 +58,12 @@ pub spec fn is_kept(before: [u8], after: [u8], end: Int) -> Bool {
 
 // Returns one of a run of fields.
 pub inline fn field(bytes: [u8], start: Size, width: FieldWidth, index: Int) -> u64 {
-  require 0 <= index < 64
+  require 0 <= index < 64, start + index * width / 8 + 8 <= bytes.size
 
   claim result == stored(bytes, start, width, index)
 
   position = index * width
-  proof if start + position / 8 + 8 <= bytes.size {
-    field_of_load(bytes, start + position / 8, position % 8, width)
-  }
-
+  proof field_of_load(bytes, start + position / 8, position % 8, width)
   (bytes.load_le64(start + position / 8) >> (position % 8)) & ((u64(1) << width) - 1)
 }
 

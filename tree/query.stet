@@ -5,7 +5,7 @@ import cpu/simd512
 import ./bounds { Bounds, nothing }
 import ./geometry { Area, Place }
 import ./lanes { CellMask, Cells, Mask, Squares, each_lane, part_of, tile_level }
-import ./range { Limits, Range }
+import ./range { Limits, Range, judge }
 import ./records { Record, Square }
 import ./tree { Tree }
 import ./window { Window }
@@ -146,6 +146,18 @@ type Widening { found: Bounds }
 
 Widening is Question {
   inline fn opens(self, bounds: Bounds, is_whole: Bool) -> Bool {
+    // It's opened only if it could hold a value beyond those found, and its bounds don't say
+    // whether the window has that value.
+    claim if result {
+      not bounds.is_within(@found) and not is_whole and not bounds.is_uniform()
+    }
+
+    claim if not result and not is_whole {
+      every value: i32 {
+        if bounds.allows(value) { @found.allows(value) or bounds.cell() == value }
+      }
+    }
+
     ((bounds.low < @found.low) | (bounds.high > @found.high))
       & (not is_whole)
       & (not bounds.is_uniform())
@@ -172,6 +184,13 @@ type Detecting { limits: Limits, is_found: Bool = false }
 // A square that's left closed has a match if it could have one, since its bounds are real values.
 Detecting is Question {
   inline fn opens(self, bounds: Bounds, is_whole: Bool) -> Bool {
+    spec range = @limits.range()
+    spec verdict = judge(bounds, range)
+    spec has_matching_end = range.matches(bounds.low) or range.matches(bounds.high)
+
+    claim result
+      == (not @is_found and verdict is :unsettled and not (is_whole and has_matching_end))
+
     (not @is_found)
       & @limits.is_unsettled(bounds)
       & (not (is_whole & @limits.has_match_at_an_end(bounds)))

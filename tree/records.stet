@@ -141,6 +141,12 @@ pub inline fn Record.describes(
   parts: Squares,
   actual: Squares,
 ) -> Bool {
+  claim if result {
+    @bounds == actual.joined() and every lane in 0..16 {
+      parts.at(lane) == actual.at(lane) and quarters.at(lane) == actual.quarter_at(lane)
+    }
+  }
+
   joined = actual.quarters()
   (gaps, empty) = @part_gaps(level)
   wrong = parts.differences(actual)
@@ -534,6 +540,7 @@ pub inline fn put_tile(edit out: [u8], start: Size, cells: Cells) -> (Bounds, Si
   }
 
   claim start <= result.1 <= out.size and fields.is_kept(old out, out, start)
+  claim result.1 + 8 <= start + max_record_size
 
   parts = cells.parts()
   quarters = parts.quarters()

@@ -45,6 +45,13 @@ pub fn Tiles.restart(edit self, width: Size, height: Size) {
 
 // Returns where a cell goes in its tile. What x and y each add is independent of the other.
 inline fn slot(x: Int, y: Int) -> Int {
+  claim {
+    tile = Place { x: 0, y: 0, level: tile_level }
+    0 <= result < tile_cells
+      and part_of(tile, result % 16).quarter(result / 16)
+        == Place { x: x.floor_mod(tile_side), y: y.floor_mod(tile_side), level: 0 }
+  }
+
   16 * (x & 1) + 32 * (y & 1) + lanes.lane_at(x >> 1, y >> 1)
 }
 
