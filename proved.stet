@@ -48,7 +48,8 @@ pub fn cell_reads_back(
   // This is how `get` reads it.
   if record.cell(lane, cell) != written { return false }
 
-  // The other questions read all the cells at once, and never open a uniform square.
+  // The other questions read all the cells at once. One that needs this cell opens its quarter and
+  // its part, unless they're uniform.
   quarters = record.quarters(tile_level)
   if has(open_quarters, lane) == quarters.at(lane).is_uniform() { return true }
   read_parts = record.parts(tile_level, quarters, open_quarters)

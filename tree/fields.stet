@@ -115,19 +115,7 @@ pub inline fn put_fields(
     waiting_width += width
     out.store_le64(at, waiting)
     proof store_appends(before, out, at, waited, waited_width, field_at(index), width)
-    prove every done in 0..index {
-      stored(out, start, width, done) == stored(before, start, width, done)
-    } by {
-      prove done * width + width <= index * width
-      low_bits.same_bits_give_same_number(
-        out,
-        8 * start + done * width,
-        before,
-        8 * start + done * width,
-        width,
-      )
-    }
-
+    proof same_bits_keep_fields(before, out, start, width, index)
     at += waiting_width / 8
     waiting >>= waiting_width & 56
     waiting_width &= 7
@@ -267,7 +255,7 @@ pub inline fn differences(bytes: [u8], start: Size, width: Width, pairs: Pairs) 
   windows = windows_for(plan, bytes, start)
   mask = field_masks[width]
   proof windows_have_pairs(bytes, start, width, pairs, windows)
-  prove mask == (1 << width) - 1 by { cases width }
+  prove mask == (1 << width) - 1
   Differences {
     rise: lanes.words(lane => (windows[lane] >> Int(plan.rise_shift[lane])) & mask),
     fall: lanes.words(lane => (windows[lane] >> Int(plan.fall_shift[lane])) & mask),
@@ -287,11 +275,6 @@ simd fn wide_differences(bytes: [u8], start: Size, width: Width, pairs: Pairs) -
   if width > 16 {
     var found = Differences { rise: [0; 16], fall: [0; 16] }
     for lane in 0..16 {
-      invariant every done in 0..lane {
-        found.rise[done] == stored(bytes, start, width, 2 * pair_index(pairs, done))
-          and found.fall[done] == stored(bytes, start, width, 2 * pair_index(pairs, done) + 1)
-      }
-
       (found.rise[lane], found.fall[lane]) = pair(bytes, start, width, Int(indexes[lane]))
     }
 
@@ -363,6 +346,8 @@ inline fn Differences.put_groups(
     invariant at == start + width * rank(set, group)
       and at <= out.size
       and is_kept(old out, out, start)
+
+    // Each store may run past its own group, but never touches an earlier one.
     invariant @has_groups(out, start, width, step, set, group)
 
     spec before = out
@@ -428,6 +413,8 @@ fn Differences.put_wide_groups(
     invariant at == start + width * rank(set, group)
       and at <= out.size
       and is_kept(old out, out, start)
+
+    // Each store may run past its own group, but never touches an earlier one.
     invariant @has_groups(out, start, width, step, set, group)
 
     spec before = out
@@ -480,12 +467,8 @@ pub inline fn put_nibbles(edit out: [u8], start: Size, row: [Nibble; 16], set: Q
   var groups = [u16(0); 16], at = start
   for lane in 0..16 { groups[lane] = u16(two[lane] | two[lane ^ 2]) }
   for group in 0..4 {
-    invariant at == start + 2 * rank(set, group) and at <= out.size and is_kept(old out, out, start)
-    invariant as_pairs(row).has_groups(out, start, 2, 1, set, group)
-
     spec before = out
     spec first = 4 * group
-    prove first ^ 1 == first + 1 and first ^ 2 == first + 2 and (first + 2) ^ 1 == first + 3
     prove groups[first]
       == row[first] | (row[first + 1] << 4) | (row[first + 2] << 8) | (row[first + 3] << 12)
     out.store_le16(at, groups[4 * group])

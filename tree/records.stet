@@ -161,7 +161,7 @@ const lanes_of_quarters =
   List.filled_by(16, set => lanes.mask_of(lane => (set >> (lane / 4)) & 1 != 0))
 
 pub inline fn Record.mixed_lanes(self) -> Mask {
-  claim every lane in 0..16 { has(result, lane) == is_in(@mixed, lane / 4) } by { cases @mixed }
+  claim every lane in 0..16 { has(result, lane) == is_in(@mixed, lane / 4) }
 
   lanes_of_quarters[@mixed]
 }
@@ -208,9 +208,6 @@ pub inline fn Record.quarters(self, level: Level) -> Squares {
   by = fields.differences(@bytes, @quarters_at, @width, fields.of_quarters)
   low = lanes.values(lane => add(@bounds.low, by.rise[lane]))
   high = lanes.values(lane => subtract(@bounds.high, by.fall[lane]))
-  prove every lane in 0..16 {
-    (low[lane], high[lane]) == ends_at(@bytes, @quarters_at, @width, lane / 4, @bounds)
-  }
 
   if not @bounds.has_gaps { return Squares { low, high, gaps: 0 } }
 
@@ -247,12 +244,6 @@ pub inline fn Record.parts(self, level: Level, quarters: Squares, opened: Mask) 
   }
 
   parts = narrowed(quarters, fields.differences(@bytes, @parts_at, @part_width, @mixed), opened)
-  prove every lane in 0..16 {
-    if has(opened, lane) and is_in(@mixed, lane / 4) {
-      (parts.low[lane], parts.high[lane])
-        == ends_at(@bytes, @parts_at, @part_width, pair_index(@mixed, lane), quarters.at(lane))
-    }
-  }
 
   if not @bounds.has_gaps { return Squares { ..parts, gaps: 0 } }
 
@@ -289,11 +280,8 @@ pub inline fn Record.cells(self, parts: Squares, opened: Mask) -> Cells {
       (order[lane] >> 2) & 3,
       cell,
     )
-  } by {
-    cases cell
   }
 
-  prove @cells_at() == @rest_at + size_of(@mixed, order_width)
   Cells { values: [a, b, c, d], missing: @gaps }
 }
 
@@ -409,7 +397,6 @@ pub inline fn Record.cell(self, lane: Lane, cell: Quarter) -> i32? {
     cases cell
   }
 
-  prove @cells_at() == @rest_at + size_of(@mixed, order_width)
   choices[2 * is_higher + is_inner]
 }
 
@@ -473,19 +460,11 @@ inline fn put_levels(
   claim 0 <= result.0 < 64 and result.0 / 16 <= difference_width(bounds)
   claim result.1 == start + levels_size(result.0, bounds)
   claim if parts.have_cells() { has_levels_by(result.0, out, start, parts) }
-
   claim start <= result.1 <= out.size and fields.is_kept(old out, out, start)
 
   whole = Squares { low: [bounds.low; 16], high: [bounds.high; 16], gaps: 0 }
   width = difference_width(bounds)
   outer = differences_from(whole, quarters, lanes.all_of_quarter(empty))
-  prove every lane in 0..16 {
-    if quarters.at(lane).has_values() and not has(lanes.all_of_quarter(empty), lane) {
-      outer.rise[lane] == quarters.low[lane] - bounds.low
-        and outer.fall[lane] == bounds.high - quarters.high[lane]
-    }
-  }
-
   parts_at = outer.put(edit out, start, width, fields.of_quarters)
   differences = differences_from(quarters, parts, empty)
   part_width = stored_width(differences, bounds)
@@ -494,37 +473,12 @@ inline fn put_levels(
   spec before = out
   end = differences.put(edit out, parts_at, part_width, mixed)
   proof fields.copied_pairs(before, start, out, start, width, fields.of_quarters)
-  prove outer.are_stored(out, start, width, fields.of_quarters)
-  prove every lane in 0..16 {
-    if parts.have_cells() {
-      has_bounds(out, start, width, lane / 4, bounds, quarters.at(lane))
-    }
-  } by {
-    if parts.have_cells() {
-      part_follows_quarter(parts, lane)
-      prove whole.at(lane).low == bounds.low and whole.at(lane).high == bounds.high
-      differences_give_bounds(out, start, width, fields.of_quarters, whole, quarters, outer, lane)
-    }
+  proof if parts.have_cells() {
+    quarters_are_stored(out, start, width, parts, whole, quarters, outer)
+    parts_are_stored(out, parts_at, part_width, mixed, parts, quarters, differences)
+    prove has_levels(out, start, width, part_width, mixed, parts)
   }
 
-  prove every lane in 0..16 {
-    if is_in(mixed, lane / 4) {
-      has_bounds(
-        out,
-        parts_at,
-        part_width,
-        pair_index(mixed, lane),
-        quarters.at(lane),
-        parts.at(lane),
-      )
-    }
-  } by {
-    if is_in(mixed, lane / 4) {
-      differences_give_bounds(out, parts_at, part_width, mixed, quarters, parts, differences, lane)
-    }
-  }
-
-  prove if parts.have_cells() { has_levels(out, start, width, part_width, mixed, parts) }
   (mixed + 16 * (width - part_width), end)
 }
 

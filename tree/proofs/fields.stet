@@ -7,7 +7,6 @@ proof fn field_of_load(bytes: [u8], at: Int, shift: Int, width: Int) {
 
   claim number_at(bytes, 8 * at + shift, width) == bits_of(bytes.load_le64(at), shift, width)
 
-  low_bits.load_matches(bytes, at)
   low_bits.field_is_number(bytes.load_le64(at), bytes, 8 * at, shift, width)
 }
 
@@ -55,11 +54,23 @@ proof fn store_appends(
   prove waiting < 1 << count
   prove bits_of(word, 0, count) == waiting
   prove bits_of(word, count, width) == value
-  prove bits_of(word, total & 56, total & 7) == word >> (total & 56)
   field_of_load(after, at, 0, count)
   field_of_load(after, at, count, width)
   field_of_load(after, at, total & 56, total & 7)
   same_number_has_same_bits(after, before, 8 * at, count)
+}
+
+proof fn same_bits_keep_fields(before: [u8], after: [u8], start: Int, width: Int, count: Int) {
+  require 0 <= start, 0 <= width
+  require every i in 0..8 * start + count * width { bit_at(after, i) == bit_at(before, i) }
+
+  claim every index in 0..count {
+    stored(after, start, width, index) == stored(before, start, width, index)
+  } by {
+    position = 8 * start + index * width
+    prove position + width <= 8 * start + count * width
+    low_bits.same_bits_give_same_number(after, position, before, position, width)
+  }
 }
 
 proof fn same_number_has_same_bits(a: [u8], b: [u8], position: Int, width: Int) {
@@ -81,14 +92,12 @@ pub proof fn copied_fields(from: [u8], start: Int, to: [u8], at: Int, width: Int
     }
   }
 
-  prove every i in 0..8 * size { bit_at(to, 8 * at + i) == bit_at(from, 8 * start + i) }
   prove every index in 0..128 {
     if (index + 1) * width <= 8 * size {
       stored(to, at, width, index) == stored(from, start, width, index)
     }
   } by {
     if (index + 1) * width <= 8 * size {
-      prove 0 <= index * width
       low_bits.same_bits_give_same_number(
         to,
         8 * at + index * width,
@@ -113,7 +122,6 @@ pub proof fn copied_pairs(from: [u8], start: Int, to: [u8], at: Int, width: Widt
     index = 2 * pair_index(pairs, lane)
     copied_fields(from, start, to, at, width, size_of(pairs, width))
     if has_pair(pairs, lane) and pairs != of_quarters { prove index + 2 <= 8 * rank(pairs, 4) }
-    prove if has_pair(pairs, lane) { (index + 2) * width <= 8 * size_of(pairs, width) }
   }
 }
 
@@ -163,20 +171,6 @@ proof fn Differences.add_group(
 
   count = rank(set, group)
   copied_fields(before, start, after, start, width, width * count)
-  prove every index in 0..8 * count {
-    stored(after, start, width, index) == stored(before, start, width, index)
-  } by {
-    prove (index + 1) * width <= 8 * (width * count)
-  }
-
-  prove every done in 0..group {
-    if is_in(set, done) { rank(set, done) < count }
-  }
-
-  prove every index in 0..8 {
-    stored(after, start + width * count, width, index)
-      == stored(after, start, width, 8 * count + index)
-  }
 }
 
 // The first eight fields are all in the first word, if they're narrow.
@@ -220,10 +214,6 @@ proof fn field_of_word(word: u64, size: Int, bytes: [u8], at: Int, shift: Int, w
 
   claim number_at(bytes, 8 * at + shift, width) == bits_of(word, shift, width)
 
-  prove every i in shift..shift + width { Int(has_bit(word, i)) == bit_at(bytes, 8 * at + i) } by {
-    prove (word >> i) & 1 == (byte_of(word, i / 8) >> (i % 8)) & 1 by bits
-  }
-
   low_bits.field_is_number(word, bytes, 8 * at, shift, width)
 }
 
@@ -237,9 +227,6 @@ proof fn four_nibbles(bytes: [u8], at: Int, row: [Nibble; 16], group: Int) {
 
   claim every index in 0..8 {
     stored(bytes, at, 2, index) == as_pairs(row).nth(1, group, index)
-  } by {
-    field_of_word(bytes.load_le16(at), 2, bytes, at, 2 * index, 2)
-    cases index
   }
 }
 
@@ -330,7 +317,6 @@ proof fn windows_have_pairs(bytes: [u8], start: Size, width: Int, pairs: Pairs, 
     plan = unpackings[pairs][width]
     at = start + window_start(plan.window[lane])
     tables_are_right(pairs, width)
-    prove has_right_entries(pairs, width, lane)
     pair_of_one_word(bytes, start, width, pair_index(pairs, lane), at, plan.rise_shift[lane])
   }
 }
@@ -350,7 +336,6 @@ proof fn pair_of_two_words(bytes: [u8], start: Size, width: Int, index: Lane, bo
 
   at = start + 4 * word
   if before == 0 {
-    prove both == bytes.load_le32(at)
     pair_of_one_word(bytes, start, width, index, at, 0)
   } else {
     two = bytes.load_le64(at)

@@ -139,12 +139,66 @@ proof fn differences_give_bounds(
   lane: Lane,
 ) {
   require differences.are_stored(bytes, start, width, pairs), fields.has_pair(pairs, lane)
-  require if inner.at(lane).has_values() {
-    differences.rise[lane] == inner.low[lane] - outer.low[lane]
-      and differences.fall[lane] == outer.high[lane] - inner.high[lane]
-  }
+  require are_differences(differences, outer, inner)
 
   claim has_bounds(bytes, start, width, pair_index(pairs, lane), outer.at(lane), inner.at(lane))
+}
+
+// Whether these say how far the squares that have values are inside others.
+spec fn are_differences(differences: Differences, outer: Squares, inner: Squares) -> Bool {
+  every lane in 0..16 {
+    if inner.at(lane).has_values() {
+      differences.rise[lane] == inner.low[lane] - outer.low[lane]
+        and differences.fall[lane] == outer.high[lane] - inner.high[lane]
+    }
+  }
+}
+
+proof fn quarters_are_stored(
+  bytes: [u8],
+  start: Int,
+  width: Int,
+  parts: Squares,
+  whole: Squares,
+  quarters: Squares,
+  differences: Differences,
+) {
+  require differences.are_stored(bytes, start, width, fields.of_quarters)
+  require are_differences(differences, whole, quarters)
+  require every lane in 0..16 {
+    whole.low[lane] == parts.joined().low and whole.high[lane] == parts.joined().high
+  }
+
+  claim every lane in 0..16 {
+    has_bounds(bytes, start, width, lane / 4, parts.joined(), quarters.at(lane))
+  } by {
+    differences_give_bounds(
+      bytes, start, width, fields.of_quarters, whole, quarters, differences, lane,
+    )
+  }
+}
+
+proof fn parts_are_stored(
+  bytes: [u8],
+  start: Int,
+  width: Int,
+  mixed: QuarterSet,
+  parts: Squares,
+  quarters: Squares,
+  differences: Differences,
+) {
+  require differences.are_stored(bytes, start, width, mixed),
+    are_differences(differences, quarters, parts)
+
+  claim every lane in 0..16 {
+    if is_in(mixed, lane / 4) {
+      has_bounds(bytes, start, width, pair_index(mixed, lane), quarters.at(lane), parts.at(lane))
+    }
+  } by {
+    if is_in(mixed, lane / 4) {
+      differences_give_bounds(bytes, start, width, mixed, quarters, parts, differences, lane)
+    }
+  }
 }
 
 // Returns the width of the parts' fields in a record with this header.
@@ -291,5 +345,4 @@ pub proof fn copied_record(
     size - before_offsets - 1,
   )
   prove has_offsets(to, at + before_offsets, at + size, offsets)
-  prove if parts.joined().has_gaps { to.load_le32(at + 1) == from.load_le32(start + 1) }
 }

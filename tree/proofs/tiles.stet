@@ -107,8 +107,6 @@ proof fn parts_follow_cells(cells: Cells, parts: Squares) {
   claim lanes.any_of_part(cells.missing) == parts.gaps
   claim parts.joined().has_gaps == (cells.missing != 0)
 
-  prove parts.have_cells()
-
   part_follows_quarter(parts, 0)
 }
 
@@ -121,7 +119,6 @@ pub proof fn cell_follows_tile(cells: Cells, parts: Squares, lane: Lane, cell: Q
   claim parts.joined().allows(cells.at(lane, cell))
   claim if parts.quarter_at(lane).is_uniform() { parts.at(lane) == parts.quarter_at(lane) }
 
-  parts_follow_cells(cells, parts)
   part_follows_quarter(parts, lane)
 }
 
@@ -150,8 +147,6 @@ proof fn others_fit(
 
   prove every lane in 0..16 {
     if parts.at(lane).has_values() { parts.at(lane).is_within(parts.joined()) }
-  } by {
-    prove if parts.at(lane).has_values() { parts.at(lane).is_within(parts.quarter_at(lane)) }
   }
 }
 
@@ -191,9 +186,7 @@ proof fn values_are_stored(
     }
   }
 
-  prove every lane in 0..16, cell in 0..4 { parts.at(lane).allows(cells.at(lane, cell)) } by {
-    cell_follows_tile(cells, parts, lane, cell)
-  }
+  prove every lane in 0..16, cell in 0..4 { parts.at(lane).allows(cells.at(lane, cell)) }
 }
 
 pub proof fn copied_tile(
