@@ -58,13 +58,14 @@ pub spec fn is_kept(before: [u8], after: [u8], end: Int) -> Bool {
 
 // Returns one of a run of fields.
 pub inline fn field(bytes: [u8], start: Size, width: FieldWidth, index: Int) -> u64 {
-  require 0 <= index < 64, start + index * width / 8 + 8 <= bytes.size
+  require 0 <= index < 64
 
   claim result == stored(bytes, start, width, index)
 
   position = index * width
+  word = bytes.load_le64(start + position / 8)
   proof field_of_load(bytes, start + position / 8, position % 8, width)
-  (bytes.load_le64(start + position / 8) >> (position % 8)) & ((u64(1) << width) - 1)
+  (word >> (position % 8)) & ((u64(1) << width) - 1)
 }
 
 // Returns one of a run of pairs of fields. One load has both, unless they're unusually wide.
