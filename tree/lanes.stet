@@ -173,7 +173,9 @@ inline fn parts_with_cell_in(place: Place, area: Area, x: Int, y: Int) -> Mask {
   require place.level >= 2
 
   claim every lane in 0..16 {
-    has(result, lane) == covers(area, part_of(place, lane).x + x, part_of(place, lane).y + y)
+    side = 1 << (place.level - 2)
+    has(result, lane)
+      == covers(area, place.x + column_of(lane) * side + x, place.y + row_of(lane) * side + y)
   }
 
   level = place.level - 2
@@ -234,6 +236,13 @@ pub inline fn cells_inside(tile: Place, area: Area) -> CellMask {
   claim every lane in 0..16, cell in 0..4 {
     inner = part_of(Place { ..tile, level: tile_level }, lane).quarter(cell)
     has_cell(result, lane, cell) == covers(area, inner.x, inner.y)
+  }
+
+  // This is what `Cells.padded` relies on.
+  claim if covers(area, tile.x, tile.y) {
+    is_top_left(lanes_of(result, 0)) and every lane in 0..16, cell in 0..4 {
+      if has_cell(result, lane, cell) { has_cell(result, lane, 0) }
+    }
   }
 
   place = Place { ..tile, level: tile_level }
