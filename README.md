@@ -71,17 +71,35 @@ Scanning a list that's already expanded takes one core about 700 µs to search a
 bench/archive.stet builds, saves, loads, searches, reads and compares an archive of 150 rougher grids. The package's calls take 1.0 s of that on four cores and 2.3 s on one, and the grids take 78 MB. bench/unusual.stet times tiny, thin, flat and noisy grids.
 
 ## What's proved
-The rules that are applied to each square are proved, for all values:
+The proofs cover one square, or one record of sixteen, at a time. They're about the code that runs, for all values. They say what a call returns, and not that it can't panic.
+
+**Reading back.** proved.stet has the two round trips.
+- Each cell of an 8 by 8 tile reads back exactly, and a missing one as missing, whether it's read alone or in lanes. That holds wherever the tile's bytes are copied to, and whatever is around them.
+- A larger square's record gives back the bounds and offsets of its sixteen parts. That each part it's given has values or missing cells, and that the offsets are where the parts really are, is only tested.
+- A packed field of any width that's used reads back. Every difference and offset that building writes fits its width, including the narrower ones.
+- The bounds that are worked out for a tile and its parts and quarters are exactly those of their cells. A larger square's are exactly those of the parts that it's given.
+
+**Searching.**
 - When a square's bounds settle a search, the answer is right for every cell that those bounds allow. A missing cell never matches, and each `Range` call means what its name says.
-- When two squares' bounds settle a comparison, the rule's answer is right for every pair of cells that they allow, and it never says that a missing cell differs. Two cells that both have values are compared correctly.
-- The rules for searching and comparing call a square unsettled only if its bounds allow two different answers.
-- A difference from a parent's low or high gives back the exact value, and the parent's width has room for it. The narrower widths that are often stored are only tested.
-- A square's four quarters cover each of its cells once. The places of the sixteen lanes are only tested against that.
+- The masks of matching and unsettled parts that `find` and `count` go by are just what that rule gives.
+
+**Comparing.**
+- When two squares' bounds settle a comparison, they're marked as differing, lost, gained or unchanged just as every pair of cells that they allow would be. That holds at the root, and for the masks that all other squares go by.
+- Each pair of cells in two unpacked tiles is sorted correctly into those four.
+- The tests by which a square is skipped as identical compare every byte that they're given. That they're given the whole square is only tested.
+
+**Leaving squares closed.**
+- The rules for searching and comparing call a square unsettled only if its bounds allow two different answers. Those for `extremes` and `has_match` also leave one closed if it can't add to what they've found.
+- When a quarter is left closed, its bounds stand in for its parts, whatever is stored for them. A closed part's cells come out as its low or its high.
+
+**Places.**
+- A square's four quarters cover each of its cells once, and its sixteen lanes are the quarters of those. The masks of the parts and cells that are in a window are exact.
+- Padding a square at the grid's edge leaves what's in the grid as it was, and fills the rest with copies of that.
 
 ## What's only tested
-Building the tree and working out its bounds, packing and unpacking its bytes, the walks that apply those rules, and saving and loading aren't proved. Nor are the masks with which the walks leave out missing cells, and sort them into lost and gained. So these promises as a whole rest on tests:
-- Every cell reads back exactly, and searches and comparisons list exactly the right cells. They're checked against scans of plain lists, on generated grids, on all tiny grids of a few values, and on grids of a million cells (test/). The areas and their order are checked against a plain model. slow/limits.stet tries the widest grid, one of over 512 MB, and 2,000 at once.
-- Settled squares aren't opened. For `find`, `count`, `cells` and `compare`, the number of squares opened has to equal a count made from the plain cells. `has_match` may open no more than `find`, and `extremes` is checked on examples. What's stored for a square that's left closed has no effect on the lanes around it.
-- A saved grid of either version loads as it was. One that's cut short or has a flipped bit is refused, and one that's forged is either refused by `from_bytes` or answers truthfully about its cells.
+The proofs stop at a record's edge. Gathering a caller's cells into tiles, putting records in order, the walks from one record to the next, turning masks into areas, saving and loading aren't proved. So these promises as a whole rest on tests:
+- Every cell of a grid reads back exactly, and searches and comparisons list exactly the right cells. They're checked against scans of plain lists, on generated grids with flat and missing squares of every size, on all tiny grids of a few values, and on grids of a million cells (test/). A change of 1 to each cell of some noisy grids has to be noticed. The areas and their order are checked against a plain model. slow/limits.stet tries the widest grid, one of over 512 MB, and 2,000 at once.
+- Settled squares aren't opened. For `find`, `count`, `cells`, `extremes`, `has_match` and `compare`, the number of squares that the walk reports opening has to equal a count made from the plain cells, on grids of up to 1,100 cells across.
+- A saved grid of either version loads as it was. One that's cut short or has a flipped bit is refused, and one that's forged is either refused by `from_bytes` or answers truthfully about its cells. A forged tile is refused in every block of a grid, on one thread or several.
 
 Indexes and arithmetic that aren't proved safe are checked at run time.
