@@ -66,10 +66,6 @@ proof fn same_bits_keep_fields(before: [u8], after: [u8], start: Int, width: Int
 
   claim every index in 0..count {
     stored(after, start, width, index) == stored(before, start, width, index)
-  } by {
-    position = 8 * start + index * width
-    prove position + width <= 8 * start + count * width
-    low_bits.same_bits_give_same_number(after, position, before, position, width)
   }
 }
 

@@ -127,23 +127,6 @@ pub proof fn part_follows_quarter(parts: Squares, lane: Lane) {
   claim parts.joined().has_gaps == (parts.gaps != 0)
 }
 
-// Differences that are stored give back the bounds that they were taken from.
-proof fn differences_give_bounds(
-  bytes: [u8],
-  start: Int,
-  width: Int,
-  pairs: fields.Pairs,
-  outer: Squares,
-  inner: Squares,
-  differences: Differences,
-  lane: Lane,
-) {
-  require differences.are_stored(bytes, start, width, pairs), fields.has_pair(pairs, lane)
-  require are_differences(differences, outer, inner)
-
-  claim has_bounds(bytes, start, width, pair_index(pairs, lane), outer.at(lane), inner.at(lane))
-}
-
 // Whether these say how far the squares that have values are inside others.
 spec fn are_differences(differences: Differences, outer: Squares, inner: Squares) -> Bool {
   every lane in 0..16 {
@@ -171,10 +154,6 @@ proof fn quarters_are_stored(
 
   claim every lane in 0..16 {
     has_bounds(bytes, start, width, lane / 4, parts.joined(), quarters.at(lane))
-  } by {
-    differences_give_bounds(
-      bytes, start, width, fields.of_quarters, whole, quarters, differences, lane,
-    )
   }
 }
 
@@ -193,10 +172,6 @@ proof fn parts_are_stored(
   claim every lane in 0..16 {
     if is_in(mixed, lane / 4) {
       has_bounds(bytes, start, width, pair_index(mixed, lane), quarters.at(lane), parts.at(lane))
-    }
-  } by {
-    if is_in(mixed, lane / 4) {
-      differences_give_bounds(bytes, start, width, mixed, quarters, parts, differences, lane)
     }
   }
 }

@@ -144,10 +144,6 @@ proof fn others_fit(
   require is_arrangement(cells, parts, order, others), are_between(differences, parts, others)
 
   claim differences.fit(difference_width(parts.joined()))
-
-  prove every lane in 0..16 {
-    if parts.at(lane).has_values() { parts.at(lane).is_within(parts.joined()) }
-  }
 }
 
 proof fn copied_gaps(from: [u8], start: Int, to: [u8], at: Int) {
