@@ -1,0 +1,18 @@
+// A caller makes its own Areas, with any numbers, and may ask about one before a grid checks it.
+import gridtree { Area, Grid }
+
+test "a window with no far edge can be trimmed to a grid" {
+  grid = Grid.new(3, 2, [1, 2, 3, 4, 5, 6])
+  start = each(1, 2)
+  onward = Area { x: start, y: 1, width: Int.max_value(), height: Int.max_value() }
+  trimmed = onward.overlap(Area { x: 0, y: 0, width: grid.width(), height: grid.height() })
+  expect trimmed == Area { x: start, y: 1, width: 3 - start, height: 1 }
+  expect grid.extremes(trimmed)?.low == i32(4 + start)
+}
+
+test "a window with no far edge has the cells from its corner on" {
+  start = each(1, 2)
+  onward = Area { x: start, y: 1, width: Int.max_value(), height: Int.max_value() }
+  expect onward.has(start, 1) and onward.has(Int.max_value(), Int.max_value())
+  expect not onward.has(start - 1, 1) and not onward.has(Int.min_value(), 1)
+}
