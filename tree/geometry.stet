@@ -14,7 +14,8 @@ pub type Quarter = Int where 0 <= it < 4
 // A cell's column and row, both counted from 0.
 pub data Point { x: Int, y: Int }
 
-// A rectangle of cells, whose first cell is at (x, y).
+// A rectangle of cells, whose first cell is at (x, y). Its numbers may be anything that a caller
+// gave, so its far edges needn't fit in an Int.
 pub data Area { x: Int, y: Int, width: Int, height: Int }
 
 pub fn Area.size(self) -> Int { @width * @height }
@@ -22,10 +23,13 @@ pub fn Area.size(self) -> Int { @width * @height }
 pub fn Area.is_empty(self) -> Bool { @width <= 0 or @height <= 0 }
 
 pub inline fn Area.has(self, x: Int, y: Int) -> Bool {
+  claim never panics
+  claim result == covers(self, x, y)
+
   @x <= x < @x + @width and @y <= y < @y + @height
 }
 
-// Whether this is a window of a grid of that size. Its numbers may be anything that a caller gave.
+// Whether this is a window of a grid of that size.
 pub fn Area.fits_in(self, width: Int, height: Int) -> Bool {
   claim never panics
   claim result == (0 <= @x <= @x + @width <= width and 0 <= @y <= @y + @height <= height)
@@ -38,6 +42,7 @@ pub fn Area.fits_in(self, width: Int, height: Int) -> Bool {
 
 // Returns the cells that are in both areas, or none if they share no cell.
 pub inline fn Area.overlap(self, other: Area) -> Area? {
+  claim never panics
   claim every x: Int, y: Int {
     (result is some(both) and covers(both, x, y)) == (covers(self, x, y) and covers(other, x, y))
   }

@@ -1,7 +1,7 @@
 // The range of values that a search looks for, and what a square's bounds say about it.
 import ./bounds { Bounds }
 
-// Both ends are included. If low is above high, nothing is in the range.
+// Both ends are included, and may be any Ints. If low is above high, nothing is in the range.
 pub data Range { low: Int, high: Int }
 
 pub fn Range.between(low: i32, high: i32) -> Range {
@@ -42,6 +42,8 @@ pub type Verdict = all_match | none_match | unsettled
 
 // Says which of a square's cells are in the range, as far as its bounds can tell.
 pub inline fn judge(bounds: Bounds, range: Range) -> Verdict {
+  claim never panics
+
   // A verdict is right for every cell that the square could hold.
   claim every cell: i32? {
     if bounds.allows(cell) and result is not :unsettled {
@@ -84,6 +86,7 @@ pub inline fn judge(bounds: Bounds, range: Range) -> Verdict {
 pub data Limits { low: i32, high: i32 }
 
 pub fn Limits.of(range: Range) -> Limits {
+  claim never panics
   claim every value: i32 { result.has(value) == range.matches(value) }
 
   low = i32.of(max(range.low, i32.min_value())) else return Limits { low: 1, high: 0 }
