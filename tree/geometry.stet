@@ -22,11 +22,15 @@ pub fn Area.size(self) -> Int { @width * @height }
 
 pub fn Area.is_empty(self) -> Bool { @width <= 0 or @height <= 0 }
 
+inline fn Area.right(self) -> i128 { i128(@x) + @width }
+
+inline fn Area.bottom(self) -> i128 { i128(@y) + @height }
+
 pub inline fn Area.has(self, x: Int, y: Int) -> Bool {
   claim never panics
   claim result == covers(self, x, y)
 
-  @x <= x < @x + @width and @y <= y < @y + @height
+  @x <= x < @right() and @y <= y < @bottom()
 }
 
 // Whether this is a window of a grid of that size.
@@ -51,10 +55,10 @@ pub inline fn Area.overlap(self, other: Area) -> Area? {
 
   left = max(@x, other.x)
   top = max(@y, other.y)
-  right = min(@x + @width, other.x + other.width)
-  bottom = min(@y + @height, other.y + other.height)
+  right = min(@right(), other.right())
+  bottom = min(@bottom(), other.bottom())
   if left >= right or top >= bottom { return none }
-  Area { x: left, y: top, width: right - left, height: bottom - top }
+  Area { x: left, y: top, width: Int(right - left), height: Int(bottom - top) }
 }
 
 // Where a square is. Its side is 2^level, so a square of level 0 is one cell.
