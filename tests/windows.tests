@@ -16,3 +16,10 @@ test "a window with no far edge has the cells from its corner on" {
   expect onward.has(start, 1) and onward.has(Int.max_value(), Int.max_value())
   expect not onward.has(start - 1, 1) and not onward.has(Int.min_value(), 1)
 }
+
+test "a window whose corners were swapped has no cells, and a size of 0" {
+  (width, height) = each((-2, -3), (-2, 3), (2, -3), (0, 3), (Int.min_value(), 2))
+  backward = Area { x: 5, y: 5, width, height }
+  expect backward.is_empty() and not backward.has(4, 4)
+  expect backward.size() == 0
+}
