@@ -18,9 +18,20 @@ pub data Point { x: Int, y: Int }
 // gave, so its far edges needn't fit in an Int.
 pub data Area { x: Int, y: Int, width: Int, height: Int }
 
-pub fn Area.size(self) -> Int { @width * @height }
+// Returns how many cells it has. It panics if that's more than an Int holds, which no grid has.
+pub fn Area.size(self) -> Int {
+  claim result >= 0 and (result == 0) == @is_empty()
+  claim if not @is_empty() { result == @width * @height }
 
-pub fn Area.is_empty(self) -> Bool { @width <= 0 or @height <= 0 }
+  @width * @height
+}
+
+pub fn Area.is_empty(self) -> Bool {
+  // An area that has any cell has its first.
+  claim result == not covers(self, @x, @y)
+
+  @width <= 0 or @height <= 0
+}
 
 inline fn Area.right(self) -> i128 { i128(@x) + @width }
 
