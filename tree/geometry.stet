@@ -23,7 +23,7 @@ pub fn Area.size(self) -> Int {
   claim result >= 0 and (result == 0) == @is_empty()
   claim if not @is_empty() { result == @width * @height }
 
-  @width * @height
+  if @is_empty() { 0 } else { @width * @height }
 }
 
 pub fn Area.is_empty(self) -> Bool {
