@@ -97,6 +97,16 @@ pub fn compare(before: Tree, after: Tree, tolerance: u32, window: Area) -> (Comp
 }
 
 fn Walk.plan(self, before: Square, after: Square, grid: Area) -> Plan {
+  // If the roots' bounds settle it, the window is listed under the change of every pair of cells
+  // that the two runs could hold.
+  claim every a: i32?, b: i32? {
+    (first, second) = (before.bounds, after.bounds)
+    is_settled = not (must_open(first, second, @tolerance) or must_open(second, first, @tolerance))
+    if is_settled and first.allows(a) and second.allows(b) and not @window.area.is_empty() {
+      result.steps == [Step.settled(change_of(a, b, @tolerance), @window.area)]
+    }
+  }
+
   var plan = Plan {}
   if @window.area.is_empty() { return plan }
 
@@ -296,6 +306,11 @@ inline fn Opened.pair(self, lane: Lane) -> Pair {
 
 // Returns the parts whose bytes are worth comparing.
 inline fn Walk.possible_twins(self, opened: Opened, place: Place) -> Mask {
+  // The bytes are differences from the bounds, so a run that's shifted all over has the same ones.
+  claim every lane in 0..16 {
+    if has(result, lane) { opened.before_parts.at(lane) == opened.after_parts.at(lane) }
+  }
+
   opened.parts.opens_before
     & opened.parts.opens_after
     & ~opened.before_parts.differences(opened.after_parts)

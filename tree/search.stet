@@ -58,6 +58,15 @@ fn Search.new(source: Tree, range: Range, window: Area) -> Search {
 }
 
 fn Search.plan(self, source: Tree, range: Range) -> Plan {
+  // If the root's bounds settle it, the answer is right for every cell that the grid could hold.
+  claim every cell: i32? {
+    bounds = source.root.bounds
+    if bounds.allows(cell) and judge(bounds, range) is not :unsettled {
+      is_listed = range.matches(cell) and not @window.area.is_empty()
+      result.steps == if is_listed { [Step.matching(@window.area)] } else { [] }
+    }
+  }
+
   var plan = Plan {}
   if @window.area.is_empty() { return plan }
 
@@ -114,6 +123,16 @@ inline fn Search.open(self, square: Square, level: Int, meeting: Mask) -> Opened
     verdict = judge(result.record.quarters(level).at(lane), @limits.range())
     has(result.matching_quarters, lane)
       == (has(lanes.any_of_quarter(meeting), lane) and verdict is :all_match)
+  }
+
+  // A closed quarter stands in for its parts, and yet the masks are those of the parts as written.
+  claim result.record.is_opened_from(@bytes, square, level)
+  claim every written: Squares, lane: Lane {
+    if result.record.has_parts(level, written) and has(meeting, lane) {
+      judge(result.parts.at(lane), @limits.range()) == judge(written.at(lane), @limits.range())
+    }
+  } by {
+    if result.record.has_parts(level, written) { records.part_follows_quarter(written, lane) }
   }
 
   limits = @limits
