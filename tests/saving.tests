@@ -123,6 +123,16 @@ test "a file in either version loads as the grid that its cells build" (
   }
 }
 
+// It has parts in every quarter of its root, and enough bytes to be converted on several threads.
+test "so does a version 1 file that has blocks both across and down" {
+  var rng = random.new(1)
+  cells = List.filled_by(260 * 260, i => if i % 97 == 0 { none } else { i32(rng.below(1 << 16)) })
+  plain = Plain { width: 260, height: 260, cells }
+  bytes = saved_as(1, plain)
+  expect bytes.size > 100_000
+  expect Grid.from_bytes(bytes).to_bytes() == plain.packed().to_bytes()
+}
+
 test "a saved grid loads as it was" (recipe: Recipe) {
   plain = recipe.plain()
   bytes = plain.packed().to_bytes()
@@ -256,6 +266,31 @@ test "nor can any bit of the records above the blocks" {
     contents[bit / 8] ^= u8(1) << (bit % 8)
     expect_refused_or_truthful(with_checksum(contents))
   }
+}
+
+// Two of its tiles are missing, and the rest are flat. The quickest code checks those too.
+test "nor can any bit of a record whose tiles are all uniform" {
+  bytes = Grid.build(32, 32, (x, y) => if x < 16 and y < 8 { none } else { i32(y / 8) }).to_bytes()
+  for bit in 8 * 30..8 * (bytes.size - 4) {
+    var contents = copy bytes[..bytes.size - 4]
+    contents[bit / 8] ^= u8(1) << (bit % 8)
+    expect_refused_or_truthful(with_checksum(contents))
+  }
+}
+
+// A row of two flat halves, of 0 and 5. These are the root's quarters, of which two are fillers,
+// and their offsets. The quarters are the same whatever the root's high is said to be.
+fn two_halves(width: u32, high: i32) -> List<u8> {
+  squares = packed_fields([(3, [0, high, 5, high - 5, 0, high, 0, high]), (6, [0, 0, 0])])
+  file(1, width, 1, 0, high, 0, 42, squares)
+}
+
+test "a version 1 file whose bounds are too wide is refused at any level, even if it's trusted" {
+  width = each(u32(8), 128, 256, 512, 1 << 31)
+  grid = Grid.from_bytes(two_halves(width, 5))
+  expect grid.cells(Area { x: width / 2 - 1, y: 0, width: 2, height: 1 }) == [0, 5]
+  expect Grid.from_bytes(two_halves(width, 6)) fails :inconsistent
+  expect Grid.from_trusted_bytes(two_halves(width, 6)) fails :inconsistent
 }
 
 test "a forged tile is refused, whichever block it's in" {
