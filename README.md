@@ -44,7 +44,9 @@ A cell is an `i32`, or `none` if it's missing. `x` is its column and `y` its row
 | `Grid.from_trusted_bytes(bytes)` | Checks only the header and the checksum. Use it for your own files, since a forged one could give wrong answers or a panic. |
 | `width()`, `height()`, `packed_size()` | Return its shape, and the bytes that its squares take. |
 
-A range is `Range.above(n)`, `at_least(n)`, `below(n)`, `at_most(n)` or `between(low, high)`, which includes both ends. A `Region` has its number of cells as `size`, and the cells as rectangles that don't overlap in `areas`. `points()` lists them one by one, a row at a time.
+A range is `Range.above(n)`, `at_least(n)`, `below(n)`, `at_most(n)` or `between(low, high)`, which includes both ends. A `Region` has its number of cells as `size`, and the cells as rectangles that don't overlap in `areas`. `points()` lists them one by one, a row at a time. That and `cells` need memory for every cell, and a file of 34 bytes can hold a flat grid of any size, so check the size of a stranger's grid first.
+
+An `Area` has `has(x, y)`, `overlap(other)`, `is_empty()` and `size()`. Use `overlap` to trim a window to a grid. An area with a side of 0 or less is empty.
 
 tree/records.stet describes the layout of the bytes, and tree/saved.stet that of a file. Files are written as version 2, which earlier copies of this package can't read. A version 1 file still loads, but it's checked and converted each time, even by `from_trusted_bytes`. That takes about 11 ms for a global grid, so save it again.
 
@@ -71,7 +73,7 @@ Scanning a list that's already expanded takes one core about 700 µs to search a
 bench/archive.stet builds, saves, loads, searches, reads and compares an archive of 150 rougher grids. The package's calls take 1.0 s of that on four cores and 2.3 s on one, and the grids take 78 MB. bench/unusual.stet times tiny, thin, flat and noisy grids.
 
 ## What's proved
-The proofs cover one square, or one record of sixteen, at a time. They're about the code that runs, for all values. They say what a call returns, and not that it can't panic.
+The proofs cover one square, or one record of sixteen, at a time. They're about the code that runs, for all values. They say what a call returns, and not that it can't panic, except as noted under Places.
 
 **Reading back.** proved.stet has the two round trips.
 - Each cell of an 8 by 8 tile reads back exactly, and a missing one as missing, whether it's read alone or in lanes. That holds wherever the tile's bytes are copied to, and whatever is around them.
@@ -81,25 +83,26 @@ The proofs cover one square, or one record of sixteen, at a time. They're about 
 
 **Searching.**
 - When a square's bounds settle a search, the answer is right for every cell that those bounds allow. A missing cell never matches, and each `Range` call means what its name says.
-- The masks of matching and unsettled parts that `find` and `count` go by are just what that rule gives.
+- `find` and `count` follow that rule at the root. Below it, their masks of matching and unsettled parts are just what it gives for the parts that the record was written from. Picking out a tile's matching cells is only tested.
 
 **Comparing.**
-- When two squares' bounds settle a comparison, they're marked as differing, lost, gained or unchanged just as every pair of cells that they allow would be. That holds at the root, and for the masks that all other squares go by.
+- When two squares' bounds settle a comparison, they're marked as differing, lost, gained or unchanged just as every pair of cells that they allow would be. That holds at the root, and for the masks that all other squares go by. That those masks are given the right bounds from each run is only tested.
 - Each pair of cells in two unpacked tiles is sorted correctly into those four.
-- The tests by which a square is skipped as identical compare every byte that they're given. That they're given the whole square is only tested.
+- The tests by which a square is skipped as identical compare every byte that they're given, and a part is picked for them only if it has the same bounds in both runs. That they're given the whole square, and that the roots' bounds are compared too, is only tested.
 
 **Leaving squares closed.**
 - The rules for searching and comparing call a square unsettled only if its bounds allow two different answers. Those for `extremes` and `has_match` also leave one closed if it can't add to what they've found.
 - When a quarter is left closed, its bounds stand in for its parts, whatever is stored for them. A closed part's cells come out as its low or its high.
 
 **Places.**
+- An `Area`'s `has`, `overlap` and `is_empty` are exact for any numbers, and the first two can't panic. `size` is its number of cells, and panics if that doesn't fit in an Int.
 - A square's four quarters cover each of its cells once, and its sixteen lanes are the quarters of those. The masks of the parts and cells that are in a window are exact.
 - Padding a square at the grid's edge leaves what's in the grid as it was, and fills the rest with copies of that.
 
 ## What's only tested
 The proofs stop at a record's edge. Gathering a caller's cells into tiles, putting records in order, the walks from one record to the next, turning masks into areas, saving and loading aren't proved. So these promises as a whole rest on tests:
-- Every cell of a grid reads back exactly, and searches and comparisons list exactly the right cells. They're checked against scans of plain lists, on generated grids with flat and missing squares of every size, on all tiny grids of a few values, and on grids of a million cells (test/). A change of 1 to each cell of some noisy grids has to be noticed. The areas and their order are checked against a plain model. slow/limits.stet tries the widest grid, one of over 512 MB, and 2,000 at once.
+- Every cell of a grid reads back exactly, and searches and comparisons list exactly the right cells. They're checked against scans of plain lists, on generated grids with flat and missing squares of every size, on all tiny grids of a few values, and on grids of one million and nine million cells (test/). A change of 1 to each cell of some noisy grids has to be noticed. The areas and their order are checked against a plain model. slow/limits.stet tries the widest grid, one of over 512 MB, and 2,000 at once.
 - Settled squares aren't opened. For `find`, `count`, `cells`, `extremes`, `has_match` and `compare`, the number of squares that the walk reports opening has to equal a count made from the plain cells, on grids of up to 1,100 cells across.
-- A saved grid of either version loads as it was. One that's cut short or has a flipped bit is refused, and one that's forged is either refused by `from_bytes` or answers truthfully about its cells. A forged tile is refused in every block of a grid, on one thread or several.
+- A saved grid of either version loads as it was. One that's cut short or has a flipped bit is refused, and one that's forged is either refused by `from_bytes` or answers truthfully about its cells. A forged tile is refused in every block of a grid, on one thread or several. A version 1 file whose bounds are too wide is refused even if it's trusted.
 
 Indexes and arithmetic that aren't proved safe are checked at run time.

@@ -157,7 +157,8 @@ pub fn Grid.count(self, range: Range, window: Area? = none) -> Int fails Outside
   matches
 }
 
-// Whether `find` would return any cell. It stops as soon as a square's bounds show one.
+// Whether `find` would return any cell. Once a square's bounds show one, it goes no further than
+// the squares that are stored with that one.
 pub fn Grid.has_match(self, range: Range, window: Area? = none) -> Bool fails Outside {
   @query(window).has_match(range)
 }
