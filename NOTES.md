@@ -7,7 +7,7 @@
 - **Do a square's bounds settle a search if it has missing cells too?** They can rule it out. They can't rule it in, since they don't say which cells are missing, so it's opened as far as it takes to find those.
 - **How large is a "scaled whole number"?** A cell is any signed 32-bit number. The scale is the caller's to keep, and two runs are taken to have the same one.
 - **Is a square "opened" if its bits are fetched along with its neighbor's?** Not as I read it. A square's four quarters are stored and unpacked together, so when one of them has to be opened, the others' lanes are filled too. Those lanes are switched off, and nothing below them is visited. For the same reason a uniform 2 by 2 square keeps its place among its neighbors, as zeros. Larger uniform squares store nothing but their bounds.
-- **What settles a square for `extremes` and `has_match`?** Its bounds, along with what the call has found so far. They go in the tree's order, and judge a record's squares side by side, so they may open a square that a neighbor's values would later have settled. Once a square's bounds show `has_match` a match, only squares of the same record are still opened. Judging them one at a time would avoid it, and give up the lanes.
+- **What settles a square for `extremes` and `has_match`?** Its bounds, along with what the call has found so far. They go in the tree's order, and judge a record's squares side by side, so they may open a square that a neighbor's values would later have settled. Once a square's bounds show `has_match` a match, only squares of the same record are still opened. The alternative is to judge squares one at a time, which gives up the speed of the lanes.
 
 ## Rules that must always hold
 1. Every cell reads back exactly as I stored it, and a missing cell reads back as missing.
