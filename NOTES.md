@@ -1,13 +1,7 @@
 # Notes
 
 ## Open questions
-- **Does a cell that's missing in just one run "differ by more than the tolerance"?** It has no value to subtract, so it isn't listed as differing. But a run that lost its data shouldn't look unchanged, so a comparison lists such cells separately, as lost or gained.
-- **May a comparison open a square just to find its lost and gained cells?** It does. A square with both values and missing cells is opened even if its bounds show that no cell differs, unless it's the same in both runs. So two runs of sea temperature have their whole coast opened at any tolerance. If only the differing cells are wanted, a second call could leave those squares closed.
-- **Should `cells` and `points()` refuse an answer that's too large for memory?** They stop the program, as making any such list would. A 34-byte file can hold a flat grid of 2^62 cells, so a caller that takes strangers' files has to check the size. The alternative is a limit that the caller can change, and a failure past it.
-- **Do a square's bounds settle a search if it has missing cells too?** They can rule it out. They can't rule it in, since they don't say which cells are missing, so it's opened as far as it takes to find those.
-- **How large is a "scaled whole number"?** A cell is any signed 32-bit number. The scale is the caller's to keep, and two runs are taken to have the same one.
-- **Is a square "opened" if its bits are fetched along with its neighbor's?** Not as I read it. A square's four quarters are stored and unpacked together, so when one of them has to be opened, the others' lanes are filled too. Those lanes are switched off, and nothing below them is visited. For the same reason a uniform 2 by 2 square keeps its place among its neighbors, as zeros. Larger uniform squares store nothing but their bounds.
-- **What settles a square for `extremes` and `has_match`?** Its bounds, along with what the call has found so far. They go in the tree's order, and judge a record's squares side by side, so they may open a square that a neighbor's values would later have settled. Once a square's bounds show `has_match` a match, only squares of the same record are still opened. The alternative is to judge squares one at a time, which gives up the speed of the lanes.
+- **Should a stack refuse a window whose answer is too large for memory?** It stops the program, as listing too many cells does. A tally, an onset or a longest spell has to save as a grid of the same cells would, so it stores each tile that the window's edge cuts. That only matters for a huge flat grid with a window that's hundreds of millions of cells long. The alternative is a limit that the caller can change.
 
 ## Rules that must always hold
 1. Every cell reads back exactly as I stored it, and a missing cell reads back as missing.
@@ -16,8 +10,12 @@
 4. Comparing two runs lists exactly the cells that differ by more than my tolerance.
 5. A square whose bounds settle my question is never opened.
 6. A grid that I saved loads as it was, and a damaged one is refused, not misread.
+7. Each of a stack's answers in my window is exactly what I'd get by reading its cell from every grid in turn.
+8. In a stack, a missing value never counts as a match or as a value of zero, and a cell with no data at all never gets an answer of 0.
+9. A square whose answer the stack's bounds settle is never opened.
 
 ## Other rules
+- A cell is any signed 32-bit number. The scale is the caller's to keep, and grids that are compared or stacked are taken to have the same one.
 - A window that sticks out of the grid is refused, not trimmed, and never wraps around the globe.
 - An empty window is allowed, and so is a grid with no rows or no columns. They have no cells to find.
 - A range whose low is above its high matches nothing.
@@ -25,3 +23,20 @@
 - Grids of different widths or heights can't be compared, even within a window that both have.
 - A comparison skips a square whose bytes are the same in both runs, without opening it, if the window has all of that square. Only squares that are 8, 32, 128 and so on cells across have bytes of their own.
 - A Region's areas come in the tree's order, and neighboring ones aren't merged.
+- A cell that's missing in just one run has no value to subtract, so it isn't listed as differing. A comparison lists it separately, as lost or gained.
+- Lost and gained cells are part of what a comparison asks, so it may open a square just to find them, at any tolerance.
+- Listing more cells than memory holds, by `cells` or `points()`, may stop the program.
+- The bounds of a square that has missing cells can rule it out of a search, but not in. It's opened as far as it takes to find those cells.
+- A square isn't opened just because its bits are fetched along with its neighbor's. Four quarters are unpacked together, but a closed one's lanes are switched off, and nothing below them is visited. For the same reason a uniform 2 by 2 square keeps its place among its neighbors, as zeros. Larger uniform squares store nothing but their bounds.
+- For `extremes` and `has_match`, a square is settled by its bounds along with what the call has found so far. They go in the tree's order, and judge a record's squares side by side, so they may open a square that a neighbor's values would later have settled. Once a square's bounds show `has_match` a match, only squares of the same record are still opened.
+
+## Other rules for stacks
+- A stack has at least one grid, and all its grids have the same width and height. A refusal names the first position, counted from 0, whose grid differs from the first. A grid that's given twice counts twice.
+- In an agreement, a cell is *met* if it matches in at least k grids. It's *undecided* if it matches in fewer, but would reach k if all its missing values matched. A cell that's missing in every grid is neither.
+- A k below 1 is refused. A k above the number of grids finds nothing, and so does a range that has no 32-bit number, such as the one above the highest. A window that sticks out is still refused then.
+- A tally is the number of grids in which a cell matches, and a longest spell is the most in a row. A missing value ends a spell. Both are missing for a cell that's missing in every grid, and 0 for any other that never matches.
+- An onset is the position of the first grid in which a cell matches, and is missing if there's none.
+- Those three are ordinary grids of the stack's size, which are missing outside the window. Each saves to the same bytes as a grid that's built from its cells.
+- Neither making a stack nor asking it expands a grid, or needs memory for every cell.
+- The stack's bounds settle a square if every choice of cells that they allow gives the same answer. It's then opened in no grid.
+- Elsewhere, a grid's square stays closed if it's all missing, or has no missing cells and its bounds are wholly in or wholly out of the range. For an onset, it also stays closed if its bounds allow no match, and in every grid after one whose bounds show that all its cells match.
