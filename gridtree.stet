@@ -37,8 +37,10 @@ pub type Comparison = comparison.Comparison
 // The most columns or rows that a grid can have.
 pub const max_side = 1 << geometry.max_level
 
-// A grid never changes once it's built.
-pub type Grid { tree: Tree }
+// A grid never changes once it's built, so its copies share their squares.
+pub type Grid { tree: Frozen<Tree> }
+
+fn Grid.of(take built: Tree) -> Grid { Grid { tree: Frozen.of(built) } }
 
 // The lowest and highest values among some cells.
 pub data Extremes { low: i32, high: i32 }
@@ -89,7 +91,7 @@ pub fn Grid.new(width: Int, height: Int, cells: [i32?]) -> Grid fails BadSize | 
     fail WrongCellCount { expected: width * height, given: cells.size }
   }
 
-  Grid { tree: building.from_list(Area { x: 0, y: 0, width, height }, cells) }
+  Grid.of(building.from_list(Area { x: 0, y: 0, width, height }, cells))
 }
 
 // Builds a grid by calling `cell_at(x, y)` once for each cell, in no set order. Use it to scale
@@ -98,7 +100,7 @@ pub fn Grid.new(width: Int, height: Int, cells: [i32?]) -> Grid fails BadSize | 
 pub fn Grid.build<E>(width: Int, height: Int, cell_at: fn(Int, Int) -> i32? fails E) -> Grid
     fails BadSize | E {
   check_size(width, height)
-  Grid { tree: building.from_function(Area { x: 0, y: 0, width, height }, cell_at) }
+  Grid.of(building.from_function(Area { x: 0, y: 0, width, height }, cell_at))
 }
 
 fn check_size(width: Int, height: Int) {
@@ -111,13 +113,13 @@ pub fn Grid.to_bytes(self) -> List<u8> { saved.encode(@tree) }
 // Reads what `to_bytes` returned, in this version or the first. It checks every square, but doesn't
 // expand the grid. A few bytes can stand for a huge uniform grid, so look at the size of a
 // stranger's before you list its cells.
-pub fn Grid.from_bytes(bytes: [u8]) -> Grid fails Damaged { Grid { tree: saved.decode(bytes) } }
+pub fn Grid.from_bytes(bytes: [u8]) -> Grid fails Damaged { Grid.of(saved.decode(bytes)) }
 
 // Loads a grid many times as fast as `from_bytes`, by relying on its checksum. That catches damage,
 // but a forged file could make a query panic or answer wrongly, so use this only on your own. A
 // file in the first version of the format loads no faster, until it's saved again.
 pub fn Grid.from_trusted_bytes(bytes: [u8]) -> Grid fails Damaged {
-  Grid { tree: saved.decode_trusted(bytes) }
+  Grid.of(saved.decode_trusted(bytes))
 }
 
 pub fn Grid.width(self) -> Int { @tree.area.width }
