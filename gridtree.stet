@@ -42,6 +42,10 @@ pub type Grid { tree: Frozen<Tree> }
 
 fn Grid.of(take built: Tree) -> Grid { Grid { tree: Frozen.of(built) } }
 
+// Grids of one size in order, such as an ensemble's members or a forecast's steps. Positions count
+// from 0.
+pub type Stack { grids: List<Grid> } where grids.size > 0
+
 // The lowest and highest values among some cells.
 pub data Extremes { low: i32, high: i32 }
 
@@ -55,6 +59,11 @@ pub data Outside { asked: Area, grid: Area }
 
 // Two grids can be compared only if they have the same width and height.
 pub data DifferentSizes { first: Area, second: Area }
+
+pub data EmptyStack {}
+
+// The grid at this position is the first whose width or height isn't that of the stack's first.
+pub data MismatchedGrid { position: Int, found: Area, expected: Area }
 
 // Why `Grid.from_bytes` refused its input.
 pub type Damaged = saved.Damaged
@@ -80,6 +89,17 @@ DifferentSizes is Shown {
   fn text(self) -> Text {
     first = "a {@first.width} by {@first.height} grid"
     "{first} can't be compared with one that's {@second.width} by {@second.height}"
+  }
+}
+
+EmptyStack is Shown {
+  fn text(self) -> Text { "a stack needs at least one grid" }
+}
+
+MismatchedGrid is Shown {
+  fn text(self) -> Text {
+    found = "the grid at position {@position} is {@found.width} by {@found.height}"
+    "{found}, but the stack's first is {@expected.width} by {@expected.height}"
   }
 }
 
@@ -186,4 +206,16 @@ fn Grid.checked(self, window: Area?) -> Area {
   asked = window else return grid
   if not asked.fits_in(grid.width, grid.height) { fail Outside { asked, grid } }
   asked
+}
+
+// Stacks some grids, without copying their squares. A grid that's given twice counts twice.
+pub fn Stack.new(take grids: List<Grid>) -> Stack fails EmptyStack | MismatchedGrid {
+  if grids.is_empty() { fail EmptyStack {} }
+
+  expected = grids[0].tree.area
+  if grids.find_where(grid => grid.tree.area != expected) is some(position) {
+    fail MismatchedGrid { position, found: grids[position].tree.area, expected }
+  }
+
+  Stack { grids }
 }

@@ -1,4 +1,4 @@
-import gridtree { Area, Grid }
+import gridtree { Area, Grid, Stack }
 
 fn message_of<T, E: Shown>(call: fn() -> T fails E) -> Text {
   _ = call() catch problem { return "{problem}" }
@@ -16,4 +16,7 @@ test "each refusal says what was wrong" {
     == "a 2 by 1 grid can't be compared with one that's 1 by 2"
   expect message_of(() => Grid.from_bytes("K2RG\u{3}"))
     == "the grid is in version 3 of the format, and not 1 or 2"
+  expect message_of(() => Stack.new([])) == "a stack needs at least one grid"
+  expect message_of(() => Stack.new([grid, Grid.new(1, 2, [1, 2])]))
+    == "the grid at position 1 is 1 by 2, but the stack's first is 2 by 1"
 }
