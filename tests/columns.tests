@@ -1,0 +1,23 @@
+// A stack's questions in the words of their rules. A *column* is one cell from every grid in turn.
+import gridtree { Range }
+
+fn is_match(cell: i32?, range: Range) -> Bool {
+  cell is some(value) and range.low <= value <= range.high
+}
+
+fn has_no_data(column: [i32?]) -> Bool { column.all(cell => cell is none) }
+
+pub fn tally(column: [i32?], range: Range) -> i32? {
+  if has_no_data(column) { none } else { i32(column.count(cell => is_match(cell, range))) }
+}
+
+// Returns each answer that a column could have, if each of its cells is one of that grid's choices.
+pub fn possible_answers(choices: [List<i32?>], answer_of: fn([i32?]) -> i32?) -> List<i32?> {
+  var columns: List<List<i32?>> = [[]], answers = List<i32?>()
+  for cells in choices {
+    columns = columns.flat_map(column => cells.map(cell => column + [cell]))
+  }
+
+  for column in columns { answers.push_unique(answer_of(column)) }
+  answers
+}

@@ -1,0 +1,57 @@
+// A stack's questions, and what all its grids' bounds for a square say about them. A cell is just a
+// square whose bounds leave nothing open, so the same rules give each cell's answer.
+import ../lanes { Lane, Mask, Values, has }
+import ./outlook { Outlook }
+
+pub type Question = tally
+
+// One or more grids in a row that have the same outlook.
+pub data Layer { outlook: Outlook, count: i32 = 1 }
+
+// Each lane's answer, which means nothing if the lane is unsettled.
+pub data Answers { values: Values, missing: Mask, unsettled: Mask }
+
+pub inline fn Answers.at(self, lane: Lane) -> i32? {
+  if has(@missing, lane) { none } else { @values[lane] }
+}
+
+pub inline fn Question.answers(self, layers: [Layer]) -> Answers {
+  match self {
+    :tally => tally(layers)
+  }
+}
+
+// Adds a number to some of the lanes.
+inline fn raised(counts: Values, mask: Mask, by: i32) -> Values {
+  lanes.values(lane => counts[lane] + if has(mask, lane) { by } else { 0 })
+}
+
+// Whether cells have a value in any grid: they may in the lanes of `possible`, and all do in those
+// of `certain`.
+data Presence { possible: Mask = 0, certain: Mask = 0 }
+
+inline fn Presence.add(edit self, outlook: Outlook) {
+  @possible |= outlook.matching | outlook.failing
+  @certain |= ~outlook.missing
+}
+
+// Answers a question whose answer is from `least` to `most`, unless the cell has no values at all.
+inline fn answers_between(least: Values, most: Values, presence: Presence) -> Answers {
+  Answers {
+    values: least,
+    missing: ~presence.possible,
+    unsettled: lanes.mask_of(lane => least[lane] != most[lane])
+      | (presence.possible & ~presence.certain),
+  }
+}
+
+inline fn tally(layers: [Layer]) -> Answers {
+  var least: Values = [0; 16], most: Values = [0; 16], presence = Presence {}
+  for layer in layers {
+    least = raised(least, layer.outlook.sure(), layer.count)
+    most = raised(most, layer.outlook.matching, layer.count)
+    presence.add(layer.outlook)
+  }
+
+  answers_between(least, most, presence)
+}
