@@ -16,6 +16,8 @@ import ./tree/range as ranges
 import ./tree/region
 import ./tree/saved
 import ./tree/search
+import ./tree/stack/questions { Question }
+import ./tree/stack/walk
 import ./tree/tree { Tree }
 
 // A rectangle of cells: `Area { x, y, width, height }`.
@@ -218,4 +220,14 @@ pub fn Stack.new(take grids: List<Grid>) -> Stack fails EmptyStack | MismatchedG
   }
 
   Stack { grids }
+}
+
+// Gives each cell the number of grids in which it matches. It's missing if it's outside the window,
+// or missing in every grid.
+pub fn Stack.tally(self, range: Range, window: Area? = none) -> Grid fails Outside {
+  Grid.of(@ask(:tally, range, window).0)
+}
+
+fn Stack.ask(self, question: Question, range: Range, window: Area?) -> (Tree, Int) {
+  walk.answer(@grids.map(grid => grid.tree), question, range, @grids[0].checked(window))
 }

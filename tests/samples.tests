@@ -1,5 +1,5 @@
 // Plain grids for the tests, which are lists of cells and use nothing of the package's tree.
-import gridtree { Area, Grid, Point, Range }
+import gridtree { Area, Grid, Point, Range, Stack }
 import random { Rng }
 
 pub data Plain { width: Int, height: Int, cells: List<i32?> }
@@ -163,3 +163,26 @@ pub fn some_tolerance(seed: u16) -> u32 {
   tolerances: [u32; 10] = [0, 0, 1, 2, 5, 12, 60, 1 << 31, 0xffff_fffe, 0xffff_ffff]
   tolerances[Int(seed) % 10]
 }
+
+// Grids of one size, in order.
+pub data PlainStack { grids: List<Plain> }
+
+// Returns this grid and up to four more. Each is an earlier one again, a rerun of it, or patched.
+pub fn Plain.stacked(self, seed: u16) -> PlainStack {
+  var rng = random.stream(seed, 6), grids: List<Plain> = [self]
+  for _ in 0..rng.below(5) {
+    (earlier, next_seed) = (grids[rng.below(grids.size)], u16(rng.below(1 << 16)))
+    grids.push(match rng.below(4) {
+      0 => earlier
+      1 => earlier.rerun(next_seed)
+      else => earlier.patched(next_seed)
+    })
+  }
+
+  rng.shuffle(edit grids)
+  PlainStack { grids }
+}
+
+pub fn PlainStack.packed(self) -> Stack { Stack.new(@grids.map(plain => plain.packed())) }
+
+pub fn PlainStack.column(self, x: Int, y: Int) -> List<i32?> { @grids.map(plain => plain.at(x, y)) }

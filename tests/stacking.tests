@@ -1,4 +1,6 @@
-import gridtree { EmptyStack, Grid, MismatchedGrid, Stack }
+import gridtree { Area, EmptyStack, Grid, MismatchedGrid, Outside, Range, Stack }
+import ./columns
+import ./samples { Large, Patchwork, Plain, PlainStack, Recipe }
 
 fn zeros(width: Int, height: Int) -> Grid { Grid.build(width, height, (_, _) => 0) }
 
@@ -13,4 +15,89 @@ test "the first grid of another width or height is named" {
   expect Stack.new([zeros(3, 2), zeros(3, 1)]) fails MismatchedGrid { position: 1, .. }
   expect Stack.new([zeros(0, 5), zeros(0, 5), zeros(0, 4)]) fails MismatchedGrid { position: 2, .. }
   expect Stack.new([zeros(0, 5), zeros(1, 5)]) fails MismatchedGrid { position: 1, .. }
+}
+
+const steps: [[i32?; 6]; 4] = [
+  [310, 280, none, 301, 0, none],
+  [320, 300, none, none, 250, 290],
+  [290, 301, none, 301, 300, none],
+  [305, 302, none, 290, 100, 400],
+]
+
+const hot = Range.above(300)
+
+fn four_steps() -> Stack { Stack.new(steps.map(cells => Grid.new(3, 2, cells))) }
+
+fn expect_grid(found: Grid, cells: [i32?]) {
+  expect found.cells() == cells and found.to_bytes() == Grid.new(3, 2, cells).to_bytes()
+}
+
+test "four steps, worked by hand" {
+  stack = four_steps()
+  expect_grid(stack.tally(hot), [3, 2, none, 2, 0, 1])
+}
+
+test "only the window's cells have answers" {
+  stack = four_steps()
+  window = Area { x: 1, y: 0, width: 2, height: 2 }
+  expect_grid(stack.tally(hot, window), [none, 2, none, none, 0, 1])
+  expect_grid(stack.tally(hot, Area { ..window, width: 0 }), [none; 6])
+}
+
+test "a window that sticks out is refused" {
+  stack = four_steps()
+  window = Area { x: 0, y: 1, width: 3, height: 2 }
+  expect stack.tally(hot, window) fails Outside { .. }
+}
+
+test "a missing value isn't a zero" {
+  stack = four_steps()
+  expect_grid(stack.tally(Range.between(0, 0)), [0, 0, none, 0, 1, 0])
+}
+
+test "nothing matches a range that has no values" {
+  stack = four_steps()
+  range = each(Range.between(5, 4), Range.above(i32.max_value()), Range.below(i32.min_value()))
+  expect_grid(stack.tally(range), [0, 0, none, 0, 0, 0])
+}
+
+test "grids with no cells have answers with none" {
+  stack = Stack.new([zeros(0, 5), zeros(0, 5)])
+  expect stack.tally(hot).to_bytes() == zeros(0, 5).to_bytes()
+}
+
+test "a grid counts as often as it's given" {
+  var grids = List.filled(70_000, Grid.new(3, 2, steps[1]))
+  grids.push(Grid.new(3, 2, steps[3]))
+  stack = Stack.new(grids)
+  expect_grid(stack.tally(hot), [70_001, 1, none, 0, 0, 1])
+}
+
+// Returns the file of a grid that's built from each column's answer.
+fn saved_answers(plain: PlainStack, window: Area, answer_of: fn([i32?]) -> i32?) -> List<u8> {
+  Plain { width, height, .. } = plain.grids[0]
+  built = Grid.build(width, height, (x, y) => {
+    if window.has(x, y) { answer_of(plain.column(x, y)) } else { none }
+  })
+
+  built.to_bytes()
+}
+
+fn expect_answers_match_columns(first: Plain, seed: u16) {
+  (plain, range, window) = (first.stacked(seed), first.range(seed), first.window(seed))
+  stack = plain.packed()
+  expect stack.tally(range, window).to_bytes()
+    == saved_answers(plain, window, column => columns.tally(column, range))
+}
+
+test "each answer is what reading its cell from every grid gives" (recipe: Recipe, seed: u16) {
+  expect_answers_match_columns(recipe.plain(), seed)
+}
+
+test "so it is on grids with more levels" (sample: Large, seed: u16) {
+  expect_answers_match_columns(sample.plain(), seed)
+}
+
+test "and where squares of a block or more are settled" (sample: Patchwork, seed: u16) {
+  expect_answers_match_columns(sample.plain(), seed)
 }

@@ -54,6 +54,8 @@ pub inline fn mask_of(is_set: fn(Lane) -> Bool) -> Mask {
 
 pub inline fn has(mask: Mask, lane: Lane) -> Bool { (mask >> lane) & 1 != 0 }
 
+pub inline fn all_if(is_set: Bool) -> Mask { every_lane * u16(is_set) }
+
 pub inline fn choose(mask: Mask, if_set: Values, if_clear: Values) -> Values {
   claim every lane in 0..16 {
     result[lane] == if has(mask, lane) { if_set[lane] } else { if_clear[lane] }
@@ -251,6 +253,10 @@ pub inline fn cells_inside(tile: Place, area: Area) -> CellMask {
 
 // The bounds of a square's quarters, or of its parts.
 pub data Squares { low: Values, high: Values, gaps: Mask }
+
+pub inline fn Squares.repeating(bounds: Bounds) -> Squares {
+  Squares { low: [bounds.low; 16], high: [bounds.high; 16], gaps: all_if(bounds.has_gaps) }
+}
 
 pub inline fn Squares.at(self, lane: Lane) -> Bounds {
   Bounds { low: @low[lane], high: @high[lane], has_gaps: has(@gaps, lane) }

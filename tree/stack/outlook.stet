@@ -1,6 +1,6 @@
 // What a grid's bounds say about a range, in sixteen lanes. To a stack there are three kinds of
 // cell: one that matches, one that *fails*, which has a value outside the range, and a missing one.
-import ../lanes { Mask, Squares }
+import ../lanes { Lane, Mask, Squares, has }
 import ../range { Limits }
 
 // Each mask has the lanes that could hold that kind of cell. Every lane is in at least one.
@@ -13,6 +13,19 @@ pub inline fn Outlook.of(squares: Squares, limits: Limits) -> Outlook {
       bounds.has_values() & ((bounds.low < limits.low) | (bounds.high > limits.high))
     }),
     missing: squares.gaps,
+  }
+}
+
+pub inline fn Outlook.of_cells(matching: Mask, missing: Mask) -> Outlook {
+  Outlook { matching, failing: ~(matching | missing), missing }
+}
+
+// Returns one lane's outlook in every lane. It holds for all that's inside that lane's square.
+pub inline fn Outlook.repeating(self, lane: Lane) -> Outlook {
+  Outlook {
+    matching: lanes.all_if(has(@matching, lane)),
+    failing: lanes.all_if(has(@failing, lane)),
+    missing: lanes.all_if(has(@missing, lane)),
   }
 }
 

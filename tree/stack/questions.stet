@@ -5,8 +5,9 @@ import ./outlook { Outlook }
 
 pub type Question = tally
 
-// One or more grids in a row that have the same outlook.
-pub data Layer { outlook: Outlook, count: i32 = 1 }
+// One or more grids in a row that have the same outlook. `to_open` has the lanes that have to be
+// opened in it, and `source` is the walk's note of where to find them.
+pub data Layer { outlook: Outlook, count: i32 = 1, to_open: Mask = 0, source: Size = 0 }
 
 // Each lane's answer, which means nothing if the lane is unsettled.
 pub data Answers { values: Values, missing: Mask, unsettled: Mask }
@@ -19,6 +20,14 @@ pub inline fn Question.answers(self, layers: [Layer]) -> Answers {
   match self {
     :tally => tally(layers)
   }
+}
+
+// Returns the answers, and says what each layer has to open among the lanes that are wanted.
+pub inline fn Question.judge(self, edit layers: [Layer], wanted: Mask) -> Answers {
+  answers = @answers(layers)
+  unsettled = answers.unsettled & wanted
+  for edit layer in layers { layer.to_open = layer.outlook.varied() & unsettled }
+  answers
 }
 
 // Adds a number to some of the lanes.
