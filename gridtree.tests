@@ -1,6 +1,7 @@
 // These tests count the squares that a question opens. The expected counts are worked out from the
 // plain cells, by looking at every square that the grid could be divided into.
-import ./tests/samples { Patchwork, Plain, Recipe, some_tolerance }
+import ./tests/columns
+import ./tests/samples { Patchwork, Plain, PlainStack, Recipe, some_tolerance }
 
 // What a square's cells add up to. The low and high are none if it has no values.
 data Summary { low: i32?, high: i32?, has_gaps: Bool }
@@ -288,4 +289,49 @@ test "runs that are the same but for one cell open only the records on the way t
 
   // These are the root and its quarters, and then just one tile, with its quarters and parts.
   expect opened_comparing(before, after, 0) == 2 * (1 + 4 + 1 + 4 + 16)
+}
+
+// Returns a cell of each kind that a square's bounds allow: in the range, outside it, and missing.
+fn allowed_cells(summary: Summary, range: Range) -> List<i32?> {
+  var cells: List<i32?> = if summary.has_gaps { [none] } else { [] }
+  low = summary.low else return cells
+  high = summary.high else return cells
+  inner = max(Int(low), range.low)
+  if inner <= min(Int(high), range.high) { cells.push(i32(inner)) }
+  if [low, high].first_where(end => not columns.is_match(end, range)) is some(end) {
+    cells.push(end)
+  }
+
+  cells
+}
+
+// Returns how many grids have to open a square, given the cells that each one's bounds allow.
+fn grids_to_open(choices: [List<i32?>], question: Question, range: Range) -> Int {
+  possible = columns.possible_answers(choices, column => match question {
+    :tally => columns.tally(column, range)
+  })
+
+  if possible.size == 1 { 0 } else { choices.count(cells => cells.size > 1) }
+}
+
+fn expect_stack_opens_the_unsettled(plain: PlainStack, question: Question, seed: u16) {
+  (range, window) = (plain.grids[0].range(seed), plain.grids[0].window(seed))
+  unsettled = squares_meeting(plain.grids[0], window).sum(square => {
+    choices = plain.grids.map(grid => allowed_cells(summarize(grid, square.area), range))
+    grids_to_open(choices, question, range)
+  })
+
+  expect plain.packed().ask(question, range, window).1 == unsettled
+}
+
+test "a stack opens exactly the squares that all its bounds together leave open" (
+  recipe: Recipe,
+  question: Question,
+  seed: u16,
+) {
+  expect_stack_opens_the_unsettled(recipe.plain().stacked(seed), question, seed)
+}
+
+test "so does a stack of several blocks" (sample: Patchwork, question: Question, seed: u16) {
+  expect_stack_opens_the_unsettled(sample.plain().stacked(seed), question, seed)
 }

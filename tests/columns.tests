@@ -1,7 +1,7 @@
 // A stack's questions in the words of their rules. A *column* is one cell from every grid in turn.
 import gridtree { Range }
 
-fn is_match(cell: i32?, range: Range) -> Bool {
+pub fn is_match(cell: i32?, range: Range) -> Bool {
   cell is some(value) and range.low <= value <= range.high
 }
 
