@@ -228,6 +228,12 @@ pub fn Stack.tally(self, range: Range, window: Area? = none) -> Grid fails Outsi
   Grid.of(@ask(:tally, range, window).0)
 }
 
+// Gives each cell the position of the first grid in which it matches. It's missing if it's outside
+// the window, or never matches.
+pub fn Stack.onset(self, range: Range, window: Area? = none) -> Grid fails Outside {
+  Grid.of(@ask(:onset, range, window).0)
+}
+
 fn Stack.ask(self, question: Question, range: Range, window: Area?) -> (Tree, Int) {
   walk.answer(@grids.map(grid => grid.tree), question, range, @grids[0].checked(window))
 }

@@ -309,9 +309,14 @@ fn allowed_cells(summary: Summary, range: Range) -> List<i32?> {
 fn grids_to_open(choices: [List<i32?>], question: Question, range: Range) -> Int {
   possible = columns.possible_answers(choices, column => match question {
     :tally => columns.tally(column, range)
+    :onset => columns.onset(column, range)
   })
 
-  if possible.size == 1 { 0 } else { choices.count(cells => cells.size > 1) }
+  if possible.size == 1 { return 0 }
+  if question is not :onset { return choices.count(cells => cells.size > 1) }
+
+  sure = choices.find_where(cells => cells.all(cell => columns.is_match(cell, range)))
+  choices[..sure else choices.size].count(cells => cells.any(cell => columns.is_match(cell, range)))
 }
 
 fn expect_stack_opens_the_unsettled(plain: PlainStack, question: Question, seed: u16) {
@@ -334,4 +339,19 @@ test "a stack opens exactly the squares that all its bounds together leave open"
 
 test "so does a stack of several blocks" (sample: Patchwork, question: Question, seed: u16) {
   expect_stack_opens_the_unsettled(sample.plain().stacked(seed), question, seed)
+}
+
+fn all_hot() -> Grid { Grid.build(256, 256, (_, _) => 400) }
+
+fn partly_hot() -> Grid { Grid.build(256, 256, (x, y) => i32(295 + (x + y) % 11)) }
+
+test "an onset opens nothing after a grid that matches all over" {
+  stack = Stack.new([all_hot(), all_hot(), partly_hot()])
+  hot = Range.above(300)
+  expect stack.onset(hot).count(Range.between(0, 0)) == 65_536
+  expect stack.ask(:onset, hot, none).1 == 0
+
+  // The first grid has to be opened, just as it would be for a search.
+  expect Stack.new([partly_hot(), all_hot(), partly_hot()]).ask(:onset, hot, none).1
+    == search.count(partly_hot().tree, hot, partly_hot().tree.area).1
 }

@@ -11,6 +11,10 @@ pub fn tally(column: [i32?], range: Range) -> i32? {
   if has_no_data(column) { none } else { i32(column.count(cell => is_match(cell, range))) }
 }
 
+pub fn onset(column: [i32?], range: Range) -> i32? {
+  i32(try column.find_where(cell => is_match(cell, range)))
+}
+
 // Returns each answer that a column could have, if each of its cells is one of that grid's choices.
 pub fn possible_answers(choices: [List<i32?>], answer_of: fn([i32?]) -> i32?) -> List<i32?> {
   var columns: List<List<i32?>> = [[]], answers = List<i32?>()

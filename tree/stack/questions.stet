@@ -3,7 +3,7 @@
 import ../lanes { Lane, Mask, Values, has }
 import ./outlook { Outlook }
 
-pub type Question = tally
+pub type Question = tally | onset
 
 // One or more grids in a row that have the same outlook. `to_open` has the lanes that have to be
 // opened in it, and `source` is the walk's note of where to find them.
@@ -19,14 +19,24 @@ pub inline fn Answers.at(self, lane: Lane) -> i32? {
 pub inline fn Question.answers(self, layers: [Layer]) -> Answers {
   match self {
     :tally => tally(layers)
+    :onset => onset(layers)
   }
 }
 
 // Returns the answers, and says what each layer has to open among the lanes that are wanted.
 pub inline fn Question.judge(self, edit layers: [Layer], wanted: Mask) -> Answers {
   answers = @answers(layers)
-  unsettled = answers.unsettled & wanted
-  for edit layer in layers { layer.to_open = layer.outlook.varied() & unsettled }
+  var unsettled = answers.unsettled & wanted
+  for edit layer in layers {
+    layer.to_open = layer.outlook.varied() & unsettled
+
+    // An onset doesn't tell a missing cell from one that fails, or look past a sure match.
+    if self is :onset {
+      layer.to_open &= layer.outlook.matching
+      unsettled &= ~layer.outlook.sure()
+    }
+  }
+
   answers
 }
 
@@ -63,4 +73,17 @@ inline fn tally(layers: [Layer]) -> Answers {
   }
 
   answers_between(least, most, presence)
+}
+
+// It's settled if the first grid that could match is sure to, or there's none.
+inline fn onset(layers: [Layer]) -> Answers {
+  var answers = Answers { values: [0; 16], missing: lanes.every_lane, unsettled: 0 }
+  for layer in layers {
+    first = answers.missing & layer.outlook.matching
+    answers.unsettled |= first & ~layer.outlook.sure()
+    answers.missing &= ~first
+    answers.values = raised(answers.values, answers.missing, layer.count)
+  }
+
+  answers
 }

@@ -33,3 +33,7 @@ fn expect_settled_if_one_answer(question: Question, size: Int, answer_of: fn([i3
 test "bounds settle a tally just when they allow one answer" {
   expect_settled_if_one_answer(:tally, each(1..=4), column => columns.tally(column, warm))
 }
+
+test "and an onset" {
+  expect_settled_if_one_answer(:onset, each(1..=4), column => columns.onset(column, warm))
+}
