@@ -234,6 +234,12 @@ pub fn Stack.onset(self, range: Range, window: Area? = none) -> Grid fails Outsi
   Grid.of(@ask(:onset, range, window).0)
 }
 
+// Gives each cell the most grids in a row in which it matches. A missing value ends a spell. A cell
+// is missing if it's outside the window, or missing in every grid.
+pub fn Stack.longest_spell(self, range: Range, window: Area? = none) -> Grid fails Outside {
+  Grid.of(@ask(:longest_spell, range, window).0)
+}
+
 fn Stack.ask(self, question: Question, range: Range, window: Area?) -> (Tree, Int) {
   walk.answer(@grids.map(grid => grid.tree), question, range, @grids[0].checked(window))
 }

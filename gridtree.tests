@@ -310,6 +310,7 @@ fn grids_to_open(choices: [List<i32?>], question: Question, range: Range) -> Int
   possible = columns.possible_answers(choices, column => match question {
     :tally => columns.tally(column, range)
     :onset => columns.onset(column, range)
+    :longest_spell => columns.longest_spell(column, range)
   })
 
   if possible.size == 1 { return 0 }
@@ -354,4 +355,11 @@ test "an onset opens nothing after a grid that matches all over" {
   // The first grid has to be opened, just as it would be for a search.
   expect Stack.new([partly_hot(), all_hot(), partly_hot()]).ask(:onset, hot, none).1
     == search.count(partly_hot().tree, hot, partly_hot().tree.area).1
+}
+
+test "a spell that can't be the longest isn't opened" {
+  cold = Grid.build(256, 256, (_, _) => 0)
+  stack = Stack.new([all_hot(), all_hot(), cold, partly_hot(), partly_hot()])
+  expect stack.longest_spell(Range.above(300)).count(Range.between(2, 2)) == 65_536
+  expect stack.ask(:longest_spell, Range.above(300), none).1 == 0
 }

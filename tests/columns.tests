@@ -15,6 +15,19 @@ pub fn onset(column: [i32?], range: Range) -> i32? {
   i32(try column.find_where(cell => is_match(cell, range)))
 }
 
+pub fn longest_spell(column: [i32?], range: Range) -> i32? {
+  if has_no_data(column) { return none }
+
+  var longest = 0
+  for start in 0..column.size {
+    length =
+      column[start..].find_where(cell => not is_match(cell, range)) else (column.size - start)
+    longest = max(longest, length)
+  }
+
+  i32(longest)
+}
+
 // Returns each answer that a column could have, if each of its cells is one of that grid's choices.
 pub fn possible_answers(choices: [List<i32?>], answer_of: fn([i32?]) -> i32?) -> List<i32?> {
   var columns: List<List<i32?>> = [[]], answers = List<i32?>()

@@ -36,6 +36,7 @@ test "four steps, worked by hand" {
   stack = four_steps()
   expect_grid(stack.tally(hot), [3, 2, none, 2, 0, 1])
   expect_grid(stack.onset(hot), [0, 2, none, 0, none, 3])
+  expect_grid(stack.longest_spell(hot), [2, 2, none, 1, 0, 1])
 }
 
 test "only the window's cells have answers" {
@@ -43,6 +44,7 @@ test "only the window's cells have answers" {
   window = Area { x: 1, y: 0, width: 2, height: 2 }
   expect_grid(stack.tally(hot, window), [none, 2, none, none, 0, 1])
   expect_grid(stack.onset(hot, window), [none, 2, none, none, none, 3])
+  expect_grid(stack.longest_spell(hot, window), [none, 2, none, none, 0, 1])
   expect_grid(stack.tally(hot, Area { ..window, width: 0 }), [none; 6])
 }
 
@@ -51,12 +53,14 @@ test "a window that sticks out is refused" {
   window = Area { x: 0, y: 1, width: 3, height: 2 }
   expect stack.tally(hot, window) fails Outside { .. }
   expect stack.onset(hot, window) fails Outside { .. }
+  expect stack.longest_spell(hot, window) fails Outside { .. }
 }
 
 test "a missing value isn't a zero" {
   stack = four_steps()
   expect_grid(stack.tally(Range.between(0, 0)), [0, 0, none, 0, 1, 0])
   expect_grid(stack.onset(Range.between(0, 0)), [none, none, none, none, 0, none])
+  expect_grid(stack.longest_spell(Range.between(0, 0)), [0, 0, none, 0, 1, 0])
 }
 
 test "nothing matches a range that has no values" {
@@ -64,12 +68,14 @@ test "nothing matches a range that has no values" {
   range = each(Range.between(5, 4), Range.above(i32.max_value()), Range.below(i32.min_value()))
   expect_grid(stack.tally(range), [0, 0, none, 0, 0, 0])
   expect_grid(stack.onset(range), [none; 6])
+  expect_grid(stack.longest_spell(range), [0, 0, none, 0, 0, 0])
 }
 
 test "grids with no cells have answers with none" {
   stack = Stack.new([zeros(0, 5), zeros(0, 5)])
   expect stack.tally(hot).to_bytes() == zeros(0, 5).to_bytes()
   expect stack.onset(hot).to_bytes() == zeros(0, 5).to_bytes()
+  expect stack.longest_spell(hot).to_bytes() == zeros(0, 5).to_bytes()
 }
 
 test "a grid counts as often as it's given" {
@@ -78,6 +84,7 @@ test "a grid counts as often as it's given" {
   stack = Stack.new(grids)
   expect_grid(stack.tally(hot), [70_001, 1, none, 0, 0, 1])
   expect_grid(stack.onset(hot), [0, 70_000, none, none, none, 70_000])
+  expect_grid(stack.longest_spell(hot), [70_001, 1, none, 0, 0, 1])
 }
 
 // Returns the file of a grid that's built from each column's answer.
@@ -97,6 +104,8 @@ fn expect_answers_match_columns(first: Plain, seed: u16) {
     == saved_answers(plain, window, column => columns.tally(column, range))
   expect stack.onset(range, window).to_bytes()
     == saved_answers(plain, window, column => columns.onset(column, range))
+  expect stack.longest_spell(range, window).to_bytes()
+    == saved_answers(plain, window, column => columns.longest_spell(column, range))
 }
 
 test "each answer is what reading its cell from every grid gives" (recipe: Recipe, seed: u16) {

@@ -3,7 +3,7 @@
 import ../lanes { Lane, Mask, Values, has }
 import ./outlook { Outlook }
 
-pub type Question = tally | onset
+pub type Question = tally | onset | longest_spell
 
 // One or more grids in a row that have the same outlook. `to_open` has the lanes that have to be
 // opened in it, and `source` is the walk's note of where to find them.
@@ -20,6 +20,7 @@ pub inline fn Question.answers(self, layers: [Layer]) -> Answers {
   match self {
     :tally => tally(layers)
     :onset => onset(layers)
+    :longest_spell => longest_spell(layers)
   }
 }
 
@@ -86,4 +87,24 @@ inline fn onset(layers: [Layer]) -> Answers {
   }
 
   answers
+}
+
+// Each lane's longest run of matches so far, and the run that the last grid is part of.
+data Spells { longest: Values = [0; 16], current: Values = [0; 16] }
+
+inline fn Spells.add(edit self, matching: Mask, count: i32) {
+  @current = lanes.choose(matching, raised(@current, matching, count), [0; 16])
+  @longest = lanes.values(lane => max(@longest[lane], @current[lane]))
+}
+
+// A grid that could go either way may not matter, if a longer spell is sure to be elsewhere.
+inline fn longest_spell(layers: [Layer]) -> Answers {
+  var least = Spells {}, most = Spells {}, presence = Presence {}
+  for layer in layers {
+    least.add(layer.outlook.sure(), layer.count)
+    most.add(layer.outlook.matching, layer.count)
+    presence.add(layer.outlook)
+  }
+
+  answers_between(least.longest, most.longest, presence)
 }

@@ -37,3 +37,8 @@ test "bounds settle a tally just when they allow one answer" {
 test "and an onset" {
   expect_settled_if_one_answer(:onset, each(1..=4), column => columns.onset(column, warm))
 }
+
+test "and a longest spell" {
+  size = each(1..=4)
+  expect_settled_if_one_answer(:longest_spell, size, column => columns.longest_spell(column, warm))
+}
