@@ -16,7 +16,7 @@ import ./tree/range as ranges
 import ./tree/region
 import ./tree/saved
 import ./tree/search
-import ./tree/stack/questions { Question }
+import ./tree/stack/questions { Question, met, undecided }
 import ./tree/stack/walk
 import ./tree/tree { Tree }
 
@@ -51,6 +51,15 @@ pub type Stack { grids: List<Grid> } where grids.size > 0
 // The lowest and highest values among some cells.
 pub data Extremes { low: i32, high: i32 }
 
+// Where at least k of a stack's grids match. A cell that's missing in every grid is in neither.
+pub data Agreement {
+  // The cells that match in at least k grids.
+  met: Region,
+
+  // The cells that match in fewer, but would reach k if all their missing values matched.
+  undecided: Region,
+}
+
 // A grid's width or height was negative, or over `max_side`.
 pub data BadSize { width: Int, height: Int }
 
@@ -66,6 +75,9 @@ pub data EmptyStack {}
 
 // The grid at this position is the first whose width or height isn't that of the stack's first.
 pub data MismatchedGrid { position: Int, found: Area, expected: Area }
+
+// An agreement's k was below 1.
+pub data BadQuorum { k: Int }
 
 // Why `Grid.from_bytes` refused its input.
 pub type Damaged = saved.Damaged
@@ -103,6 +115,10 @@ MismatchedGrid is Shown {
     found = "the grid at position {@position} is {@found.width} by {@found.height}"
     "{found}, but the stack's first is {@expected.width} by {@expected.height}"
   }
+}
+
+BadQuorum is Shown {
+  fn text(self) -> Text { "an agreement needs a k of at least 1, and not {@k}" }
 }
 
 // Builds a grid from its cells, which are given a row at a time. It can use several threads, which
@@ -220,6 +236,19 @@ pub fn Stack.new(take grids: List<Grid>) -> Stack fails EmptyStack | MismatchedG
   }
 
   Stack { grids }
+}
+
+// Finds the cells that match in at least k grids, and those that could if their missing values
+// matched. A k above the number of grids finds nothing, and so does a range that has no values.
+pub fn Stack.agreement(self, range: Range, k: Int, window: Area? = none) -> Agreement
+    fails BadQuorum | Outside {
+  if k < 1 { fail BadQuorum { k } }
+
+  answers = Grid.of(@ask(:agreement(k), range, window).0)
+  Agreement {
+    met: answers.find(Range.between(met, met), window),
+    undecided: answers.find(Range.between(undecided, undecided), window),
+  }
 }
 
 // Gives each cell the number of grids in which it matches. It's missing if it's outside the window,

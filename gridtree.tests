@@ -308,6 +308,7 @@ fn allowed_cells(summary: Summary, range: Range) -> List<i32?> {
 // Returns how many grids have to open a square, given the cells that each one's bounds allow.
 fn grids_to_open(choices: [List<i32?>], question: Question, range: Range) -> Int {
   possible = columns.possible_answers(choices, column => match question {
+    :agreement(k) => columns.agreement(column, range, k).map(verdict => i32(Int(verdict)))
     :tally => columns.tally(column, range)
     :onset => columns.onset(column, range)
     :longest_spell => columns.longest_spell(column, range)
@@ -320,26 +321,29 @@ fn grids_to_open(choices: [List<i32?>], question: Question, range: Range) -> Int
   choices[..sure else choices.size].count(cells => cells.any(cell => columns.is_match(cell, range)))
 }
 
-fn expect_stack_opens_the_unsettled(plain: PlainStack, question: Question, seed: u16) {
+fn expect_stack_opens_the_unsettled(plain: PlainStack, seed: u16) {
   (range, window) = (plain.grids[0].range(seed), plain.grids[0].window(seed))
-  unsettled = squares_meeting(plain.grids[0], window).sum(square => {
-    choices = plain.grids.map(grid => allowed_cells(summarize(grid, square.area), range))
-    grids_to_open(choices, question, range)
+  squares = squares_meeting(plain.grids[0], window).map(square => {
+    plain.grids.map(grid => allowed_cells(summarize(grid, square.area), range))
   })
 
-  expect plain.packed().ask(question, range, window).1 == unsettled
+  stack = plain.packed()
+  agreements = List.filled_by(plain.grids.size + 1, i => Question.agreement(i + 1))
+  for question in agreements + [:tally, :onset, :longest_spell] {
+    expect stack.ask(question, range, window).1
+      == squares.sum(choices => grids_to_open(choices, question, range))
+  }
 }
 
 test "a stack opens exactly the squares that all its bounds together leave open" (
   recipe: Recipe,
-  question: Question,
   seed: u16,
 ) {
-  expect_stack_opens_the_unsettled(recipe.plain().stacked(seed), question, seed)
+  expect_stack_opens_the_unsettled(recipe.plain().stacked(seed), seed)
 }
 
-test "so does a stack of several blocks" (sample: Patchwork, question: Question, seed: u16) {
-  expect_stack_opens_the_unsettled(sample.plain().stacked(seed), question, seed)
+test "so does a stack of several blocks" (sample: Patchwork, seed: u16) {
+  expect_stack_opens_the_unsettled(sample.plain().stacked(seed), seed)
 }
 
 fn all_hot() -> Grid { Grid.build(256, 256, (_, _) => 400) }
@@ -362,4 +366,20 @@ test "a spell that can't be the longest isn't opened" {
   stack = Stack.new([all_hot(), all_hot(), cold, partly_hot(), partly_hot()])
   expect stack.longest_spell(Range.above(300)).count(Range.between(2, 2)) == 65_536
   expect stack.ask(:longest_spell, Range.above(300), none).1 == 0
+}
+
+test "an agreement that enough grids settle opens none of the others" {
+  hot = Range.above(300)
+  stack =
+    Stack.new(each([all_hot(), all_hot(), partly_hot()], [partly_hot(), all_hot(), all_hot()]))
+
+  expect stack.agreement(hot, 2).met.size == 65_536
+  expect stack.ask(:agreement(2), hot, none).1 == 0
+}
+
+test "a coast isn't opened if every grid is needed and none can match" {
+  sea = Grid.build(256, 256, (x, y) => if (x * y) % 7 == 0 { none } else { i32(x) })
+  stack = Stack.new([sea, sea])
+  expect stack.ask(:agreement(2), Range.above(300), none).1 == 0
+  expect stack.ask(:agreement(1), Range.above(300), none).1 > 0
 }

@@ -28,6 +28,17 @@ pub fn longest_spell(column: [i32?], range: Range) -> i32? {
   i32(longest)
 }
 
+pub type Verdict = met | undecided
+
+pub fn agreement(column: [i32?], range: Range, k: Int) -> Verdict? {
+  no_value_matches = max(range.low, i32.min_value()) > min(range.high, i32.max_value())
+  if no_value_matches or has_no_data(column) { return none }
+
+  matches = column.count(cell => is_match(cell, range))
+  if matches >= k { return :met }
+  if matches + column.count(cell => cell is none) >= k { :undecided } else { none }
+}
+
 // Returns each answer that a column could have, if each of its cells is one of that grid's choices.
 pub fn possible_answers(choices: [List<i32?>], answer_of: fn([i32?]) -> i32?) -> List<i32?> {
   var columns: List<List<i32?>> = [[]], answers = List<i32?>()

@@ -1,4 +1,4 @@
-import gridtree { Area, Grid, Stack }
+import gridtree { Area, Grid, Range, Stack }
 
 fn message_of<T, E: Shown>(call: fn() -> T fails E) -> Text {
   _ = call() catch problem { return "{problem}" }
@@ -19,4 +19,6 @@ test "each refusal says what was wrong" {
   expect message_of(() => Stack.new([])) == "a stack needs at least one grid"
   expect message_of(() => Stack.new([grid, Grid.new(1, 2, [1, 2])]))
     == "the grid at position 1 is 1 by 2, but the stack's first is 2 by 1"
+  expect message_of(() => Stack.new([grid]).agreement(Range.above(0), 0))
+    == "an agreement needs a k of at least 1, and not 0"
 }

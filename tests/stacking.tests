@@ -1,6 +1,8 @@
-import gridtree { Area, EmptyStack, Grid, MismatchedGrid, Outside, Range, Stack }
+import gridtree {
+  Agreement, Area, BadQuorum, EmptyStack, Grid, MismatchedGrid, Outside, Range, Stack,
+}
 import ./columns
-import ./samples { Large, Patchwork, Plain, PlainStack, Recipe }
+import ./samples { Large, Patchwork, Plain, PlainStack, Recipe, points_where }
 
 fn zeros(width: Int, height: Int) -> Grid { Grid.build(width, height, (_, _) => 0) }
 
@@ -32,11 +34,28 @@ fn expect_grid(found: Grid, cells: [i32?]) {
   expect found.cells() == cells and found.to_bytes() == Grid.new(3, 2, cells).to_bytes()
 }
 
+fn expect_agreement(found: Agreement, met: [(Int, Int)], undecided: [(Int, Int)]) {
+  expect found.met.points().map(point => (point.x, point.y)) == met
+  expect found.undecided.points().map(point => (point.x, point.y)) == undecided
+}
+
 test "four steps, worked by hand" {
   stack = four_steps()
   expect_grid(stack.tally(hot), [3, 2, none, 2, 0, 1])
   expect_grid(stack.onset(hot), [0, 2, none, 0, none, 3])
   expect_grid(stack.longest_spell(hot), [2, 2, none, 1, 0, 1])
+}
+
+test "a cell is undecided if its missing values could bring it to k" {
+  stack = four_steps()
+  expect_agreement(stack.agreement(hot, 2), [(0, 0), (1, 0), (0, 1)], [(2, 1)])
+  expect_agreement(stack.agreement(hot, 3), [(0, 0)], [(0, 1), (2, 1)])
+  expect_agreement(stack.agreement(hot, each(4, 5, (1 << 32) + 1, Int.max_value())), [], [])
+}
+
+test "a k below 1 is refused" {
+  k = each(0, -1, Int.min_value())
+  expect four_steps().agreement(hot, k) fails BadQuorum { .. }
 }
 
 test "only the window's cells have answers" {
@@ -45,6 +64,7 @@ test "only the window's cells have answers" {
   expect_grid(stack.tally(hot, window), [none, 2, none, none, 0, 1])
   expect_grid(stack.onset(hot, window), [none, 2, none, none, none, 3])
   expect_grid(stack.longest_spell(hot, window), [none, 2, none, none, 0, 1])
+  expect_agreement(stack.agreement(hot, 2, window), [(1, 0)], [(2, 1)])
   expect_grid(stack.tally(hot, Area { ..window, width: 0 }), [none; 6])
 }
 
@@ -54,6 +74,7 @@ test "a window that sticks out is refused" {
   expect stack.tally(hot, window) fails Outside { .. }
   expect stack.onset(hot, window) fails Outside { .. }
   expect stack.longest_spell(hot, window) fails Outside { .. }
+  expect stack.agreement(each(hot, Range.between(5, 4)), each(1, 5), window) fails Outside { .. }
 }
 
 test "a missing value isn't a zero" {
@@ -61,6 +82,7 @@ test "a missing value isn't a zero" {
   expect_grid(stack.tally(Range.between(0, 0)), [0, 0, none, 0, 1, 0])
   expect_grid(stack.onset(Range.between(0, 0)), [none, none, none, none, 0, none])
   expect_grid(stack.longest_spell(Range.between(0, 0)), [0, 0, none, 0, 1, 0])
+  expect_agreement(stack.agreement(Range.between(0, 0), 1), [(1, 1)], [(0, 1), (2, 1)])
 }
 
 test "nothing matches a range that has no values" {
@@ -69,6 +91,7 @@ test "nothing matches a range that has no values" {
   expect_grid(stack.tally(range), [0, 0, none, 0, 0, 0])
   expect_grid(stack.onset(range), [none; 6])
   expect_grid(stack.longest_spell(range), [0, 0, none, 0, 0, 0])
+  expect_agreement(stack.agreement(range, 1), [], [])
 }
 
 test "grids with no cells have answers with none" {
@@ -76,6 +99,7 @@ test "grids with no cells have answers with none" {
   expect stack.tally(hot).to_bytes() == zeros(0, 5).to_bytes()
   expect stack.onset(hot).to_bytes() == zeros(0, 5).to_bytes()
   expect stack.longest_spell(hot).to_bytes() == zeros(0, 5).to_bytes()
+  expect_agreement(stack.agreement(hot, 1), [], [])
 }
 
 test "a grid counts as often as it's given" {
@@ -85,6 +109,7 @@ test "a grid counts as often as it's given" {
   expect_grid(stack.tally(hot), [70_001, 1, none, 0, 0, 1])
   expect_grid(stack.onset(hot), [0, 70_000, none, none, none, 70_000])
   expect_grid(stack.longest_spell(hot), [70_001, 1, none, 0, 0, 1])
+  expect_agreement(stack.agreement(hot, 70_001), [(0, 0)], [])
 }
 
 // Returns the file of a grid that's built from each column's answer.
@@ -106,6 +131,16 @@ fn expect_answers_match_columns(first: Plain, seed: u16) {
     == saved_answers(plain, window, column => columns.onset(column, range))
   expect stack.longest_spell(range, window).to_bytes()
     == saved_answers(plain, window, column => columns.longest_spell(column, range))
+
+  for k in 1..=plain.grids.size + 1 {
+    Agreement { met, undecided } = stack.agreement(range, k, window)
+    expect met.points()
+      == points_where(window, (x, y) => columns.agreement(plain.column(x, y), range, k) == :met)
+    expect undecided.points() == points_where(
+      window,
+      (x, y) => columns.agreement(plain.column(x, y), range, k) == :undecided,
+    )
+  }
 }
 
 test "each answer is what reading its cell from every grid gives" (recipe: Recipe, seed: u16) {

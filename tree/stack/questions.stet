@@ -3,7 +3,14 @@
 import ../lanes { Lane, Mask, Values, has }
 import ./outlook { Outlook }
 
-pub type Question = tally | onset | longest_spell
+pub type Question = agreement(Quorum) | tally | onset | longest_spell
+
+// How many grids have to match.
+pub type Quorum = Int where it >= 1
+
+// An agreement's answer is one of these, or missing for a cell that's neither.
+pub const met: i32 = 1
+pub const undecided: i32 = 0
 
 // One or more grids in a row that have the same outlook. `to_open` has the lanes that have to be
 // opened in it, and `source` is the walk's note of where to find them.
@@ -18,6 +25,7 @@ pub inline fn Answers.at(self, lane: Lane) -> i32? {
 
 pub inline fn Question.answers(self, layers: [Layer]) -> Answers {
   match self {
+    :agreement(quorum) => agreement(layers, quorum)
     :tally => tally(layers)
     :onset => onset(layers)
     :longest_spell => longest_spell(layers)
@@ -107,4 +115,40 @@ inline fn longest_spell(layers: [Layer]) -> Answers {
   }
 
   answers_between(least.longest, most.longest, presence)
+}
+
+// The range has to have some value, since a missing cell is taken to be one that might match.
+inline fn agreement(layers: [Layer], quorum: Quorum) -> Answers {
+  // A cell's *reach* is the number of grids in which it matches or is missing.
+  var least: Values = [0; 16], most: Values = [0; 16], presence = Presence {}
+  var least_reach: Values = [0; 16], most_reach: Values = [0; 16], size = 0
+  for Layer { outlook, count, .. } in layers {
+    least = raised(least, outlook.sure(), count)
+    most = raised(most, outlook.matching, count)
+    least_reach = raised(least_reach, ~outlook.failing, count)
+    most_reach = raised(most_reach, outlook.matching | outlook.missing, count)
+    presence.add(outlook)
+    size += count
+  }
+
+  if quorum > size {
+    return Answers { values: [0; 16], missing: lanes.every_lane, unsettled: 0 }
+  }
+
+  k = i32(quorum)
+  all_met = at_least(least, k)
+  all_undecided = at_least(least_reach, k) & ~at_least(most, k) & presence.certain
+
+  // If every grid is needed and none can match, a cell either fails somewhere or has no data.
+  hopeless = lanes.all_if(quorum == size) & ~at_least(most, 1)
+  all_neither = ~at_least(most_reach, k) | ~presence.possible | hopeless
+  Answers {
+    values: lanes.choose(all_met, [met; 16], [undecided; 16]),
+    missing: all_neither,
+    unsettled: ~(all_met | all_undecided | all_neither),
+  }
+}
+
+inline fn at_least(counts: Values, limit: i32) -> Mask {
+  lanes.mask_of(lane => counts[lane] >= limit)
 }

@@ -42,3 +42,10 @@ test "and a longest spell" {
   size = each(1..=4)
   expect_settled_if_one_answer(:longest_spell, size, column => columns.longest_spell(column, warm))
 }
+
+test "and an agreement, for any k" {
+  k = each(1..=5)
+  expect_settled_if_one_answer(:agreement(k), each(1..=4), column => {
+    columns.agreement(column, warm, k).map(verdict => if verdict is :met { met } else { undecided })
+  })
+}

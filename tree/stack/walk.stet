@@ -14,7 +14,13 @@ import ./canvas { Canvas }
 import ./outlook { Outlook }
 import ./questions { Answers, Layer, Question }
 
-type Walk { trees: [Frozen<Tree>], question: Question, limits: Limits, canvas: Canvas }
+type Walk {
+  trees: [Frozen<Tree>],
+  question: Question,
+  limits: Limits,
+  window: Area,
+  canvas: Canvas,
+}
 
 // The same square in every grid. A layer that's open has one grid, and its `source` is among
 // `records`. Closed grids that are alike and in a row share a layer, so that they cost little.
@@ -36,7 +42,8 @@ inline fn Opened.square(self, lane: Lane) -> Square {
 const every_part: List<Lane> = List.filled_by(16, lane => lane)
 
 // Returns each cell's answer, and how many squares were opened in all the trees together. The
-// window has to be inside the grids.
+// window has to be inside the grids. Outside it, an agreement's answers mean nothing, and any other
+// question's are missing.
 pub fn answer(
   trees: [Frozen<Tree>],
   question: Question,
@@ -45,9 +52,14 @@ pub fn answer(
 ) -> (Tree, Int) {
   require trees.size > 0
 
+  // An agreement is only read inside the window, so it's spared the tiles along the window's edge.
   grid = trees[0].area
-  canvas = Canvas { grid, window: Window.new(window, grid) }
-  walk = Walk { trees, question, limits: Limits.of(range), canvas }
+  canvas = Canvas {
+    grid,
+    window: Window.new(if question is :agreement(_) { grid } else { window }, grid),
+  }
+
+  walk = Walk { trees, question, limits: Limits.of(range), window, canvas }
   (root, opened) = walk.roots(tree.root_place(grid))
   (building.finish(grid, root), opened)
 }
@@ -55,7 +67,12 @@ pub fn answer(
 // A root has no neighbors, so it's repeated in every lane.
 simd fn Walk.roots(self, place: Place) -> (Packed, Int) {
   simd512.enable()
-  if @canvas.window.area.is_empty() { return (@canvas.flat(place, none), 0) }
+  if @window.is_empty() { return (@canvas.flat(place, none), 0) }
+
+  // Not even a missing value could match.
+  if @question is :agreement(_) and @limits.low > @limits.high {
+    return (@canvas.flat(place, none), 0)
+  }
 
   var layers = List.filled_by(@trees.size, position => Layer {
     outlook: Outlook.of(Squares.repeating(@trees[position].root.bounds), @limits),
@@ -115,7 +132,7 @@ simd fn Walk.open(self, take pile: Pile, place: Place) -> (Packed, Int) {
 
   simd512.enable()
   limits = @limits
-  meeting = lanes.parts_meeting(place, @canvas.window.area)
+  meeting = lanes.parts_meeting(place, @window)
   pile.look((edit opened, _) => Outlook.of(opened.squares, limits))
   _ = @question.judge(edit pile.layers, lanes.any_of_quarter(meeting))
   count = pile.records.size + pile.lanes_to_open() / 4
