@@ -1,5 +1,6 @@
+import crc
 import gridtree {
-  Agreement, Area, BadQuorum, EmptyStack, Grid, MismatchedGrid, Outside, Range, Stack,
+  Agreement, Area, BadQuorum, EmptyStack, Grid, MismatchedGrid, Outside, Range, Stack, max_side,
 }
 import ./columns
 import ./samples { Large, Patchwork, Plain, PlainStack, Recipe, points_where }
@@ -153,4 +154,40 @@ test "so it is on grids with more levels" (sample: Large, seed: u16) {
 
 test "and where squares of a block or more are settled" (sample: Patchwork, seed: u16) {
   expect_answers_match_columns(sample.plain(), seed)
+}
+
+// Loads a grid of the greatest size, whose file is a small flat grid's with other sides.
+fn largest_flat(value: i32) -> Grid {
+  var bytes = copy Grid.new(1, 1, [value]).to_bytes()[..30]
+  bytes.store_le32(5, max_side)
+  bytes.store_le32(9, max_side)
+  bytes.put_le32(crc.crc32(0, bytes))
+  Grid.from_bytes(bytes)
+}
+
+test "the largest flat grids are answered from their bounds" {
+  stack = Stack.new([largest_flat(290), largest_flat(310), largest_flat(310)])
+  expect stack.tally(hot).to_bytes() == largest_flat(2).to_bytes()
+  expect stack.longest_spell(hot).to_bytes() == largest_flat(2).to_bytes()
+  expect stack.onset(hot).to_bytes() == largest_flat(1).to_bytes()
+  expect stack.agreement(hot, 2).met.size == 1 << 62
+
+  window = Area { x: 1_000_000_000, y: 7, width: 3, height: 2 }
+  tally = Grid.from_bytes(stack.tally(hot, window).to_bytes())
+  expect tally.cells(window) == List.filled(6, some(i32(2)))
+  expect tally.count(Range.at_least(i32.min_value())) == 6
+}
+
+test "a window's edge costs nothing where it needn't be stored" {
+  stack = Stack.new([largest_flat(290), largest_flat(310)])
+  window = Area { x: 1, y: 1, width: max_side - 2, height: max_side - 2 }
+  expect stack.agreement(hot, 1, window).met.areas == [window]
+  expect stack.onset(Range.above(400), window).packed_size() == 0
+}
+
+test "an answer can be searched, compared and stacked" {
+  stack = four_steps()
+  (tally, spell) = (stack.tally(hot), stack.longest_spell(hot))
+  expect tally.count(Range.at_least(2)) == 3 and tally.compare(spell, 0).differing.size == 2
+  expect_grid(Stack.new([tally, spell]).tally(Range.at_least(2)), [2, 2, none, 1, 0, 0])
 }
