@@ -115,6 +115,13 @@ inline fn Walk.pile(
   pile
 }
 
+simd fn Walk.pile_of_part(self, outer: Pile, lane: Lane, level: Int) -> Pile {
+  simd512.enable()
+  @pile(outer.layers, lane, level, source => {
+    (outer.records[source].position, outer.records[source].square(lane))
+  })
+}
+
 // Gives a new outlook to each layer that has anything to open. Any other's holds for its quarters.
 inline fn Pile.look(edit self, outlook_of: fn(edit Opened, Mask) -> Outlook) {
   for edit layer in @layers {
@@ -126,6 +133,18 @@ inline fn Pile.look(edit self, outlook_of: fn(edit Opened, Mask) -> Outlook) {
 
 inline fn Pile.lanes_to_open(self) -> Int { @layers.sum(layer => layer.to_open.count_ones()) }
 
+fn Pile.bytes_to_open(self) -> Int {
+  var total = 0
+  for layer in @layers {
+    lanes.each_lane(layer.to_open, lane => {
+      square = @records[layer.source].square(lane)
+      total += square.end - square.start
+    })
+  }
+
+  total
+}
+
 // Packs the answers for an unsettled square, and returns how many squares were opened.
 simd fn Walk.open(self, take pile: Pile, place: Place) -> (Packed, Int) {
   decreases place.level
@@ -135,7 +154,7 @@ simd fn Walk.open(self, take pile: Pile, place: Place) -> (Packed, Int) {
   meeting = lanes.parts_meeting(place, @window)
   pile.look((edit opened, _) => Outlook.of(opened.squares, limits))
   _ = @question.judge(edit pile.layers, lanes.any_of_quarter(meeting))
-  count = pile.records.size + pile.lanes_to_open() / 4
+  var count = pile.records.size + pile.lanes_to_open() / 4
 
   pile.look((edit opened, quarters) => {
     opened.squares = opened.record.parts(place.level, opened.squares, quarters)
@@ -148,8 +167,21 @@ simd fn Walk.open(self, take pile: Pile, place: Place) -> (Packed, Int) {
     return (@canvas.tile(place, cells), count + pile.lanes_to_open())
   }
 
-  (packed, in_parts) = @parts(pile, answers, meeting, place)
-  (packed, count + in_parts)
+  work = if place.level > block_level { pile.bytes_to_open() } else { 0 }
+  found = sharing.map(every_part, work, lane => {
+    part = part_of(place, lane)
+    if not has(meeting, lane) { return (@canvas.flat(part, none), 0) }
+    if not has(answers.unsettled, lane) { return (@canvas.flat(part, answers.at(lane)), 0) }
+    @open(@pile_of_part(pile, lane, part.level), part)
+  })
+
+  var packed = List<Packed>()
+  for (part, in_part) in take found {
+    packed.push(part)
+    count += in_part
+  }
+
+  (building.join(@canvas.grid, place, packed), count)
 }
 
 // Returns the answer for each cell of a tile whose parts have been judged. A closed part's cells
@@ -175,41 +207,4 @@ inline fn Walk.cells(self, edit pile: Pile) -> Cells {
   }
 
   found
-}
-
-// Packs a square that's larger than a tile, whose parts have been judged.
-fn Walk.parts(self, pile: Pile, answers: Answers, meeting: Mask, place: Place) -> (Packed, Int) {
-  work = if place.level > block_level { pile.bytes_to_open() } else { 0 }
-  found = sharing.map(every_part, work, lane => {
-    part = part_of(place, lane)
-    if not has(meeting, lane) { return (@canvas.flat(part, none), 0) }
-    if not has(answers.unsettled, lane) { return (@canvas.flat(part, answers.at(lane)), 0) }
-    @open_part(pile, lane, part)
-  })
-
-  count = found.sum(((_, opened)) => opened)
-  var packed = List<Packed>()
-  for (part, _) in take found { packed.push(part) }
-  (building.join(@canvas.grid, place, packed), count)
-}
-
-simd fn Walk.open_part(self, pile: Pile, lane: Lane, place: Place) -> (Packed, Int) {
-  simd512.enable()
-  inner = @pile(pile.layers, lane, place.level, source => {
-    (pile.records[source].position, pile.records[source].square(lane))
-  })
-
-  @open(inner, place)
-}
-
-fn Pile.bytes_to_open(self) -> Int {
-  var total = 0
-  for layer in @layers {
-    lanes.each_lane(layer.to_open, lane => {
-      square = @records[layer.source].square(lane)
-      total += square.end - square.start
-    })
-  }
-
-  total
 }
