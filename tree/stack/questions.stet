@@ -1,7 +1,8 @@
 // A stack's questions, and what all its grids' bounds for a square say about them. A cell is just a
 // square whose bounds leave nothing open, so the same rules give each cell's answer.
 import ../lanes { Lane, Mask, Values, has }
-import ./outlook { Outlook }
+import ./meaning { allows, are_right, grids_in, grids_with }
+import ./outlook { Kind, Outlook }
 
 pub type Question = agreement(Quorum) | tally | onset | longest_spell
 
@@ -12,9 +13,11 @@ pub type Quorum = Int where it >= 1
 pub const met: i32 = 1
 pub const undecided: i32 = 0
 
+type Count = i32 where it >= 1
+
 // One or more grids in a row that have the same outlook. `to_open` has the lanes that have to be
 // opened in it, and `source` is the walk's note of where to find them.
-pub data Layer { outlook: Outlook, count: i32 = 1, to_open: Mask = 0, source: Size = 0 }
+pub data Layer { outlook: Outlook, count: Count = 1, to_open: Mask = 0, source: Size = 0 }
 
 // Each lane's answer, which means nothing if the lane is unsettled.
 pub data Answers { values: Values, missing: Mask, unsettled: Mask }
@@ -24,6 +27,8 @@ pub inline fn Answers.at(self, lane: Lane) -> i32? {
 }
 
 pub inline fn Question.answers(self, layers: [Layer]) -> Answers {
+  claim are_right(result, self, layers)
+
   match self {
     :agreement(quorum) => agreement(layers, quorum)
     :tally => tally(layers)
@@ -51,6 +56,10 @@ pub inline fn Question.judge(self, edit layers: [Layer], wanted: Mask) -> Answer
 
 // Adds a number to some of the lanes.
 inline fn raised(counts: Values, mask: Mask, by: i32) -> Values {
+  claim every lane in 0..16 {
+    result[lane] == counts[lane] + if has(mask, lane) { by } else { 0 }
+  }
+
   lanes.values(lane => counts[lane] + if has(mask, lane) { by } else { 0 })
 }
 
@@ -61,6 +70,10 @@ data Presence { possible: Mask = 0, certain: Mask = 0 }
 inline fn Presence.add(edit self, outlook: Outlook) {
   @possible |= outlook.matching | outlook.failing
   @certain |= ~outlook.missing
+}
+
+spec fn Presence.covers(self, layers: [Layer], column: [Kind], n: Int, lane: Lane) -> Bool {
+  if meaning.has_data(layers, column, n) { has(@possible, lane) } else { not has(@certain, lane) }
 }
 
 // Answers a question whose answer is from `least` to `most`, unless the cell has no values at all.
@@ -74,8 +87,17 @@ inline fn answers_between(least: Values, most: Values, presence: Presence) -> An
 }
 
 inline fn tally(layers: [Layer]) -> Answers {
+  claim are_right(result, :tally, layers)
+
   var least: Values = [0; 16], most: Values = [0; 16], presence = Presence {}
-  for layer in layers {
+  for n, layer in layers {
+    invariant every lane: Lane, column: List<Kind> {
+      if allows(layers, lane, column) {
+        least[lane] <= grids_with(:matching, layers, column, n) <= most[lane]
+          and presence.covers(layers, column, n, lane)
+      }
+    }
+
     least = raised(least, layer.outlook.sure(), layer.count)
     most = raised(most, layer.outlook.matching, layer.count)
     presence.add(layer.outlook)
@@ -86,8 +108,17 @@ inline fn tally(layers: [Layer]) -> Answers {
 
 // It's settled if the first grid that could match is sure to, or there's none.
 inline fn onset(layers: [Layer]) -> Answers {
+  claim are_right(result, :onset, layers)
+
   var answers = Answers { values: [0; 16], missing: lanes.every_lane, unsettled: 0 }
-  for layer in layers {
+  for n, layer in layers {
+    invariant every lane: Lane, column: List<Kind> {
+      if allows(layers, lane, column) and not has(answers.unsettled, lane) {
+        has(answers.missing, lane) == (grids_with(:matching, layers, column, n) == 0)
+          and answers.values[lane] == meaning.grids_before_match(layers, column, n)
+      }
+    }
+
     first = answers.missing & layer.outlook.matching
     answers.unsettled |= first & ~layer.outlook.sure()
     answers.missing &= ~first
@@ -107,8 +138,18 @@ inline fn Spells.add(edit self, matching: Mask, count: i32) {
 
 // A grid that could go either way may not matter, if a longer spell is sure to be elsewhere.
 inline fn longest_spell(layers: [Layer]) -> Answers {
+  claim are_right(result, :longest_spell, layers)
+
   var least = Spells {}, most = Spells {}, presence = Presence {}
-  for layer in layers {
+  for n, layer in layers {
+    invariant every lane: Lane, column: List<Kind> {
+      if allows(layers, lane, column) {
+        least.current[lane] <= meaning.last_spell(layers, column, n) <= most.current[lane]
+          and least.longest[lane] <= meaning.longest_spell(layers, column, n) <= most.longest[lane]
+          and presence.covers(layers, column, n, lane)
+      }
+    }
+
     least.add(layer.outlook.sure(), layer.count)
     most.add(layer.outlook.matching, layer.count)
     presence.add(layer.outlook)
@@ -119,10 +160,24 @@ inline fn longest_spell(layers: [Layer]) -> Answers {
 
 // The range has to have some value, since a missing cell is taken to be one that might match.
 inline fn agreement(layers: [Layer], quorum: Quorum) -> Answers {
+  claim are_right(result, :agreement(quorum), layers)
+
   // A cell's *reach* is the number of grids in which it matches or is missing.
   var least: Values = [0; 16], most: Values = [0; 16], presence = Presence {}
   var least_reach: Values = [0; 16], most_reach: Values = [0; 16], size = 0
-  for Layer { outlook, count, .. } in layers {
+  for n, layer in layers {
+    invariant every lane: Lane, column: List<Kind> {
+      matches = grids_with(:matching, layers, column, n)
+      reach = matches + grids_with(:missing, layers, column, n)
+      if allows(layers, lane, column) {
+        least[lane] <= matches <= most[lane]
+          and least_reach[lane] <= reach <= most_reach[lane]
+          and size == grids_in(layers, column, n)
+          and presence.covers(layers, column, n, lane)
+      }
+    }
+
+    Layer { outlook, count, .. } = layer
     least = raised(least, outlook.sure(), count)
     most = raised(most, outlook.matching, count)
     least_reach = raised(least_reach, ~outlook.failing, count)
