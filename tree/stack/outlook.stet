@@ -20,6 +20,11 @@ pub spec fn Outlook.allows(self, lane: Lane, kind: Kind) -> Bool {
   }
 }
 
+// Returns the first of three kinds that a lane allows.
+pub spec fn Outlook.first_of(self, lane: Lane, first: Kind, second: Kind, third: Kind) -> Kind {
+  if @allows(lane, first) { first } else if @allows(lane, second) { second } else { third }
+}
+
 pub inline fn Outlook.of(squares: Squares, limits: Limits) -> Outlook {
   // It allows every cell that the bounds do.
   claim every lane: Lane, cell: i32? {

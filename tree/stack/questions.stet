@@ -1,7 +1,8 @@
 // A stack's questions, and what all its grids' bounds for a square say about them. A cell is just a
 // square whose bounds leave nothing open, so the same rules give each cell's answer.
+part meaning
+
 import ../lanes { Lane, Mask, Values, has }
-import ./meaning { allows, are_right, grids_in, grids_with }
 import ./outlook { Kind, Outlook }
 
 pub type Question = agreement(Quorum) | tally | onset | longest_spell
@@ -28,6 +29,22 @@ pub inline fn Answers.at(self, lane: Lane) -> i32? {
 
 pub inline fn Question.answers(self, layers: [Layer]) -> Answers {
   claim are_right(result, self, layers)
+  claim if self is not :agreement(_) { are_tight(result, self, layers) }
+
+  // A cell is always settled, and so is a square that no grid could open.
+  claim every lane: Lane {
+    if is_known(layers, lane) { not has(result.unsettled, lane) }
+  } by {
+    prove if is_known(layers, lane) { worst(layers, lane) == best(layers, lane) }
+  }
+
+  // Missing values alone never make an answer, not even a 0.
+  claim every lane: Lane, column: List<Kind> {
+    is_answered = allows(layers, lane, column) and not has(result.unsettled, lane)
+    if is_answered and column.all(kind => kind is :missing) { result.at(lane) is none }
+  } by {
+    missing_is_no_data(layers, column, layers.size)
+  }
 
   match self {
     :agreement(quorum) => agreement(layers, quorum)
@@ -39,9 +56,29 @@ pub inline fn Question.answers(self, layers: [Layer]) -> Answers {
 
 // Returns the answers, and says what each layer has to open among the lanes that are wanted.
 pub inline fn Question.judge(self, edit layers: [Layer], wanted: Mask) -> Answers {
+  claim result == @answers(old layers)
+  claim layers.size == (old layers).size and every i in 0..layers.size {
+    layers[i] == Layer { ..(old layers)[i], to_open: layers[i].to_open }
+  }
+
+  claim every i in 0..layers.size, lane in 0..16 {
+    has(layers[i].to_open, lane)
+      == (has(result.unsettled & wanted, lane) and @needs(old layers, i, lane))
+  }
+
   answers = @answers(layers)
   var unsettled = answers.unsettled & wanted
-  for edit layer in layers {
+  for n, edit layer in layers {
+    invariant every lane in 0..16 {
+      is_past = self is :onset and has_sure_match(old layers, n, lane)
+      has(unsettled, lane) == (has(answers.unsettled & wanted, lane) and not is_past)
+    }
+
+    invariant every i in 0..n, lane in 0..16 {
+      has(layers[i].to_open, lane)
+        == (has(answers.unsettled & wanted, lane) and @needs(old layers, i, lane))
+    }
+
     layer.to_open = layer.outlook.varied() & unsettled
 
     // An onset doesn't tell a missing cell from one that fails, or look past a sure match.
@@ -72,10 +109,6 @@ inline fn Presence.add(edit self, outlook: Outlook) {
   @certain |= ~outlook.missing
 }
 
-spec fn Presence.covers(self, layers: [Layer], column: [Kind], n: Int, lane: Lane) -> Bool {
-  if meaning.has_data(layers, column, n) { has(@possible, lane) } else { not has(@certain, lane) }
-}
-
 // Answers a question whose answer is from `least` to `most`, unless the cell has no values at all.
 inline fn answers_between(least: Values, most: Values, presence: Presence) -> Answers {
   Answers {
@@ -87,7 +120,7 @@ inline fn answers_between(least: Values, most: Values, presence: Presence) -> An
 }
 
 inline fn tally(layers: [Layer]) -> Answers {
-  claim are_right(result, :tally, layers)
+  claim are_right(result, :tally, layers) and are_tight(result, :tally, layers)
 
   var least: Values = [0; 16], most: Values = [0; 16], presence = Presence {}
   for n, layer in layers {
@@ -95,6 +128,14 @@ inline fn tally(layers: [Layer]) -> Answers {
       if allows(layers, lane, column) {
         least[lane] <= grids_with(:matching, layers, column, n) <= most[lane]
           and presence.covers(layers, column, n, lane)
+      }
+    }
+
+    invariant every lane: Lane {
+      if has_cells(layers, lane) {
+        least[lane] == grids_with(:matching, layers, worst(layers, lane), n)
+          and most[lane] == grids_with(:matching, layers, best(layers, lane), n)
+          and presence.is_tight(layers, n, lane)
       }
     }
 
@@ -108,14 +149,23 @@ inline fn tally(layers: [Layer]) -> Answers {
 
 // It's settled if the first grid that could match is sure to, or there's none.
 inline fn onset(layers: [Layer]) -> Answers {
-  claim are_right(result, :onset, layers)
+  claim are_right(result, :onset, layers) and are_tight(result, :onset, layers)
 
   var answers = Answers { values: [0; 16], missing: lanes.every_lane, unsettled: 0 }
   for n, layer in layers {
     invariant every lane: Lane, column: List<Kind> {
       if allows(layers, lane, column) and not has(answers.unsettled, lane) {
         has(answers.missing, lane) == (grids_with(:matching, layers, column, n) == 0)
-          and answers.values[lane] == meaning.grids_before_match(layers, column, n)
+          and answers.values[lane] == grids_before_match(layers, column, n)
+      }
+    }
+
+    invariant every lane: Lane {
+      (low, high) = (worst(layers, lane), best(layers, lane))
+      if has_cells(layers, lane) and has(answers.unsettled, lane) {
+        not has(answers.missing, lane)
+          and grids_with(:matching, layers, high, n) > 0
+          and grids_before_match(layers, high, n) < grids_before_match(layers, low, n)
       }
     }
 
@@ -138,15 +188,23 @@ inline fn Spells.add(edit self, matching: Mask, count: i32) {
 
 // A grid that could go either way may not matter, if a longer spell is sure to be elsewhere.
 inline fn longest_spell(layers: [Layer]) -> Answers {
-  claim are_right(result, :longest_spell, layers)
+  claim are_right(result, :longest_spell, layers) and are_tight(result, :longest_spell, layers)
 
   var least = Spells {}, most = Spells {}, presence = Presence {}
   for n, layer in layers {
     invariant every lane: Lane, column: List<Kind> {
       if allows(layers, lane, column) {
-        least.current[lane] <= meaning.last_spell(layers, column, n) <= most.current[lane]
-          and least.longest[lane] <= meaning.longest_spell(layers, column, n) <= most.longest[lane]
+        least.current[lane] <= last_spell_in(layers, column, n) <= most.current[lane]
+          and least.longest[lane] <= longest_spell_in(layers, column, n) <= most.longest[lane]
           and presence.covers(layers, column, n, lane)
+      }
+    }
+
+    invariant every lane: Lane {
+      if has_cells(layers, lane) {
+        least.are_of(layers, worst(layers, lane), n, lane)
+          and most.are_of(layers, best(layers, lane), n, lane)
+          and presence.is_tight(layers, n, lane)
       }
     }
 
@@ -161,6 +219,9 @@ inline fn longest_spell(layers: [Layer]) -> Answers {
 // The range has to have some value, since a missing cell is taken to be one that might match.
 inline fn agreement(layers: [Layer], quorum: Quorum) -> Answers {
   claim are_right(result, :agreement(quorum), layers)
+  claim every lane: Lane {
+    if is_known(layers, lane) { not has(result.unsettled, lane) }
+  }
 
   // A cell's *reach* is the number of grids in which it matches or is missing.
   var least: Values = [0; 16], most: Values = [0; 16], presence = Presence {}
@@ -174,6 +235,14 @@ inline fn agreement(layers: [Layer], quorum: Quorum) -> Answers {
           and least_reach[lane] <= reach <= most_reach[lane]
           and size == grids_in(layers, column, n)
           and presence.covers(layers, column, n, lane)
+      }
+    }
+
+    invariant every lane: Lane {
+      if is_known(layers, lane) {
+        least[lane] == most[lane]
+          and least_reach[lane] == most_reach[lane]
+          and has(presence.possible, lane) == has(presence.certain, lane)
       }
     }
 
