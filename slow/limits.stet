@@ -1,5 +1,6 @@
-// Tries the largest inputs, which takes half a minute on four cores and about 1.5 GB of memory.
-import gridtree { Area, Grid, Point, Range, max_side }
+// Tries the largest inputs, which takes half a minute on four cores and about 2 GB of memory.
+import crc
+import gridtree { Area, Grid, Point, Range, Stack, max_side }
 import /bench/weather { height, width }
 
 fn confirm(holds: Bool, what: Str) {
@@ -26,6 +27,43 @@ fn thousands_of_grids() {
   timed("finding {expected} hot cells in each", () => {
     confirm(grids.all(grid => grid.find(Range.above(350)).size == expected), "the hot cells")
   })
+
+  timed("asking them all four questions as a stack", () => ask_stack(grids, base))
+  timed("a tally of one of them 70,000 times", () => {
+    tally = Stack.new(List.filled(70_000, grids[0])).tally(Range.above(350))
+    confirm(tally.count(Range.between(70_000, 70_000)) == expected, "the repeated hot cells")
+  })
+}
+
+// Each day's grid is the base, shifted west by a column. Half the cells match, to open the most.
+fn ask_stack(grids: [Grid], base: [i32?]) {
+  (stack, mild) = (Stack.new(grids), Range.above(100))
+  (tally, onset, spell) = (stack.tally(mild), stack.onset(mild), stack.longest_spell(mild))
+  confirm(stack.agreement(mild, 1000).met.size == tally.count(Range.at_least(1000)), "an agreement")
+
+  for i in 0..base.size by 1009 {
+    (x, y) = (i % width, i / width)
+    days = List.filled_by(grids.size, day => {
+      base[y * width + (x + day) % width] is some(value) and value > 100
+    })
+
+    longest = days.split_where(is_mild => not is_mild).map(run => run.size).max() else 0
+    confirm(tally.get(x, y) == i32(days.count(is_mild => is_mild)), "a tally")
+    confirm(onset.get(x, y) == days.find(true).map(day => i32(day)), "an onset")
+    confirm(spell.get(x, y) == i32(longest), "a longest spell")
+  }
+}
+
+// The answer has a tile for each eight cells along the window's edge.
+fn large_window() {
+  var bytes = copy Grid.new(1, 1, [5]).to_bytes()[..30]
+  bytes.store_le32(5, max_side)
+  bytes.store_le32(9, max_side)
+  bytes.put_le32(crc.crc32(0, bytes))
+  window = Area { x: 1, y: 1, width: 10_000_000, height: 10_000_000 }
+  tally = Stack.new([Grid.from_bytes(bytes)]).tally(Range.above(0), window)
+  confirm(tally.count(Range.at_least(0)) == window.size(), "the window's cells")
+  Console.print("it takes {tally.packed_size().with_commas()} bytes")
 }
 
 fn noise(x: Int, y: Int) -> i32 {
@@ -48,10 +86,13 @@ fn widest_grid() {
   confirm(grid.find(Range.above(0)).points() == [Point { x: last, y: 0 }], "the last cell")
   confirm(grid.cells(Area { x: last - 1, y: 0, width: 2, height: 1 }) == [0, 1], "the last window")
   confirm(grid.count(Range.at_most(0)) == last and grid.compare(grid, 0).is_empty(), "the rest")
+  onset = Stack.new([grid, grid]).onset(Range.above(0))
+  confirm(onset.find(Range.at_least(0)).points() == [Point { x: last, y: 0 }], "the only onset")
 }
 
 fn main() {
   thousands_of_grids()
   timed("131 million cells of noise", wide_offsets)
   timed("a grid of the greatest width", widest_grid)
+  timed("a tally in a window ten million cells across", large_window)
 }
