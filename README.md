@@ -50,8 +50,58 @@ An `Area` has `has(x, y)`, `overlap(other)`, `is_empty()` and `size()`. Use `ove
 
 tree/records.stet describes the layout of the bytes, and tree/saved.stet that of a file. Files are written as version 2, which earlier copies of this package can't read. A version 1 file still loads, but it's checked and converted each time, even by `from_trusted_bytes`. That takes about 11 ms for a global grid, so save it again.
 
+## Stacks
+A `Stack` is any number of grids of one size, in order, such as an ensemble's members or a forecast's steps. It answers for all of them at once, and tells a missing cell from one that doesn't match.
+
+```stet
+import weather/gridtree { Grid, Range, Stack }
+
+fn main() {
+  nights = Stack.new([
+    Grid.new(4, 1, [-12, 15, none, none]),
+    Grid.new(4, 1, [-30, -4, none, none]),
+    Grid.new(4, 1, [8, -9, -20, none]),
+  ])
+
+  frost = Range.below(0)
+  twice = nights.agreement(frost, 2)
+  Console.print("{twice.met.size} met, {twice.undecided.size} undecided")  // 2 and 1
+
+  tally = nights.tally(frost)  // Its cells are 2, 2, 1 and missing.
+  onset = nights.onset(frost)  // 0, 1, 2 and missing
+  spell = nights.longest_spell(frost)  // 2, 2, 1 and missing
+
+  Console.print("{tally.count(Range.at_least(1))} had frost")  // 3
+  Console.print("{spell.count(Range.at_least(2))} had it two nights running")  // 2
+  if onset.get(1, 0) is some(night) { Console.print("it reached 1, 0 on night {night}") }  // 1
+}
+```
+
+| Call | What it does |
+|-|-|
+| `Stack.new(grids)` | Stacks a list of grids, whose squares are shared and not copied. Positions count from 0, and a grid that's given twice counts twice. It fails with `EmptyStack`, or with `MismatchedGrid`, whose `position` is the first with another width or height. |
+| `agreement(range, k, window)` | Returns two Regions. `met` has the cells that match in at least k grids. `undecided` has those that match in fewer, but would reach k if all their missing values matched. A cell that's missing in every grid is in neither. Both are empty if k is above the number of grids, or no value could be in the range. A k below 1 fails with `BadQuorum`. |
+| `tally(range, window)` | Gives each cell the number of grids in which it matches. |
+| `onset(range, window)` | Gives each cell the position of the first grid in which it matches. A cell that never does is missing. |
+| `longest_spell(range, window)` | Gives each cell the most grids in a row in which it matches. A missing value ends a spell. |
+
+The last three return an ordinary grid of the stack's size, in which every cell outside the window is missing. In a tally or a longest spell, a cell that's missing in every grid is missing, and any other that never matches is 0. Such a grid has to store the window's edge, at a few bytes for each cell along it, even if the stack is flat. So a window that's ten million cells across takes 100 MB, and a far larger one can stop the program.
+
+A square is opened in no grid if all their bounds together settle its answer. Otherwise it's opened only in the grids whose own bounds allow more than one of a match, another value and a missing cell. An onset also leaves it closed where it can't match, and after a grid in which it all matches.
+
+bench/stack.stet times 50 made-up grids of 1440 by 721 cells, with a k of 25. By hand, each grid is expanded with `cells()` and its cells are gone through in turn. These times are from an AMD EPYC with AVX-512, on four cores and, in brackets, on one.
+
+| | Frost in an ensemble | By hand | Frost at sea, with land missing | By hand | Rain on unrelated days | By hand |
+|-|-:|-:|-:|-:|-:|-:|
+| Agreement | 0.9 (3.0) ms | 140 ms | 5.0 (24) ms | 150 ms | 0.2 (0.5) ms | 130 ms |
+| Tally | 1.1 (3.7) ms | 140 ms | 5.0 (22) ms | 150 ms | 7.1 (24) ms | 130 ms |
+| Onset | 0.6 (2.0) ms | 94 ms | 2.1 (9.0) ms | 120 ms | 2.6 (8.9) ms | 80 ms |
+| Longest spell | 1.0 (3.9) ms | 130 ms | 5.9 (23) ms | 140 ms | 5.6 (19) ms | 110 ms |
+
+Just counting each member's frost takes 0.4 (0.9) ms in all on that machine.
+
 ## Size and speed
-Two levels of the tree are stored together, so that sixteen squares are unpacked and judged side by side in vector lanes. On a large grid, `Grid.new`, `from_bytes`, `find`, `count` and `compare` share their work among threads. `STET_CORES` limits how many, and the answers don't depend on it.
+Two levels of the tree are stored together, so that sixteen squares are unpacked and judged side by side in vector lanes. On a large grid, `Grid.new`, `from_bytes`, `find`, `count`, `compare` and a stack's questions share their work among threads. `STET_CORES` limits how many, and the answers don't depend on it.
 
 bench/main.stet measures made-up fields of 1440 by 721 cells. These times are from a 2.1 GHz Xeon with AVX-512, on four cores and, in brackets, on one. With only AVX2, expect about 30% more.
 
@@ -90,6 +140,12 @@ The proofs cover one square, or one record of sixteen, at a time. They're about 
 - Each pair of cells in two unpacked tiles is sorted correctly into those four.
 - The tests by which a square is skipped as identical compare every byte that they're given, and a part is picked for them only if it has the same bounds in both runs. That they're given the whole square, and that the roots' bounds are compared too, is only tested.
 
+**Stacks.** These hold for any number of grids. tree/stack/meaning.stet says what each answer means.
+- From a grid's bounds for a square, a stack allows for just the kinds of cell that those allow: a match, another value or a missing one. A missing cell is never one of the first two.
+- When all the grids' bounds settle a square, each question's answer is the one that reading any cell that they allow from every grid in turn would give. A cell with no data gets no answer, and a single cell is always settled. That an agreement finds nothing for a range with no values is only tested.
+- A tally, an onset or a longest spell calls a square unsettled only if the bounds allow two different answers. For an agreement that's only tested, on every mix of bounds in up to four grids.
+- A settled square is marked to be opened in no grid, and an unsettled one in just the grids named under Stacks above. That the walk gives these rules each grid's own bounds and cells, and follows their marks, is only tested.
+
 **Leaving squares closed.**
 - The rules for searching and comparing call a square unsettled only if its bounds allow two different answers. Those for `extremes` and `has_match` also leave one closed if it can't add to what they've found.
 - When a quarter is left closed, its bounds stand in for its parts, whatever is stored for them. A closed part's cells come out as its low or its high.
@@ -103,6 +159,7 @@ The proofs cover one square, or one record of sixteen, at a time. They're about 
 The proofs stop at a record's edge. Gathering a caller's cells into tiles, putting records in order, the walks from one record to the next, turning masks into areas, saving and loading aren't proved. So these promises as a whole rest on tests:
 - Every cell of a grid reads back exactly, and searches and comparisons list exactly the right cells. They're checked against scans of plain lists, on generated grids with flat and missing squares of every size, on all tiny grids of a few values, and on grids of one million and nine million cells (test/). A change of 1 to each cell of some noisy grids has to be noticed. The areas and their order are checked against a plain model. slow/limits.stet tries the widest grid, one of over 512 MB, and 2,000 at once.
 - Settled squares aren't opened. For `find`, `count`, `cells`, `extremes`, `has_match` and `compare`, the number of squares that the walk reports opening has to equal a count made from the plain cells, on grids of up to 1,100 cells across.
+- A stack's answers are those of reading each cell from every grid in turn, and a tally, an onset or a longest spell saves to the same bytes as a grid built from its cells. They're checked on generated stacks of up to five grids, on stacks of global grids (test/), and on flat grids of 2^62 cells. The number of squares that each question opens has to equal a count made by trying every mix of cells that the plain grids' bounds allow. slow/limits.stet tries stacks of 2,000 and 70,000 global grids.
 - A saved grid of either version loads as it was. One that's cut short or has a flipped bit is refused, and one that's forged is either refused by `from_bytes` or answers truthfully about its cells. A forged tile is refused in every block of a grid, on one thread or several. A version 1 file whose bounds are too wide is refused even if it's trusted.
 
 Indexes and arithmetic that aren't proved safe are checked at run time.
