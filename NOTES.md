@@ -1,7 +1,7 @@
 # Notes
 
 ## Open questions
-- **Should a stack refuse a window whose answer is too large for memory?** It stops the program, as listing too many cells does. A tally, an onset or a longest spell has to save as a grid of the same cells would, so it stores each tile that the window's edge cuts. That only matters for a huge flat grid with a window that's hundreds of millions of cells long. The alternative is a limit that the caller can change.
+- **Should a search around a cell list a column twice if its reach goes all the way around?** It doesn't. The ticket's columns from x minus the reach to x plus it would then name some twice, but rule 3 has a search find each cell once. So it looks at every column once, and the count agrees. The alternative is to refuse such a reach, but the ticket allows any from 0 up.
 
 ## Rules that must always hold
 1. Every cell reads back exactly as I stored it, and a missing cell reads back as missing.
@@ -13,10 +13,12 @@
 7. Each of a stack's answers in my window is exactly what I'd get by reading its cell from every grid in turn.
 8. In a stack, a missing value never counts as a match or as a value of zero, and a cell with no data at all never gets an answer of 0.
 9. A square whose answer the stack's bounds settle is never opened.
+10. A place by the grid's edge gets the same matches around it as it would if the grid began at any other longitude.
+11. The count around a cell is always the size of the region that the search around it returns.
 
 ## Other rules
 - A cell is any signed 32-bit number. The scale is the caller's to keep, and grids that are compared or stacked are taken to have the same one.
-- A window that sticks out of the grid is refused, not trimmed, and never wraps around the globe.
+- A window that sticks out of the grid is refused, not trimmed, and never wraps around the globe. Only a search around a cell wraps.
 - An empty window is allowed, and so is a grid with no rows or no columns. They have no cells to find.
 - A range whose low is above its high matches nothing.
 - A cell that's missing in both runs is unchanged.
@@ -30,6 +32,11 @@
 - A square isn't opened just because its bits are fetched along with its neighbor's. Four quarters are unpacked together, but a closed one's lanes are switched off, and nothing below them is visited. For the same reason a uniform 2 by 2 square keeps its place among its neighbors, as zeros. Larger uniform squares store nothing but their bounds.
 - For `extremes` and `has_match`, a square is settled by its bounds along with what the call has found so far. They go in the tree's order, and judge a record's squares side by side, so they may open a square that a neighbor's values would later have settled. Once a square's bounds show `has_match` a match, only squares of the same record are still opened.
 
+## Other rules for a search around a cell
+- It looks at the columns from x minus the column reach to x plus it, and the rows from y minus the row reach to y plus it, including both ends. A column past either edge carries on from the other, on any grid. Rows past the top or bottom are left out.
+- A reach is any Int from 0 up. A negative one is refused, and so is a center that isn't a cell of the grid. If both are wrong, the refusal names the center. The center may be a missing cell.
+- Its answer is an ordinary Region, in the grid's own columns and rows, and in the tree's order. A matching square whose middle columns are out of reach gives two areas, the left one first.
+
 ## Other rules for stacks
 - A stack has at least one grid, and all its grids have the same width and height. A refusal names the first position, counted from 0, whose grid differs from the first. A grid that's given twice counts twice.
 - In an agreement, a cell is *met* if it matches in at least k grids. It's *undecided* if it matches in fewer, but would reach k if all its missing values matched. A cell that's missing in every grid is neither.
@@ -37,6 +44,7 @@
 - A tally is the number of grids in which a cell matches, and a longest spell is the most in a row. A missing value ends a spell. Both are missing for a cell that's missing in every grid, and 0 for any other that never matches.
 - An onset is the position of the first grid in which a cell matches, and is missing if there's none.
 - Those three are ordinary grids of the stack's size, which are missing outside the window. Each saves to the same bytes as a grid that's built from its cells.
+- A stack has no limit on its window. A tally, an onset or a longest spell stores each tile that the window's edge cuts, and an answer that's too large for memory may stop the program.
 - Neither making a stack nor asking it expands a grid, or needs memory for every cell.
 - The stack's bounds settle a square if every choice of cells that they allow gives the same answer. It's then opened in no grid.
 - Elsewhere, a grid's square stays closed if it's all missing, or has no missing cells and its bounds are wholly in or wholly out of the range. For an onset, it also stays closed if its bounds allow no match, and in every grid after one whose bounds show that all its cells match.
