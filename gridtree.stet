@@ -8,6 +8,7 @@
 
 pub module
 
+import ./tree/around { Reach, Windows }
 import ./tree/building
 import ./tree/comparison
 import ./tree/geometry
@@ -68,6 +69,9 @@ pub data WrongCellCount { expected: Int, given: Int }
 // A cell or a window that was asked for isn't all inside the grid.
 pub data Outside { asked: Area, grid: Area }
 
+// One of the reaches of a search around a cell was negative.
+pub data BadReach { column_reach: Int, row_reach: Int }
+
 // Two grids can be compared only if they have the same width and height.
 pub data DifferentSizes { first: Area, second: Area }
 
@@ -96,6 +100,12 @@ Outside is Shown {
   fn text(self) -> Text {
     asked = "the {@asked.width} by {@asked.height} window at ({@asked.x}, {@asked.y})"
     "{asked} isn't inside the {@grid.width} by {@grid.height} grid"
+  }
+}
+
+BadReach is Shown {
+  fn text(self) -> Text {
+    "the reaches can't be {@column_reach} and {@row_reach}, since each has to be at least 0"
   }
 }
 
@@ -169,11 +179,14 @@ pub fn Grid.packed_size(self) -> Size { @tree.root.end }
 
 // Returns a cell's value, or none if it's missing.
 pub fn Grid.get(self, x: Int, y: Int) -> i32? fails Outside {
+  @check_cell(x, y)
+  @tree.cell(x, y)
+}
+
+inline fn Grid.check_cell(self, x: Int, y: Int) {
   if not @tree.area.has(x, y) {
     fail Outside { asked: Area { x, y, width: 1, height: 1 }, grid: @tree.area }
   }
-
-  @tree.cell(x, y)
 }
 
 // Returns a window's cells, a row at a time. This is the only call that expands them.
@@ -201,6 +214,28 @@ pub fn Grid.count(self, range: Range, window: Area? = none) -> Int fails Outside
 // the squares that are stored with that one.
 pub fn Grid.has_match(self, range: Range, window: Area? = none) -> Bool fails Outside {
   @query(window).has_match(range)
+}
+
+// Returns how many cells in a range are within reach of (x, y), without listing them.
+pub fn Grid.count_around(
+  self,
+  range: Range,
+  x: Int,
+  y: Int,
+  column_reach: Int,
+  row_reach: Int,
+) -> Int fails Outside | BadReach {
+  Windows { first, second } = @windows_around(x, y, column_reach, row_reach)
+  matches = @count(range, first)
+  if second is some(window) { matches + @count(range, window) } else { matches }
+}
+
+fn Grid.windows_around(self, x: Int, y: Int, column_reach: Int, row_reach: Int) -> Windows {
+  @check_cell(x, y)
+  if column_reach < 0 or row_reach < 0 { fail BadReach { column_reach, row_reach } }
+
+  reach = Reach { columns: column_reach, rows: row_reach }
+  around.windows(@width(), @height(), Point { x, y }, reach)
 }
 
 // Finds the cells that differ from another run's by more than the tolerance. A cell that's missing

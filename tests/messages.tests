@@ -12,6 +12,8 @@ test "each refusal says what was wrong" {
     == "a grid can't be -1 by 2, since each side has to be from 0 to 2147483648"
   expect message_of(() => grid.cells(Area { x: 1, y: 0, width: 3, height: 1 }))
     == "the 3 by 1 window at (1, 0) isn't inside the 2 by 1 grid"
+  expect message_of(() => grid.count_around(Range.above(0), 0, 0, 3, -1))
+    == "the reaches can't be 3 and -1, since each has to be at least 0"
   expect message_of(() => grid.compare(Grid.new(1, 2, [1, 2]), 0))
     == "a 2 by 1 grid can't be compared with one that's 1 by 2"
   expect message_of(() => Grid.from_bytes("K2RG\u{3}"))

@@ -1,9 +1,8 @@
-import crc
 import gridtree {
   Agreement, Area, BadQuorum, EmptyStack, Grid, MismatchedGrid, Outside, Range, Stack, max_side,
 }
 import ./columns
-import ./samples { Large, Patchwork, Plain, PlainStack, Recipe, points_where }
+import ./samples { Large, Patchwork, Plain, PlainStack, Recipe, largest_flat, points_where }
 
 fn zeros(width: Int, height: Int) -> Grid { Grid.build(width, height, (_, _) => 0) }
 
@@ -154,15 +153,6 @@ test "so it is on grids with more levels" (sample: Large, seed: u16) {
 
 test "and where squares of a block or more are settled" (sample: Patchwork, seed: u16) {
   expect_answers_match_columns(sample.plain(), seed)
-}
-
-// Loads a grid of the greatest size, whose file is a small flat grid's with other sides.
-fn largest_flat(value: i32) -> Grid {
-  var bytes = copy Grid.new(1, 1, [value]).to_bytes()[..30]
-  bytes.store_le32(5, max_side)
-  bytes.store_le32(9, max_side)
-  bytes.put_le32(crc.crc32(0, bytes))
-  Grid.from_bytes(bytes)
 }
 
 test "the largest flat grids are answered from their bounds" {

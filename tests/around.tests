@@ -1,0 +1,114 @@
+import gridtree { Area, BadReach, Grid, Outside, Point, Range, max_side }
+import random
+import ./samples { Patchwork, Plain, Recipe, largest_flat, points_where }
+
+const hot = Range.above(300)
+
+data Around { x: Int, y: Int, column_reach: Int, row_reach: Int }
+
+// Returns a center and reaches, which may go around more than once, or none if there's no cell.
+fn some_place(plain: Plain, seed: u16) -> Around? {
+  if plain.cells.is_empty() { return none }
+
+  var rng = random.stream(seed, 7)
+  farthest = if rng.chance(0.8) { plain.width / 2 } else { 2 * plain.width }
+  Around {
+    x: rng.below(plain.width),
+    y: rng.below(plain.height),
+    column_reach: rng.below(farthest + 1),
+    row_reach: rng.below(plain.height + 2),
+  }
+}
+
+// Steps through the columns one by one, and carries on from the other edge.
+fn scan(plain: Plain, range: Range, place: Around) -> List<Point> {
+  var is_reached = List.filled(plain.width, false)
+  for x in place.x - place.column_reach..=place.x + place.column_reach {
+    is_reached[x.floor_mod(plain.width)] = true
+  }
+
+  points_where(plain.area(), (x, y) => {
+    is_reached[x]
+      and place.y - place.row_reach <= y <= place.y + place.row_reach
+      and plain.at(x, y) is some(value)
+      and range.low <= value <= range.high
+  })
+}
+
+fn expect_same_as_scan(plain: Plain, range: Range, place: Around) {
+  Around { x, y, column_reach, row_reach } = place
+  (grid, expected) = (plain.packed(), scan(plain, range, place))
+  expect grid.count_around(range, x, y, column_reach, row_reach) == expected.size
+}
+
+test "the matches around a cell are those of a scan" (
+  recipe: Recipe,
+  sample: Patchwork,
+  seed: u16,
+) {
+  for plain in [recipe.plain(), sample.plain()] {
+    place = some_place(plain, seed) else continue
+    expect_same_as_scan(plain, plain.range(seed), place)
+  }
+}
+
+test "no column is left out or seen twice, whatever the center and the reach" {
+  width = each(1..=10)
+  plain = Plain { width, height: 3, cells: List.filled_by(3 * width, i => some(i32(i))) }
+  for x in 0..width {
+    for column_reach in 0..=2 * width {
+      expect_same_as_scan(plain, Range.above(0), Around { x, y: 1, column_reach, row_reach: 1 })
+    }
+  }
+}
+
+fn small_globe() -> Grid {
+  rows: List<List<i32?>> = [
+    [310, 280, 290, 305, 270, 260, 301, 320],
+    [302, none, 315, 280, 330, 290, 300, none],
+    [290, 311, 0, none, 280, 340, 250, 308],
+    [400, 270, 260, 303, none, 290, 312, 301],
+  ]
+
+  Grid.build(8, 4, (x, y) => rows[y][x])
+}
+
+fn expect_size(grid: Grid, range: Range, center: (Int, Int), reaches: (Int, Int), size: Int) {
+  expect grid.count_around(range, center.0, center.1, reaches.0, reaches.1) == size
+}
+
+test "a center that isn't a cell of the grid is refused" {
+  (x, y) = each((8, 0), (-1, 0), (0, 4), (0, -1), (Int.max_value(), Int.min_value()))
+  expect small_globe().count_around(hot, x, y, 1, 1) fails Outside { .. }
+}
+
+test "a grid with no cells has no center" {
+  grid = each(Grid.new(0, 5, []), Grid.new(5, 0, []))
+  expect grid.count_around(hot, 0, 0, 0, 0) fails Outside { .. }
+}
+
+test "a negative reach is refused, once the center has been checked" {
+  (columns, rows) = each((-1, 1), (1, -1), (Int.min_value(), Int.min_value()))
+  expect small_globe().count_around(hot, 3, 1, columns, rows) fails BadReach { .. }
+  expect small_globe().count_around(hot, 8, 1, columns, rows) fails Outside { .. }
+}
+
+test "a window still doesn't wrap" {
+  window = Area { x: -1, y: 0, width: 3, height: 3 }
+  expect small_globe().find(hot, window) fails Outside { .. }
+  expect small_globe().count(hot, window) fails Outside { .. }
+}
+
+test "the last column of a global grid has neighbors on both sides" {
+  grid = Grid.build(1440, 721, (x, _) => i32(x))
+  expect_size(grid, Range.at_least(1435), (1439, 154), (8, 8), 85)
+  expect_size(grid, Range.at_most(3), (1439, 154), (8, 8), 68)
+  expect_size(grid, Range.at_least(0), (1439, 154), (8, 8), 289)
+}
+
+test "the largest flat grid is answered from its bounds, at any reach" {
+  (grid, last, most) = (largest_flat(310), max_side - 1, Int.max_value())
+  expect_size(grid, hot, (0, 0), (1_000_000_000, 1_000_000_000), 2_000_000_003_000_000_001)
+  expect_size(grid, hot, (last, last), (max_side / 2 - 1, most), last * max_side)
+  expect_size(grid, hot, (last, last), (most, most), 1 << 62)
+}
