@@ -216,7 +216,23 @@ pub fn Grid.has_match(self, range: Range, window: Area? = none) -> Bool fails Ou
   @query(window).has_match(range)
 }
 
-// Returns how many cells in a range are within reach of (x, y), without listing them.
+// Returns the cells in a range that are at most `column_reach` columns and `row_reach` rows from
+// the cell at (x, y). The first and last columns are neighbors, but rows don't wrap. A cell is
+// listed once, even if the reach goes all the way around.
+pub fn Grid.find_around(
+  self,
+  range: Range,
+  x: Int,
+  y: Int,
+  column_reach: Int,
+  row_reach: Int,
+) -> Region fails Outside | BadReach {
+  Windows { first, second } = @windows_around(x, y, column_reach, row_reach)
+  found = @find(range, first)
+  if second is some(window) { region.merged(found, @find(range, window)) } else { found }
+}
+
+// Returns how many cells `find_around` would, without listing them.
 pub fn Grid.count_around(
   self,
   range: Range,

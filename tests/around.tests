@@ -35,10 +35,31 @@ fn scan(plain: Plain, range: Range, place: Around) -> List<Point> {
   })
 }
 
+// Returns the cells of an area that are among some points, as one rectangle for each run of
+// columns.
+fn cut_to(area: Area, points: [Point]) -> List<Area> {
+  inside = points.filter(point => area.has(point.x, point.y))
+  (top, bottom) = (inside.first()?.y else return [], inside[inside.size - 1].y)
+
+  var cuts = List<Area>()
+  for point in inside.filter(point => point.y == top) {
+    if cuts.last() is some(last) and last.x + last.width == point.x {
+      cuts[cuts.size - 1].width += 1
+    } else {
+      cuts.push(Area { x: point.x, y: top, width: 1, height: bottom - top + 1 })
+    }
+  }
+
+  cuts
+}
+
 fn expect_same_as_scan(plain: Plain, range: Range, place: Around) {
   Around { x, y, column_reach, row_reach } = place
   (grid, expected) = (plain.packed(), scan(plain, range, place))
+  found = grid.find_around(range, x, y, column_reach, row_reach)
+  expect found.points() == expected and found.size == expected.size
   expect grid.count_around(range, x, y, column_reach, row_reach) == expected.size
+  expect found.areas == grid.find(range).areas.flat_map(area => cut_to(area, expected))
 }
 
 test "the matches around a cell are those of a scan" (
@@ -62,6 +83,20 @@ test "no column is left out or seen twice, whatever the center and the reach" {
   }
 }
 
+test "a place has the same matches wherever the grid begins" (recipe: Recipe, seed: u16) {
+  plain = recipe.plain()
+  Around { x, y, column_reach, row_reach } = some_place(plain, seed) else return
+  (range, width) = (plain.range(seed), plain.width)
+  expected = plain.packed().find_around(range, x, y, column_reach, row_reach).points()
+  for start in 1..width {
+    turned =
+      Grid.build(width, plain.height, (column, row) => plain.at((start + column) % width, row))
+    found = turned.find_around(range, (x - start).floor_mod(width), y, column_reach, row_reach)
+    turned_back = found.points().map(point => Point { ..point, x: (start + point.x) % width })
+    expect turned_back.sorted_by(point => (point.y, point.x)) == expected
+  }
+}
+
 fn small_globe() -> Grid {
   rows: List<List<i32?>> = [
     [310, 280, 290, 305, 270, 260, 301, 320],
@@ -75,21 +110,68 @@ fn small_globe() -> Grid {
 
 fn expect_size(grid: Grid, range: Range, center: (Int, Int), reaches: (Int, Int), size: Int) {
   expect grid.count_around(range, center.0, center.1, reaches.0, reaches.1) == size
+  expect grid.find_around(range, center.0, center.1, reaches.0, reaches.1).size == size
+}
+
+fn expect_cells(range: Range, center: (Int, Int), reaches: (Int, Int), cells: [(Int, Int)]) {
+  found = small_globe().find_around(range, center.0, center.1, reaches.0, reaches.1)
+  expect found.points().map(point => (point.x, point.y)) == cells
+  expect_size(small_globe(), range, center, reaches, cells.size)
+}
+
+test "away from the edge, it's a search in a window" {
+  expect_cells(hot, (3, 1), (1, 1), [(3, 0), (2, 1), (4, 1)])
+  expect small_globe().find_around(hot, 3, 1, 1, 1).areas
+    == small_globe().find(hot, Area { x: 2, y: 0, width: 3, height: 3 }).areas
+}
+
+test "columns carry on from the other edge" {
+  expect_cells(hot, (0, 1), (1, 1), [(0, 0), (7, 0), (0, 1), (1, 2), (7, 2)])
+  expect_cells(hot, (7, 2), (2, 0), [(1, 2), (5, 2), (7, 2)])
+}
+
+test "rows past the top or the bottom are left out" {
+  expect_cells(hot, (7, 0), (1, 1), [(0, 0), (6, 0), (7, 0), (0, 1)])
+  expect_cells(hot, (7, 3), (0, each(100, Int.max_value())), [(7, 0), (7, 2), (7, 3)])
+}
+
+test "reaches of 0 look at just the center, which may be missing" {
+  expect_cells(hot, (0, 1), (0, 0), [(0, 1)])
+  expect_cells(hot, (7, 1), (0, 0), [])
+}
+
+test "a missing neighbor isn't zero, and a backward range finds nothing" {
+  expect_cells(Range.between(0, 0), (0, 1), (2, 1), [(2, 2)])
+  expect_cells(Range.between(5, 4), (0, 1), (2, 1), [])
+}
+
+test "a reach that goes all the way around finds each cell once" {
+  expect_cells(hot, (1, 2), (each(4, 8, 100, Int.max_value()), 0), [(1, 2), (5, 2), (7, 2)])
+}
+
+test "areas from the two edges take turns, in the tree's order" {
+  grid = Grid.build(4, 8, (x, y) => i32((x == 0 or x == 3) and y % 3 == 0))
+  expect grid.find_around(Range.above(0), 0, 3, 1, 3).areas.map(area => (area.x, area.y))
+    == [(0, 0), (3, 0), (0, 3), (3, 3), (0, 6), (3, 6)]
 }
 
 test "a center that isn't a cell of the grid is refused" {
   (x, y) = each((8, 0), (-1, 0), (0, 4), (0, -1), (Int.max_value(), Int.min_value()))
+  expect small_globe().find_around(hot, x, y, 1, 1) fails Outside { .. }
   expect small_globe().count_around(hot, x, y, 1, 1) fails Outside { .. }
 }
 
 test "a grid with no cells has no center" {
   grid = each(Grid.new(0, 5, []), Grid.new(5, 0, []))
+  expect grid.find_around(hot, 0, 0, 0, 0) fails Outside { .. }
   expect grid.count_around(hot, 0, 0, 0, 0) fails Outside { .. }
 }
 
 test "a negative reach is refused, once the center has been checked" {
   (columns, rows) = each((-1, 1), (1, -1), (Int.min_value(), Int.min_value()))
+  expect small_globe().find_around(hot, 3, 1, columns, rows) fails BadReach { .. }
   expect small_globe().count_around(hot, 3, 1, columns, rows) fails BadReach { .. }
+  expect small_globe().find_around(hot, 8, 1, columns, rows) fails Outside { .. }
   expect small_globe().count_around(hot, 8, 1, columns, rows) fails Outside { .. }
 }
 

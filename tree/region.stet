@@ -68,6 +68,29 @@ simd fn Piece.copy_to(self, edit areas: [Area]) {
   }
 }
 
+// Joins the answers of one search in two windows that share no cell, keeping the tree's order.
+pub fn merged(a: Region, b: Region) -> Region {
+  var areas = List<Area>(), next = 0
+  areas.reserve_exact(a.areas.size + b.areas.size)
+  for area in a.areas {
+    while next < b.areas.size and comes_before(b.areas[next], area) {
+      areas.push(b.areas[next])
+      next += 1
+    }
+
+    areas.push(area)
+  }
+
+  areas.extend(b.areas[next..])
+  Region { areas, size: a.size + b.size }
+}
+
+// The highest bit in which two cells differ says where the tree parts them into different quarters.
+// There, an upper quarter comes before a lower one, and otherwise the left one comes first.
+fn comes_before(a: Area, b: Area) -> Bool {
+  if (a.y ^ b.y).bit_width() >= (a.x ^ b.x).bit_width() { a.y < b.y } else { a.x < b.x }
+}
+
 pub fn Region.is_empty(self) -> Bool { @size == 0 }
 
 // Lists the cells one by one, a row at a time. It relies on the tree's order, which has each row's
