@@ -55,6 +55,11 @@ fn measure(name: Str, cells: [i32?]) {
       bench.time("count {label}", limit, n => grid.count(Range.above(n)))
       bench.time("find {label}", limit, n => grid.find(Range.above(n)).size)
       bench.time("  by a scan, {label}", limit, n => scan_count(cells, n))
+      for reach in [8, 719] {
+        bench.time("find {label} within {reach} of the edge", limit, n => {
+          grid.find_around(Range.above(n), 0, 240, reach, reach).size
+        })
+      }
     }
 
     for tolerance in tolerances {

@@ -78,6 +78,15 @@ fn wide_offsets() {
   for y in 0..grid.height() by 97 {
     for x in 0..grid.width() { confirm(grid.get(x, y) == noise(x, y), "a noisy cell") }
   }
+
+  // This reaches every column but the middle one.
+  (high, middle) = (Range.above(1_900_000_000), Area { x: 8_200, y: 0, width: 1, height: 8_000 })
+  expected = grid.count(high) - grid.count(high, middle)
+  timed("finding {expected.with_commas()} cells around a corner", () => {
+    confirm(grid.find_around(high, 0, 0, 8_199, 8_000).size == expected, "the cells around it")
+  })
+
+  confirm(grid.count_around(high, 0, 0, 8_199, 8_000) == expected, "their count")
 }
 
 fn widest_grid() {
@@ -86,6 +95,8 @@ fn widest_grid() {
   confirm(grid.find(Range.above(0)).points() == [Point { x: last, y: 0 }], "the last cell")
   confirm(grid.cells(Area { x: last - 1, y: 0, width: 2, height: 1 }) == [0, 1], "the last window")
   confirm(grid.count(Range.at_most(0)) == last and grid.compare(grid, 0).is_empty(), "the rest")
+  beside_first = grid.find_around(Range.above(0), 0, 0, 1, 1)
+  confirm(beside_first.points() == [Point { x: last, y: 0 }], "the first cell's neighbor")
   onset = Stack.new([grid, grid]).onset(Range.above(0))
   confirm(onset.find(Range.at_least(0)).points() == [Point { x: last, y: 0 }], "the only onset")
 }

@@ -53,6 +53,26 @@ fn check_field(cells: [i32?], rerun: [i32?], max_bits_a_cell: Int) {
   }
 }
 
+// The last two reaches leave out one column and none.
+fn check_around(cells: [i32?]) {
+  (grid, mild) = (Grid.new(width, height, cells), Range.above(100))
+  for (x, y, columns, rows) in [
+    (0, 300, 8, 8),
+    (1400, 30, 300, 400),
+    (5, 360, 719, 360),
+    (5, 0, 720, 999),
+  ] {
+    expected = points_where(i => {
+      apart = (i % width - x).abs()
+      is_near = min(apart, width - apart) <= columns and (i / width - y).abs() <= rows
+      is_near and cells[i] is some(value) and value > 100
+    })
+
+    confirm(grid.find_around(mild, x, y, columns, rows).points() == expected, "a search around")
+    confirm(grid.count_around(mild, x, y, columns, rows) == expected.size, "a count around")
+  }
+}
+
 fn is_refused(bytes: [u8]) -> Bool {
   _ = Grid.from_bytes(bytes) catch e { return e is :inconsistent }
   false
@@ -86,5 +106,7 @@ fn main() {
   // These two differ in enough places for several threads to write the answer.
   check_field(sea, weather.other_member(sea, 4), 5)
 
+  check_around(air)
+  check_around(sea)
   check_forgeries(air)
 }
