@@ -247,6 +247,8 @@ pub fn Grid.count_around(
 }
 
 fn Grid.windows_around(self, x: Int, y: Int, column_reach: Int, row_reach: Int) -> Windows {
+  claim fails == (not @tree.area.has(x, y) or column_reach < 0 or row_reach < 0)
+
   @check_cell(x, y)
   if column_reach < 0 or row_reach < 0 { fail BadReach { column_reach, row_reach } }
 
