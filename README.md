@@ -39,6 +39,7 @@ A cell is an `i32`, or `none` if it's missing. `x` is its column and `y` its row
 | `extremes(window)` | Returns the `low` and `high`, or `none` if there are no values. |
 | `find(range, window)` | Returns the cells in a range, as a `Region`. |
 | `count(range, window)`, `has_match(range, window)` | Say how many there are, or whether there's any. |
+| `find_around(range, x, y, column_reach, row_reach)`, `count_around(…)` | Find or count the cells in a range near a cell, across the grid's edge. See below. |
 | `compare(other, tolerance, window)` | Returns three Regions. `differing` has the cells that are more than the tolerance apart. `lost` and `gained` have those that are missing only in `other`, and only in this grid. `is_empty()` says that all three are empty. |
 | `to_bytes()`, `Grid.from_bytes(bytes)` | Save and load a grid. Loading checks a checksum and every square. |
 | `Grid.from_trusted_bytes(bytes)` | Checks only the header and the checksum. Use it for your own files, since a forged one could give wrong answers or a panic. |
@@ -49,6 +50,32 @@ A range is `Range.above(n)`, `at_least(n)`, `below(n)`, `at_most(n)` or `between
 An `Area` has `has(x, y)`, `overlap(other)`, `is_empty()` and `size()`. Use `overlap` to trim a window to a grid. An area with a side of 0 or less is empty.
 
 tree/records.stet describes the layout of the bytes, and tree/saved.stet that of a file. Files are written as version 2, which earlier copies of this package can't read. A version 1 file still loads, but it's checked and converted each time, even by `from_trusted_bytes`. That takes about 11 ms for a global grid, so save it again.
+
+## Around a place
+A global grid's first and last columns are neighbors, so a window around London or Fiji can stick out, and be refused. `find_around` carries on from the other edge instead.
+
+```stet
+import weather/gridtree { Grid, Range }
+
+fn main() {
+  globe = Grid.new(6, 2, [
+    310, 280, 290, 305, 270, 320,
+    none, 311, 315, 280, 330, 290,
+  ])
+
+  // A station at 0, 1, with one column and one row on each side. That's columns 5, 0 and 1.
+  hot = Range.above(300)
+  for point in globe.find_around(hot, 0, 1, column_reach: 1, row_reach: 1).points() {
+    Console.print("hot at {point.x}, {point.y}")  // 0, 0 and 5, 0 and then 1, 1
+  }
+
+  Console.print("{globe.count_around(hot, 0, 1, column_reach: 2, row_reach: 0)} in its row")  // 3
+}
+```
+
+It looks at the columns from `x - column_reach` to `x + column_reach`, and the rows from `y - row_reach` to `y + row_reach`, including both ends. Column -1 is the last. Rows don't wrap, and those past the top or bottom are left out. The answer is an ordinary `Region`, in the grid's own columns and rows, and `count_around` gives its size without listing it. A reach that goes all the way around still finds each cell once.
+
+A center that isn't a cell of the grid fails with `Outside`, and a negative reach with `BadReach`. The center may be a missing cell. The columns wrap on any grid, so on a regional one use `find` with a trimmed window.
 
 ## Stacks
 A `Stack` is any number of grids of one size, in order, such as an ensemble's members or a forecast's steps. It answers for all of them at once, and tells a missing cell from one that doesn't match.
@@ -123,7 +150,7 @@ Scanning a list that's already expanded takes one core about 700 µs to search a
 bench/archive.stet builds, saves, loads, searches, reads and compares an archive of 150 rougher grids. The package's calls take 1.0 s of that on four cores and 2.3 s on one, and the grids take 78 MB. bench/unusual.stet times tiny, thin, flat and noisy grids.
 
 ## What's proved
-The proofs cover one square, or one record of sixteen, at a time. They're about the code that runs, for all values. They say what a call returns, and not that it can't panic, except as noted under Places.
+The proofs cover one square, or one record of sixteen, at a time. They're about the code that runs, for all values. They say what a call returns, and not that it can't panic, except as noted under Around a place and Places.
 
 **Reading back.** proved.stet has the two round trips.
 - Each cell of an 8 by 8 tile reads back exactly, and a missing one as missing, whether it's read alone or in lanes. That holds wherever the tile's bytes are copied to, and whatever is around them.
@@ -134,6 +161,11 @@ The proofs cover one square, or one record of sixteen, at a time. They're about 
 **Searching.**
 - When a square's bounds settle a search, the answer is right for every cell that those bounds allow. A missing cell never matches, and each `Range` call means what its name says.
 - `find` and `count` follow that rule at the root. Below it, their masks of matching and unsettled parts are just what it gives for the parts that the record was written from. Picking out a tile's matching cells is only tested.
+
+**Around a place.**
+- For any center in the grid and any reaches from 0 up, the one or two windows that are searched have each cell within reach once, and no other. They're inside the grid, and working them out can't panic.
+- They have the same cells whatever column the grid begins at. Searching them, and joining or adding up their answers, is only tested.
+- The check that comes first refuses just a center outside the grid or a negative reach.
 
 **Comparing.**
 - When two squares' bounds settle a comparison, they're marked as differing, lost, gained or unchanged just as every pair of cells that they allow would be. That holds at the root, and for the masks that all other squares go by. That those masks are given the right bounds from each run is only tested.
@@ -158,6 +190,7 @@ The proofs cover one square, or one record of sixteen, at a time. They're about 
 ## What's only tested
 The proofs stop at a record's edge. Gathering a caller's cells into tiles, putting records in order, the walks from one record to the next, turning masks into areas, saving and loading aren't proved. So these promises as a whole rest on tests:
 - Every cell of a grid reads back exactly, and searches and comparisons list exactly the right cells. They're checked against scans of plain lists, on generated grids with flat and missing squares of every size, on all tiny grids of a few values, and on grids of one million and nine million cells (test/). A change of 1 to each cell of some noisy grids has to be noticed. The areas and their order are checked against a plain model. slow/limits.stet tries the widest grid, one of over 512 MB, and 2,000 at once.
+- A search around a cell lists just what a scan does, its count is its size, and its areas are those of `find`, cut to its reach and in the same order. That's checked on generated grids, and from every column of grids up to ten across, at each reach up to twice their width. The cells and counts are also checked on global grids (test/). Generated grids have to give the same matches when they're begun at each of their other columns.
 - Settled squares aren't opened. For `find`, `count`, `cells`, `extremes`, `has_match` and `compare`, the number of squares that the walk reports opening has to equal a count made from the plain cells, on grids of up to 1,100 cells across.
 - A stack's answers are those of reading each cell from every grid in turn, and a tally, an onset or a longest spell saves to the same bytes as a grid built from its cells. They're checked on generated stacks of up to five grids, on stacks of global grids (test/), and on flat grids of 2^62 cells. The number of squares that each question opens has to equal a count made by trying every mix of cells that the plain grids' bounds allow. slow/limits.stet tries stacks of 2,000 and 70,000 global grids.
 - A saved grid of either version loads as it was. One that's cut short or has a flipped bit is refused, and one that's forged is either refused by `from_bytes` or answers truthfully about its cells. A forged tile is refused in every block of a grid, on one thread or several. A version 1 file whose bounds are too wide is refused even if it's trusted.
