@@ -150,45 +150,50 @@ Scanning a list that's already expanded takes one core about 700 µs to search a
 bench/archive.stet builds, saves, loads, searches, reads and compares an archive of 150 rougher grids. The package's calls take 1.0 s of that on four cores and 2.3 s on one, and the grids take 78 MB. bench/unusual.stet times tiny, thin, flat and noisy grids.
 
 ## What's proved
-The proofs cover one square, or one record of sixteen, at a time. They're about the code that runs, for all values. They say what a call returns, and not that it can't panic, except as noted under Around a place and Places.
+The proofs are about the steps that a call is made of, in the code that runs, and for all values. **No call on a `Grid` or a `Stack` is proved from start to finish.** That each step is given the right range, tolerance, reaches, bounds and cells, and that its result gets into your answer, is only tested. A step isn't proved free of panics unless that's said below.
 
-**Reading back.** proved.stet has the two round trips.
-- Each cell of an 8 by 8 tile reads back exactly, and a missing one as missing, whether it's read alone or in lanes. That holds wherever the tile's bytes are copied to, and whatever is around them.
-- A larger square's record gives back the bounds and offsets of its sixteen parts. That each part it's given has values or missing cells, and that the offsets are where the parts really are, is only tested.
-- A packed field of any width that's used reads back. Every difference and offset that building writes fits its width, including the narrower ones.
-- The bounds that are worked out for a tile and its parts and quarters are exactly those of their cells. A larger square's are exactly those of the parts that it's given.
+A square's *bounds* are its low, its high and whether any of its cells is missing. They *settle* a question if the square needn't be opened to answer it. Its sixteen *parts* are the quarters of its quarters, and a *tile* is a square of 8 by 8 cells.
+
+**Reading back.** The first two are in proved.stet.
+- Each cell of a tile reads back exactly, and a missing one as missing, whether it's read alone or with the rest. That holds wherever the tile's bytes are stored.
+- A larger square gives back the bounds and the positions that were stored for its parts, provided that each part has a value or a missing cell. That the parts really are at those positions is only tested.
+- Every number that building packs fits in the bits that it's given, and reads back.
+- The bounds that are worked out for a tile, its quarters and its parts are exactly those of their cells. A larger square's are exactly those of its parts together.
 
 **Searching.**
-- When a square's bounds settle a search, the answer is right for every cell that those bounds allow. A missing cell never matches, and each `Range` call means what its name says.
-- `find` and `count` follow that rule at the root. Below it, their masks of matching and unsettled parts are just what it gives for the parts that the record was written from. Picking out a tile's matching cells is only tested.
+- Each `Range` call means what its name says.
+- When a square's bounds settle a search, the answer is right for every cell that those bounds allow. That holds for the whole grid's bounds, and for each part's as they're unpacked.
+- A missing cell never matches when bounds settle its square. In a tile that has to be opened, picking out the matches and leaving out the missing cells is only tested.
 
 **Around a place.**
-- For any center in the grid and any reaches from 0 up, the one or two windows that are searched have each cell within reach once, and no other. They're inside the grid, and working them out can't panic.
-- They have the same cells whatever column the grid begins at. Searching them, and joining or adding up their answers, is only tested.
-- The check that comes first refuses just a center outside the grid or a negative reach.
+- Any center in the grid and any reaches from 0 up are turned into one or two windows that have each cell within reach once, and no other. They're inside the grid, and working them out can't panic.
+- Those windows have the same cells whatever column the grid begins at. Searching them, and joining or adding up their answers, is only tested.
+- The check on the arguments refuses a center outside the grid or a negative reach, and nothing else.
 
 **Comparing.**
-- When two squares' bounds settle a comparison, they're marked as differing, lost, gained or unchanged just as every pair of cells that they allow would be. That holds at the root, and for the masks that all other squares go by. That those masks are given the right bounds from each run is only tested.
-- Each pair of cells in two unpacked tiles is sorted correctly into those four.
-- The tests by which a square is skipped as identical compare every byte that they're given, and a part is picked for them only if it has the same bounds in both runs. That they're given the whole square, and that the roots' bounds are compared too, is only tested.
+- When two squares' bounds settle a comparison, they're judged differing, lost, gained or unchanged just as every pair of cells that they allow would be.
+- Each pair of cells in two opened tiles is judged correctly as one of those four.
+- A square is skipped if it has the same bounds and bytes in both runs. It's proved that a part's bounds have to agree, and that no difference is missed among the bytes that are compared. That those are all of the square's bytes, and that a whole grid's bounds have to agree too, is only tested.
 
 **Stacks.** These hold for any number of grids. tree/stack/meaning.stet says what each answer means.
-- From a grid's bounds for a square, a stack allows for just the kinds of cell that those allow: a match, another value or a missing one. A missing cell is never one of the first two.
-- When all the grids' bounds settle a square, each question's answer is the one that reading any cell that they allow from every grid in turn would give. A cell with no data gets no answer, and a single cell is always settled. That an agreement finds nothing for a range with no values is only tested.
+- A stack tells exactly, from a grid's bounds, whether a square could hold a match, another value or a missing cell.
+- When all the grids' bounds settle a square, each question's answer is the one that you'd get by reading any of its cells from every grid in turn. That an agreement finds nothing for an empty range is only tested.
+- In such a square, a missing value never counts as a match or as a value, and a cell with no data gets no answer, not even 0. For the cells of a tile that has to be opened, that's only tested.
 - A tally, an onset or a longest spell calls a square unsettled only if the bounds allow two different answers. For an agreement that's only tested, on every mix of bounds in up to four grids.
-- A settled square is marked to be opened in no grid, and an unsettled one in just the grids named under Stacks above. That the walk gives these rules each grid's own bounds and cells, and follows their marks, is only tested.
+- A settled square is chosen for opening in no grid, and an unsettled one in just the grids that the Stacks section names.
 
 **Leaving squares closed.**
-- The rules for searching and comparing call a square unsettled only if its bounds allow two different answers. Those for `extremes` and `has_match` also leave one closed if it can't add to what they've found.
-- When a quarter is left closed, its bounds stand in for its parts, whatever is stored for them. A closed part's cells come out as its low or its high.
+- A search or a comparison calls a square unsettled only if its bounds allow two different answers.
+- `extremes` and `has_match` don't choose a square for opening if it can't add to what they've found. Their answers are only tested.
+- What's stored inside a closed quarter or part has no effect on the values that come out. Only its bounds do.
 
 **Places.**
 - An `Area`'s `has`, `overlap` and `is_empty` are exact for any numbers, and the first two can't panic. `size` is its number of cells, and panics if that doesn't fit in an Int.
-- A square's four quarters cover each of its cells once, and its sixteen lanes are the quarters of those. The masks of the parts and cells that are in a window are exact.
-- Padding a square at the grid's edge leaves what's in the grid as it was, and fills the rest with copies of that.
+- A square's quarters cover each of its cells once, and so do its parts. Which parts and cells are in a window is worked out exactly.
+- A square that sticks out of the grid is filled out with copies of what's inside, which is left as it was.
 
 ## What's only tested
-The proofs stop at a record's edge. Gathering a caller's cells into tiles, putting records in order, the walks from one record to the next, turning masks into areas, saving and loading aren't proved. So these promises as a whole rest on tests:
+Gathering a caller's cells into tiles, storing the squares in order, going from one square to the next, listing an answer's areas, saving and loading aren't proved. So these promises as a whole rest on tests:
 - Every cell of a grid reads back exactly, and searches and comparisons list exactly the right cells. They're checked against scans of plain lists, on generated grids with flat and missing squares of every size, on all tiny grids of a few values, and on grids of one million and nine million cells (test/). A change of 1 to each cell of some noisy grids has to be noticed. The areas and their order are checked against a plain model. slow/limits.stet tries the widest grid, one of over 512 MB, and 2,000 at once.
 - A search around a cell lists just what a scan does, its count is its size, and its areas are those of `find`, cut to its reach and in the same order. That's checked on generated grids, and from every column of grids up to ten across, at each reach up to twice their width. The cells and counts are also checked on global grids (test/). Generated grids have to give the same matches when they're begun at each of their other columns.
 - Settled squares aren't opened. For `find`, `count`, `cells`, `extremes`, `has_match` and `compare`, the number of squares that the walk reports opening has to equal a count made from the plain cells, on grids of up to 1,100 cells across.
