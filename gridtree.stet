@@ -11,7 +11,7 @@ pub module
 import ./tree/around { Reach, Windows }
 import ./tree/building
 import ./tree/comparison
-import ./tree/geometry
+import ./tree/geometry { covers }
 import ./tree/query { Query }
 import ./tree/range as ranges
 import ./tree/region
@@ -273,10 +273,25 @@ fn Grid.query(self, window: Area?) -> Query { Query.new(@tree, @checked(window))
 // A window that sticks out is refused and not trimmed. One that was meant to wrap around the globe
 // would otherwise lose part of its answer, with no sign of it.
 fn Grid.checked(self, window: Area?) -> Area {
+  // A call looks at just the window that it's given, or at the whole grid if there's none.
+  claim fails == (window is some(given) and not given.fits_in(@width(), @height()))
+  claim if succeeds { result == (window else @tree.area) }
+
   grid = @tree.area
   asked = window else return grid
   if not asked.fits_in(grid.width, grid.height) { fail Outside { asked, grid } }
   asked
+}
+
+// Any window that's trimmed to a grid is accepted, and a call then looks at exactly the cells that
+// are in both, even if there are none.
+pub proof fn trimming_is_safe(grid: Grid, window: Area, x: Int, y: Int) {
+  require grid.width() >= 0, grid.height() >= 0
+
+  spec whole = Area { x: 0, y: 0, width: grid.width(), height: grid.height() }
+
+  claim grid.checked(window.overlap(whole)) returns looked_at
+    and covers(looked_at, x, y) == (covers(window, x, y) and covers(whole, x, y))
 }
 
 // Stacks some grids, without copying their squares. A grid that's given twice counts twice.
