@@ -15,6 +15,8 @@
 9. A square whose answer the stack's bounds settle is never opened.
 10. A place by the grid's edge gets the same matches around it as it would if the grid began at any other longitude.
 11. The count around a cell is always the size of the region that the search around it returns.
+12. A window that I trim to a grid gets answers for exactly the cells that are in both, even if there are none.
+13. A call answers for the whole grid only if I gave it no window, or one that has all of the grid's cells.
 
 ## Other rules
 - A cell is any signed 32-bit number. The scale is the caller's to keep, and grids that are compared or stacked are taken to have the same one.

@@ -47,7 +47,7 @@ A cell is an `i32`, or `none` if it's missing. `x` is its column and `y` its row
 
 A range is `Range.above(n)`, `at_least(n)`, `below(n)`, `at_most(n)` or `between(low, high)`, which includes both ends. A `Region` has its number of cells as `size`, and the cells as rectangles that don't overlap in `areas`. `points()` lists them one by one, a row at a time. That and `cells` need memory for every cell, and a file of 34 bytes can hold a flat grid of any size, so check the size of a stranger's grid first.
 
-An `Area` has `has(x, y)`, `overlap(other)`, `is_empty()` and `size()`. Use `overlap` to trim a window to a grid. An area with a side of 0 or less is empty.
+An `Area` has `has(x, y)`, `trimmed_to(other)`, `is_empty()` and `size()`. Use `trimmed_to` to trim a window to a grid. An area with a side of 0 or less is empty.
 
 tree/records.stet describes the layout of the bytes, and tree/saved.stet that of a file. Files are written as version 2, which earlier copies of this package can't read. A version 1 file still loads, but it's checked and converted each time, even by `from_trusted_bytes`. That takes about 11 ms for a global grid, so save it again.
 
@@ -188,7 +188,7 @@ A square's *bounds* are its low, its high and whether any of its cells is missin
 - What's stored inside a closed quarter or part has no effect on the values that come out. Only its bounds do.
 
 **Places.**
-- An `Area`'s `has`, `overlap` and `is_empty` are exact for any numbers, and the first two can't panic. `size` is its number of cells, and panics if that doesn't fit in an Int.
+- An `Area`'s `has`, `trimmed_to` and `is_empty` are exact for any numbers, and the first two can't panic. `size` is its number of cells, and panics if that doesn't fit in an Int.
 - A square's quarters cover each of its cells once, and so do its parts. Which parts and cells are in a window is worked out exactly.
 - A square that sticks out of the grid is filled out with copies of what's inside, which is left as it was.
 

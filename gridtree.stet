@@ -21,7 +21,7 @@ import ./tree/stack/questions { Question, met, undecided }
 import ./tree/stack/walk
 import ./tree/tree { Tree }
 
-// A rectangle of cells: `Area { x, y, width, height }`.
+// A rectangle of cells: `Area { x, y, width, height }`. Use `trimmed_to` to fit one to a grid.
 pub type Area = geometry.Area
 
 // A cell's position: `Point { x, y }`.
@@ -290,7 +290,7 @@ pub proof fn trimming_is_safe(grid: Grid, window: Area, x: Int, y: Int) {
 
   spec whole = Area { x: 0, y: 0, width: grid.width(), height: grid.height() }
 
-  claim grid.checked(window.overlap(whole)) returns looked_at
+  claim grid.checked(window.trimmed_to(whole)) returns looked_at
     and covers(looked_at, x, y) == (covers(window, x, y) and covers(whole, x, y))
 }
 

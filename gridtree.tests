@@ -98,7 +98,7 @@ type Hunt { plain: read Plain, window: Area, range: Range?, seen: List<i32> = []
 
 fn Hunt.opens(self, square: Cut) -> Bool {
   summary = summarize(@plain, square.area)
-  is_whole = square.area.overlap(@window) == square.area
+  is_whole = square.area.trimmed_to(@window) == square.area
   low = summary.low else return false
   high = summary.high else return false
   if @range is some(range) {
@@ -117,7 +117,7 @@ fn Hunt.quarters(self, square: Cut) -> List<Cut> {
     .map(((right, down)) => (square.area.x + right, square.area.y + down))
     .filter(((x, y)) => @plain.area().has(x, y))
     .map(((x, y)) => cut_at(@plain, x, y, half))
-    .filter(quarter => quarter.area.overlap(@window) is not none)
+    .filter(quarter => not quarter.area.trimmed_to(@window).is_empty())
 }
 
 // Returns the quarters of those squares that have to be opened, and the squares that don't.
@@ -139,7 +139,7 @@ fn Hunt.visit(edit self, square: Cut) {
   }
 
   for each_square in closed + done {
-    in_window = each_square.area.overlap(@window) else continue
+    in_window = each_square.area.trimmed_to(@window)
     @seen.extend(@plain.values_in(in_window))
   }
 
@@ -244,7 +244,7 @@ fn expect_comparison_opens_the_unsettled(
 ) {
   unsettled = squares_meeting(before, window).sum(square => {
     holder = cut_at(before, square.area.x, square.area.y, side_with_bytes(square.side)).area
-    if holder.overlap(window) == holder and before.cells_in(holder) == after.cells_in(holder) {
+    if holder.trimmed_to(window) == holder and before.cells_in(holder) == after.cells_in(holder) {
       return 0
     }
 

@@ -10,8 +10,9 @@ type Outcome = listed | left_out | divided
 fn plain_areas(plain: Plain, window: Area, outcome_of: fn(Area) -> Outcome) -> List<Area> {
   var areas = List<Area>(), waiting: List<Area> = [Area { x: 0, y: 0, width: 4096, height: 4096 }]
   while waiting.pop() is some(square) {
-    part = square.overlap(window) else continue
-    match outcome_of(square.overlap(plain.area()) else panic("the window is in the grid")) {
+    part = square.trimmed_to(window)
+    if part.is_empty() { continue }
+    match outcome_of(square.trimmed_to(plain.area())) {
       :listed => areas.push(part)
       :left_out => {}
       :divided => {

@@ -86,7 +86,8 @@ pub fn Plain.patched(self, seed: u16) -> Plain {
   var rng = random.stream(seed, 5), patched = copy self
   var waiting: List<Area> = [Area { x: 0, y: 0, width: 4096, height: 4096 }]
   while waiting.pop() is some(square) {
-    part = square.overlap(@area()) else continue
+    part = square.trimmed_to(@area())
+    if part.is_empty() { continue }
     if square.width > 1 and (part == @area() or rng.chance(0.4)) {
       half = square.width / 2
       for i in 0..4 {

@@ -26,7 +26,7 @@ test "a trimmed window that misses the grid gets an empty answer from every call
     Area { x: most, y: most, width: most, height: most },
   )
 
-  window = missing_the_grid.overlap(whole)
+  window = missing_the_grid.trimmed_to(whole)
   grid = monday()
   expect grid.count(hot, window) == 0
   expect grid.find(hot, window).is_empty() and not grid.has_match(hot, window)
@@ -54,7 +54,7 @@ fn some_number(edit rng: Rng, grid_side: Int) -> Int {
 }
 
 fn expect_answers_for_cells_in_both(plain: Plain, untrimmed: Area, seed: u16) {
-  window = untrimmed.overlap(plain.area())
+  window = untrimmed.trimmed_to(plain.area())
   in_both = points_where(plain.area(), (x, y) => untrimmed.has(x, y))
 
   (grid, range) = (plain.packed(), plain.range(seed))

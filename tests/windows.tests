@@ -5,7 +5,7 @@ test "a window with no far edge can be trimmed to a grid" {
   grid = Grid.new(3, 2, [1, 2, 3, 4, 5, 6])
   start = each(1, 2)
   onward = Area { x: start, y: 1, width: Int.max_value(), height: Int.max_value() }
-  trimmed = onward.overlap(Area { x: 0, y: 0, width: grid.width(), height: grid.height() })
+  trimmed = onward.trimmed_to(Area { x: 0, y: 0, width: grid.width(), height: grid.height() })
   expect trimmed == Area { x: start, y: 1, width: 3 - start, height: 1 }
   expect grid.extremes(trimmed)?.low == i32(4 + start)
 }

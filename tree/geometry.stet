@@ -55,8 +55,22 @@ pub fn Area.fits_in(self, width: Int, height: Int) -> Bool {
     and 0 <= @height <= height - @y
 }
 
-// Returns the cells that are in both areas, or none if they share no cell.
-pub inline fn Area.overlap(self, other: Area) -> Area? {
+// Returns the cells that are in both areas. If they share no cell, that's the empty area of 0 by 0
+// at (0, 0), which is a window of every grid.
+pub fn Area.trimmed_to(self, other: Area) -> Area {
+  claim never panics
+  claim every x: Int, y: Int {
+    covers(result, x, y) == (covers(self, x, y) and covers(other, x, y))
+  }
+
+  claim if result.is_empty() { result.fits_in(0, 0) }
+
+  @overlap(other) else Area { x: 0, y: 0, width: 0, height: 0 }
+}
+
+// Returns the cells that are in both areas, or none if they share no cell. The package's users
+// call `trimmed_to` instead, since a window of none would mean the whole grid.
+internal inline fn Area.overlap(self, other: Area) -> Area? {
   claim never panics
   claim every x: Int, y: Int {
     (result is some(both) and covers(both, x, y)) == (covers(self, x, y) and covers(other, x, y))
