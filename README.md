@@ -47,9 +47,40 @@ A cell is an `i32`, or `none` if it's missing. `x` is its column and `y` its row
 
 A range is `Range.above(n)`, `at_least(n)`, `below(n)`, `at_most(n)` or `between(low, high)`, which includes both ends. A `Region` has its number of cells as `size`, and the cells as rectangles that don't overlap in `areas`. `points()` lists them one by one, a row at a time. That and `cells` need memory for every cell, and a file of 34 bytes can hold a flat grid of any size, so check the size of a stranger's grid first.
 
-An `Area` has `has(x, y)`, `trimmed_to(other)`, `is_empty()` and `size()`. Use `trimmed_to` to trim a window to a grid. An area with a side of 0 or less is empty.
+An `Area` has `has(x, y)`, `trimmed_to(other)`, `is_empty()` and `size()`. An area with a side of 0 or less is empty.
 
 tree/records.stet describes the layout of the bytes, and tree/saved.stet that of a file. Files are written as version 2, which earlier copies of this package can't read. A version 1 file still loads, but it's checked and converted each time, even by `from_trusted_bytes`. That takes about 11 ms for a global grid, so save it again.
+
+## Windows
+A window that sticks out of the grid is refused, so trim it first with `trimmed_to`. Any window at all can be trimmed and then used, with no check in between.
+
+```stet
+import weather/gridtree { Area, Grid, Range }
+
+fn main() {
+  regional = Grid.new(3, 2, [281, 305, none, 290, 312, 299])
+  whole = Area { x: 0, y: 0, width: regional.width(), height: regional.height() }
+
+  // Three stations' windows. One is inside the grid, one sticks out, and one misses it.
+  for (x, y) in [(0, 0), (1, 1), (3, 0)] {
+    window = Area { x, y, width: 2, height: 2 }.trimmed_to(whole)
+    Console.print("{regional.count(Range.above(300), window)} hot")  // 2, 1 and then 0
+    if window.is_empty() { Console.print("{x}, {y} is outside the region") }  // 3, 0
+  }
+}
+```
+
+`a.trimmed_to(b)` has exactly the cells that are in both areas. If they share none, it's the empty window of 0 by 0 at (0, 0), which every grid allows. An empty window has no cells, extremes, matches or changes, an agreement finds nothing in it, and its tally, onset and longest spell are missing all over.
+
+A window of `none` is the same as no window, and covers the whole grid. So unwrap an optional whose `none` means something else, such as `region.areas.first()`, before you pass it.
+
+**If your program calls `overlap`,** it no longer compiles. Change it like this:
+
+| In place of | Write |
+|-|-|
+| `grid.count(range, window.overlap(whole))` | `grid.count(range, window.trimmed_to(whole))` |
+| `a.overlap(b) is none` | `a.trimmed_to(b).is_empty()` |
+| `both = a.overlap(b) else …` | `both = a.trimmed_to(b)`, and then `if both.is_empty() { … }` |
 
 ## Around a place
 A global grid's first and last columns are neighbors, so a window around London or Fiji can stick out, and be refused. `find_around` carries on from the other edge instead.
@@ -189,12 +220,15 @@ A square's *bounds* are its low, its high and whether any of its cells is missin
 
 **Places.**
 - An `Area`'s `has`, `trimmed_to` and `is_empty` are exact for any numbers, and the first two can't panic. `size` is its number of cells, and panics if that doesn't fit in an Int.
+- The check on a call's window gives the whole grid if there's none. Otherwise it gives just that window, and refuses it only if it doesn't fit in the grid.
+- Any window that's trimmed to a grid passes that check, with exactly the cells that are in both, even if there are none. That each call then answers for just those cells is only tested.
 - A square's quarters cover each of its cells once, and so do its parts. Which parts and cells are in a window is worked out exactly.
 - A square that sticks out of the grid is filled out with copies of what's inside, which is left as it was.
 
 ## What's only tested
 Gathering a caller's cells into tiles, storing the squares in order, going from one square to the next, listing an answer's areas, saving and loading aren't proved. So these promises as a whole rest on tests:
 - Every cell of a grid reads back exactly, and searches and comparisons list exactly the right cells. They're checked against scans of plain lists, on generated grids with flat and missing squares of every size, on all tiny grids of a few values, and on grids of one million and nine million cells (test/). A change of 1 to each cell of some noisy grids has to be noticed. The areas and their order are checked against a plain model. slow/limits.stet tries the widest grid, one of over 512 MB, and 2,000 at once.
+- Each of the ten calls that take a window answers for just the cells that a trimmed window shares with the grid. That's checked on generated grids, with windows that are inside, stick out, miss, have a negative side or have numbers at the ends of an Int. A script checks that a program that trims with `overlap` doesn't compile (test/).
 - A search around a cell lists just what a scan does, its count is its size, and its areas are those of `find`, cut to its reach and in the same order. That's checked on generated grids, and from every column of grids up to ten across, at each reach up to twice their width. The cells and counts are also checked on global grids (test/). Generated grids have to give the same matches when they're begun at each of their other columns.
 - Settled squares aren't opened. For `find`, `count`, `cells`, `extremes`, `has_match` and `compare`, the number of squares that the walk reports opening has to equal a count made from the plain cells, on grids of up to 1,100 cells across.
 - A stack's answers are those of reading each cell from every grid in turn, and a tally, an onset or a longest spell saves to the same bytes as a grid built from its cells. They're checked on generated stacks of up to five grids, on stacks of global grids (test/), and on flat grids of 2^62 cells. The number of squares that each question opens has to equal a count made by trying every mix of cells that the plain grids' bounds allow. slow/limits.stet tries stacks of 2,000 and 70,000 global grids.
