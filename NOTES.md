@@ -21,7 +21,8 @@
 ## Other rules
 - A cell is any signed 32-bit number. The scale is the caller's to keep, and grids that are compared or stacked are taken to have the same one.
 - A window that sticks out of the grid is refused, not trimmed, and never wraps around the globe. Only a search around a cell wraps.
-- An empty window is allowed, and so is a grid with no rows or no columns. They have no cells to find.
+- An empty window is allowed only if neither side is negative and it lies within the grid's edges: x and y are at least 0, x + width is at most the grid's width, and y + height at most its height. Any other is refused, which catches swapped corners. A window that's trimmed to the grid is always allowed.
+- A grid with no rows or no columns is allowed. Like an empty window, it has no cells to find.
 - A range whose low is above its high matches nothing.
 - A cell that's missing in both runs is unchanged.
 - Grids of different widths or heights can't be compared, even within a window that both have.

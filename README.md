@@ -72,6 +72,8 @@ fn main() {
 
 `a.trimmed_to(b)` has exactly the cells that are in both areas. If they share none, it's the empty window of 0 by 0 at (0, 0), which every grid allows. An empty window has no cells, extremes, matches or changes, an agreement finds nothing in it, and its tally, onset and longest spell are missing all over.
 
+An empty window that you make yourself is allowed only if neither side is negative and it lies within the grid's edges. As for any window, `x`, `y`, `width` and `height` must be at least 0, `x + width` at most the grid's width, and `y + height` at most its height. So a grid of 3 by 2 allows 0 by 0 at (3, 2), but 0 by 0 at (4, 0) and 0 by 3 at (0, 0) fail with `Outside`. So does -1 by 1 at (2, 1), though `is_empty()` is true of it, since a negative side is a sign of swapped corners.
+
 A window of `none` is the same as no window, and covers the whole grid. So unwrap an optional whose `none` means something else, such as `region.areas.first()`, before you pass it.
 
 **If your program calls `overlap`,** it no longer compiles. Change it like this:
