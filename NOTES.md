@@ -1,7 +1,7 @@
 # Notes
 
 ## Open questions
-- **Should a search around a cell list a column twice if its reach goes all the way around?** It doesn't. The ticket's columns from x minus the reach to x plus it would then name some twice, but rule 3 has a search find each cell once. So it looks at every column once, and the count agrees. The alternative is to refuse such a reach, but the ticket allows any from 0 up.
+None.
 
 ## Rules that must always hold
 1. Every cell reads back exactly as I stored it, and a missing cell reads back as missing.
@@ -37,6 +37,7 @@
 
 ## Other rules for a search around a cell
 - It looks at the columns from x minus the column reach to x plus it, and the rows from y minus the row reach to y plus it, including both ends. A column past either edge carries on from the other, on any grid. Rows past the top or bottom are left out.
+- A reach that goes all the way around finds and counts each cell once.
 - A reach is any Int from 0 up. A negative one is refused, and so is a center that isn't a cell of the grid. If both are wrong, the refusal names the center. The center may be a missing cell.
 - Its answer is an ordinary Region, in the grid's own columns and rows, and in the tree's order. A matching square whose middle columns are out of reach gives two areas, the left one first.
 

@@ -110,6 +110,8 @@ It looks at the columns from `x - column_reach` to `x + column_reach`, and the r
 
 A center that isn't a cell of the grid fails with `Outside`, and a negative reach with `BadReach`. The center may be a missing cell. The columns wrap on any grid, so on a regional one use `find` with a trimmed window.
 
+Every column is a place of its own. **If your global grid repeats its first column as its last,** as one from 0° to 360° does, leave the repeated column out when you build it. Otherwise a search across the edge finds that place twice, and reaches one column too few. So build the row `310 280 290 305 310` as `310 280 290 305`.
+
 ## Stacks
 A `Stack` is any number of grids of one size, in order, such as an ensemble's members or a forecast's steps. It answers for all of them at once, and tells a missing cell from one that doesn't match.
 

@@ -149,6 +149,16 @@ test "a reach that goes all the way around finds each cell once" {
   expect_cells(hot, (1, 2), (each(4, 8, 100, Int.max_value()), 0), [(1, 2), (5, 2), (7, 2)])
 }
 
+test "every column is a place of its own, even a last one that repeats the first" {
+  repeating = Grid.new(5, 1, [310, 280, 290, 305, 310])
+  expect repeating.find_around(hot, 0, 0, 1, 0).points().map(point => point.x) == [0, 4]
+
+  without_repeat = Grid.new(4, 1, [310, 280, 290, 305])
+  reach = each(1, 9)
+  expect without_repeat.find_around(hot, 0, 0, reach, 0).points().map(point => point.x) == [0, 3]
+  expect without_repeat.count_around(hot, 0, 0, reach, 0) == 2
+}
+
 test "areas from the two edges take turns, in the tree's order" {
   grid = Grid.build(4, 8, (x, y) => i32((x == 0 or x == 3) and y % 3 == 0))
   expect grid.find_around(Range.above(0), 0, 3, 1, 3).areas.map(area => (area.x, area.y))
