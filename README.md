@@ -47,6 +47,8 @@ A cell is an `i32`, or `none` if it's missing. `x` is its column and `y` its row
 
 A range is `Range.above(n)`, `at_least(n)`, `below(n)`, `at_most(n)` or `between(low, high)`, which includes both ends. A `Region` has its number of cells as `size`, and the cells as rectangles that don't overlap in `areas`. `points()` lists them one by one, a row at a time. That and `cells` need memory for every cell, and a file of 34 bytes can hold a flat grid of any size, so check the size of a stranger's grid first.
 
+**Neither a grid nor its file records a scale,** so keep track of it yourself. Grids that are compared or stacked, and their ranges and tolerances, must all use the same one. Nothing checks that, so 30.5 in tenths, `305`, is listed as differing from 30.5 in hundredths, `3050`.
+
 An `Area` has `has(x, y)`, `trimmed_to(other)`, `is_empty()` and `size()`. An area with a side of 0 or less is empty.
 
 tree/records.stet describes the layout of the bytes, and tree/saved.stet that of a file. Files are written as version 2, which earlier copies of this package can't read. A version 1 file still loads, but it's checked and converted each time, even by `from_trusted_bytes`. That takes about 11 ms for a global grid, so save it again.
