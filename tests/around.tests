@@ -165,6 +165,13 @@ test "areas from the two edges take turns, in the tree's order" {
     == [(0, 0), (3, 0), (0, 3), (3, 3), (0, 6), (3, 6)]
 }
 
+test "a matching square whose middle columns are out of reach gives two areas, the left one first" {
+  flat = Grid.build(8, 4, (_, _) => 310)
+  expect flat.find_around(hot, 0, 1, 1, 1).areas
+    == [Area { x: 0, y: 0, width: 2, height: 3 }, Area { x: 7, y: 0, width: 1, height: 3 }]
+  expect flat.count_around(hot, 0, 1, 1, 1) == 9
+}
+
 test "a center that isn't a cell of the grid is refused" {
   (x, y) = each((8, 0), (-1, 0), (0, 4), (0, -1), (Int.max_value(), Int.min_value()))
   expect small_globe().find_around(hot, x, y, 1, 1) fails Outside { .. }

@@ -133,3 +133,15 @@ test "grids of different shapes, and a window that sticks out, are refused" {
   expect row.compare(Grid.new(1, 2, [1, 2]), 0) fails DifferentSizes { .. }
   expect row.compare(row, 0, Area { x: 0, y: 1, width: 1, height: 1 }) fails Outside { .. }
 }
+
+test "a comparison checks the grids' sizes before its window" {
+  monday = Grid.new(3, 2, [281, 305, none, 290, 312, 299])
+  flat = Grid.build(8, 4, (_, _) => 310)
+  expect monday.compare(flat, 0, Area { x: 9, y: 9, width: 1, height: 1 }) fails DifferentSizes {
+    ..,
+  }
+}
+
+test "two grids that have no cells compare as three empty regions" {
+  expect listed_areas(Grid.new(0, 5, []), Grid.new(0, 5, [])) == ([], [], [])
+}

@@ -1,3 +1,4 @@
+import crc
 import gridtree { Area, Grid, Range, Stack }
 
 fn message_of<T, E: Shown>(call: fn() -> T fails E) -> Text {
@@ -23,4 +24,29 @@ test "each refusal says what was wrong" {
     == "the grid at position 1 is 1 by 2, but the stack's first is 2 by 1"
   expect message_of(() => Stack.new([grid]).agreement(Range.above(0), 0))
     == "an agreement needs a k of at least 1, and not 0"
+}
+
+test "grids that have no cells still have to be of one size to be compared" {
+  expect message_of(() => Grid.new(0, 5, []).compare(Grid.new(5, 0, []), 0))
+    == "a 0 by 5 grid can't be compared with one that's 5 by 0"
+}
+
+fn expect_loads_say(bytes: [u8], message: Str) {
+  expect message_of(() => Grid.from_bytes(bytes)) == message
+  expect message_of(() => Grid.from_trusted_bytes(bytes)) == message
+}
+
+test "a damaged file gets the same message whether or not it's trusted" {
+  bytes = Grid.new(3, 2, [281, 305, none, 290, 312, 299]).to_bytes()
+  expect_loads_say("GRIB", "this isn't a saved grid")
+  expect_loads_say(bytes[..20], "the saved grid is cut short")
+
+  var flipped = copy bytes
+  flipped[bytes.size - 1] ^= 1
+  expect_loads_say(flipped, "the saved grid doesn't match its checksum")
+
+  var forged = copy bytes[..bytes.size - 4]
+  forged[21] = 2
+  forged.put_le32(crc.crc32(0, forged))
+  expect_loads_say(forged, "the saved grid's contents contradict each other")
 }

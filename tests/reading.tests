@@ -65,6 +65,16 @@ test "impossible sizes are refused" {
   expect Grid.new(0, gridtree.max_side, []) succeeds
 }
 
+test "building refuses an impossible size without asking for a cell" {
+  var asked = 0
+  expect Grid.build(2, -1, (_, _) => {
+    asked += 1
+    none
+  }) fails BadSize { width: 2, height: -1 }
+
+  expect asked == 0
+}
+
 test "a window reads back exactly" (recipe: Recipe, sample: Patchwork, seed: u16) {
   for plain in [recipe.plain(), sample.plain()] {
     window = plain.window(seed)

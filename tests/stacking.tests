@@ -181,3 +181,36 @@ test "an answer can be searched, compared and stacked" {
   expect tally.count(Range.at_least(2)) == 3 and tally.compare(spell, 0).differing.size == 2
   expect_grid(Stack.new([tally, spell]).tally(Range.at_least(2)), [2, 2, none, 1, 0, 0])
 }
+
+fn two_members() -> Stack {
+  Stack.new([
+    Grid.new(4, 2, [310, 280, 310, 310, 280, 310, 310, 280]),
+    Grid.new(4, 2, [280, 310, 280, 280, 310, 280, none, 280]),
+  ])
+}
+
+fn cell_at(x: Int, y: Int) -> Area { Area { x, y, width: 1, height: 1 } }
+
+test "an agreement lists the largest squares that are met all over, cut to the window" {
+  stack = two_members()
+  all_over = stack.agreement(hot, 1)
+  expect all_over.met.areas
+    == [Area { x: 0, y: 0, width: 2, height: 2 }, cell_at(2, 0), cell_at(3, 0), cell_at(2, 1)]
+  expect all_over.undecided.is_empty()
+
+  in_window = stack.agreement(hot, 1, Area { x: 1, y: 0, width: 2, height: 2 })
+  expect in_window.met.areas
+    == [Area { x: 1, y: 0, width: 1, height: 2 }, cell_at(2, 0), cell_at(2, 1)]
+  expect_agreement(stack.agreement(hot, 2), [], [(2, 1)])
+}
+
+test "a tally can be searched around a cell" {
+  tally = two_members().tally(hot)
+  expect tally.cells() == [1, 1, 1, 1, 1, 1, 1, 0]
+  expect tally.find_around(Range.at_most(0), 0, 1, 1, 0).areas == [cell_at(3, 1)]
+  expect tally.count_around(Range.at_least(1), 0, 1, 1, 1) == 5
+}
+
+test "an agreement's k is checked before its window" {
+  expect two_members().agreement(hot, 0, cell_at(9, 9)) fails BadQuorum { k: 0 }
+}

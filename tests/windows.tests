@@ -23,3 +23,15 @@ test "a window whose corners were swapped has no cells, and a size of 0" {
   expect backward.is_empty() and not backward.has(4, 4)
   expect backward.size() == 0
 }
+
+test "trimming gives the same area either way around, wherever the two are" {
+  first = Area { x: -3, y: -2, width: 5, height: 4 }
+  second = Area { x: -1, y: -1, width: 4, height: 4 }
+  both = Area { x: -1, y: -1, width: 3, height: 3 }
+  expect first.trimmed_to(second) == both and second.trimmed_to(first) == both
+}
+
+test "trimming areas that only touch gives 0 by 0 at (0, 0)" {
+  area = Area { x: 5, y: 5, width: 2, height: 2 }
+  expect area.trimmed_to(Area { ..area, x: 7 }) == Area { x: 0, y: 0, width: 0, height: 0 }
+}
