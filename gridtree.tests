@@ -1,7 +1,7 @@
 // These tests count the squares that a question opens. The expected counts are worked out from the
 // plain cells, by looking at every square that the grid could be divided into.
-import ./tests/columns
-import ./tests/samples { Patchwork, Plain, PlainStack, Recipe, some_tolerance }
+import ./tests/helpers/columns
+import ./tests/helpers/samples { Patchwork, Plain, PlainStack, Recipe, some_tolerance }
 
 // What a square's cells add up to. The low and high are none if it has no values.
 data Summary { low: i32?, high: i32?, has_gaps: Bool }

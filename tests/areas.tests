@@ -1,7 +1,7 @@
 // A Region's areas are part of its answer. These tests work them out from the plain cells, by
 // dividing the grid into quarters until each square's bounds settle the question.
 import gridtree { Area, Grid, Range }
-import ./samples { Patchwork, Plain, Recipe, Texture, some_tolerance }
+import ./helpers/samples { Patchwork, Plain, Recipe, Texture, some_tolerance }
 
 type Outcome = listed | left_out | divided
 

@@ -1,6 +1,6 @@
 import gridtree { Area, BadReach, Grid, Outside, Point, Range, max_side }
 import random
-import ./samples { Patchwork, Plain, Recipe, largest_flat, points_where }
+import ./helpers/samples { Patchwork, Plain, Recipe, largest_flat, points_where }
 
 const hot = Range.above(300)
 

@@ -1,6 +1,6 @@
 import gridtree { Area, BadSize, Extremes, Grid, Outside, WrongCellCount }
 import random
-import ./samples { Patchwork, Plain, Recipe }
+import ./helpers/samples { Patchwork, Plain, Recipe }
 
 fn expect_reads_back(plain: Plain) {
   grid = plain.packed()

@@ -1,8 +1,8 @@
 import crc
 import gridtree { Area, Grid, Range }
 import random
-import ./samples { Large, Patchwork, Plain, Recipe, Texture }
-import ./version1
+import ./helpers/samples { Large, Patchwork, Plain, Recipe, Texture }
+import ./helpers/version1_writer
 
 type Version = u8 where 1 <= it <= 2
 
@@ -32,7 +32,7 @@ fn file(
 fn saved_as(version: Version, plain: Plain) -> List<u8> {
   if version == 2 { return plain.packed().to_bytes() }
 
-  (root, squares) = version1.build(plain.width, plain.height, (x, y) => plain.at(x, y))
+  (root, squares) = version1_writer.build(plain.width, plain.height, (x, y) => plain.at(x, y))
   (low, high, gaps) = (root.bounds.low, root.bounds.high, u8(root.bounds.has_gaps))
   file(1, u32(plain.width), u32(plain.height), low, high, gaps, u64(root.end), squares)
 }

@@ -1,5 +1,5 @@
 import gridtree { Area, Grid, Outside, Point, Range }
-import ./samples { Plain, Recipe, points_where }
+import ./helpers/samples { Plain, Recipe, points_where }
 
 fn expect_search_matches_scan(plain: Plain, range: Range, window: Area) {
   expected = points_where(window, (x, y) => {

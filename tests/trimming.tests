@@ -1,8 +1,8 @@
 // Any window can be trimmed to a grid and then used, with no check in between.
 import gridtree { Area, BadQuorum, Grid, Outside, Range, Region, Stack }
 import random { Rng }
-import ./columns
-import ./samples { Plain, Recipe, points_where }
+import ./helpers/columns
+import ./helpers/samples { Plain, Recipe, points_where }
 
 const hot = Range.above(300)
 const most = Int.max_value()

@@ -1,4 +1,4 @@
-import /tests/samples { Plain }
+import /tests/helpers/samples { Plain }
 import ../tree
 
 type LongSide = Int where 0 <= it <= 150

@@ -1,5 +1,5 @@
 // These try each question on every short stack of squares, against every column that they allow.
-import /tests/columns
+import /tests/helpers/columns
 import ../bounds { Bounds, nothing }
 import ../lanes { Squares }
 import ../range { Limits, Range }
