@@ -2,6 +2,7 @@
 // plain cells, by looking at every square that the grid could be divided into.
 import ./tests/helpers/columns
 import ./tests/helpers/samples { Patchwork, Plain, PlainStack, Recipe, some_tolerance }
+import ./tests/helpers/scanning { is_match }
 
 // What a square's cells add up to. The low and high are none if it has no values.
 data Summary { low: i32?, high: i32?, has_gaps: Bool }
@@ -102,8 +103,8 @@ fn Hunt.opens(self, square: Cut) -> Bool {
   low = summary.low else return false
   high = summary.high else return false
   if @range is some(range) {
-    is_found = @seen.any(value => range.low <= value <= range.high)
-    ends_match = range.low <= low <= range.high or range.low <= high <= range.high
+    is_found = @seen.any(value => is_match(value, range))
+    ends_match = is_match(low, range) or is_match(high, range)
     return not is_found and leaves_search_open(summary, range) and not (is_whole and ends_match)
   }
 
@@ -298,9 +299,7 @@ fn allowed_cells(summary: Summary, range: Range) -> List<i32?> {
   high = summary.high else return cells
   inner = max(Int(low), range.low)
   if inner <= min(Int(high), range.high) { cells.push(i32(inner)) }
-  if [low, high].first_where(end => not columns.is_match(end, range)) is some(end) {
-    cells.push(end)
-  }
+  if [low, high].first_where(end => not is_match(end, range)) is some(end) { cells.push(end) }
 
   cells
 }
@@ -317,8 +316,8 @@ fn grids_to_open(choices: [List<i32?>], question: Question, range: Range) -> Int
   if possible.size == 1 { return 0 }
   if question is not :onset { return choices.count(cells => cells.size > 1) }
 
-  sure = choices.find_where(cells => cells.all(cell => columns.is_match(cell, range)))
-  choices[..sure else choices.size].count(cells => cells.any(cell => columns.is_match(cell, range)))
+  sure = choices.find_where(cells => cells.all(cell => is_match(cell, range)))
+  choices[..sure else choices.size].count(cells => cells.any(cell => is_match(cell, range)))
 }
 
 fn expect_stack_opens_the_unsettled(plain: PlainStack, seed: u16) {

@@ -1,9 +1,6 @@
 // A stack's answers, worked out by expanding each grid in turn and going through its cells.
 import gridtree { Grid, Range }
-
-inline fn is_match(cell: i32?, range: Range) -> Bool {
-  cell is some(value) and range.low <= value <= range.high
-}
+import /tests/helpers/scanning { is_match }
 
 // Gives each cell in each grid to `update`, with the grid's position and the cell's state so far.
 inline fn fold<T: Plain>(grids: [Grid], start: T, update: fn(edit T, i32, i32?)) -> List<T> {

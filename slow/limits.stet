@@ -2,10 +2,7 @@
 import crc
 import gridtree { Area, Grid, Point, Range, Stack, max_side }
 import /bench/weather { height, width }
-
-fn confirm(holds: Bool, what: Str) {
-  if not holds { panic("wrong: {what}") }
-}
+import /tests/helpers/confirming { confirm }
 
 fn timed<E>(what: Str, work: fn() fails E) fails E {
   start = Clock.monotonic()

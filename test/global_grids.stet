@@ -1,22 +1,14 @@
 // Runs every call on grids of a million cells, and checks each answer against the plain cells.
 import crc
-import gridtree { Area, Grid, Point, Range }
+import gridtree { Area, Grid, Range }
 import /bench/weather { height, width }
+import /tests/helpers/confirming { confirm }
+import /tests/helpers/scanning { points_where }
 
+const globe = Area { x: 0, y: 0, width, height }
 const europe = Area { x: 650, y: 130, width: 211, height: 203 }
 
-fn confirm(holds: Bool, what: Str) {
-  if not holds { panic("wrong: {what}") }
-}
-
-fn points_where(passes: fn(Int) -> Bool) -> List<Point> {
-  var points = List<Point>()
-  for i in 0..width * height {
-    if passes(i) { points.push(Point { x: i % width, y: i / width }) }
-  }
-
-  points
-}
+fn at(cells: [i32?], x: Int, y: Int) -> i32? { cells[y * width + x] }
 
 fn check_field(cells: [i32?], rerun: [i32?], max_bits_a_cell: Int) {
   grid = Grid.from_bytes(Grid.new(width, height, cells).to_bytes())
@@ -24,14 +16,14 @@ fn check_field(cells: [i32?], rerun: [i32?], max_bits_a_cell: Int) {
   confirm(grid.cells() == cells, "all the cells")
   for i, cell in cells { confirm(grid.get(i % width, i / width) == cell, "one cell") }
 
-  in_europe = points_where(i => europe.has(i % width, i / width)).map(p => cells[p.y * width + p.x])
+  in_europe = points_where(europe, (_, _) => true).map(point => at(cells, point.x, point.y))
   values = in_europe.filter_map(cell => cell)
   extremes = grid.extremes(europe)
   confirm(grid.cells(europe) == in_europe, "a window")
   confirm(extremes?.low == values.min() and extremes?.high == values.max(), "its extremes")
 
   for threshold in [i32(-100), 0, 250] {
-    above = points_where(i => cells[i] is some(value) and value > threshold)
+    above = points_where(globe, (x, y) => at(cells, x, y) is some(value) and value > threshold)
     confirm(grid.find(Range.above(threshold)).points() == above, "a search")
     count = values.count(value => value > threshold)
     confirm(grid.count(Range.above(threshold), europe) == count, "a count")
@@ -39,11 +31,13 @@ fn check_field(cells: [i32?], rerun: [i32?], max_bits_a_cell: Int) {
   }
 
   other = Grid.new(width, height, rerun)
-  lost = points_where(i => cells[i] is not none and rerun[i] is none)
-  gained = points_where(i => cells[i] is none and rerun[i] is not none)
+  lost = points_where(globe, (x, y) => at(cells, x, y) is not none and at(rerun, x, y) is none)
+  gained = points_where(globe, (x, y) => at(cells, x, y) is none and at(rerun, x, y) is not none)
   for tolerance in [u32(0), 49, 50] {
-    differing =
-      points_where(i => cells[i] is some(a) and rerun[i] is some(b) and (a - b).abs() > tolerance)
+    differing = points_where(globe, (x, y) => {
+      at(cells, x, y) is some(a) and at(rerun, x, y) is some(b) and (a - b).abs() > tolerance
+    })
+
     found = grid.compare(other, tolerance)
     confirm(found.differing.points() == differing, "the differing cells")
     confirm(
@@ -62,10 +56,10 @@ fn check_around(cells: [i32?]) {
     (5, 360, 719, 360),
     (5, 0, 720, 999),
   ] {
-    expected = points_where(i => {
-      apart = (i % width - x).abs()
-      is_near = min(apart, width - apart) <= columns and (i / width - y).abs() <= rows
-      is_near and cells[i] is some(value) and value > 100
+    expected = points_where(globe, (column, row) => {
+      apart = (column - x).abs()
+      is_near = min(apart, width - apart) <= columns and (row - y).abs() <= rows
+      is_near and at(cells, column, row) is some(value) and value > 100
     })
 
     confirm(grid.find_around(mild, x, y, columns, rows).points() == expected, "a search around")

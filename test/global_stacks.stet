@@ -1,30 +1,18 @@
 // Asks stacks of global grids every question, which takes several threads, and checks each answer
 // against the expanded grids.
-import gridtree { Area, Grid, Point, Range, Stack }
-import /bench/by_hand { Verdict }
+import gridtree { Area, Grid, Range, Stack }
+import /bench/by_hand
 import /bench/weather { height, width }
+import /tests/helpers/confirming { confirm }
+import /tests/helpers/scanning { points_where }
 
 const globe = Area { x: 0, y: 0, width, height }
 const north = Area { x: 3, y: 401, width: width - 3, height: 277 }
-
-fn confirm(holds: Bool, what: Str) {
-  if not holds { panic("wrong: {what}") }
-}
 
 fn confirm_grid(found: Grid, cells: [i32?], window: Area, what: Str) {
   built =
     Grid.build(width, height, (x, y) => if window.has(x, y) { cells[y * width + x] } else { none })
   confirm(found.to_bytes() == built.to_bytes(), what)
-}
-
-fn points_of(verdicts: [Verdict], wanted: Verdict, window: Area) -> List<Point> {
-  var points = List<Point>()
-  for i, verdict in verdicts {
-    (x, y) = (i % width, i / width)
-    if verdict == wanted and window.has(x, y) { points.push(Point { x, y }) }
-  }
-
-  points
 }
 
 fn check_stack(grids: [Grid], range: Range) {
@@ -41,8 +29,10 @@ fn check_stack(grids: [Grid], range: Range) {
     verdicts = by_hand.agreement(grids, range, k)
     for window in [globe, north] {
       found = stack.agreement(range, k, window)
-      confirm(found.met.points() == points_of(verdicts, :met, window), "the met cells")
-      confirm(found.undecided.points() == points_of(verdicts, :undecided, window), "the undecided")
+      met = points_where(window, (x, y) => verdicts[y * width + x] is :met)
+      undecided = points_where(window, (x, y) => verdicts[y * width + x] is :undecided)
+      confirm(found.met.points() == met, "the met cells")
+      confirm(found.undecided.points() == undecided, "the undecided")
     }
   }
 }

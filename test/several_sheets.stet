@@ -1,10 +1,8 @@
 // A grid is built in sheets that are 2,048 cells across. This checks a tall grid and a wide one,
 // which have sheets both across and down, against the functions that gave their cells.
-import gridtree { Area, Grid, Point, Range, Region }
-
-fn confirm(holds: Bool, what: Str) {
-  if not holds { panic("wrong: {what}") }
-}
+import gridtree { Area, Grid, Range }
+import /tests/helpers/confirming { confirm }
+import /tests/helpers/scanning { points_where }
 
 // No two sheets are alike.
 fn first_run(x: Int, y: Int) -> i32? {
@@ -19,17 +17,6 @@ fn second_run(x: Int, y: Int) -> i32? {
   }
 }
 
-fn has_just(region: Region, window: Area, passes: fn(Int, Int) -> Bool) -> Bool {
-  var expected = List<Point>()
-  for y in window.y..window.y + window.height {
-    for x in window.x..window.x + window.width {
-      if passes(x, y) { expected.push(Point { x, y }) }
-    }
-  }
-
-  region.points() == expected
-}
-
 fn check_shape(width: Int, height: Int) {
   cells = List.filled_by(width * height, i => first_run(i % width, i / width))
   grid = Grid.from_bytes(Grid.new(width, height, cells).to_bytes())
@@ -41,34 +28,20 @@ fn check_shape(width: Int, height: Int) {
 
   window = Area { x: 1001, y: 999, width: width - 1002, height: height - 1000 }
   found = grid.find(Range.above(1000), window)
-  confirm(has_just(found, window, (x, y) => first_run(x, y) is some(a) and a > 1000), "a search")
+  above = points_where(window, (x, y) => first_run(x, y) is some(a) and a > 1000)
+  confirm(found.points() == above, "a search")
   confirm(grid.count(Range.above(1000), window) == found.size, "a count")
 
+  lost = points_where(window, (x, y) => first_run(x, y) is not none and second_run(x, y) is none)
+  gained = points_where(window, (x, y) => first_run(x, y) is none and second_run(x, y) is not none)
+  differing = points_where(window, (x, y) => {
+    first_run(x, y) is some(a) and second_run(x, y) is some(b) and (a - b).abs() > 10
+  })
+
   changes = grid.compare(Grid.build(width, height, second_run), 10, window)
-  confirm(
-    has_just(changes.differing, window, (x, y) => {
-      first_run(x, y) is some(a) and second_run(x, y) is some(b) and (a - b).abs() > 10
-    }),
-    "the differing cells",
-  )
-
-  confirm(
-    has_just(
-      changes.lost,
-      window,
-      (x, y) => first_run(x, y) is not none and second_run(x, y) is none,
-    ),
-    "the lost cells",
-  )
-
-  confirm(
-    has_just(
-      changes.gained,
-      window,
-      (x, y) => first_run(x, y) is none and second_run(x, y) is not none,
-    ),
-    "the gained cells",
-  )
+  confirm(changes.differing.points() == differing, "the differing cells")
+  confirm(changes.lost.points() == lost, "the lost cells")
+  confirm(changes.gained.points() == gained, "the gained cells")
 }
 
 fn main() {

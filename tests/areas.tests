@@ -2,6 +2,7 @@
 // dividing the grid into quarters until each square's bounds settle the question.
 import gridtree { Area, Grid, Range }
 import ./helpers/samples { Patchwork, Plain, Recipe, Texture, some_tolerance }
+import ./helpers/scanning { is_match, points_where }
 
 type Outcome = listed | left_out | divided
 
@@ -30,15 +31,13 @@ fn plain_areas(plain: Plain, window: Area, outcome_of: fn(Area) -> Outcome) -> L
 
 fn areas_where(plain: Plain, window: Area, passes: fn(Int, Int) -> Bool) -> List<Area> {
   plain_areas(plain, window, square => {
-    count = samples.points_where(square, passes).size
+    count = points_where(square, passes).size
     if count == square.size() { :listed } else if count == 0 { :left_out } else { :divided }
   })
 }
 
 fn expect_plain_search_areas(plain: Plain, range: Range, window: Area) {
-  expected = areas_where(plain, window, (x, y) => {
-    plain.at(x, y) is some(value) and range.low <= value <= range.high
-  })
+  expected = areas_where(plain, window, (x, y) => is_match(plain.at(x, y), range))
 
   grid = plain.packed()
   found = grid.find(range, window)

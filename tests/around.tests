@@ -1,6 +1,7 @@
 import gridtree { Area, BadReach, Grid, Outside, Point, Range, max_side }
 import random
-import ./helpers/samples { Patchwork, Plain, Recipe, largest_flat, points_where }
+import ./helpers/samples { Patchwork, Plain, Recipe, largest_flat }
+import ./helpers/scanning { is_match, points_where }
 
 const hot = Range.above(300)
 
@@ -30,8 +31,7 @@ fn scan(plain: Plain, range: Range, place: Around) -> List<Point> {
   points_where(plain.area(), (x, y) => {
     is_reached[x]
       and place.y - place.row_reach <= y <= place.y + place.row_reach
-      and plain.at(x, y) is some(value)
-      and range.low <= value <= range.high
+      and is_match(plain.at(x, y), range)
   })
 }
 

@@ -1,6 +1,7 @@
 import gridtree { Area, DifferentSizes, Grid, Outside, Point }
 import random
-import ./helpers/samples { Plain, Recipe, points_where, some_tolerance }
+import ./helpers/samples { Plain, Recipe, some_tolerance }
+import ./helpers/scanning { points_where }
 
 fn expect_comparison_matches_scan(before: Plain, after: Plain, tolerance: u32, window: Area) {
   differing = points_where(window, (x, y) => {

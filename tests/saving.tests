@@ -2,6 +2,7 @@ import crc
 import gridtree { Area, Grid, Range }
 import random
 import ./helpers/samples { Large, Patchwork, Plain, Recipe, Texture }
+import ./helpers/scanning { points_where }
 import ./helpers/version1_writer
 
 type Version = u8 where 1 <= it <= 2
@@ -299,7 +300,7 @@ test "a forged tile is refused, whichever block it's in" {
   plain = Plain { width, height, cells: List.filled_by(width * height, _ => i32(rng.below(100))) }
   bytes = plain.packed().to_bytes()
   expect Grid.from_bytes(bytes) succeeds
-  for corner in samples.points_where(plain.area(), (x, y) => x % 8 == 0 and y % 8 == 0) {
+  for corner in points_where(plain.area(), (x, y) => x % 8 == 0 and y % 8 == 0) {
     // A tile has the same bytes in any grid. Its first bit says that its first quarter is mixed.
     alone = Grid.build(8, 8, (x, y) => plain.at(corner.x + x, corner.y + y)).to_bytes()
     start = bytes.find_bytes(alone[30..alone.size - 4]) else panic("the tile is in the file")

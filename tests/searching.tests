@@ -1,10 +1,9 @@
 import gridtree { Area, Grid, Outside, Point, Range }
-import ./helpers/samples { Plain, Recipe, points_where }
+import ./helpers/samples { Plain, Recipe }
+import ./helpers/scanning { is_match, points_where }
 
 fn expect_search_matches_scan(plain: Plain, range: Range, window: Area) {
-  expected = points_where(window, (x, y) => {
-    plain.at(x, y) is some(value) and range.low <= value <= range.high
-  })
+  expected = points_where(window, (x, y) => is_match(plain.at(x, y), range))
 
   grid = plain.packed()
   found = grid.find(range, window)

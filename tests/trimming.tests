@@ -1,8 +1,8 @@
 // Any window can be trimmed to a grid and then used, with no check in between.
 import gridtree { Area, BadQuorum, Grid, Outside, Range, Region, Stack }
 import random { Rng }
-import ./helpers/columns
-import ./helpers/samples { Plain, Recipe, points_where }
+import ./helpers/samples { Plain, Recipe }
+import ./helpers/scanning { is_match, points_where }
 
 const hot = Range.above(300)
 const most = Int.max_value()
@@ -114,7 +114,7 @@ fn expect_answers_for_cells_in_both(plain: Plain, untrimmed: Area, seed: u16) {
   (grid, range) = (plain.packed(), plain.range(seed))
   cells = in_both.map(point => plain.at(point.x, point.y))
   values = cells.filter_map(cell => cell)
-  matches = in_both.filter(point => columns.is_match(plain.at(point.x, point.y), range))
+  matches = in_both.filter(point => is_match(plain.at(point.x, point.y), range))
   expect grid.cells(window) == cells
   expect grid.extremes(window)?.low == values.min() and grid.extremes(window)?.high == values.max()
   expect grid.find(range, window).points() == matches

@@ -1,9 +1,6 @@
 // A stack's questions in the words of their rules. A *column* is one cell from every grid in turn.
 import gridtree { Range }
-
-pub fn is_match(cell: i32?, range: Range) -> Bool {
-  cell is some(value) and range.low <= value <= range.high
-}
+import ./scanning { is_match }
 
 fn has_no_data(column: [i32?]) -> Bool { column.all(cell => cell is none) }
 

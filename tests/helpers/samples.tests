@@ -2,6 +2,7 @@
 import crc
 import gridtree { Area, Grid, Point, Range, Stack, max_side }
 import random { Rng }
+import ./scanning { points_where }
 
 pub data Plain { width: Int, height: Int, cells: List<i32?> }
 
@@ -122,18 +123,6 @@ pub fn Plain.cells_in(self, area: Area) -> List<i32?> {
 }
 
 pub fn Plain.values_in(self, area: Area) -> List<i32> { @cells_in(area).filter_map(cell => cell) }
-
-// Returns the points of an area that pass a test, a row at a time.
-pub fn points_where(area: Area, passes: fn(Int, Int) -> Bool) -> List<Point> {
-  var points = List<Point>()
-  for y in area.y..area.y + area.height {
-    for x in area.x..area.x + area.width {
-      if passes(x, y) { points.push(Point { x, y }) }
-    }
-  }
-
-  points
-}
 
 // Returns a range whose ends are at or beside the grid's own values, or zero. Some are backward.
 pub fn Plain.range(self, seed: u16) -> Range {
