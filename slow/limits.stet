@@ -1,8 +1,8 @@
 // Tries the largest inputs, which takes half a minute on four cores and about 2 GB of memory.
-import crc
 import gridtree { Area, Grid, Point, Range, Stack, max_side }
 import /bench/weather { height, width }
 import /tests/helpers/confirming { confirm }
+import /tests/helpers/files { largest_flat }
 
 fn timed<E>(what: Str, work: fn() fails E) fails E {
   start = Clock.monotonic()
@@ -53,12 +53,8 @@ fn ask_stack(grids: [Grid], base: [i32?]) {
 
 // The answer has a tile for each eight cells along the window's edge.
 fn large_window() {
-  var bytes = copy Grid.new(1, 1, [5]).to_bytes()[..30]
-  bytes.store_le32(5, max_side)
-  bytes.store_le32(9, max_side)
-  bytes.put_le32(crc.crc32(0, bytes))
   window = Area { x: 1, y: 1, width: 10_000_000, height: 10_000_000 }
-  tally = Stack.new([Grid.from_bytes(bytes)]).tally(Range.above(0), window)
+  tally = Stack.new([largest_flat(5)]).tally(Range.above(0), window)
   confirm(tally.count(Range.at_least(0)) == window.size(), "the window's cells")
   Console.print("it takes {tally.packed_size().with_commas()} bytes")
 }

@@ -1,8 +1,8 @@
 // Runs every call on grids of a million cells, and checks each answer against the plain cells.
-import crc
 import gridtree { Area, Grid, Range }
 import /bench/weather { height, width }
 import /tests/helpers/confirming { confirm }
+import /tests/helpers/files { with_forged_tile }
 import /tests/helpers/scanning { points_where }
 
 const globe = Area { x: 0, y: 0, width, height }
@@ -78,12 +78,7 @@ fn check_forgeries(cells: [i32?]) {
   bytes = grid.to_bytes()
   for y in 0..height by 128 {
     for x in 0..width by 128 {
-      // A tile has the same bytes in any grid. Its first bit says whether a quarter is mixed.
-      alone = Grid.new(8, 8, grid.cells(Area { x, y, width: 8, height: 8 })).to_bytes()
-      start = bytes.find_bytes(alone[30..alone.size - 4]) else panic("the tile is in the file")
-      var forged = copy bytes[..bytes.size - 4]
-      forged[start] ^= 1
-      forged.put_le32(crc.crc32(0, forged))
+      forged = with_forged_tile(bytes, grid.cells(Area { x, y, width: 8, height: 8 }))
       confirm(is_refused(forged), "a forged tile")
     }
   }

@@ -1,6 +1,7 @@
 import gridtree { Area, BadReach, Grid, Outside, Point, Range, max_side }
 import random
-import ./helpers/samples { Patchwork, Plain, Recipe, largest_flat }
+import ./helpers/files { largest_flat }
+import ./helpers/samples { Patchwork, Plain, Recipe }
 import ./helpers/scanning { is_match, points_where }
 
 const hot = Range.above(300)

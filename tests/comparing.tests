@@ -1,5 +1,6 @@
 import gridtree { Area, DifferentSizes, Grid, Outside, Point }
 import random
+import ./helpers/files { header_size }
 import ./helpers/samples { Plain, Recipe, some_tolerance }
 import ./helpers/scanning { points_where }
 
@@ -90,7 +91,7 @@ test "so is a change to just the last byte of a tile" {
   cells[last - 1] = 0
   after = Grid.new(side, side, cells)
 
-  shared = 30 + before.packed_size() - 1
+  shared = header_size + before.packed_size() - 1
   expect before.to_bytes()[..shared] == after.to_bytes()[..shared]
   expect before.compare(after, 0).differing.points() == [Point { x: side - 2, y: side - 1 }]
 }

@@ -1,5 +1,5 @@
-import crc
 import gridtree { Area, Grid, Range, Stack }
+import ./helpers/files { contents_of, with_checksum }
 
 fn message_of<T, E: Shown>(call: fn() -> T fails E) -> Text {
   _ = call() catch problem { return "{problem}" }
@@ -45,8 +45,7 @@ test "a damaged file gets the same message whether or not it's trusted" {
   flipped[bytes.size - 1] ^= 1
   expect_loads_say(flipped, "the saved grid doesn't match its checksum")
 
-  var forged = copy bytes[..bytes.size - 4]
+  var forged = contents_of(bytes)
   forged[21] = 2
-  forged.put_le32(crc.crc32(0, forged))
-  expect_loads_say(forged, "the saved grid's contents contradict each other")
+  expect_loads_say(with_checksum(forged), "the saved grid's contents contradict each other")
 }

@@ -1,15 +1,13 @@
-import crc
 import gridtree { Area, Grid, Range }
 import random
+import ./helpers/files {
+  checksum_size, contents_of, header_size, with_checksum, with_forged_bit, with_forged_tile,
+}
 import ./helpers/samples { Large, Patchwork, Plain, Recipe, Texture }
 import ./helpers/scanning { points_where }
 import ./helpers/version1_writer
 
 type Version = u8 where 1 <= it <= 2
-
-fn with_checksum(contents: [u8]) -> List<u8> {
-  concat([contents, crc.crc32(0, contents).le_bytes()])
-}
 
 // Returns a file that follows the description in saved.stet, whatever it's given.
 fn file(
@@ -66,8 +64,7 @@ test "the format, worked by hand" {
 
     // The first tile goes from 10 to 17. Its second quarter is all 12, and the two outside are all
     // 11. The first part's diagonals are 11, 13 and 17, 10, and the last two parts are copies of
-    //     it.
-    // These are its header, quarters, parts, order and cells.
+    // it. These are its header, quarters, parts, order and cells.
     (8, [0b00_00_0001]),
     (3, [0, 0, 2, 5, 1, 6, 1, 6]),
     (3, [0, 0, 2, 5, 0, 0, 0, 0]),
@@ -139,7 +136,8 @@ test "a saved grid loads as it was" (recipe: Recipe) {
   bytes = plain.packed().to_bytes()
   loaded = Grid.from_bytes(bytes)
   expect Plain { width: loaded.width(), height: loaded.height(), cells: loaded.cells() } == plain
-  expect loaded.to_bytes() == bytes and bytes.size == loaded.packed_size() + 34
+  expect loaded.to_bytes() == bytes
+  expect bytes.size == header_size + loaded.packed_size() + checksum_size
   expect Grid.from_trusted_bytes(bytes).cells() == plain.cells
 }
 
@@ -218,20 +216,29 @@ fn expect_refused_or_truthful(forged: [u8]) {
   }
 }
 
-test "a flipped bit under a mended checksum can't make a grid that lies" {
-  bytes = sample_file()
-  for bit in 0..8 * (bytes.size - 4) {
-    var contents = copy bytes[..bytes.size - 4]
-    contents[bit / 8] ^= u8(1) << (bit % 8)
-    expect_refused_or_truthful(with_checksum(contents))
+fn expect_no_forged_bit_lies(bytes: List<u8>) {
+  for bit in 0..8 * contents_of(bytes).size {
+    expect_refused_or_truthful(with_forged_bit(bytes, bit))
   }
+}
+
+// This is for a file that has too many bits to try them all.
+fn expect_no_random_forged_bit_lies(bytes: List<u8>, seed: u16) {
+  var rng = random.new(seed)
+  for _ in 0..5 {
+    expect_refused_or_truthful(with_forged_bit(bytes, rng.below(8 * contents_of(bytes).size)))
+  }
+}
+
+test "a flipped bit under a mended checksum can't make a grid that lies" {
+  expect_no_forged_bit_lies(sample_file())
 }
 
 test "nor can random bytes under a mended checksum" (recipe: Recipe, version: Version, seed: u16) {
   bytes = saved_as(version, recipe.plain())
   var rng = random.new(seed)
   for _ in 0..10 {
-    var contents = copy bytes[..bytes.size - 4]
+    var contents = contents_of(bytes)
     for _ in 0..=rng.below(3) { contents[rng.below(contents.size)] = u8(rng.below(256)) }
     expect_refused_or_truthful(with_checksum(contents))
   }
@@ -240,43 +247,25 @@ test "nor can random bytes under a mended checksum" (recipe: Recipe, version: Ve
 // Only a grid with a whole square of 32 by 32 has tiles that are checked by the quickest code.
 test "nor in a larger grid" (texture: Texture, seed: u16) {
   bytes = samples.textured(40, 33, texture, seed).packed().to_bytes()
-  var rng = random.new(seed)
-  for _ in 0..5 {
-    var contents = copy bytes[..bytes.size - 4]
-    contents[rng.below(contents.size)] ^= u8(1) << rng.below(8)
-    expect_refused_or_truthful(with_checksum(contents))
-  }
+  expect_no_random_forged_bit_lies(bytes, seed)
 }
 
 test "nor in a grid of several blocks" (sample: Patchwork, version: Version, seed: u16) {
   bytes = saved_as(version, sample.plain())
-  var rng = random.new(seed)
-  for _ in 0..5 {
-    var contents = copy bytes[..bytes.size - 4]
-    contents[rng.below(contents.size)] ^= u8(1) << rng.below(8)
-    expect_refused_or_truthful(with_checksum(contents))
-  }
+  expect_no_random_forged_bit_lies(bytes, seed)
 }
 
 // The first block is flat, the second is missing, and the last has two values in its last tile.
 test "nor can any bit of the records above the blocks" {
   cells = List.filled_by(260, x => if x / 128 == 1 { none } else { some(i32(5 * Int(x == 259))) })
   bytes = saved_as(each(u8(1), 2), Plain { width: 260, height: 1, cells })
-  for bit in 0..8 * (bytes.size - 4) {
-    var contents = copy bytes[..bytes.size - 4]
-    contents[bit / 8] ^= u8(1) << (bit % 8)
-    expect_refused_or_truthful(with_checksum(contents))
-  }
+  expect_no_forged_bit_lies(bytes)
 }
 
 // Two of its tiles are missing, and the rest are flat. The quickest code checks those too.
 test "nor can any bit of a record whose tiles are all uniform" {
   bytes = Grid.build(32, 32, (x, y) => if x < 16 and y < 8 { none } else { i32(y / 8) }).to_bytes()
-  for bit in 8 * 30..8 * (bytes.size - 4) {
-    var contents = copy bytes[..bytes.size - 4]
-    contents[bit / 8] ^= u8(1) << (bit % 8)
-    expect_refused_or_truthful(with_checksum(contents))
-  }
+  expect_no_forged_bit_lies(bytes)
 }
 
 // A row of two flat halves, of 0 and 5. These are the root's quarters, of which two are fillers,
@@ -301,12 +290,8 @@ test "a forged tile is refused, whichever block it's in" {
   bytes = plain.packed().to_bytes()
   expect Grid.from_bytes(bytes) succeeds
   for corner in points_where(plain.area(), (x, y) => x % 8 == 0 and y % 8 == 0) {
-    // A tile has the same bytes in any grid. Its first bit says that its first quarter is mixed.
-    alone = Grid.build(8, 8, (x, y) => plain.at(corner.x + x, corner.y + y)).to_bytes()
-    start = bytes.find_bytes(alone[30..alone.size - 4]) else panic("the tile is in the file")
-    var contents = copy bytes[..bytes.size - 4]
-    contents[start] ^= 1
-    expect Grid.from_bytes(with_checksum(contents)) fails :inconsistent
+    tile = plain.cells_in(Area { x: corner.x, y: corner.y, width: 8, height: 8 })
+    expect Grid.from_bytes(with_forged_tile(bytes, tile)) fails :inconsistent
   }
 }
 

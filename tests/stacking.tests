@@ -2,7 +2,8 @@ import gridtree {
   Agreement, Area, BadQuorum, EmptyStack, Grid, MismatchedGrid, Outside, Range, Stack, max_side,
 }
 import ./helpers/columns
-import ./helpers/samples { Large, Patchwork, Plain, PlainStack, Recipe, largest_flat }
+import ./helpers/files { largest_flat }
+import ./helpers/samples { Large, Patchwork, Plain, PlainStack, Recipe }
 import ./helpers/scanning { points_where }
 
 fn zeros(width: Int, height: Int) -> Grid { Grid.build(width, height, (_, _) => 0) }

@@ -1,6 +1,5 @@
 // Plain grids for the tests, which are lists of cells and use nothing of the package's tree.
-import crc
-import gridtree { Area, Grid, Point, Range, Stack, max_side }
+import gridtree { Area, Grid, Point, Range, Stack }
 import random { Rng }
 import ./scanning { points_where }
 
@@ -153,15 +152,6 @@ pub fn Plain.rerun(self, seed: u16) -> Plain {
 pub fn some_tolerance(seed: u16) -> u32 {
   tolerances: [u32; 10] = [0, 0, 1, 2, 5, 12, 60, 1 << 31, 0xffff_fffe, 0xffff_ffff]
   tolerances[Int(seed) % 10]
-}
-
-// Loads a grid of the greatest size, whose file is a small flat grid's with other sides.
-pub fn largest_flat(value: i32) -> Grid {
-  var bytes = copy Grid.new(1, 1, [value]).to_bytes()[..30]
-  bytes.store_le32(5, max_side)
-  bytes.store_le32(9, max_side)
-  bytes.put_le32(crc.crc32(0, bytes))
-  Grid.from_bytes(bytes)
 }
 
 // Grids of one size, in order.
