@@ -174,7 +174,7 @@ test "extremes and has_match open exactly the squares that could change what the
   }
 }
 
-test "the counts are the same on a grid that has blocks both across and down" {
+test "searches and extremes open exactly the unsettled squares, with blocks both across and down" {
   seed = each(u16(1), 2, 3)
   plain = samples.patchwork(140, 132, seed)
   window = Area { x: 3 * Int(seed), y: 5, width: 130, height: 126 }
@@ -265,7 +265,10 @@ test "a comparison opens exactly the unsettled squares that aren't the same in b
   expect_comparison_opens_the_unsettled(before, after, some_tolerance(seed), before.window(seed))
 }
 
-test "so does one of several blocks" (sample: Patchwork, seed: u16) {
+test "a comparison of several blocks opens exactly the unsettled squares that aren't the same" (
+  sample: Patchwork,
+  seed: u16,
+) {
   before = sample.plain()
   after = before.patched(seed)
   expect_comparison_opens_the_unsettled(before, after, some_tolerance(seed), before.window(seed))
@@ -341,7 +344,10 @@ test "a stack opens exactly the squares that all its bounds together leave open"
   expect_stack_opens_the_unsettled(recipe.plain().stacked(seed), seed)
 }
 
-test "so does a stack of several blocks" (sample: Patchwork, seed: u16) {
+test "a stack of several blocks opens exactly the squares that its bounds leave open" (
+  sample: Patchwork,
+  seed: u16,
+) {
   expect_stack_opens_the_unsettled(sample.plain().stacked(seed), seed)
 }
 

@@ -4,7 +4,8 @@ import random
 import ./tree/fields { Width, padding }
 import ./tree/records { max_record_size }
 
-fn some_cells(seed: u16, width: Width) -> Cells {
+// Returns a tile whose parts each have one value on their first diagonal, and one on their second.
+fn crossed_tile(seed: u16, width: Width) -> Cells {
   var rng = random.new(seed)
   row = lanes.values(_ => i32(i32.min_value() + rng.below(1 << width)))
   other = lanes.values(_ => i32(i32.min_value() + rng.below(1 << width)))
@@ -22,7 +23,7 @@ test "a tile is read from a copy of its bytes" (
   lane: Lane,
   cell: Quarter,
 ) {
-  cells = some_cells(seed, width)
+  cells = crossed_tile(seed, width)
   var out = List.filled(max_record_size, u8(0))
   (_, end) = records.put_tile(edit out, 0, cells)
   parts = cells.parts()
@@ -32,8 +33,12 @@ test "a tile is read from a copy of its bytes" (
   expect cell_reads_back(edit out, 0, cells, tree, 3, lane, cell, open_quarters, open_parts)
 }
 
-test "so is a larger square's record" (seed: u16, width: Width, lane: Lane) {
-  parts = some_cells(seed, width).parts()
+test "a larger square's record is read from a copy of its bytes" (
+  seed: u16,
+  width: Width,
+  lane: Lane,
+) {
+  parts = crossed_tile(seed, width).parts()
   var out = List.filled(max_record_size, u8(0)), offsets: [Size; 17] = [0; 17]
   for i in 0..17 { offsets[i] = i * Int(seed) }
   (_, size) = records.put_record(edit out, parts, offsets)

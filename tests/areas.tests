@@ -79,14 +79,20 @@ test "a comparison lists the largest squares that bounds settle" (recipe: Recipe
   expect_plain_comparison_areas(before, after, some_tolerance(seed), before.window(seed))
 }
 
-test "so do both on a grid with more levels" (sample: samples.Large, seed: u16) {
+test "searches and comparisons list the largest settled squares on a grid with more levels" (
+  sample: samples.Large,
+  seed: u16,
+) {
   before = sample.plain()
   window = before.window(seed)
   expect_plain_search_areas(before, before.range(seed), window)
   expect_plain_comparison_areas(before, before.rerun(seed), some_tolerance(seed), window)
 }
 
-test "and where squares of a block or more are settled" (sample: Patchwork, seed: u16) {
+test "searches and comparisons list settled squares of a block or more whole" (
+  sample: Patchwork,
+  seed: u16,
+) {
   before = sample.plain()
   window = before.window(seed)
   expect_plain_search_areas(before, before.range(seed), window)
@@ -94,7 +100,7 @@ test "and where squares of a block or more are settled" (sample: Patchwork, seed
 }
 
 // Past 2,048 cells, a grid is built in several sheets.
-test "and on a grid that's thousands of cells long" {
+test "searches and comparisons list the largest settled squares on a grid of several sheets" {
   (width, height) = each((2100, 2), (2, 2100))
   before = samples.textured(width, height, each(Texture.slope, :few_values), 7)
   expect before.packed().cells() == before.cells

@@ -120,7 +120,7 @@ fn expect_cells(range: Range, center: (Int, Int), reaches: (Int, Int), cells: [(
   expect_size(small_globe(), range, center, reaches, cells.size)
 }
 
-test "away from the edge, it's a search in a window" {
+test "away from the edge, a search around a cell is a search in a window" {
   expect_cells(hot, (3, 1), (1, 1), [(3, 0), (2, 1), (4, 1)])
   expect small_globe().find_around(hot, 3, 1, 1, 1).areas
     == small_globe().find(hot, Area { x: 2, y: 0, width: 3, height: 3 }).areas
@@ -193,7 +193,7 @@ test "a negative reach is refused, once the center has been checked" {
   expect small_globe().count_around(hot, 8, 1, columns, rows) fails Outside { .. }
 }
 
-test "a window still doesn't wrap" {
+test "a window doesn't wrap around the grid's edge" {
   window = Area { x: -1, y: 0, width: 3, height: 3 }
   expect small_globe().find(hot, window) fails Outside { .. }
   expect small_globe().count(hot, window) fails Outside { .. }

@@ -80,7 +80,7 @@ test "a change of 1 to any one cell of noise is noticed" {
 }
 
 // The last bits of a tile are the highest of its last part's field for an inner value.
-test "so is a change to just the last byte of a tile" {
+test "a change to just the last byte of a tile is noticed" {
   side = each(8, 32)
   var rng = random.new(1)
   var cells = List.filled_by(side * side, _ => some(i32(rng.below(1 << 20))))

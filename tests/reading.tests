@@ -126,6 +126,6 @@ test "a grid with more levels reads back, however it was built" (sample: samples
   expect built.to_bytes() == plain.packed().to_bytes()
 }
 
-test "so does one with uniform squares of a block or more" (sample: Patchwork) {
+test "a grid with uniform squares of a block or more reads back" (sample: Patchwork) {
   expect_reads_back(sample.plain())
 }

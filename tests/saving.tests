@@ -48,7 +48,7 @@ fn packed_fields(runs: [(Int, List<Int>)]) -> List<u8> {
 }
 
 // If this test or the next fails, grids that people have saved will no longer load.
-test "the format, worked by hand" {
+test "a file is saved in version 2 of the format, as worked by hand" {
   grid = Grid.new(9, 2, [11, 17, 12, 12, 12, 12, 12, 12, 20, 10, 13, 12, 12, 12, 12, 12, 12, none])
 
   squares = packed_fields([
@@ -82,7 +82,7 @@ test "the format, worked by hand" {
   expect Grid.from_bytes(bytes).cells() == grid.cells()
 }
 
-test "version 1 of the format, worked by hand" {
+test "a file in version 1 of the format loads as worked by hand" {
   plain = Plain { width: 5, height: 2, cells: [11, 17, 12, 12, 20, 10, 13, 12, 12, none] }
 
   squares = packed_fields([
@@ -122,7 +122,7 @@ test "a file in either version loads as the grid that its cells build" (
 }
 
 // It has parts in every quarter of its root, and enough bytes to be converted on several threads.
-test "so does a version 1 file that has blocks both across and down" {
+test "a version 1 file with blocks both across and down loads as the grid that its cells build" {
   var rng = random.new(1)
   cells = List.filled_by(260 * 260, i => if i % 97 == 0 { none } else { i32(rng.below(1 << 16)) })
   plain = Plain { width: 260, height: 260, cells }
@@ -163,7 +163,7 @@ test "a file that's cut short, extended or has any bit flipped is refused" {
   }
 }
 
-test "a refusal says what's wrong" {
+test "the refusal of a file says what's wrong with it" {
   expect Grid.from_bytes("") fails :not_a_grid
   expect Grid.from_bytes("GRIB and more") fails :not_a_grid
   expect Grid.from_bytes(concat(["K2RG", [3]])) fails :unknown_version(3)
@@ -234,7 +234,11 @@ test "a flipped bit under a mended checksum can't make a grid that lies" {
   expect_no_forged_bit_lies(sample_file())
 }
 
-test "nor can random bytes under a mended checksum" (recipe: Recipe, version: Version, seed: u16) {
+test "random bytes under a mended checksum can't make a grid that lies" (
+  recipe: Recipe,
+  version: Version,
+  seed: u16,
+) {
   bytes = saved_as(version, recipe.plain())
   var rng = random.new(seed)
   for _ in 0..10 {
@@ -245,25 +249,29 @@ test "nor can random bytes under a mended checksum" (recipe: Recipe, version: Ve
 }
 
 // Only a grid with a whole square of 32 by 32 has tiles that are checked by the quickest code.
-test "nor in a larger grid" (texture: Texture, seed: u16) {
+test "a forged bit can't make a grid with a whole patch lie" (texture: Texture, seed: u16) {
   bytes = samples.textured(40, 33, texture, seed).packed().to_bytes()
   expect_no_random_forged_bit_lies(bytes, seed)
 }
 
-test "nor in a grid of several blocks" (sample: Patchwork, version: Version, seed: u16) {
+test "a forged bit can't make a grid of several blocks lie" (
+  sample: Patchwork,
+  version: Version,
+  seed: u16,
+) {
   bytes = saved_as(version, sample.plain())
   expect_no_random_forged_bit_lies(bytes, seed)
 }
 
 // The first block is flat, the second is missing, and the last has two values in its last tile.
-test "nor can any bit of the records above the blocks" {
+test "a forged bit in the records above the blocks can't make a grid that lies" {
   cells = List.filled_by(260, x => if x / 128 == 1 { none } else { some(i32(5 * Int(x == 259))) })
   bytes = saved_as(each(u8(1), 2), Plain { width: 260, height: 1, cells })
   expect_no_forged_bit_lies(bytes)
 }
 
 // Two of its tiles are missing, and the rest are flat. The quickest code checks those too.
-test "nor can any bit of a record whose tiles are all uniform" {
+test "a forged bit in a record whose tiles are all uniform can't make a grid that lies" {
   bytes = Grid.build(32, 32, (x, y) => if x < 16 and y < 8 { none } else { i32(y / 8) }).to_bytes()
   expect_no_forged_bit_lies(bytes)
 }

@@ -41,7 +41,7 @@ fn expect_agreement(found: Agreement, met: [(Int, Int)], undecided: [(Int, Int)]
   expect found.undecided.points().map(point => (point.x, point.y)) == undecided
 }
 
-test "four steps, worked by hand" {
+test "the tally, onset and longest spell of four steps are as worked by hand" {
   stack = four_steps()
   expect_grid(stack.tally(hot), [3, 2, none, 2, 0, 1])
   expect_grid(stack.onset(hot), [0, 2, none, 0, none, 3])
@@ -145,15 +145,21 @@ fn expect_answers_match_columns(first: Plain, seed: u16) {
   }
 }
 
-test "each answer is what reading its cell from every grid gives" (recipe: Recipe, seed: u16) {
+test "a stack answers as reading each cell from every grid does" (recipe: Recipe, seed: u16) {
   expect_answers_match_columns(recipe.plain(), seed)
 }
 
-test "so it is on grids with more levels" (sample: Large, seed: u16) {
+test "a stack of grids with more levels answers as reading each cell from every grid does" (
+  sample: Large,
+  seed: u16,
+) {
   expect_answers_match_columns(sample.plain(), seed)
 }
 
-test "and where squares of a block or more are settled" (sample: Patchwork, seed: u16) {
+test "a stack with settled blocks answers as reading each cell from every grid does" (
+  sample: Patchwork,
+  seed: u16,
+) {
   expect_answers_match_columns(sample.plain(), seed)
 }
 

@@ -1,7 +1,7 @@
 import random
 
 // Returns cells whose values are within 2^width of each other, and have few or many gaps.
-fn some_cells(seed: u16, width: Width) -> Cells {
+fn noisy_tile(seed: u16, width: Width) -> Cells {
   var rng = random.new(seed), values = [[i32(0); 16]; 4], missing: CellMask = 0
   gap_share = [0.0, 0.0, 0.1, 0.9][rng.below(4)]
   flat_quarter = rng.below(8)
@@ -23,7 +23,7 @@ fn cell_of(cells: Cells, lane: Lane, cell: Quarter) -> i32? {
 fn mixed(squares: Squares) -> Mask { squares.passing(bounds => not bounds.is_uniform()) }
 
 test "a tile reads back, in lanes and a cell at a time" (seed: u16, width: Width) {
-  cells = some_cells(seed, width)
+  cells = noisy_tile(seed, width)
   var bytes = List.filled(max_record_size + fields.padding, u8(0xff))
   (bounds, end) = put_tile(edit bytes, 0, cells)
   expect (end == 0) == bounds.is_uniform()
@@ -45,7 +45,7 @@ test "a tile reads back, in lanes and a cell at a time" (seed: u16, width: Width
 }
 
 test "a larger square's parts read back" (seed: u16, width: Width, sizes: [u32; 16]) {
-  parts = some_cells(seed, width).parts()
+  parts = noisy_tile(seed, width).parts()
   var offsets: [Size; 17] = [0; 17], bytes = List.filled(max_record_size + fields.padding, u8(0xff))
   for lane, size in sizes { offsets[lane + 1] = offsets[lane] + size }
   (bounds, end) = put_record(edit bytes, parts, offsets)
@@ -61,7 +61,7 @@ test "a larger square's parts read back" (seed: u16, width: Width, sizes: [u32; 
 
 test "what's stored for a square that's left closed has no effect" (seed: u16, width: Width) {
   var bytes = List.filled(max_record_size + fields.padding, u8(0))
-  (bounds, end) = put_tile(edit bytes, 0, Cells { ..some_cells(seed, width), missing: 0 })
+  (bounds, end) = put_tile(edit bytes, 0, Cells { ..noisy_tile(seed, width), missing: 0 })
   if bounds.is_uniform() { return }
 
   record = Record.open(bytes, Square { bounds, end }, tile_level)

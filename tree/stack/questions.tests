@@ -34,16 +34,16 @@ test "bounds settle a tally just when they allow one answer" {
   expect_settled_if_one_answer(:tally, each(1..=4), column => columns.tally(column, warm))
 }
 
-test "and an onset" {
+test "bounds settle an onset just when they allow one answer" {
   expect_settled_if_one_answer(:onset, each(1..=4), column => columns.onset(column, warm))
 }
 
-test "and a longest spell" {
+test "bounds settle a longest spell just when they allow one answer" {
   size = each(1..=4)
   expect_settled_if_one_answer(:longest_spell, size, column => columns.longest_spell(column, warm))
 }
 
-test "and an agreement, for any k" {
+test "bounds settle an agreement just when they allow one answer, for any k" {
   k = each(1..=5)
   expect_settled_if_one_answer(:agreement(k), each(1..=4), column => {
     columns.agreement(column, warm, k).map(verdict => if verdict is :met { met } else { undecided })
