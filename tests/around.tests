@@ -1,10 +1,9 @@
 import gridtree { Area, BadReach, Grid, Outside, Point, Range, max_side }
 import random
+import ./helpers/examples { hot, places, small_globe }
 import ./helpers/files { largest_flat }
 import ./helpers/samples { Patchwork, Plain, Recipe }
 import ./helpers/scanning { is_match, points_where }
-
-const hot = Range.above(300)
 
 data Around { x: Int, y: Int, column_reach: Int, row_reach: Int }
 
@@ -98,17 +97,6 @@ test "a place has the same matches wherever the grid begins" (recipe: Recipe, se
   }
 }
 
-fn small_globe() -> Grid {
-  rows: List<List<i32?>> = [
-    [310, 280, 290, 305, 270, 260, 301, 320],
-    [302, none, 315, 280, 330, 290, 300, none],
-    [290, 311, 0, none, 280, 340, 250, 308],
-    [400, 270, 260, 303, none, 290, 312, 301],
-  ]
-
-  Grid.build(8, 4, (x, y) => rows[y][x])
-}
-
 fn expect_size(grid: Grid, range: Range, center: (Int, Int), reaches: (Int, Int), size: Int) {
   expect grid.count_around(range, center.0, center.1, reaches.0, reaches.1) == size
   expect grid.find_around(range, center.0, center.1, reaches.0, reaches.1).size == size
@@ -116,7 +104,7 @@ fn expect_size(grid: Grid, range: Range, center: (Int, Int), reaches: (Int, Int)
 
 fn expect_cells(range: Range, center: (Int, Int), reaches: (Int, Int), cells: [(Int, Int)]) {
   found = small_globe().find_around(range, center.0, center.1, reaches.0, reaches.1)
-  expect found.points().map(point => (point.x, point.y)) == cells
+  expect places(found) == cells
   expect_size(small_globe(), range, center, reaches, cells.size)
 }
 
@@ -191,12 +179,6 @@ test "a negative reach is refused, once the center has been checked" {
   expect small_globe().count_around(hot, 3, 1, columns, rows) fails BadReach { .. }
   expect small_globe().find_around(hot, 8, 1, columns, rows) fails Outside { .. }
   expect small_globe().count_around(hot, 8, 1, columns, rows) fails Outside { .. }
-}
-
-test "a window doesn't wrap around the grid's edge" {
-  window = Area { x: -1, y: 0, width: 3, height: 3 }
-  expect small_globe().find(hot, window) fails Outside { .. }
-  expect small_globe().count(hot, window) fails Outside { .. }
 }
 
 test "the last column of a global grid has neighbors on both sides" {

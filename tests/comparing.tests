@@ -1,4 +1,4 @@
-import gridtree { Area, DifferentSizes, Grid, Outside, Point }
+import gridtree { Area, DifferentSizes, Grid, Point }
 import random
 import ./helpers/files { header_size }
 import ./helpers/samples { Plain, Recipe, some_tolerance }
@@ -130,18 +130,8 @@ fn listed_areas(before: Grid, after: Grid) -> (List<Area>, List<Area>, List<Area
   (found.differing.areas, found.lost.areas, found.gained.areas)
 }
 
-test "grids of different shapes, and a window that sticks out, are refused" {
-  row = Grid.new(2, 1, [1, 2])
-  expect row.compare(Grid.new(1, 2, [1, 2]), 0) fails DifferentSizes { .. }
-  expect row.compare(row, 0, Area { x: 0, y: 1, width: 1, height: 1 }) fails Outside { .. }
-}
-
-test "a comparison checks the grids' sizes before its window" {
-  monday = Grid.new(3, 2, [281, 305, none, 290, 312, 299])
-  flat = Grid.build(8, 4, (_, _) => 310)
-  expect monday.compare(flat, 0, Area { x: 9, y: 9, width: 1, height: 1 }) fails DifferentSizes {
-    ..,
-  }
+test "grids of different shapes can't be compared" {
+  expect Grid.new(2, 1, [1, 2]).compare(Grid.new(1, 2, [1, 2]), 0) fails DifferentSizes { .. }
 }
 
 test "two grids that have no cells compare as three empty regions" {

@@ -1,4 +1,5 @@
 import gridtree { Area, Grid, Range, Stack }
+import ./helpers/examples { monday }
 import ./helpers/files { contents_of, with_checksum }
 
 fn message_of<T, E: Shown>(call: fn() -> T fails E) -> Text {
@@ -37,7 +38,7 @@ fn expect_loads_say(bytes: [u8], message: Str) {
 }
 
 test "a damaged file gets the same message whether or not it's trusted" {
-  bytes = Grid.new(3, 2, [281, 305, none, 290, 312, 299]).to_bytes()
+  bytes = monday().to_bytes()
   expect_loads_say("GRIB", "this isn't a saved grid")
   expect_loads_say(bytes[..20], "the saved grid is cut short")
 

@@ -97,18 +97,6 @@ test "missing cells aren't among the extremes" {
   expect grid.extremes(Area { x: 1, y: 0, width: 1, height: 1 }) is none
 }
 
-test "a window that sticks out is refused" {
-  window = each(
-    Area { x: -1, y: 0, width: 2, height: 1 },
-    Area { x: 2, y: 0, width: 2, height: 1 },
-    Area { x: 0, y: 0, width: 1, height: 2 },
-    Area { x: 2, y: 0, width: -1, height: 1 },
-    Area { x: 1, y: 0, width: Int.max_value(), height: 1 },
-  )
-
-  expect Grid.new(3, 1, [1, 2, 3]).cells(window) fails Outside { .. }
-}
-
 test "a uniform grid takes no room, and a gentle slope takes little, however high it lies" {
   cell: i32? = each(some(i32(7)), none)
   expect Grid.build(50, 30, (_, _) => cell).packed_size() == 0

@@ -1,4 +1,4 @@
-import gridtree { Area, Grid, Outside, Point, Range }
+import gridtree { Area, Grid, Point, Range }
 import ./helpers/samples { Plain, Recipe }
 import ./helpers/scanning { is_match, points_where }
 
@@ -50,14 +50,6 @@ test "nothing is beyond the extreme values, or in a backward range" {
 test "a square that matches all over is returned as one area, cut to the grid" {
   grid = Grid.build(13, 6, (x, y) => i32(if x < 8 { y } else { 100 + y }))
   expect grid.find(Range.at_least(100)).areas == [Area { x: 8, y: 0, width: 5, height: 6 }]
-}
-
-test "a search refuses a window that sticks out" {
-  grid = Grid.new(2, 1, [1, 2])
-  window = Area { x: 1, y: 0, width: 2, height: 1 }
-  expect grid.find(Range.above(0), window) fails Outside { .. }
-  expect grid.count(Range.above(0), window) fails Outside { .. }
-  expect grid.has_match(Range.above(0), window) fails Outside { .. }
 }
 
 test "cells that are many rows apart are listed a row at a time" {

@@ -1,7 +1,8 @@
 import gridtree {
-  Agreement, Area, BadQuorum, EmptyStack, Grid, MismatchedGrid, Outside, Range, Stack, max_side,
+  Agreement, Area, BadQuorum, EmptyStack, Grid, MismatchedGrid, Range, Stack, max_side,
 }
 import ./helpers/columns
+import ./helpers/examples { expect_agreement, expect_grid, four_steps, hot, steps, two_members }
 import ./helpers/files { largest_flat }
 import ./helpers/samples { Large, Patchwork, Plain, PlainStack, Recipe }
 import ./helpers/scanning { points_where }
@@ -21,26 +22,6 @@ test "the first grid of another width or height is named" {
   expect Stack.new([zeros(0, 5), zeros(1, 5)]) fails MismatchedGrid { position: 1, .. }
 }
 
-const steps: [[i32?; 6]; 4] = [
-  [310, 280, none, 301, 0, none],
-  [320, 300, none, none, 250, 290],
-  [290, 301, none, 301, 300, none],
-  [305, 302, none, 290, 100, 400],
-]
-
-const hot = Range.above(300)
-
-fn four_steps() -> Stack { Stack.new(steps.map(cells => Grid.new(3, 2, cells))) }
-
-fn expect_grid(found: Grid, cells: [i32?]) {
-  expect found.cells() == cells and found.to_bytes() == Grid.new(3, 2, cells).to_bytes()
-}
-
-fn expect_agreement(found: Agreement, met: [(Int, Int)], undecided: [(Int, Int)]) {
-  expect found.met.points().map(point => (point.x, point.y)) == met
-  expect found.undecided.points().map(point => (point.x, point.y)) == undecided
-}
-
 test "the tally, onset and longest spell of four steps are as worked by hand" {
   stack = four_steps()
   expect_grid(stack.tally(hot), [3, 2, none, 2, 0, 1])
@@ -58,25 +39,6 @@ test "a cell is undecided if its missing values could bring it to k" {
 test "a k below 1 is refused" {
   k = each(0, -1, Int.min_value())
   expect four_steps().agreement(hot, k) fails BadQuorum { .. }
-}
-
-test "only the window's cells have answers" {
-  stack = four_steps()
-  window = Area { x: 1, y: 0, width: 2, height: 2 }
-  expect_grid(stack.tally(hot, window), [none, 2, none, none, 0, 1])
-  expect_grid(stack.onset(hot, window), [none, 2, none, none, none, 3])
-  expect_grid(stack.longest_spell(hot, window), [none, 2, none, none, 0, 1])
-  expect_agreement(stack.agreement(hot, 2, window), [(1, 0)], [(2, 1)])
-  expect_grid(stack.tally(hot, Area { ..window, width: 0 }), [none; 6])
-}
-
-test "a window that sticks out is refused" {
-  stack = four_steps()
-  window = Area { x: 0, y: 1, width: 3, height: 2 }
-  expect stack.tally(hot, window) fails Outside { .. }
-  expect stack.onset(hot, window) fails Outside { .. }
-  expect stack.longest_spell(hot, window) fails Outside { .. }
-  expect stack.agreement(each(hot, Range.between(5, 4)), each(1, 5), window) fails Outside { .. }
 }
 
 test "a missing value isn't a zero" {
@@ -190,13 +152,6 @@ test "an answer can be searched, compared and stacked" {
   expect_grid(Stack.new([tally, spell]).tally(Range.at_least(2)), [2, 2, none, 1, 0, 0])
 }
 
-fn two_members() -> Stack {
-  Stack.new([
-    Grid.new(4, 2, [310, 280, 310, 310, 280, 310, 310, 280]),
-    Grid.new(4, 2, [280, 310, 280, 280, 310, 280, none, 280]),
-  ])
-}
-
 fn cell_at(x: Int, y: Int) -> Area { Area { x, y, width: 1, height: 1 } }
 
 test "an agreement lists the largest squares that are met all over, cut to the window" {
@@ -217,8 +172,4 @@ test "a tally can be searched around a cell" {
   expect tally.cells() == [1, 1, 1, 1, 1, 1, 1, 0]
   expect tally.find_around(Range.at_most(0), 0, 1, 1, 0).areas == [cell_at(3, 1)]
   expect tally.count_around(Range.at_least(1), 0, 1, 1, 1) == 5
-}
-
-test "an agreement's k is checked before its window" {
-  expect two_members().agreement(hot, 0, cell_at(9, 9)) fails BadQuorum { k: 0 }
 }
