@@ -195,8 +195,8 @@ fn expect_refused_or_truthful(forged: [u8]) {
   grid = Grid.from_bytes(forged) catch _ { return }
 
   // A forged header can make a grid that's too large to look at all over.
-  reach = if grid.width() * grid.height() <= 2000 { gridtree.max_side } else { 40 }
-  window = Area { x: 0, y: 0, width: min(grid.width(), reach), height: min(grid.height(), reach) }
+  side = if grid.width() * grid.height() <= 2000 { gridtree.max_side } else { 40 }
+  window = Area { x: 0, y: 0, width: min(grid.width(), side), height: min(grid.height(), side) }
   cells = grid.cells(window)
   for i, cell in cells { expect grid.get(i % window.width, i / window.width) == cell }
   values = cells.filter_map(cell => cell)

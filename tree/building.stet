@@ -138,19 +138,19 @@ pub fn join(grid: Area, place: Place, packed: [Packed]) -> Packed {
   Packed { bounds, bytes }
 }
 
-// The pieces of a sheet's bytes, in order. A record comes before its parts but depends on them, so
+// The spans of a sheet's bytes, in order. A record comes before its parts but depends on them, so
 // this lets them be copied once, when all the records are known.
-type Outline { strips: [Strip], area: Area, records: List<u8> = [], pieces: List<Piece> = [] }
+type Outline { strips: [Strip], area: Area, records: List<u8> = [], spans: List<Span> = [] }
 
 // Some bytes of one of the strips, or else of the records.
-data Piece { strip: Int?, start: Size, end: Size }
+data Span { strip: Int?, start: Size, end: Size }
 
 // Packs a square whose cells in the grid are `area`, from its strips.
 pub fn join_strips(area: Area, place: Place, strips: [Strip]) -> Packed {
   var outline = Outline { strips, area: Area { ..area, x: 0, y: 0 } }, bytes = List<u8>()
   (bounds, size) = outline.add(Place { ..place, x: 0, y: 0 })
   bytes.reserve_exact(size + padding)
-  for Piece { strip, start, end } in outline.pieces {
+  for Span { strip, start, end } in outline.spans {
     bytes.extend(
       if strip is some(i) { strips[i].bytes[start..end] } else { outline.records[start..end] }
     )
@@ -166,12 +166,12 @@ fn Outline.add(edit self, place: Place) -> (Bounds, Size) {
   if place.level <= patch_level {
     strip = place.y / patch_side
     Square { bounds, start, end } = @strips[strip].patches[place.x / patch_side]
-    if start < end { @pieces.push(Piece { strip, start, end }) }
+    if start < end { @spans.push(Span { strip, start, end }) }
     return (bounds, end - start)
   }
 
-  own = @pieces.size
-  @pieces.push(Piece { strip: none, start: 0, end: 0 })
+  own = @spans.size
+  @spans.push(Span { strip: none, start: 0, end: 0 })
   in_grid = lanes.parts_meeting(place, @area)
   var parts = Parts.new(), size = 0
   for lane in 0..16 {
@@ -187,6 +187,6 @@ fn Outline.add(edit self, place: Place) -> (Bounds, Size) {
 
   start = @records.size
   bounds = parts.put_record(in_grid, edit @records)
-  @pieces[own] = Piece { strip: none, start, end: @records.size }
+  @spans[own] = Span { strip: none, start, end: @records.size }
   (bounds, @records.size - start + size)
 }

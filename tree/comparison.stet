@@ -314,7 +314,7 @@ inline fn Walk.possible_twins(self, opened: Opened, place: Place) -> Mask {
   opened.parts.opens_before
     & opened.parts.opens_after
     & ~opened.before_parts.differences(opened.after_parts)
-    & lanes.parts_inside(place, @window.reach)
+    & lanes.parts_inside(place, @window.extended)
 }
 
 // Marks how the cells of a square in a block changed.

@@ -201,21 +201,21 @@ pub spec fn Differences.are_stored(
   }
 }
 
-// Most fields are this narrow. A pair of them is then all inside one of sixteen 32-bit *windows*,
+// Most fields are this narrow. A pair of them is then all inside one of sixteen 32-bit words,
 // of which eight begin at multiples of four bytes, and eight are two bytes after those.
 const max_narrow_width = 8
 
-type Window = u32 where it < 16
+type WordIndex = u32 where it < 16
 type Shift = u32 where it < 32
 
-// For each lane, the window that its pair is in, and how far along it each field is.
-data Unpacking { window: [Window; 16], rise_shift: [Shift; 16], fall_shift: [Shift; 16] }
+// For each lane, the word that its pair is in, and how far along it each field is.
+data Unpacking { word: [WordIndex; 16], rise_shift: [Shift; 16], fall_shift: [Shift; 16] }
 
 fn unpacking(pairs: Pairs, width: Int) -> Unpacking {
-  var plan = Unpacking { window: [0; 16], rise_shift: [0; 16], fall_shift: [0; 16] }
+  var plan = Unpacking { word: [0; 16], rise_shift: [0; 16], fall_shift: [0; 16] }
   for lane in 0..16 {
     position = 2 * width * pair_index(pairs, lane)
-    plan.window[lane] = u32(position / 32 + 8 * (position / 16 % 2))
+    plan.word[lane] = u32(position / 32 + 8 * (position / 16 % 2))
     plan.rise_shift[lane] = u32(position % 16)
     plan.fall_shift[lane] = u32(position % 16 + width)
   }
@@ -228,19 +228,19 @@ const unpackings: [[Unpacking; 9]; 17] =
 
 const field_masks: [u32; 9] = arrays.filled_by(width => (u32(1) << width) - 1)
 
-spec fn window_start(window: Window) -> Int { 4 * Int(window % 8) + 2 * Int(window / 8) }
+spec fn word_start(word: WordIndex) -> Int { 4 * Int(word % 8) + 2 * Int(word / 8) }
 
-inline fn windows_for(plan: Unpacking, bytes: [u8], start: Size) -> Words {
+inline fn words_for(plan: Unpacking, bytes: [u8], start: Size) -> Words {
   claim start + padding <= bytes.size
   claim every lane in 0..16 {
-    result[lane] == bytes.load_le32(start + window_start(plan.window[lane]))
+    result[lane] == bytes.load_le32(start + word_start(plan.word[lane]))
   }
 
   source = bytes[start..start + padding]
-  var windows = [u32(0); 16]
-  for i in 0..8 { windows[i] = source.load_le32(4 * i) }
-  for i in 0..8 { windows[8 + i] = source.load_le32(2 + 4 * i) }
-  lanes.words(lane => windows[Int(plan.window[lane])])
+  var words = [u32(0); 16]
+  for i in 0..8 { words[i] = source.load_le32(4 * i) }
+  for i in 0..8 { words[8 + i] = source.load_le32(2 + 4 * i) }
+  lanes.words(lane => words[Int(plan.word[lane])])
 }
 
 // Reads differences. The lanes of a quarter whose parts aren't stored mean nothing.
@@ -253,13 +253,13 @@ pub inline fn differences(bytes: [u8], start: Size, width: Width, pairs: Pairs) 
   }
 
   plan = unpackings[pairs][width]
-  windows = windows_for(plan, bytes, start)
+  words = words_for(plan, bytes, start)
   mask = field_masks[width]
-  proof windows_have_pairs(bytes, start, width, pairs, windows)
+  proof words_have_pairs(bytes, start, width, pairs, words)
   prove mask == (1 << width) - 1
   Differences {
-    rise: lanes.words(lane => (windows[lane] >> Int(plan.rise_shift[lane])) & mask),
-    fall: lanes.words(lane => (windows[lane] >> Int(plan.fall_shift[lane])) & mask),
+    rise: lanes.words(lane => (words[lane] >> Int(plan.rise_shift[lane])) & mask),
+    fall: lanes.words(lane => (words[lane] >> Int(plan.fall_shift[lane])) & mask),
   }
 }
 
@@ -450,9 +450,9 @@ pub inline fn nibbles(bytes: [u8], start: Size, set: QuarterSet) -> Words {
   claim as_pairs(result).are_stored(bytes, start, 2, set)
 
   plan = unpackings[set][2]
-  windows = windows_for(plan, bytes, start)
-  proof windows_have_pairs(bytes, start, 2, set, windows)
-  lanes.words(lane => windows[lane] >> Int(plan.rise_shift[lane]))
+  words = words_for(plan, bytes, start)
+  proof words_have_pairs(bytes, start, 2, set, words)
+  lanes.words(lane => words[lane] >> Int(plan.rise_shift[lane]))
 }
 
 // Writes what `nibbles` reads, and returns where they end.

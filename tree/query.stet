@@ -10,7 +10,8 @@ import ./records { Record, Square }
 import ./tree { Tree }
 import ./window { Window }
 
-trait Question {
+// Gathers one question's answer from the squares that the walk gives it.
+trait Collector {
   // Whether to open a square that meets the window. `is_whole` says that the window has all of it.
   opens(self, bounds: Bounds, is_whole: Bool) -> Bool
 
@@ -31,33 +32,33 @@ pub fn Query.new(tree: Tree, window: Area) -> Query {
   Query { tree, window: Window.new(window, tree.area) }
 }
 
-inline fn Query.ask<Q: Question>(edit self, edit question: Q) {
+inline fn Query.collect<C: Collector>(edit self, edit collector: C) {
   place = tree.root_place(@tree.area)
   part = place.area().overlap(@window.area) else return
-  if question.opens(@tree.root.bounds, part == @tree.area) {
-    @walk(edit question, @tree.root, place)
+  if collector.opens(@tree.root.bounds, part == @tree.area) {
+    @walk(edit collector, @tree.root, place)
   } else {
-    question.add_square(@tree.root.bounds, part)
+    collector.add_square(@tree.root.bounds, part)
   }
 }
 
-simd fn Query.walk<Q: Question>(edit self, edit question: Q, square: Square, place: Place) {
+simd fn Query.walk<C: Collector>(edit self, edit collector: C, square: Square, place: Place) {
   decreases place.level
 
   simd512.enable()
   meeting = lanes.parts_meeting(place, @window.area)
-  whole = lanes.parts_inside(place, @window.reach)
+  whole = lanes.parts_inside(place, @window.extended)
   record = Record.open(@tree.bytes, square, place.level)
   quarters = record.quarters(place.level)
   open_quarters =
-    to_open(question, quarters, lanes.all_of_quarter(whole)) & lanes.any_of_quarter(meeting)
+    to_open(collector, quarters, lanes.all_of_quarter(whole)) & lanes.any_of_quarter(meeting)
   parts = record.parts(place.level, quarters, open_quarters)
-  open_parts = to_open(question, parts, whole) & open_quarters & meeting
+  open_parts = to_open(collector, parts, whole) & open_quarters & meeting
   @opened += 1 + open_quarters.count_ones() / 4
 
   if place.level == tile_level {
     @opened += open_parts.count_ones()
-    question.add_tile(Tile {
+    collector.add_tile(Tile {
       place,
       parts,
       closed: meeting & ~open_parts,
@@ -69,25 +70,25 @@ simd fn Query.walk<Q: Question>(edit self, edit question: Q, square: Square, pla
   }
 
   each_lane(meeting & ~open_parts, lane => {
-    question.add_square(parts.at(lane), @window.cut(part_of(place, lane)))
+    collector.add_square(parts.at(lane), @window.cut(part_of(place, lane)))
   })
 
   // What's been found since may have settled a part.
   each_lane(open_parts, lane => {
-    if question.opens(parts.at(lane), lanes.has(whole, lane)) {
-      @walk(edit question, record.offsets().square(lane, parts.at(lane)), part_of(place, lane))
+    if collector.opens(parts.at(lane), lanes.has(whole, lane)) {
+      @walk(edit collector, record.offsets().square(lane, parts.at(lane)), part_of(place, lane))
     }
   })
 }
 
-inline fn to_open<Q: Question>(question: Q, squares: Squares, whole: Mask) -> Mask {
-  lanes.mask_of(lane => question.opens(squares.at(lane), lanes.has(whole, lane)))
+inline fn to_open<C: Collector>(collector: C, squares: Squares, whole: Mask) -> Mask {
+  lanes.mask_of(lane => collector.opens(squares.at(lane), lanes.has(whole, lane)))
 }
 
 // Returns the window's cells, a row at a time.
 pub fn Query.cells(edit self) -> List<i32?> {
   var reading = Reading { window: @window.area, cells: List.filled(@window.area.size(), none) }
-  @ask(edit reading)
+  @collect(edit reading)
   take reading.cells
 }
 
@@ -97,7 +98,7 @@ inline fn Reading.index(self, x: Int, y: Int) -> Int {
   (y - @window.y) * @window.width + (x - @window.x)
 }
 
-Reading is Question {
+Reading is Collector {
   inline fn opens(self, bounds: Bounds, _is_whole: Bool) -> Bool { not bounds.is_uniform() }
 
   fn add_square(edit self, bounds: Bounds, part: Area) {
@@ -138,13 +139,13 @@ Reading is Question {
 // Returns the lowest and highest values in the window, or none if it has no values.
 pub fn Query.extremes(edit self) -> (i32, i32)? {
   var widening = Widening { found: nothing }
-  @ask(edit widening)
+  @collect(edit widening)
   if widening.found.has_values() { (widening.found.low, widening.found.high) } else { none }
 }
 
 type Widening { found: Bounds }
 
-Widening is Question {
+Widening is Collector {
   inline fn opens(self, bounds: Bounds, is_whole: Bool) -> Bool {
     // It's opened only if it could hold a value beyond those found, and its bounds don't say
     // whether the window has that value.
@@ -175,14 +176,14 @@ Widening is Question {
 
 pub fn Query.has_match(edit self, range: Range) -> Bool {
   var detecting = Detecting { limits: Limits.of(range) }
-  @ask(edit detecting)
+  @collect(edit detecting)
   detecting.is_found
 }
 
 type Detecting { limits: Limits, is_found: Bool = false }
 
 // A square that's left closed has a match if it could have one, since its bounds are real values.
-Detecting is Question {
+Detecting is Collector {
   inline fn opens(self, bounds: Bounds, is_whole: Bool) -> Bool {
     spec range = @limits.range()
     spec verdict = judge(bounds, range)

@@ -2,20 +2,20 @@
 import ./geometry { Area, Place, max_level }
 import ./lanes { CellMask, Mask }
 
-// `reach` is the area, extended past those of the grid's edges that it touches. So a square is
-// inside `reach` if the window has all of its cells that are in the grid.
-pub type Window { pub readonly area: Area, pub readonly reach: Area }
+// `extended` is the area, carried on past those of the grid's edges that it touches. So a square is
+// inside it if the window has all of its cells that are in the grid.
+pub type Window { pub readonly area: Area, pub readonly extended: Area }
 
 // The area has to be inside the grid.
 pub fn Window.new(area: Area, grid: Area) -> Window {
   far = 1 << max_level
-  reach = Area {
+  extended = Area {
     ..area,
     width: if area.x + area.width == grid.width { far } else { area.width },
     height: if area.y + area.height == grid.height { far } else { area.height },
   }
 
-  Window { area, reach }
+  Window { area, extended }
 }
 
 // Returns the cells of a square that meets the window.

@@ -231,10 +231,10 @@ fn has_right_entries(pairs: Pairs, width: Int, lane: Lane) -> Bool {
   require 0 <= width <= max_narrow_width
 
   plan = unpackings[pairs][width]
-  window = Int(plan.window[lane])
+  word = Int(plan.word[lane])
   shift = Int(plan.rise_shift[lane])
   pair_indexes[pairs][lane] == pair_index(pairs, lane)
-    and 32 * (window % 8) + 16 * (window / 8) + shift == 2 * pair_index(pairs, lane) * width
+    and 32 * (word % 8) + 16 * (word / 8) + shift == 2 * pair_index(pairs, lane) * width
     and shift < 16
     and plan.fall_shift[lane] == shift + width
 }
@@ -292,17 +292,17 @@ proof fn pair_of_one_word(bytes: [u8], start: Int, width: Int, index: Int, at: I
   field_of_word(bytes.load_le32(at), 4, bytes, at, shift + width, width)
 }
 
-proof fn windows_have_pairs(bytes: [u8], start: Size, width: Int, pairs: Pairs, windows: Words) {
+proof fn words_have_pairs(bytes: [u8], start: Size, width: Int, pairs: Pairs, words: Words) {
   require 0 <= width <= max_narrow_width, start + padding <= bytes.size
   require every lane in 0..16 {
-    windows[lane] == bytes.load_le32(start + window_start(unpackings[pairs][width].window[lane]))
+    words[lane] == bytes.load_le32(start + word_start(unpackings[pairs][width].word[lane]))
   }
 
   claim every lane in 0..16 {
     plan = unpackings[pairs][width]
     plan.fall_shift[lane] == plan.rise_shift[lane] + width
       and has_pair_at(
-        windows[lane],
+        words[lane],
         plan.rise_shift[lane],
         bytes,
         start,
@@ -311,7 +311,7 @@ proof fn windows_have_pairs(bytes: [u8], start: Size, width: Int, pairs: Pairs, 
       )
   } by {
     plan = unpackings[pairs][width]
-    at = start + window_start(plan.window[lane])
+    at = start + word_start(plan.word[lane])
     tables_are_right(pairs, width)
     pair_of_one_word(bytes, start, width, pair_index(pairs, lane), at, plan.rise_shift[lane])
   }

@@ -223,16 +223,16 @@ inline fn agreement(layers: [Layer], quorum: Quorum) -> Answers {
     if is_known(layers, lane) { not has(result.unsettled, lane) }
   }
 
-  // A cell's *reach* is the number of grids in which it matches or is missing.
+  // A cell's *potential* is the number of grids in which it matches or is missing.
   var least: Values = [0; 16], most: Values = [0; 16], presence = Presence {}
-  var least_reach: Values = [0; 16], most_reach: Values = [0; 16], size = 0
+  var least_potential: Values = [0; 16], most_potential: Values = [0; 16], size = 0
   for n, layer in layers {
     invariant every lane: Lane, column: List<Kind> {
       matches = grids_with(:matching, layers, column, n)
-      reach = matches + grids_with(:missing, layers, column, n)
+      potential = matches + grids_with(:missing, layers, column, n)
       if allows(layers, lane, column) {
         least[lane] <= matches <= most[lane]
-          and least_reach[lane] <= reach <= most_reach[lane]
+          and least_potential[lane] <= potential <= most_potential[lane]
           and size == grids_in(layers, column, n)
           and presence.covers(layers, column, n, lane)
       }
@@ -241,7 +241,7 @@ inline fn agreement(layers: [Layer], quorum: Quorum) -> Answers {
     invariant every lane: Lane {
       if is_known(layers, lane) {
         least[lane] == most[lane]
-          and least_reach[lane] == most_reach[lane]
+          and least_potential[lane] == most_potential[lane]
           and has(presence.possible, lane) == has(presence.certain, lane)
       }
     }
@@ -249,8 +249,8 @@ inline fn agreement(layers: [Layer], quorum: Quorum) -> Answers {
     Layer { outlook, count, .. } = layer
     least = raised(least, outlook.sure(), count)
     most = raised(most, outlook.matching, count)
-    least_reach = raised(least_reach, ~outlook.failing, count)
-    most_reach = raised(most_reach, outlook.matching | outlook.missing, count)
+    least_potential = raised(least_potential, ~outlook.failing, count)
+    most_potential = raised(most_potential, outlook.matching | outlook.missing, count)
     presence.add(outlook)
     size += count
   }
@@ -261,11 +261,11 @@ inline fn agreement(layers: [Layer], quorum: Quorum) -> Answers {
 
   k = i32(quorum)
   all_met = at_least(least, k)
-  all_undecided = at_least(least_reach, k) & ~at_least(most, k) & presence.certain
+  all_undecided = at_least(least_potential, k) & ~at_least(most, k) & presence.certain
 
   // If every grid is needed and none can match, a cell either fails somewhere or has no data.
   hopeless = lanes.all_if(quorum == size) & ~at_least(most, 1)
-  all_neither = ~at_least(most_reach, k) | ~presence.possible | hopeless
+  all_neither = ~at_least(most_potential, k) | ~presence.possible | hopeless
   Answers {
     values: lanes.choose(all_met, [met; 16], [undecided; 16]),
     missing: all_neither,
