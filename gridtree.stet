@@ -12,6 +12,7 @@ import ./tree/around { Reach, Windows }
 import ./tree/building
 import ./tree/comparison
 import ./tree/geometry { covers }
+import ./tree/measured { Measured }
 import ./tree/query { Query }
 import ./tree/range as ranges
 import ./tree/region
@@ -200,14 +201,12 @@ pub fn Grid.extremes(self, window: Area? = none) -> Extremes? fails Outside {
 
 // Returns the cells whose values are in a range. A missing cell is in no range.
 pub fn Grid.find(self, range: Range, window: Area? = none) -> Region fails Outside {
-  (found, _) = search.find(@tree, range, @checked(window))
-  found
+  search.find(@tree, range, @checked(window)).answer
 }
 
 // Returns how many cells `find` would, without listing them.
 pub fn Grid.count(self, range: Range, window: Area? = none) -> Int fails Outside {
-  (matches, _) = search.count(@tree, range, @checked(window))
-  matches
+  search.count(@tree, range, @checked(window)).answer
 }
 
 // Whether `find` would return any cell. Once a square's bounds show one, it goes no further than
@@ -264,8 +263,7 @@ pub fn Grid.compare(self, other: Grid, tolerance: u32, window: Area? = none) -> 
     fail DifferentSizes { first: @tree.area, second: other.tree.area }
   }
 
-  (found, _) = comparison.compare(@tree, other.tree, tolerance, @checked(window))
-  found
+  comparison.compare(@tree, other.tree, tolerance, @checked(window)).answer
 }
 
 fn Grid.query(self, window: Area?) -> Query { Query.new(@tree, @checked(window)) }
@@ -312,7 +310,7 @@ pub fn Stack.agreement(self, range: Range, k: Int, window: Area? = none) -> Agre
     fails BadQuorum | Outside {
   if k < 1 { fail BadQuorum { k } }
 
-  answers = Grid.of(@ask(:agreement(k), range, window).0)
+  answers = Grid.of(@ask(:agreement(k), range, window).answer)
   Agreement {
     met: answers.find(Range.between(met, met), window),
     undecided: answers.find(Range.between(undecided, undecided), window),
@@ -322,21 +320,21 @@ pub fn Stack.agreement(self, range: Range, k: Int, window: Area? = none) -> Agre
 // Gives each cell the number of grids in which it matches. It's missing if it's outside the window,
 // or missing in every grid.
 pub fn Stack.tally(self, range: Range, window: Area? = none) -> Grid fails Outside {
-  Grid.of(@ask(:tally, range, window).0)
+  Grid.of(@ask(:tally, range, window).answer)
 }
 
 // Gives each cell the position of the first grid in which it matches. It's missing if it's outside
 // the window, or never matches.
 pub fn Stack.onset(self, range: Range, window: Area? = none) -> Grid fails Outside {
-  Grid.of(@ask(:onset, range, window).0)
+  Grid.of(@ask(:onset, range, window).answer)
 }
 
 // Gives each cell the most grids in a row in which it matches. A missing value ends a spell. A cell
 // is missing if it's outside the window, or missing in every grid.
 pub fn Stack.longest_spell(self, range: Range, window: Area? = none) -> Grid fails Outside {
-  Grid.of(@ask(:longest_spell, range, window).0)
+  Grid.of(@ask(:longest_spell, range, window).answer)
 }
 
-fn Stack.ask(self, question: Question, range: Range, window: Area?) -> (Tree, Int) {
+fn Stack.ask(self, question: Question, range: Range, window: Area?) -> Measured<Tree> {
   walk.answer(@grids.map(grid => grid.tree), question, range, @grids[0].checked(window))
 }

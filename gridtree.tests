@@ -67,9 +67,9 @@ fn expect_search_opens_the_unsettled(plain: Plain, range: Range, window: Area) {
 
   var detecting = grid.query(window)
   _ = detecting.has_match(range)
-  expect search.find(grid.tree, range, window).1 == unsettled
-  expect search.count(grid.tree, range, window).1 == unsettled
-  expect detecting.opened <= unsettled
+  expect search.find(grid.tree, range, window).squares_opened == unsettled
+  expect search.count(grid.tree, range, window).squares_opened == unsettled
+  expect detecting.squares_opened <= unsettled
 }
 
 test "a search opens exactly the squares whose bounds leave it open" (
@@ -88,14 +88,20 @@ test "the tree stops at uniform squares" (recipe: Recipe, sample: Patchwork, see
     window = plain.window(seed)
     var query = grid.query(window)
     _ = query.cells()
-    expect query.opened
+    expect query.squares_opened
       == squares_meeting(plain, window).count(square => is_mixed(summarize(plain, square.area)))
   }
 }
 
 // What `extremes` and `has_match` leave closed depends on what they've found so far. This follows
 // them on the plain cells. With no range, it's looking for the extremes.
-type Hunt { plain: read Plain, window: Area, range: Range?, seen: List<i32> = [], opened: Int = 0 }
+type Hunt {
+  plain: read Plain,
+  window: Area,
+  range: Range?,
+  seen: List<i32> = [],
+  squares_opened: Int = 0,
+}
 
 fn Hunt.opens(self, square: Cut) -> Bool {
   summary = summarize(@plain, square.area)
@@ -124,7 +130,7 @@ fn Hunt.quarters(self, square: Cut) -> List<Cut> {
 // Returns the quarters of those squares that have to be opened, and the squares that don't.
 fn Hunt.open(edit self, squares: [Cut]) -> (List<Cut>, List<Cut>) {
   open = squares.filter(square => @opens(square))
-  @opened += open.size
+  @squares_opened += open.size
   (open.flat_map(square => @quarters(square)), squares.filter(square => not @opens(square)))
 }
 
@@ -152,7 +158,7 @@ fn opened_hunting(plain: Plain, window: Area, range: Range?) -> Int {
 
   var hunt = Hunt { plain, window, range }
   hunt.visit(cut_at(plain, 0, 0, side_with_bytes(max(plain.width, plain.height))))
-  hunt.opened
+  hunt.squares_opened
 }
 
 fn expect_hunts_open_the_unsettled(plain: Plain, range: Range, window: Area) {
@@ -160,8 +166,8 @@ fn expect_hunts_open_the_unsettled(plain: Plain, range: Range, window: Area) {
   var widening = grid.query(window), detecting = grid.query(window)
   _ = widening.extremes()
   _ = detecting.has_match(range)
-  expect widening.opened == opened_hunting(plain, window, none)
-  expect detecting.opened == opened_hunting(plain, window, range)
+  expect widening.squares_opened == opened_hunting(plain, window, none)
+  expect detecting.squares_opened == opened_hunting(plain, window, range)
 }
 
 test "extremes and has_match open exactly the squares that could change what they've found" (
@@ -186,9 +192,11 @@ test "once a window's extremes or a match are found, its edges aren't opened" {
   grid = Grid.build(512, 2, (x, y) => i32(if x == 200 { 1000 * y - 500 } else { (x + y) % 9 }))
   var query = grid.query(Area { x: 1, y: 0, width: 510, height: 2 })
   expect query.extremes() == (-500, 500)
-  expect query.opened == 3  // These are the root and two quarters. The spikes' block is whole.
+
+  // These are the root and two quarters. The spikes' block is whole.
+  expect query.squares_opened == 3
   expect query.has_match(Range.between(3, 500))
-  expect query.opened == 6
+  expect query.squares_opened == 6
 }
 
 test "a whole grid's extremes, and whether it passes a threshold, need no square opened" (
@@ -200,23 +208,23 @@ test "a whole grid's extremes, and whether it passes a threshold, need no square
   _ = query.extremes()
   _ = query.has_match(Range.above(threshold))
   _ = query.has_match(Range.at_most(threshold))
-  expect query.opened == 0
+  expect query.squares_opened == 0
 }
 
 test "a window that's one square is answered from that square's bounds" {
   grid = Grid.build(32, 32, (x, y) => i32(x * y))
   var query = grid.query(Area { x: 8, y: 16, width: 8, height: 8 })
   expect query.extremes() == (8 * 16, 15 * 23)
-  expect query.opened == 2  // These are the root and its bottom left quarter.
+  expect query.squares_opened == 2  // These are the root and its bottom left quarter.
   expect query.has_match(Range.at_least(15 * 23))
-  expect query.opened == 4
+  expect query.squares_opened == 4
 }
 
 test "one spike is found by opening one square on each level" {
   grid = Grid.build(64, 50, (x, y) => i32(if x == 37 and y == 21 { 900 } else { (x * y) % 100 }))
-  (found, opened) = search.find(grid.tree, Range.above(100), grid.tree.area)
-  expect found.points() == [Point { x: 37, y: 21 }]
-  expect opened == 7  // The root is 128 cells across.
+  found = search.find(grid.tree, Range.above(100), grid.tree.area)
+  expect found.answer.points() == [Point { x: 37, y: 21 }]
+  expect found.squares_opened == 7  // The root is 128 cells across.
 }
 
 // Whether a square's own bounds leave anything open, beside those of the other run's square.
@@ -234,7 +242,7 @@ fn leaves_comparison_open(own: Summary, other: Summary, tolerance: u32) -> Bool 
 }
 
 fn opened_comparing(before: Grid, after: Grid, tolerance: u32, window: Area? = none) -> Int {
-  comparison.compare(before.tree, after.tree, tolerance, before.checked(window)).1
+  comparison.compare(before.tree, after.tree, tolerance, before.checked(window)).squares_opened
 }
 
 fn expect_comparison_opens_the_unsettled(
@@ -332,7 +340,7 @@ fn expect_stack_opens_the_unsettled(plain: PlainStack, seed: u16) {
   stack = plain.packed()
   agreements = List.filled_by(plain.grids.size + 1, i => Question.agreement(i + 1))
   for question in agreements + [:tally, :onset, :longest_spell] {
-    expect stack.ask(question, range, window).1
+    expect stack.ask(question, range, window).squares_opened
       == squares.sum(choices => grids_to_open(choices, question, range))
   }
 }
@@ -359,18 +367,18 @@ test "an onset opens nothing after a grid that matches all over" {
   stack = Stack.new([all_hot(), all_hot(), partly_hot()])
   hot = Range.above(300)
   expect stack.onset(hot).count(Range.between(0, 0)) == 65_536
-  expect stack.ask(:onset, hot, none).1 == 0
+  expect stack.ask(:onset, hot, none).squares_opened == 0
 
   // The first grid has to be opened, just as it would be for a search.
-  expect Stack.new([partly_hot(), all_hot(), partly_hot()]).ask(:onset, hot, none).1
-    == search.count(partly_hot().tree, hot, partly_hot().tree.area).1
+  expect Stack.new([partly_hot(), all_hot(), partly_hot()]).ask(:onset, hot, none).squares_opened
+    == search.count(partly_hot().tree, hot, partly_hot().tree.area).squares_opened
 }
 
 test "a spell that can't be the longest isn't opened" {
   cold = Grid.build(256, 256, (_, _) => 0)
   stack = Stack.new([all_hot(), all_hot(), cold, partly_hot(), partly_hot()])
   expect stack.longest_spell(Range.above(300)).count(Range.between(2, 2)) == 65_536
-  expect stack.ask(:longest_spell, Range.above(300), none).1 == 0
+  expect stack.ask(:longest_spell, Range.above(300), none).squares_opened == 0
 }
 
 test "an agreement that enough grids settle opens none of the others" {
@@ -379,12 +387,12 @@ test "an agreement that enough grids settle opens none of the others" {
     Stack.new(each([all_hot(), all_hot(), partly_hot()], [partly_hot(), all_hot(), all_hot()]))
 
   expect stack.agreement(hot, 2).met.size == 65_536
-  expect stack.ask(:agreement(2), hot, none).1 == 0
+  expect stack.ask(:agreement(2), hot, none).squares_opened == 0
 }
 
 test "a coast isn't opened if every grid is needed and none can match" {
   sea = Grid.build(256, 256, (x, y) => if (x * y) % 7 == 0 { none } else { i32(x) })
   stack = Stack.new([sea, sea])
-  expect stack.ask(:agreement(2), Range.above(300), none).1 == 0
-  expect stack.ask(:agreement(1), Range.above(300), none).1 > 0
+  expect stack.ask(:agreement(2), Range.above(300), none).squares_opened == 0
+  expect stack.ask(:agreement(1), Range.above(300), none).squares_opened > 0
 }

@@ -10,6 +10,7 @@ import ./lanes {
   CellMask, Cells, Lane, Mask, Squares, each_lane, has, has_cell, part_of, tile_level,
 }
 import ./marks { Corner, Marks, TileMarks }
+import ./measured { Measured }
 import ./records { Offsets, Record, Square }
 import ./region { Piece, Region }
 import ./sharing
@@ -41,15 +42,15 @@ data Pair { before: Square, after: Square, opens_before: Bool, opens_after: Bool
 // What's left of a comparison above the blocks, in the tree's order.
 type Step = settled(Change, Area) | unsettled(Pair, Place)
 
-type Plan { steps: List<Step> = [], work: Int = 0, opened: Int = 0 }
+type Plan { steps: List<Step> = [], work: Int = 0, squares_opened: Int = 0 }
 
-type Changes { differing: Marks, lost: Marks, gained: Marks, opened: Int = 0 }
+type Changes { differing: Marks, lost: Marks, gained: Marks, squares_opened: Int = 0 }
 
 type Outcome = settled(Change, Area) | block(Changes)
 
-// Returns the comparison, and how many squares were opened in the two trees together. The window
-// has to be inside the grids.
-pub fn compare(before: Tree, after: Tree, tolerance: u32, window: Area) -> (Comparison, Int) {
+// The window has to be inside the grids. A square counts as opened once for each tree that opens
+// it.
+pub fn compare(before: Tree, after: Tree, tolerance: u32, window: Area) -> Measured<Comparison> {
   require before.area == after.area
 
   walk = Walk {
@@ -70,7 +71,8 @@ pub fn compare(before: Tree, after: Tree, tolerance: u32, window: Area) -> (Comp
     }
   })
 
-  var differing = List<Piece>(), lost = List<Piece>(), gained = List<Piece>(), opened = plan.opened
+  var differing = List<Piece>(), lost = List<Piece>(), gained = List<Piece>()
+  var squares_opened = plan.squares_opened
   for outcome in take outcomes {
     match take outcome {
       :settled(:differing, area) => differing.push(:area(area))
@@ -78,7 +80,7 @@ pub fn compare(before: Tree, after: Tree, tolerance: u32, window: Area) -> (Comp
       :settled(:gained, area) => gained.push(:area(area))
       :settled(:unchanged, _) => {}
       :block(changes) => {
-        opened += changes.opened
+        squares_opened += changes.squares_opened
         if changes.differing.size > 0 { differing.push(:block(changes.differing)) }
         if changes.lost.size > 0 { lost.push(:block(changes.lost)) }
         if changes.gained.size > 0 { gained.push(:block(changes.gained)) }
@@ -86,14 +88,13 @@ pub fn compare(before: Tree, after: Tree, tolerance: u32, window: Area) -> (Comp
     }
   }
 
-  (
-    Comparison {
-      differing: Region.of(differing),
-      lost: Region.of(lost),
-      gained: Region.of(gained),
-    },
-    opened,
-  )
+  found = Comparison {
+    differing: Region.of(differing),
+    lost: Region.of(lost),
+    gained: Region.of(gained),
+  }
+
+  Measured { answer: found, squares_opened }
 }
 
 fn Walk.plan(self, before: Square, after: Square, grid: Area) -> Plan {
@@ -165,17 +166,17 @@ simd fn Walk.extend_plan(self, edit plan: Plan, pair: Pair, place: Place) {
     return
   }
 
-  opened = @open(pair, place.level, lanes.parts_meeting(place, @window.area))
-  plan.opened += opened.count
-  twins = @possible_twins(opened, place)
-  each_lane(opened.listed(), lane => {
-    if has(opened.parts.unsettled(), lane) {
-      inner = opened.pair(lane)
+  judged = @open(pair, place.level, lanes.parts_meeting(place, @window.area))
+  plan.squares_opened += judged.squares_opened
+  twins = @possible_twins(judged, place)
+  each_lane(judged.listed(), lane => {
+    if has(judged.parts.unsettled(), lane) {
+      inner = judged.pair(lane)
       if has(twins, lane) and @has_same_bytes(inner) { return }
       @extend_plan(edit plan, inner, part_of(place, lane))
     } else {
-      square = lanes.largest_at(place, opened.quarters.changed(), lane)
-      plan.steps.push(:settled(opened.change(lane), @window.cut(square)))
+      square = lanes.largest_at(place, judged.quarters.changed(), lane)
+      plan.steps.push(:settled(judged.change(lane), @window.cut(square)))
     }
   })
 }
@@ -188,7 +189,9 @@ inline fn Verdicts.unsettled(self) -> Mask { @opens_before | @opens_after }
 
 inline fn Verdicts.changed(self) -> Mask { @differing | @lost | @gained }
 
-inline fn Verdicts.opened(self) -> Int { @opens_before.count_ones() + @opens_after.count_ones() }
+inline fn Verdicts.squares_to_open(self) -> Int {
+  @opens_before.count_ones() + @opens_after.count_ones()
+}
 
 // Whether a lane is listed under this change and no other. An unchanged one isn't listed.
 spec fn Verdicts.lists(self, lane: Lane, change: Change) -> Bool {
@@ -244,18 +247,18 @@ inline fn Walk.judge(self, before: Squares, after: Squares, meeting: Mask) -> Ve
   }
 }
 
-// Two records whose unsettled quarters have been opened. `count` is how many squares that took.
-type Opened {
+// Two records whose unsettled quarters have been opened, and whose parts have then been judged.
+type Judged {
   before: Record,
   after: Record,
   before_parts: Squares,
   after_parts: Squares,
   quarters: Verdicts,
   parts: Verdicts,
-  count: Int,
+  squares_opened: Int,
 }
 
-inline fn Walk.open(self, pair: Pair, level: Int, meeting: Mask) -> Opened {
+inline fn Walk.open(self, pair: Pair, level: Int, meeting: Mask) -> Judged {
   before = Record.open_if(pair.opens_before, @before, pair.before, level)
   after = Record.open_if(pair.opens_after, @after, pair.after, level)
   before_quarters = before.quarters(level)
@@ -263,29 +266,29 @@ inline fn Walk.open(self, pair: Pair, level: Int, meeting: Mask) -> Opened {
   quarters = @judge(before_quarters, after_quarters, lanes.any_of_quarter(meeting))
   before_parts = before.parts(level, before_quarters, quarters.opens_before)
   after_parts = after.parts(level, after_quarters, quarters.opens_after)
-  Opened {
+  Judged {
     before,
     after,
     before_parts,
     after_parts,
     quarters,
     parts: @judge(before_parts, after_parts, meeting),
-    count: Int(pair.opens_before) + Int(pair.opens_after) + quarters.opened() / 4,
+    squares_opened: Int(pair.opens_before) + Int(pair.opens_after) + quarters.squares_to_open() / 4,
   }
 }
 
 // Returns the unsettled parts, and the first lane of each of the largest squares that all changed.
-inline fn Opened.listed(self) -> Mask {
+inline fn Judged.listed(self) -> Mask {
   lanes.first_lanes_of(@quarters.changed(), @parts.changed()) | @parts.unsettled()
 }
 
 // Says how the square that one of those first lanes stands for changed.
-inline fn Opened.change(self, lane: Lane) -> Change {
+inline fn Judged.change(self, lane: Lane) -> Change {
   if has(@quarters.differing | @parts.differing, lane) { return :differing }
   if has(@quarters.lost | @parts.lost, lane) { :lost } else { :gained }
 }
 
-inline fn Opened.pair(self, lane: Lane) -> Pair {
+inline fn Judged.pair(self, lane: Lane) -> Pair {
   (opens_before, opens_after) = (has(@parts.opens_before, lane), has(@parts.opens_after, lane))
   (before, after) = (@before_parts.at(lane), @after_parts.at(lane))
   Pair {
@@ -305,15 +308,15 @@ inline fn Opened.pair(self, lane: Lane) -> Pair {
 }
 
 // Returns the parts whose bytes are worth comparing.
-inline fn Walk.possible_twins(self, opened: Opened, place: Place) -> Mask {
+inline fn Walk.possible_twins(self, judged: Judged, place: Place) -> Mask {
   // The bytes are differences from the bounds, so a run that's shifted all over has the same ones.
   claim every lane in 0..16 {
-    if has(result, lane) { opened.before_parts.at(lane) == opened.after_parts.at(lane) }
+    if has(result, lane) { judged.before_parts.at(lane) == judged.after_parts.at(lane) }
   }
 
-  opened.parts.opens_before
-    & opened.parts.opens_after
-    & ~opened.before_parts.differences(opened.after_parts)
+  judged.parts.opens_before
+    & judged.parts.opens_after
+    & ~judged.before_parts.differences(judged.after_parts)
     & lanes.parts_inside(place, @window.extended)
 }
 
@@ -328,28 +331,28 @@ simd fn Walk.mark(self, pair: Pair, place: Place, edit changes: Changes) {
   }
 
   (meeting, inside) = @window.parts_of(place)
-  opened = @open(pair, place.level, meeting)
-  changes.opened += opened.count
-  twins = @possible_twins(opened, place)
+  judged = @open(pair, place.level, meeting)
+  changes.squares_opened += judged.squares_opened
+  twins = @possible_twins(judged, place)
 
   // Most parts are tiles inside the window that have no gaps. The code for them is inlined, and has
   // nothing in it for gaps or edges.
-  gaps = opened.before_parts.gaps | opened.after_parts.gaps
+  gaps = judged.before_parts.gaps | judged.after_parts.gaps
   plain_tiles = if place.level == tile_level + 2 {
-    opened.parts.unsettled() & inside & ~gaps
+    judged.parts.unsettled() & inside & ~gaps
   } else {
     0
   }
 
-  befores = if pair.opens_before { opened.before.offsets() } else { Offsets.closed(@before) }
-  afters = if pair.opens_after { opened.after.offsets() } else { Offsets.closed(@after) }
-  each_lane(opened.listed(), lane => {
+  befores = if pair.opens_before { judged.before.offsets() } else { Offsets.closed(@before) }
+  afters = if pair.opens_after { judged.after.offsets() } else { Offsets.closed(@after) }
+  each_lane(judged.listed(), lane => {
     if has(plain_tiles, lane) {
       tiles = Pair {
-        before: befores.plain_tile(lane, opened.before_parts),
-        after: afters.plain_tile(lane, opened.after_parts),
-        opens_before: has(opened.parts.opens_before, lane),
-        opens_after: has(opened.parts.opens_after, lane),
+        before: befores.plain_tile(lane, judged.before_parts),
+        after: afters.plain_tile(lane, judged.after_parts),
+        opens_before: has(judged.parts.opens_before, lane),
+        opens_after: has(judged.parts.opens_after, lane),
       }
 
       (start, other_start) = (tiles.before.start, tiles.after.start)
@@ -361,9 +364,9 @@ simd fn Walk.mark(self, pair: Pair, place: Place, edit changes: Changes) {
       return
     }
 
-    if not has(opened.parts.unsettled(), lane) {
-      square = lanes.largest_at(place, opened.quarters.changed(), lane)
-      match opened.change(lane) {
+    if not has(judged.parts.unsettled(), lane) {
+      square = lanes.largest_at(place, judged.quarters.changed(), lane)
+      match judged.change(lane) {
         :differing => changes.differing.add(square)
         :lost => changes.lost.add(square)
         :gained => changes.gained.add(square)
@@ -373,7 +376,7 @@ simd fn Walk.mark(self, pair: Pair, place: Place, edit changes: Changes) {
       return
     }
 
-    inner = opened.pair(lane)
+    inner = judged.pair(lane)
     if has(twins, lane) and @has_same_bytes(inner) { return }
     @mark(inner, part_of(place, lane), edit changes)
   })
@@ -386,11 +389,11 @@ inline fn Walk.mark_tile(
   wanted: CellMask,
   edit changes: Changes,
 ) {
-  opened = @open(pair, tile_level, lanes.any_of_part(wanted))
-  Opened { quarters, parts, .. } = opened
-  changes.opened += opened.count + parts.opened()
-  before = opened.before.cells(opened.before_parts, parts.opens_before)
-  after = opened.after.cells(opened.after_parts, parts.opens_after)
+  judged = @open(pair, tile_level, lanes.any_of_part(wanted))
+  Judged { quarters, parts, .. } = judged
+  changes.squares_opened += judged.squares_opened + parts.squares_to_open()
+  before = judged.before.cells(judged.before_parts, parts.opens_before)
+  after = judged.after.cells(judged.after_parts, parts.opens_after)
   CellChanges { differing, lost, gained } = cell_changes(before, after, wanted, @tolerance)
   if differing != 0 {
     found = TileMarks { quarters: quarters.differing, parts: parts.differing, cells: differing }

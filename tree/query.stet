@@ -25,8 +25,8 @@ trait Collector {
 // has its cells that are in the window.
 data Tile { place: Place, parts: Squares, closed: Mask, cells: Cells, wanted: CellMask }
 
-// The window has to be inside the grid. The tests use `opened` to see how much work was done.
-pub type Query { tree: read Tree, window: Window, pub readonly opened: Int = 0 }
+// The window has to be inside the grid. `squares_opened` is for the tests, as a Measured's is.
+pub type Query { tree: read Tree, window: Window, pub readonly squares_opened: Int = 0 }
 
 pub fn Query.new(tree: Tree, window: Area) -> Query {
   Query { tree, window: Window.new(window, tree.area) }
@@ -54,10 +54,10 @@ simd fn Query.walk<C: Collector>(edit self, edit collector: C, square: Square, p
     to_open(collector, quarters, lanes.all_of_quarter(whole)) & lanes.any_of_quarter(meeting)
   parts = record.parts(place.level, quarters, open_quarters)
   open_parts = to_open(collector, parts, whole) & open_quarters & meeting
-  @opened += 1 + open_quarters.count_ones() / 4
+  @squares_opened += 1 + open_quarters.count_ones() / 4
 
   if place.level == tile_level {
-    @opened += open_parts.count_ones()
+    @squares_opened += open_parts.count_ones()
     collector.add_tile(Tile {
       place,
       parts,

@@ -166,14 +166,14 @@ pub inline fn Record.mixed_lanes(self) -> Mask {
   lanes_of_quarters[@mixed]
 }
 
-// Only the squares in `opened` take their differences. Any other stands in for its own quarters, so
-// whatever its bounds settled stays settled, and what's stored for it has no effect.
-inline fn narrowed(squares: Squares, by: Differences, opened: Mask) -> Squares {
+// Only the squares in `to_open` take their differences. Any other stands in for its own quarters,
+// so whatever its bounds settled stays settled, and what's stored for it has no effect.
+inline fn narrowed(squares: Squares, by: Differences, to_open: Mask) -> Squares {
   claim result.gaps == squares.gaps
   claim every lane in 0..16 {
     (low, high) = (squares.low[lane], squares.high[lane])
     (result.low[lane], result.high[lane])
-      == if has(opened, lane) {
+      == if has(to_open, lane) {
         (add(low, by.rise[lane]), subtract(high, by.fall[lane]))
       } else {
         (low, high)
@@ -182,8 +182,8 @@ inline fn narrowed(squares: Squares, by: Differences, opened: Mask) -> Squares {
 
   Squares { low, high, gaps } = squares
   Squares {
-    low: choose(opened, lanes.values(lane => add(low[lane], by.rise[lane])), low),
-    high: choose(opened, lanes.values(lane => subtract(high[lane], by.fall[lane])), high),
+    low: choose(to_open, lanes.values(lane => add(low[lane], by.rise[lane])), low),
+    high: choose(to_open, lanes.values(lane => subtract(high[lane], by.fall[lane])), high),
     gaps,
   }
 }
@@ -216,15 +216,15 @@ pub inline fn Record.quarters(self, level: Level) -> Squares {
 }
 
 // Opens some of the mixed quarters.
-pub inline fn Record.parts(self, level: Level, quarters: Squares, opened: Mask) -> Squares {
+pub inline fn Record.parts(self, level: Level, quarters: Squares, to_open: Mask) -> Squares {
   claim every lane in 0..16 {
-    if has(opened, lane) and is_in(@mixed, lane / 4) {
+    if has(to_open, lane) and is_in(@mixed, lane / 4) {
       result.at(lane) == @stored_part(level, quarters.at(lane), lane)
     }
   }
 
   claim every lane in 0..16 {
-    if not has(opened, lane) and (@bounds.has_gaps or not has(quarters.gaps, lane)) {
+    if not has(to_open, lane) and (@bounds.has_gaps or not has(quarters.gaps, lane)) {
       result.at(lane) == quarters.at(lane)
     }
   }
@@ -233,7 +233,7 @@ pub inline fn Record.parts(self, level: Level, quarters: Squares, opened: Mask) 
   claim every written: Squares, lane: Lane {
     quarter = quarters.at(lane)
     if @has_parts(level, written) and quarter == written.quarter_at(lane) {
-      if has(opened, lane) {
+      if has(to_open, lane) {
         quarter.is_uniform() or result.at(lane) == written.at(lane)
       } else {
         result.at(lane) == quarter
@@ -243,22 +243,22 @@ pub inline fn Record.parts(self, level: Level, quarters: Squares, opened: Mask) 
     stored_bounds_are_right(self, level, written, lane)
   }
 
-  parts = narrowed(quarters, fields.differences(@bytes, @parts_at, @part_width, @mixed), opened)
+  parts = narrowed(quarters, fields.differences(@bytes, @parts_at, @part_width, @mixed), to_open)
 
   if not @bounds.has_gaps { return Squares { ..parts, gaps: 0 } }
 
   (gaps, empty) = @part_gaps(level)
-  Squares { ..parts, gaps: (gaps & opened) | (quarters.gaps & ~opened) }.emptied(empty & opened)
+  Squares { ..parts, gaps: (gaps & to_open) | (quarters.gaps & ~to_open) }.emptied(empty & to_open)
 }
 
 inline fn Record.cells_at(self) -> Size { @rest_at + order_width * @mixed.count_ones() }
 
 // Opens some of a tile's parts. Each of the others has only its low and high for cells.
-pub inline fn Record.cells(self, parts: Squares, opened: Mask) -> Cells {
+pub inline fn Record.cells(self, parts: Squares, to_open: Mask) -> Cells {
   claim result.missing == @gaps
   claim every lane in 0..16, cell in 0..4 {
     (part, value) = (parts.at(lane), result.values[cell][lane])
-    if not has(opened, lane) {
+    if not has(to_open, lane) {
       value == part.low or value == part.high
     } else if is_in(@mixed, lane / 4) {
       value == value_at(@bytes, @rest_at, @cell_width, @mixed, part, lane, cell)
@@ -266,7 +266,7 @@ pub inline fn Record.cells(self, parts: Squares, opened: Mask) -> Cells {
   }
 
   by = fields.differences(@bytes, @cells_at(), @cell_width, @mixed)
-  others = narrowed(parts, by, opened)
+  others = narrowed(parts, by, to_open)
   order = fields.nibbles(@bytes, @rest_at, @mixed)
   (low_1, low_2) = swapped(order, 2, parts.low, others.low)
   (high_1, high_2) = swapped(order, 3, others.high, parts.high)

@@ -4,6 +4,7 @@ import cpu/simd512
 import ./geometry { Area, Place, block_level }
 import ./lanes { CellMask, Lane, Mask, Squares, each_lane, has, part_of, tile_level }
 import ./marks { Corner, Marks, TileMarks }
+import ./measured { Measured }
 import ./range { Limits, Range, judge }
 import ./records { Record, Square }
 import ./region { Piece, Region }
@@ -16,41 +17,43 @@ type Search { bytes: [u8], window: Window, limits: Limits }
 // What's left of a search above the blocks, in the tree's order.
 type Step = matching(Area) | unsettled(Square, Place)
 
-type Plan { steps: List<Step> = [], work: Int = 0, opened: Int = 0 }
+type Plan { steps: List<Step> = [], work: Int = 0, squares_opened: Int = 0 }
 
-// Returns the cells in a range, and how many squares were opened. The window has to be inside the
-// grid.
-pub fn find(source: Tree, range: Range, window: Area) -> (Region, Int) {
+// Returns the cells in a range. The window has to be inside the grid.
+pub fn find(source: Tree, range: Range, window: Area) -> Measured<Region> {
   search = Search.new(source, range, window)
   plan = search.plan(source, range)
   found = sharing.map(plan.steps, plan.work, step => match step {
-    :matching(area) => (Piece.area(area), 0)
+    :matching(area) => Measured { answer: Piece.area(area) }
     :unsettled(square, place) => {
       var marks = Marks.new(search.window.cut(place))
-      opened = search.mark(square, place, edit marks)
-      (Piece.block(marks), opened)
+      squares_opened = search.mark(square, place, edit marks)
+      Measured { answer: Piece.block(marks), squares_opened }
     }
   })
 
-  var pieces = List<Piece>(), opened = plan.opened
-  for (piece, in_piece) in take found {
-    pieces.push(piece)
-    opened += in_piece
+  var pieces = List<Piece>(), squares_opened = plan.squares_opened
+  for piece in take found {
+    squares_opened += piece.squares_opened
+    pieces.push(take piece.answer)
   }
 
-  (Region.of(pieces), opened)
+  Measured { answer: Region.of(pieces), squares_opened }
 }
 
-// Returns how many cells `find` would, and how many squares were opened.
-pub fn count(source: Tree, range: Range, window: Area) -> (Int, Int) {
+// Returns how many cells `find` would.
+pub fn count(source: Tree, range: Range, window: Area) -> Measured<Int> {
   search = Search.new(source, range, window)
   plan = search.plan(source, range)
   counts = sharing.map(plan.steps, plan.work, step => match step {
-    :matching(area) => (area.size(), 0)
+    :matching(area) => Measured { answer: area.size() }
     :unsettled(square, place) => search.count(square, place)
   })
 
-  (counts.sum(((matches, _)) => matches), plan.opened + counts.sum(((_, opened)) => opened))
+  Measured {
+    answer: counts.sum(matches => matches.answer),
+    squares_opened: plan.squares_opened + counts.sum(matches => matches.squares_opened),
+  }
 }
 
 fn Search.new(source: Tree, range: Range, window: Area) -> Search {
@@ -89,29 +92,29 @@ simd fn Search.extend_plan(self, edit plan: Plan, square: Square, place: Place) 
     return
   }
 
-  opened = @open(square, place.level, lanes.parts_meeting(place, @window.area))
-  plan.opened += opened.count
-  each_lane(opened.listed(), lane => {
-    if has(opened.unsettled, lane) {
-      @extend_plan(edit plan, opened.square(lane), part_of(place, lane))
+  judged = @open(square, place.level, lanes.parts_meeting(place, @window.area))
+  plan.squares_opened += judged.squares_opened
+  each_lane(judged.listed(), lane => {
+    if has(judged.unsettled, lane) {
+      @extend_plan(edit plan, judged.square(lane), part_of(place, lane))
     } else {
-      plan.steps.push(:matching(@window.cut(opened.matching_place(place, lane))))
+      plan.steps.push(:matching(@window.cut(judged.matching_place(place, lane))))
     }
   })
 }
 
-// A record whose unsettled quarters have been opened. The masks have only what meets the window,
-// and `count` is how many squares were opened.
-type Opened {
+// A record whose unsettled quarters have been opened, and whose parts have then been judged. The
+// masks have only what meets the window.
+type Judged {
   record: Record,
   parts: Squares,
   matching_quarters: Mask,
   matching: Mask,
   unsettled: Mask,
-  count: Int,
+  squares_opened: Int,
 }
 
-inline fn Search.open(self, square: Square, level: Int, meeting: Mask) -> Opened {
+inline fn Search.open(self, square: Square, level: Int, meeting: Mask) -> Judged {
   // Each mask has just the squares that the rule for one square puts there.
   claim every lane in 0..16 {
     verdict = judge(result.parts.at(lane), @limits.range())
@@ -142,7 +145,7 @@ inline fn Search.open(self, square: Square, level: Int, meeting: Mask) -> Opened
   open_quarters = quarters.passing(bounds => limits.is_unsettled(bounds)) & near
   parts = record.parts(level, quarters, open_quarters)
   unsettled = parts.passing(bounds => limits.is_unsettled(bounds)) & meeting
-  Opened {
+  Judged {
     record,
     parts,
     matching_quarters: quarters.passing(bounds => limits.could_match(bounds))
@@ -150,41 +153,41 @@ inline fn Search.open(self, square: Square, level: Int, meeting: Mask) -> Opened
       & near,
     matching: parts.passing(bounds => limits.could_match(bounds)) & ~unsettled & meeting,
     unsettled,
-    count: 1 + open_quarters.count_ones() / 4,
+    squares_opened: 1 + open_quarters.count_ones() / 4,
   }
 }
 
-inline fn Opened.square(self, lane: Lane) -> Square {
+inline fn Judged.square(self, lane: Lane) -> Square {
   @record.offsets().square(lane, @parts.at(lane))
 }
 
 // Returns the unsettled parts that are tiles inside the window and have no gaps, as most are. The
 // code for them is inlined, and has nothing in it for gaps or edges.
-inline fn Opened.plain_tiles(self, place: Place, inside: Mask) -> Mask {
+inline fn Judged.plain_tiles(self, place: Place, inside: Mask) -> Mask {
   if place.level == tile_level + 2 { @unsettled & inside & ~@parts.gaps } else { 0 }
 }
 
 // Returns the unsettled parts, and the first lane of each of the largest squares that all match.
-inline fn Opened.listed(self) -> Mask {
+inline fn Judged.listed(self) -> Mask {
   lanes.first_lanes_of(@matching_quarters, @matching) | @unsettled
 }
 
-inline fn Opened.matching_place(self, place: Place, lane: Lane) -> Place {
+inline fn Judged.matching_place(self, place: Place, lane: Lane) -> Place {
   lanes.largest_at(place, @matching_quarters, lane)
 }
 
-// Returns what matches in an unsettled tile, and how many squares were opened.
-inline fn Search.tile(self, square: Square, wanted: CellMask) -> (TileMarks, Int) {
-  opened = @open(square, tile_level, lanes.any_of_part(wanted))
+// Returns what matches in an unsettled tile.
+inline fn Search.tile(self, square: Square, wanted: CellMask) -> Measured<TileMarks> {
+  judged = @open(square, tile_level, lanes.any_of_part(wanted))
   limits = @limits
-  cells = opened.record.cells(opened.parts, opened.unsettled).passing(value => limits.has(value))
+  cells = judged.record.cells(judged.parts, judged.unsettled).passing(value => limits.has(value))
   marks = TileMarks {
-    quarters: opened.matching_quarters,
-    parts: opened.matching,
+    quarters: judged.matching_quarters,
+    parts: judged.matching,
     cells: cells & wanted,
   }
 
-  (marks, opened.count + opened.unsettled.count_ones())
+  Measured { answer: marks, squares_opened: judged.squares_opened + judged.unsettled.count_ones() }
 }
 
 // Marks what matches in an unsettled square of a block, and returns how many squares were opened.
@@ -193,62 +196,62 @@ simd fn Search.mark(self, square: Square, place: Place, edit marks: Marks) -> In
 
   simd512.enable()
   if place.level == tile_level {
-    (found, count) = @tile(square, @window.cells_of(place))
-    marks.add_tile(Corner.of(place), found)
-    return count
+    tile = @tile(square, @window.cells_of(place))
+    marks.add_tile(Corner.of(place), tile.answer)
+    return tile.squares_opened
   }
 
   (meeting, inside) = @window.parts_of(place)
-  opened = @open(square, place.level, meeting)
-  var count = opened.count
-  plain_tiles = opened.plain_tiles(place, inside)
-  offsets = opened.record.offsets()
-  each_lane(opened.listed(), lane => {
+  judged = @open(square, place.level, meeting)
+  var squares_opened = judged.squares_opened
+  plain_tiles = judged.plain_tiles(place, inside)
+  offsets = judged.record.offsets()
+  each_lane(judged.listed(), lane => {
     if has(plain_tiles, lane) {
-      (found, in_tile) = @tile(offsets.plain_tile(lane, opened.parts), lanes.every_cell)
-      marks.add_tile(Corner.of_part(place, lane), found)
-      count += in_tile
-    } else if has(opened.unsettled, lane) {
-      count += @mark(opened.square(lane), part_of(place, lane), edit marks)
+      tile = @tile(offsets.plain_tile(lane, judged.parts), lanes.every_cell)
+      marks.add_tile(Corner.of_part(place, lane), tile.answer)
+      squares_opened += tile.squares_opened
+    } else if has(judged.unsettled, lane) {
+      squares_opened += @mark(judged.square(lane), part_of(place, lane), edit marks)
     } else {
-      marks.add(opened.matching_place(place, lane))
+      marks.add(judged.matching_place(place, lane))
     }
   })
 
-  count
+  squares_opened
 }
 
-// Returns how many cells match in an unsettled square, and how many squares were opened.
-simd fn Search.count(self, square: Square, place: Place) -> (Int, Int) {
+// Returns how many cells match in an unsettled square.
+simd fn Search.count(self, square: Square, place: Place) -> Measured<Int> {
   decreases place.level
 
   simd512.enable()
   if place.level == tile_level {
-    (found, count) = @tile(square, @window.cells_of(place))
-    return (found.cells.count_ones(), count)
+    tile = @tile(square, @window.cells_of(place))
+    return Measured { answer: tile.answer.cells.count_ones(), squares_opened: tile.squares_opened }
   }
 
   (meeting, inside) = @window.parts_of(place)
-  opened = @open(square, place.level, meeting)
-  var matches = (opened.matching & inside).count_ones() << (2 * (place.level - 2))
-  var count = opened.count
-  each_lane(opened.matching & ~inside, lane => {
+  judged = @open(square, place.level, meeting)
+  var matches = (judged.matching & inside).count_ones() << (2 * (place.level - 2))
+  var squares_opened = judged.squares_opened
+  each_lane(judged.matching & ~inside, lane => {
     matches += @window.cut(part_of(place, lane)).size()
   })
 
-  plain_tiles = opened.plain_tiles(place, inside)
-  offsets = opened.record.offsets()
+  plain_tiles = judged.plain_tiles(place, inside)
+  offsets = judged.record.offsets()
   each_lane(plain_tiles, lane => {
-    (found, in_tile) = @tile(offsets.plain_tile(lane, opened.parts), lanes.every_cell)
-    matches += found.cells.count_ones()
-    count += in_tile
+    tile = @tile(offsets.plain_tile(lane, judged.parts), lanes.every_cell)
+    matches += tile.answer.cells.count_ones()
+    squares_opened += tile.squares_opened
   })
 
-  each_lane(opened.unsettled & ~plain_tiles, lane => {
-    (in_part, opened_in_part) = @count(opened.square(lane), part_of(place, lane))
-    matches += in_part
-    count += opened_in_part
+  each_lane(judged.unsettled & ~plain_tiles, lane => {
+    part = @count(judged.square(lane), part_of(place, lane))
+    matches += part.answer
+    squares_opened += part.squares_opened
   })
 
-  (matches, count)
+  Measured { answer: matches, squares_opened }
 }

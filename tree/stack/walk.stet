@@ -5,6 +5,7 @@ import cpu/simd512
 import ../building { Packed }
 import ../geometry { Area, Place, block_level }
 import ../lanes { CellMask, Cells, Lane, Mask, Squares, has, part_of, tile_level }
+import ../measured { Measured }
 import ../range { Limits, Range }
 import ../records { Record, Square }
 import ../sharing
@@ -24,10 +25,10 @@ type Walk {
 
 // The same square in every grid. A layer that's open has one grid, and its `source` is among
 // `records`. Closed grids that are alike and in a row share a layer, so that they cost little.
-type Pile { layers: List<Layer>, records: List<Opened> }
+type Pile { layers: List<Layer>, records: List<Unpacked> }
 
 // A grid's record, and the level of it that was last unpacked. The masks are for a tile's cells.
-type Opened {
+type Unpacked {
   position: Size,
   record: Record,
   squares: Squares,
@@ -35,13 +36,13 @@ type Opened {
   missing: CellMask = 0,
 }
 
-inline fn Opened.square(self, lane: Lane) -> Square {
+inline fn Unpacked.square(self, lane: Lane) -> Square {
   @record.offsets().square(lane, @squares.at(lane))
 }
 
 const every_part: List<Lane> = List.filled_by(16, lane => lane)
 
-// Returns each cell's answer, and how many squares were opened in all the trees together. The
+// Returns each cell's answer, and counts the squares that are opened in all the trees together. The
 // window has to be inside the grids. Outside it, an agreement's answers mean nothing, and any other
 // question's are missing.
 pub fn answer(
@@ -49,7 +50,7 @@ pub fn answer(
   question: Question,
   range: Range,
   window: Area,
-) -> (Tree, Int) {
+) -> Measured<Tree> {
   require trees.size > 0
 
   // An agreement is only read inside the window, so it's spared the tiles along the window's edge.
@@ -60,19 +61,17 @@ pub fn answer(
   }
 
   walk = Walk { trees, question, limits: Limits.of(range), window, canvas }
-  (root, opened) = walk.roots(tree.root_place(grid))
-  (building.finish(grid, root), opened)
+  Measured { answer: root, squares_opened } = walk.roots(tree.root_place(grid))
+  Measured { answer: building.finish(grid, root), squares_opened }
 }
 
 // A root has no neighbors, so it's repeated in every lane.
-simd fn Walk.roots(self, place: Place) -> (Packed, Int) {
+simd fn Walk.roots(self, place: Place) -> Measured<Packed> {
   simd512.enable()
-  if @window.is_empty() { return (@canvas.flat(place, none), 0) }
+  if @window.is_empty() { return @settled(place, none) }
 
   // Not even a missing value could match.
-  if @question is :agreement(_) and @limits.low > @limits.high {
-    return (@canvas.flat(place, none), 0)
-  }
+  if @question is :agreement(_) and @limits.low > @limits.high { return @settled(place, none) }
 
   var layers = List.filled_by(@trees.size, position => Layer {
     outlook: Outlook.of(Squares.repeating(@trees[position].root.bounds), @limits),
@@ -80,8 +79,13 @@ simd fn Walk.roots(self, place: Place) -> (Packed, Int) {
   })
 
   answers = @question.judge(edit layers, lanes.every_lane)
-  if answers.unsettled == 0 { return (@canvas.flat(place, answers.at(0)), 0) }
+  if answers.unsettled == 0 { return @settled(place, answers.at(0)) }
   @open(@pile(layers, 0, place.level, position => (position, @trees[position].root)), place)
+}
+
+// Packs a square that has the same answer all over, and is opened in no grid.
+inline fn Walk.settled(self, place: Place, value: i32?) -> Measured<Packed> {
+  Measured { answer: @canvas.flat(place, value) }
 }
 
 // Opens the square that's in one lane of some layers. `find` is given a layer's source, and returns
@@ -102,7 +106,7 @@ inline fn Walk.pile(
       (position, square) = find(layer.source)
       record = Record.open(@trees[position].bytes, square, level)
       pile.layers.push(Layer { outlook, to_open: lanes.every_lane, source: pile.records.size })
-      pile.records.push(Opened { position, record, squares: record.quarters(level) })
+      pile.records.push(Unpacked { position, record, squares: record.quarters(level) })
     } else if edit pile.layers.last() is some(last)
         and last.to_open == 0
         and last.outlook == outlook {
@@ -123,7 +127,7 @@ simd fn Walk.pile_of_part(self, outer: Pile, lane: Lane, level: Int) -> Pile {
 }
 
 // Gives a new outlook to each layer that has anything to open. Any other's holds for its quarters.
-inline fn Pile.look(edit self, outlook_of: fn(edit Opened, Mask) -> Outlook) {
+inline fn Pile.look(edit self, outlook_of: fn(edit Unpacked, Mask) -> Outlook) {
   for edit layer in @layers {
     if layer.to_open != 0 {
       layer.outlook = outlook_of(edit @records[layer.source], layer.to_open)
@@ -145,43 +149,44 @@ fn Pile.bytes_to_open(self) -> Int {
   total
 }
 
-// Packs the answers for an unsettled square, and returns how many squares were opened.
-simd fn Walk.open(self, take pile: Pile, place: Place) -> (Packed, Int) {
+// Packs the answers for an unsettled square.
+simd fn Walk.open(self, take pile: Pile, place: Place) -> Measured<Packed> {
   decreases place.level
 
   simd512.enable()
   limits = @limits
   meeting = lanes.parts_meeting(place, @window)
-  pile.look((edit opened, _) => Outlook.of(opened.squares, limits))
+  pile.look((edit unpacked, _) => Outlook.of(unpacked.squares, limits))
   _ = @question.judge(edit pile.layers, lanes.any_of_quarter(meeting))
-  var count = pile.records.size + pile.lanes_to_open() / 4
+  var squares_opened = pile.records.size + pile.lanes_to_open() / 4
 
-  pile.look((edit opened, quarters) => {
-    opened.squares = opened.record.parts(place.level, opened.squares, quarters)
-    Outlook.of(opened.squares, limits)
+  pile.look((edit unpacked, quarters) => {
+    unpacked.squares = unpacked.record.parts(place.level, unpacked.squares, quarters)
+    Outlook.of(unpacked.squares, limits)
   })
 
   answers = @question.judge(edit pile.layers, meeting)
   if place.level == tile_level {
     cells = @cells(edit pile)
-    return (@canvas.tile(place, cells), count + pile.lanes_to_open())
+    squares_opened += pile.lanes_to_open()
+    return Measured { answer: @canvas.tile(place, cells), squares_opened }
   }
 
   work = if place.level > block_level { pile.bytes_to_open() } else { 0 }
   found = sharing.map(every_part, work, lane => {
     part = part_of(place, lane)
-    if not has(meeting, lane) { return (@canvas.flat(part, none), 0) }
-    if not has(answers.unsettled, lane) { return (@canvas.flat(part, answers.at(lane)), 0) }
+    if not has(meeting, lane) { return @settled(part, none) }
+    if not has(answers.unsettled, lane) { return @settled(part, answers.at(lane)) }
     @open(@pile_of_part(pile, lane, part.level), part)
   })
 
   var packed = List<Packed>()
-  for (part, in_part) in take found {
-    packed.push(part)
-    count += in_part
+  for part in take found {
+    squares_opened += part.squares_opened
+    packed.push(take part.answer)
   }
 
-  (building.join(@canvas.grid, place, packed), count)
+  Measured { answer: building.join(@canvas.grid, place, packed), squares_opened }
 }
 
 // Returns the answer for each cell of a tile whose parts have been judged. A closed part's cells
@@ -190,15 +195,17 @@ inline fn Walk.cells(self, edit pile: Pile) -> Cells {
   limits = @limits
   for layer in pile.layers {
     if layer.to_open == 0 { continue }
-    edit opened = pile.records[layer.source]
-    cells = opened.record.cells(opened.squares, layer.to_open)
-    (opened.matching, opened.missing) = (cells.passing(value => limits.has(value)), cells.missing)
+    edit unpacked = pile.records[layer.source]
+    cells = unpacked.record.cells(unpacked.squares, layer.to_open)
+    unpacked.matching = cells.passing(value => limits.has(value))
+    unpacked.missing = cells.missing
   }
 
   var found = Cells { values: [[0; 16]; 4], missing: 0 }
   for cell in 0..4 {
-    pile.look((edit opened, _) => {
-      Outlook.of_cells(lanes.lanes_of(opened.matching, cell), lanes.lanes_of(opened.missing, cell))
+    pile.look((edit unpacked, _) => {
+      matching = lanes.lanes_of(unpacked.matching, cell)
+      Outlook.of_cells(matching, lanes.lanes_of(unpacked.missing, cell))
     })
 
     answers = @question.answers(pile.layers)
