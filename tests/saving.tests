@@ -248,7 +248,7 @@ test "random bytes under a mended checksum can't make a grid that lies" (
   }
 }
 
-// Only a grid with a whole square of 32 by 32 has tiles that are checked by the quickest code.
+// Plain tiles are checked by a quicker copy of the code, and a whole patch has the most of them.
 test "a forged bit can't make a grid with a whole patch lie" (texture: Texture, seed: u16) {
   bytes = samples.textured(40, 33, texture, seed).packed().to_bytes()
   expect_no_random_forged_bit_lies(bytes, seed)
@@ -270,7 +270,7 @@ test "a forged bit in the records above the blocks can't make a grid that lies" 
   expect_no_forged_bit_lies(bytes)
 }
 
-// Two of its tiles are missing, and the rest are flat. The quickest code checks those too.
+// Two of its tiles are missing, and the rest are flat. The flat ones are plain tiles too.
 test "a forged bit in a record whose tiles are all uniform can't make a grid that lies" {
   bytes = Grid.build(32, 32, (x, y) => if x < 16 and y < 8 { none } else { i32(y / 8) }).to_bytes()
   expect_no_forged_bit_lies(bytes)

@@ -6,9 +6,9 @@ import parallel
 import ./bounds { Bounds, nothing }
 import ./fields { padding }
 import ./geometry { Area, Place }
-import ./lanes { part_of }
+import ./lanes { part_of, patch_level, patch_side }
 import ./records { Square }
-import ./strip { Parts, Strip, Tiles, patch_level, patch_side }
+import ./strip { Parts, Strip, Tiles }
 import ./tree { Tree, root_place }
 
 const sheet_level = 11

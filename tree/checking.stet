@@ -46,27 +46,20 @@ simd fn Checker.is_sound(self, square: Square, place: Place) -> Bool {
   decreases place.level
 
   simd512.enable()
-  if square.bounds.is_uniform() { return is_sound_uniform(square) }
   if place.level == tile_level {
     return @is_sound_tile(square, lanes.cells_inside(place, @grid))
   }
 
-  has_inner_tiles =
-    place.level == tile_level + 2 and place.area().fits_in(@grid.width, @grid.height)
-  @has_sound_parts(square, place, (part, inner) => {
-    if not has_inner_tiles or part.bounds.has_gaps { return @is_sound(part, inner) }
-    if part.bounds.is_uniform() { return is_sound_uniform(part) }
-
-    // Most tiles come here, where the code has nothing in it for gaps or edges.
-    @is_sound_tile(part.without_gaps(), lanes.every_cell)
-  })
+  if square.bounds.is_uniform() { return is_sound_uniform(square) }
+  @has_sound_parts(square, place, (part, inner) => @is_sound(part, inner))
 }
 
 inline fn is_sound_uniform(square: Square) -> Bool {
   square.start == square.end and square.bounds == Bounds.of_cell(square.bounds.cell())
 }
 
-// Checks the record of a square that's larger than a tile, and has each part in the grid checked.
+// Checks the record of a square that's larger than a tile, and its plain tiles. Each other part in
+// the grid is given to `is_sound_part`.
 inline fn Checker.has_sound_parts(
   self,
   square: Square,
@@ -79,21 +72,30 @@ inline fn Checker.has_sound_parts(
   in_grid = lanes.parts_meeting(place, @grid)
   if not record.describes(place.level, quarters, parts, parts.padded(in_grid)) { return false }
 
+  plain_tiles = parts.plain_tiles(place, lanes.parts_inside(place, @grid))
   offsets = record.offsets()
   var start = offsets.at(0)
   for lane in 0..16 {
     end = offsets.at(lane + 1)
     if start > end or end > square.end { return false }
 
-    part = Square { bounds: parts.at(lane), start, end }
+    if has(plain_tiles, lane) {
+      tile = Square.plain_tile(parts, lane, start, end)
+      if not @is_sound_tile(tile, lanes.every_cell) { return false }
+    } else if has(in_grid, lane) {
+      part = Square { bounds: parts.at(lane), start, end }
+      if not is_sound_part(part, part_of(place, lane)) { return false }
+    }
+
     start = end
-    if has(in_grid, lane) and not is_sound_part(part, part_of(place, lane)) { return false }
   }
 
   true
 }
 
 inline fn Checker.is_sound_tile(self, square: Square, in_grid: CellMask) -> Bool {
+  if square.bounds.is_uniform() { return is_sound_uniform(square) }
+
   record = Record.open_checked(@bytes, square, tile_level) else return false
   quarters = record.quarters(tile_level)
   parts = record.parts(tile_level, quarters, record.mixed_lanes())

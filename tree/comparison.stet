@@ -334,23 +334,17 @@ simd fn Walk.mark(self, pair: Pair, place: Place, edit changes: Changes) {
   judged = @open(pair, place.level, meeting)
   changes.squares_opened += judged.squares_opened
   twins = @possible_twins(judged, place)
-
-  // Most parts are tiles inside the window that have no gaps. The code for them is inlined, and has
-  // nothing in it for gaps or edges.
-  gaps = judged.before_parts.gaps | judged.after_parts.gaps
-  plain_tiles = if place.level == tile_level + 2 {
-    judged.parts.unsettled() & inside & ~gaps
-  } else {
-    0
-  }
+  plain_tiles = judged.before_parts.plain_tiles(place, inside)
+    & judged.after_parts.plain_tiles(place, inside)
+    & judged.parts.unsettled()
 
   befores = if pair.opens_before { judged.before.offsets() } else { Offsets.closed(@before) }
   afters = if pair.opens_after { judged.after.offsets() } else { Offsets.closed(@after) }
   each_lane(judged.listed(), lane => {
     if has(plain_tiles, lane) {
       tiles = Pair {
-        before: befores.plain_tile(lane, judged.before_parts),
-        after: afters.plain_tile(lane, judged.after_parts),
+        before: Square.plain_tile(judged.before_parts, lane, befores.at(lane)),
+        after: Square.plain_tile(judged.after_parts, lane, afters.at(lane)),
         opens_before: has(judged.parts.opens_before, lane),
         opens_after: has(judged.parts.opens_after, lane),
       }

@@ -8,13 +8,16 @@
 //    8  9 12 13
 //   10 11 14 15
 //
-// A *tile* is a square of 8 by 8 cells, so each of its parts has four cells.
+// A *tile* is a square of 8 by 8 cells, so each of its parts has four cells. A *patch* is a square
+// whose parts are tiles.
 import masks
 import ./bounds { Bounds, all_missing, nothing }
 import ./geometry { Area, Place, Quarter, covers }
 
 pub const tile_level = 3
 pub const tile_side = 8
+pub const patch_level = tile_level + 2
+pub const patch_side = 1 << patch_level
 
 pub type Lane = Int where 0 <= it < 16
 pub type Mask = u16
@@ -266,6 +269,13 @@ pub inline fn Squares.passing(self, test: fn(Bounds) -> Bool) -> Mask {
   claim every lane in 0..16 { has(result, lane) == test(@at(lane)) }
 
   mask_of(lane => test(@at(lane)))
+}
+
+// Returns the parts of a square that are *plain tiles*, as most tiles are. Those have no gaps, and
+// are `inside` the area that's asked about. A walk inlines its code for a tile a second time for
+// them, with `Square.plain_tile` and `every_cell`, so that copy has nothing for gaps or edges.
+pub inline fn Squares.plain_tiles(self, place: Place, inside: Mask) -> Mask {
+  if place.level == patch_level { inside & ~@gaps } else { 0 }
 }
 
 // Returns the squares that have no values.

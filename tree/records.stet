@@ -36,7 +36,9 @@ import ./fields {
   pair_index, size_of, stored, subtract,
 }
 import ./geometry { Level, Quarter }
-import ./lanes { CellMask, Cells, Lane, Mask, Squares, Values, Words, choose, has, tile_level }
+import ./lanes {
+  CellMask, Cells, Lane, Mask, Squares, Values, Words, choose, has, patch_level, tile_level,
+}
 
 // The most that a record can take, with room for the stores that reach past it.
 pub const max_record_size = 1 + 8 + 32 + 128 + 8 + 128 + 8
@@ -47,9 +49,10 @@ const offset_count = 17
 // A square's bounds, and where its bytes are. The default is for a uniform square.
 pub data Square { bounds: Bounds, start: Size = 0, end: Size = 0 }
 
-// For a square that's known to have no gaps, this lets the compiler leave out the code for them.
-pub inline fn Square.without_gaps(self) -> Square {
-  Square { ..self, bounds: Bounds { ..@bounds, has_gaps: false } }
+// Returns one of the parts in `Squares.plain_tiles`. The compiler can see that it has no gaps, and
+// leaves out the code for them. Opening a tile doesn't need its end, so only a check gives that.
+pub inline fn Square.plain_tile(parts: Squares, lane: Lane, start: Size, end: Size = 0) -> Square {
+  Square { bounds: Bounds { ..parts.at(lane), has_gaps: false }, start, end }
 }
 
 // A record that's being read. The positions are those of its quarters, its parts and what follows.
@@ -329,17 +332,6 @@ pub inline fn Offsets.square(self, lane: Lane, bounds: Bounds) -> Square {
   Square { bounds, start: @at(lane), end: @at(lane + 1) }
 }
 
-// Returns a tile that has no gaps. That lets the compiler leave out the code for them, and its end
-// is left out too, since opening it doesn't need that.
-pub inline fn Offsets.plain_tile(self, lane: Lane, parts: Squares) -> Square {
-  start = @at(lane)
-  Square {
-    bounds: Bounds { low: parts.low[lane], high: parts.high[lane], has_gaps: false },
-    start,
-    end: start,
-  }
-}
-
 inline fn Record.pair(self, start: Size, width: Width, lane: Lane) -> (u32, u32) {
   claim if is_in(@mixed, lane / 4) {
     result.0 == stored(@bytes, start, width, 2 * pair_index(@mixed, lane))
@@ -603,7 +595,7 @@ pub inline fn put_record(edit out: [u8], parts: Squares, offsets: [Size; 17]) ->
 
   empty = parts.empty()
   out.store_le32(1, u32(parts.gaps) | (u32(empty) << 16))
-  quarters_at = 1 + if bounds.has_gaps { gaps_size(tile_level + 2) } else { 0 }
+  quarters_at = 1 + if bounds.has_gaps { gaps_size(patch_level) } else { 0 }
   (header, offsets_at) = put_levels(edit out, quarters_at, bounds, quarters, parts, empty)
   spec levels = out
   out[0] = u8(header)

@@ -161,12 +161,6 @@ inline fn Judged.square(self, lane: Lane) -> Square {
   @record.offsets().square(lane, @parts.at(lane))
 }
 
-// Returns the unsettled parts that are tiles inside the window and have no gaps, as most are. The
-// code for them is inlined, and has nothing in it for gaps or edges.
-inline fn Judged.plain_tiles(self, place: Place, inside: Mask) -> Mask {
-  if place.level == tile_level + 2 { @unsettled & inside & ~@parts.gaps } else { 0 }
-}
-
 // Returns the unsettled parts, and the first lane of each of the largest squares that all match.
 inline fn Judged.listed(self) -> Mask {
   lanes.first_lanes_of(@matching_quarters, @matching) | @unsettled
@@ -204,11 +198,11 @@ simd fn Search.mark(self, square: Square, place: Place, edit marks: Marks) -> In
   (meeting, inside) = @window.parts_of(place)
   judged = @open(square, place.level, meeting)
   var squares_opened = judged.squares_opened
-  plain_tiles = judged.plain_tiles(place, inside)
+  plain_tiles = judged.parts.plain_tiles(place, inside) & judged.unsettled
   offsets = judged.record.offsets()
   each_lane(judged.listed(), lane => {
     if has(plain_tiles, lane) {
-      tile = @tile(offsets.plain_tile(lane, judged.parts), lanes.every_cell)
+      tile = @tile(Square.plain_tile(judged.parts, lane, offsets.at(lane)), lanes.every_cell)
       marks.add_tile(Corner.of_part(place, lane), tile.answer)
       squares_opened += tile.squares_opened
     } else if has(judged.unsettled, lane) {
@@ -239,10 +233,10 @@ simd fn Search.count(self, square: Square, place: Place) -> Measured<Int> {
     matches += @window.cut(part_of(place, lane)).size()
   })
 
-  plain_tiles = judged.plain_tiles(place, inside)
+  plain_tiles = judged.parts.plain_tiles(place, inside) & judged.unsettled
   offsets = judged.record.offsets()
   each_lane(plain_tiles, lane => {
-    tile = @tile(offsets.plain_tile(lane, judged.parts), lanes.every_cell)
+    tile = @tile(Square.plain_tile(judged.parts, lane, offsets.at(lane)), lanes.every_cell)
     matches += tile.answer.cells.count_ones()
     squares_opened += tile.squares_opened
   })

@@ -1,12 +1,12 @@
-// Gathers cells into tiles, and packs them as a row of *patches*, which are squares of 16 tiles.
+// Gathers cells into tiles, and packs them as a row of patches.
 import cpu/simd512
 import ./bounds { Bounds, nothing }
 import ./geometry { Area, Place }
-import ./lanes { CellMask, Cells, Lane, Mask, Squares, has, part_of, tile_level, tile_side }
+import ./lanes {
+  CellMask, Cells, Lane, Mask, Squares, has, part_of, patch_level, patch_side, tile_level,
+  tile_side,
+}
 import ./records { Square, max_record_size }
-
-pub const patch_level = tile_level + 2
-pub const patch_side = 1 << patch_level
 
 const tile_cells = tile_side * tile_side
 

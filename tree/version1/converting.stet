@@ -2,9 +2,9 @@
 // larger than a block, so the time depends on the tree's size and not on the grid's.
 import ../building { Packed }
 import ../geometry { Area, Place, block_level }
-import ../lanes { part_of }
+import ../lanes { part_of, patch_side }
 import ../sharing
-import ../strip { Strip, Tiles, patch_side }
+import ../strip { Strip, Tiles }
 import ../tree as current
 import ./packing { Reader, Square }
 import ./tree { Tree }
