@@ -46,6 +46,15 @@ type Plan { steps: List<Step> = [], work: Int = 0, squares_opened: Int = 0 }
 
 type Changes { differing: Marks, lost: Marks, gained: Marks, squares_opened: Int = 0 }
 
+inline fn Changes.add(edit self, change: Change, square: Place) {
+  match change {
+    :differing => @differing.add(square)
+    :lost => @lost.add(square)
+    :gained => @gained.add(square)
+    :unchanged => {}
+  }
+}
+
 type Outcome = settled(Change, Area) | block(Changes)
 
 // The window has to be inside the grids. A square counts as opened once for each tree that opens
@@ -144,11 +153,13 @@ inline fn Walk.has_same_bytes(self, pair: Pair) -> Bool {
 
 // Does the same for two tiles, nearly always without a branch that depends on them. A tile's own
 // bytes say where it ends, so the two can't differ only in their sizes.
-inline fn Walk.has_same_tile(self, before_start: Size, after_start: Size, size: Int) -> Bool {
-  claim if size >= 0 and before_start + size <= @before.size {
-    result == @after[after_start..].starts_with(@before[before_start..before_start + size])
+inline fn Walk.has_same_tile(self, tiles: Pair, size: Int) -> Bool {
+  claim if size >= 0 and tiles.before.start + size <= @before.size {
+    start = tiles.before.start
+    result == @after[tiles.after.start..].starts_with(@before[start..start + size])
   }
 
+  (before_start, after_start) = (tiles.before.start, tiles.after.start)
   before = @before[before_start..before_start + 64]
   after = @after[after_start..after_start + 64]
   shared = masks.first_set_bit(masks.bitmask_x64(i => before[i] != after[i]))
@@ -175,8 +186,7 @@ simd fn Walk.extend_plan(self, edit plan: Plan, pair: Pair, place: Place) {
       if has(twins, lane) and @has_same_bytes(inner) { return }
       @extend_plan(edit plan, inner, part_of(place, lane))
     } else {
-      square = lanes.largest_at(place, judged.quarters.changed(), lane)
-      plan.steps.push(:settled(judged.change(lane), @window.cut(square)))
+      plan.steps.push(:settled(judged.change(lane), @window.cut(judged.changed_place(place, lane))))
     }
   })
 }
@@ -282,7 +292,12 @@ inline fn Judged.listed(self) -> Mask {
   lanes.first_lanes_of(@quarters.changed(), @parts.changed()) | @parts.unsettled()
 }
 
-// Says how the square that one of those first lanes stands for changed.
+// Returns the square that one of those first lanes stands for.
+inline fn Judged.changed_place(self, place: Place, lane: Lane) -> Place {
+  lanes.largest_at(place, @quarters.changed(), lane)
+}
+
+// Says how that square changed.
 inline fn Judged.change(self, lane: Lane) -> Change {
   if has(@quarters.differing | @parts.differing, lane) { return :differing }
   if has(@quarters.lost | @parts.lost, lane) { :lost } else { :gained }
@@ -307,7 +322,25 @@ inline fn Judged.pair(self, lane: Lane) -> Pair {
   }
 }
 
-// Returns the parts whose bytes are worth comparing.
+// Returns the unsettled parts that are plain tiles in both runs.
+inline fn Judged.plain_tiles(self, place: Place, inside: Mask) -> Mask {
+  @before_parts.plain_tiles(place, inside)
+    & @after_parts.plain_tiles(place, inside)
+    & @parts.unsettled()
+}
+
+// Does what `pair` does, for one of those.
+inline fn Judged.plain_pair(self, lane: Lane, before: Offsets, after: Offsets) -> Pair {
+  Pair {
+    before: Square.plain_tile(@before_parts, lane, before.at(lane)),
+    after: Square.plain_tile(@after_parts, lane, after.at(lane)),
+    opens_before: has(@parts.opens_before, lane),
+    opens_after: has(@parts.opens_after, lane),
+  }
+}
+
+// *Twins* are squares that have the same bounds and bytes in both runs, and are skipped. This
+// returns the parts whose bytes are worth comparing.
 inline fn Walk.possible_twins(self, judged: Judged, place: Place) -> Mask {
   // The bytes are differences from the bounds, so a run that's shifted all over has the same ones.
   claim every lane in 0..16 {
@@ -334,45 +367,21 @@ simd fn Walk.mark(self, pair: Pair, place: Place, edit changes: Changes) {
   judged = @open(pair, place.level, meeting)
   changes.squares_opened += judged.squares_opened
   twins = @possible_twins(judged, place)
-  plain_tiles = judged.before_parts.plain_tiles(place, inside)
-    & judged.after_parts.plain_tiles(place, inside)
-    & judged.parts.unsettled()
-
-  befores = if pair.opens_before { judged.before.offsets() } else { Offsets.closed(@before) }
-  afters = if pair.opens_after { judged.after.offsets() } else { Offsets.closed(@after) }
+  plain_tiles = judged.plain_tiles(place, inside)
+  befores = judged.before.offsets_if(pair.opens_before)
+  afters = judged.after.offsets_if(pair.opens_after)
   each_lane(judged.listed(), lane => {
     if has(plain_tiles, lane) {
-      tiles = Pair {
-        before: Square.plain_tile(judged.before_parts, lane, befores.at(lane)),
-        after: Square.plain_tile(judged.after_parts, lane, afters.at(lane)),
-        opens_before: has(judged.parts.opens_before, lane),
-        opens_after: has(judged.parts.opens_after, lane),
-      }
-
-      (start, other_start) = (tiles.before.start, tiles.after.start)
-      if has(twins, lane) and @has_same_tile(start, other_start, befores.at(lane + 1) - start) {
-        return
-      }
-
+      tiles = judged.plain_pair(lane, befores, afters)
+      if has(twins, lane) and @has_same_tile(tiles, befores.size_of(lane)) { return }
       @mark_tile(tiles, Corner.of_part(place, lane), lanes.every_cell, edit changes)
-      return
+    } else if has(judged.parts.unsettled(), lane) {
+      inner = judged.pair(lane)
+      if has(twins, lane) and @has_same_bytes(inner) { return }
+      @mark(inner, part_of(place, lane), edit changes)
+    } else {
+      changes.add(judged.change(lane), judged.changed_place(place, lane))
     }
-
-    if not has(judged.parts.unsettled(), lane) {
-      square = lanes.largest_at(place, judged.quarters.changed(), lane)
-      match judged.change(lane) {
-        :differing => changes.differing.add(square)
-        :lost => changes.lost.add(square)
-        :gained => changes.gained.add(square)
-        :unchanged => {}
-      }
-
-      return
-    }
-
-    inner = judged.pair(lane)
-    if has(twins, lane) and @has_same_bytes(inner) { return }
-    @mark(inner, part_of(place, lane), edit changes)
   })
 }
 

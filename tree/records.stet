@@ -314,9 +314,9 @@ pub inline fn Record.offsets(self) -> Offsets {
   Offsets { bytes: @bytes, start, width, first: start + (offset_count * width + 7) / 8 }
 }
 
-// Stands in for the offsets of a square that isn't opened, whose parts then have no bytes.
-pub inline fn Offsets.closed(bytes: [u8]) -> Offsets {
-  Offsets { bytes, start: 0, width: 0, first: 0 }
+// Goes with `open_if`. The parts of a square that wasn't opened have no bytes.
+pub inline fn Record.offsets_if(self, is_open: Bool) -> Offsets {
+  if is_open { @offsets() } else { Offsets { bytes: @bytes, start: 0, width: 0, first: 0 } }
 }
 
 // Returns where a part begins, or for 16, where the last one ends.
@@ -327,6 +327,8 @@ pub inline fn Offsets.at(self, index: Int) -> Int {
 
   @first + Int(field(@bytes, @start, @width, index))
 }
+
+pub inline fn Offsets.size_of(self, lane: Lane) -> Int { @at(lane + 1) - @at(lane) }
 
 pub inline fn Offsets.square(self, lane: Lane, bounds: Bounds) -> Square {
   Square { bounds, start: @at(lane), end: @at(lane + 1) }
