@@ -12,13 +12,13 @@ import ./tree/around { Reach, Windows }
 import ./tree/building
 import ./tree/comparison
 import ./tree/geometry { covers }
-import ./tree/measured { Measured }
 import ./tree/query { Query }
 import ./tree/range as ranges
 import ./tree/region
 import ./tree/saved
 import ./tree/search
-import ./tree/stack/questions { Question, met, undecided }
+import ./tree/stack/agreement
+import ./tree/stack/questions { Question }
 import ./tree/stack/walk
 import ./tree/tree { Tree }
 
@@ -53,14 +53,10 @@ pub type Stack { grids: List<Grid> } where grids.size > 0
 // The lowest and highest values among some cells.
 pub data Extremes { low: i32, high: i32 }
 
-// Where at least k of a stack's grids match. A cell that's missing in every grid is in neither.
-pub data Agreement {
-  // The cells that match in at least k grids.
-  met: Region,
-
-  // The cells that match in fewer, but would reach k if all their missing values matched.
-  undecided: Region,
-}
+// Two Regions: `met` has the cells that match in at least k of a stack's grids, and `undecided` has
+// those that match in fewer, but would reach k if all their missing values matched. A cell that's
+// missing in every grid is in neither.
+pub type Agreement = agreement.Agreement
 
 // A grid's width or height was negative, or over `max_side`.
 pub data BadSize { width: Int, height: Int }
@@ -310,31 +306,31 @@ pub fn Stack.agreement(self, range: Range, k: Int, window: Area? = none) -> Agre
     fails BadQuorum | Outside {
   if k < 1 { fail BadQuorum { k } }
 
-  answers = Grid.of(@ask(:agreement(k), range, window).answer)
-  Agreement {
-    met: answers.find(Range.between(met, met), window),
-    undecided: answers.find(Range.between(undecided, undecided), window),
-  }
+  agreement.find(@trees(), range, k, @checked(window)).answer
 }
 
 // Gives each cell the number of grids in which it matches. It's missing if it's outside the window,
 // or missing in every grid.
 pub fn Stack.tally(self, range: Range, window: Area? = none) -> Grid fails Outside {
-  Grid.of(@ask(:tally, range, window).answer)
+  @ask(:tally, range, window)
 }
 
 // Gives each cell the position of the first grid in which it matches. It's missing if it's outside
 // the window, or never matches.
 pub fn Stack.onset(self, range: Range, window: Area? = none) -> Grid fails Outside {
-  Grid.of(@ask(:onset, range, window).answer)
+  @ask(:onset, range, window)
 }
 
 // Gives each cell the most grids in a row in which it matches. A missing value ends a spell. A cell
 // is missing if it's outside the window, or missing in every grid.
 pub fn Stack.longest_spell(self, range: Range, window: Area? = none) -> Grid fails Outside {
-  Grid.of(@ask(:longest_spell, range, window).answer)
+  @ask(:longest_spell, range, window)
 }
 
-fn Stack.ask(self, question: Question, range: Range, window: Area?) -> Measured<Tree> {
-  walk.answer(@grids.map(grid => grid.tree), question, range, @grids[0].checked(window))
+fn Stack.ask(self, question: Question, range: Range, window: Area?) -> Grid {
+  Grid.of(walk.answer(@trees(), question, range, @checked(window), :exact).answer)
 }
+
+fn Stack.trees(self) -> List<Frozen<Tree>> { @grids.map(grid => grid.tree) }
+
+fn Stack.checked(self, window: Area?) -> Area { @grids[0].checked(window) }

@@ -331,6 +331,14 @@ fn grids_to_open(choices: [List<i32?>], question: Question, range: Range) -> Int
   choices[..sure else choices.size].count(cells => cells.any(cell => is_match(cell, range)))
 }
 
+fn Stack.squares_opened(self, question: Question, range: Range, window: Area? = none) -> Int {
+  if question is :agreement(k) {
+    agreement.find(@trees(), range, k, @checked(window)).squares_opened
+  } else {
+    walk.answer(@trees(), question, range, @checked(window), :exact).squares_opened
+  }
+}
+
 fn expect_stack_opens_the_unsettled(plain: PlainStack, seed: u16) {
   (range, window) = (plain.grids[0].range(seed), plain.grids[0].window(seed))
   squares = squares_meeting(plain.grids[0], window).map(square => {
@@ -340,7 +348,7 @@ fn expect_stack_opens_the_unsettled(plain: PlainStack, seed: u16) {
   stack = plain.packed()
   agreements = List.filled_by(plain.grids.size + 1, i => Question.agreement(i + 1))
   for question in agreements + [:tally, :onset, :longest_spell] {
-    expect stack.ask(question, range, window).squares_opened
+    expect stack.squares_opened(question, range, window)
       == squares.sum(choices => grids_to_open(choices, question, range))
   }
 }
@@ -367,10 +375,10 @@ test "an onset opens nothing after a grid that matches all over" {
   stack = Stack.new([all_hot(), all_hot(), partly_hot()])
   hot = Range.above(300)
   expect stack.onset(hot).count(Range.between(0, 0)) == 65_536
-  expect stack.ask(:onset, hot, none).squares_opened == 0
+  expect stack.squares_opened(:onset, hot) == 0
 
   // The first grid has to be opened, just as it would be for a search.
-  expect Stack.new([partly_hot(), all_hot(), partly_hot()]).ask(:onset, hot, none).squares_opened
+  expect Stack.new([partly_hot(), all_hot(), partly_hot()]).squares_opened(:onset, hot)
     == search.count(partly_hot().tree, hot, partly_hot().tree.area).squares_opened
 }
 
@@ -378,7 +386,7 @@ test "a spell that can't be the longest isn't opened" {
   cold = Grid.build(256, 256, (_, _) => 0)
   stack = Stack.new([all_hot(), all_hot(), cold, partly_hot(), partly_hot()])
   expect stack.longest_spell(Range.above(300)).count(Range.between(2, 2)) == 65_536
-  expect stack.ask(:longest_spell, Range.above(300), none).squares_opened == 0
+  expect stack.squares_opened(:longest_spell, Range.above(300)) == 0
 }
 
 test "an agreement that enough grids settle opens none of the others" {
@@ -387,12 +395,12 @@ test "an agreement that enough grids settle opens none of the others" {
     Stack.new(each([all_hot(), all_hot(), partly_hot()], [partly_hot(), all_hot(), all_hot()]))
 
   expect stack.agreement(hot, 2).met.size == 65_536
-  expect stack.ask(:agreement(2), hot, none).squares_opened == 0
+  expect stack.squares_opened(:agreement(2), hot) == 0
 }
 
 test "a coast isn't opened if every grid is needed and none can match" {
   sea = Grid.build(256, 256, (x, y) => if (x * y) % 7 == 0 { none } else { i32(x) })
   stack = Stack.new([sea, sea])
-  expect stack.ask(:agreement(2), Range.above(300), none).squares_opened == 0
-  expect stack.ask(:agreement(1), Range.above(300), none).squares_opened > 0
+  expect stack.squares_opened(:agreement(2), Range.above(300)) == 0
+  expect stack.squares_opened(:agreement(1), Range.above(300)) > 0
 }

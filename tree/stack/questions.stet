@@ -3,6 +3,7 @@
 part meaning
 
 import ../lanes { Lane, Mask, Values, has }
+import ../range { Limits, Range }
 import ./outlook { Kind, Outlook }
 
 pub type Question = agreement(Quorum) | tally | onset | longest_spell
@@ -216,7 +217,13 @@ inline fn longest_spell(layers: [Layer]) -> Answers {
   answers_between(least.longest, most.longest, presence)
 }
 
-// The range has to have some value, since a missing cell is taken to be one that might match.
+// `agreement`, below, takes a missing value to be one that might match. None could if the range has
+// no values, so then there's no question to ask, and no cell is met or undecided.
+pub fn Question.of_agreement(range: Range, quorum: Quorum) -> Question? {
+  limits = Limits.of(range)
+  if limits.low <= limits.high { Question.agreement(quorum) } else { none }
+}
+
 inline fn agreement(layers: [Layer], quorum: Quorum) -> Answers {
   claim are_right(result, :agreement(quorum), layers)
   claim every lane: Lane {

@@ -10,18 +10,11 @@ import ../range { Limits, Range }
 import ../records { Record, Square }
 import ../sharing
 import ../tree { Tree }
-import ../window { Window }
-import ./canvas { Canvas }
+import ./canvas { Canvas, Edge }
 import ./outlook { Outlook }
 import ./questions { Answers, Layer, Question }
 
-type Walk {
-  trees: [Frozen<Tree>],
-  question: Question,
-  limits: Limits,
-  window: Area,
-  canvas: Canvas,
-}
+type Walk { trees: [Frozen<Tree>], question: Question, limits: Limits, canvas: Canvas }
 
 // The same square in every grid. A layer that's open has one grid, and its `source` is among
 // `records`. Closed grids that are alike and in a row share a layer, so that they cost little.
@@ -43,24 +36,18 @@ inline fn Unpacked.square(self, lane: Lane) -> Square {
 const every_part: List<Lane> = List.filled_by(16, lane => lane)
 
 // Returns each cell's answer, and counts the squares that are opened in all the trees together. The
-// window has to be inside the grids. Outside it, an agreement's answers mean nothing, and any other
-// question's are missing.
+// window has to be inside the grids.
 pub fn answer(
   trees: [Frozen<Tree>],
   question: Question,
   range: Range,
   window: Area,
+  edge: Edge,
 ) -> Measured<Tree> {
   require trees.size > 0
 
-  // An agreement is only read inside the window, so it's spared the tiles along the window's edge.
   grid = trees[0].area
-  canvas = Canvas {
-    grid,
-    window: Window.new(if question is :agreement(_) { grid } else { window }, grid),
-  }
-
-  walk = Walk { trees, question, limits: Limits.of(range), window, canvas }
+  walk = Walk { trees, question, limits: Limits.of(range), canvas: Canvas { grid, window, edge } }
   Measured { answer: root, squares_opened } = walk.roots(tree.root_place(grid))
   Measured { answer: building.finish(grid, root), squares_opened }
 }
@@ -68,10 +55,7 @@ pub fn answer(
 // A root has no neighbors, so it's repeated in every lane.
 simd fn Walk.roots(self, place: Place) -> Measured<Packed> {
   simd512.enable()
-  if @window.is_empty() { return @settled(place, none) }
-
-  // Not even a missing value could match.
-  if @question is :agreement(_) and @limits.low > @limits.high { return @settled(place, none) }
+  if @canvas.window.is_empty() { return @settled(place, none) }
 
   var layers = List.filled_by(@trees.size, position => Layer {
     outlook: Outlook.of(Squares.repeating(@trees[position].root.bounds), @limits),
@@ -155,7 +139,7 @@ simd fn Walk.open(self, take pile: Pile, place: Place) -> Measured<Packed> {
 
   simd512.enable()
   limits = @limits
-  meeting = lanes.parts_meeting(place, @window)
+  meeting = lanes.parts_meeting(place, @canvas.window)
   pile.look((edit unpacked, _) => Outlook.of(unpacked.squares, limits))
   _ = @question.judge(edit pile.layers, lanes.any_of_quarter(meeting))
   var squares_opened = pile.records.size + pile.lanes_to_open() / 4
