@@ -8,13 +8,11 @@ import ./fields { padding }
 import ./geometry { Area, Place }
 import ./lanes { part_of, patch_level, patch_side }
 import ./records { Square }
+import ./sharing
 import ./strip { Parts, Strip, Tiles }
 import ./tree { Tree, root_place }
 
 const sheet_level = 11
-
-// A smaller sheet is packed in about the time that it takes to wake the other threads.
-const min_shared_cells = 1 << 16
 
 // A strip of a list is read this many columns at a time, which fit in the nearest cache.
 const list_columns = 128
@@ -28,7 +26,7 @@ pub fn from_list(grid: Area, cells: [i32?]) -> Tree {
 
   from_sheets(grid, (area, place) => {
     count = area.height.ceil_div(patch_side)
-    strips = if area.size() >= min_shared_cells {
+    strips = if sharing.helps_to_pack(area.size()) {
       parallel.filled_by(
         count,
         i => strip_of_list(cells, grid.width, strip_area(area, i), place.level),

@@ -111,13 +111,6 @@ pub inline fn Place.quarter(self, quarter: Quarter) -> Place {
   Place { x: @x + (quarter % 2) * half, y: @y + (quarter / 2) * half, level }
 }
 
-// Does what `quarter` does, for a square that's known to be of level 1.
-pub inline fn Place.cell(self, quarter: Quarter) -> Place {
-  claim if @level == 1 { result == @quarter(quarter) }
-
-  Place { x: @x + quarter % 2, y: @y + quarter / 2, level: 0 }
-}
-
 // Whether a square is one of those that a grid is divided into.
 pub spec fn Place.is_aligned(self) -> Bool {
   0 <= @x < 1 << max_level

@@ -3,6 +3,7 @@ import parallel
 import cpu/simd512
 import ./geometry { Area, Point }
 import ./marks { Marks }
+import ./sharing
 
 // The areas don't overlap, and none is empty. They're in the tree's order, quarter by quarter.
 // `size` is the number of cells.
@@ -25,14 +26,15 @@ fn Piece.size(self) -> Int {
   }
 }
 
-// Threads can only fill a list that has been cleared first, which undoes the gain on one that fits
-// in a single core's cache.
-const min_shared_areas = 100_000
-
 // The pieces have to be in the tree's order.
 internal fn Region.of(pieces: [Piece]) -> Region {
   count = pieces.sum(piece => piece.area_count())
-  areas = if count < min_shared_areas { areas_in_turn(pieces, count) } else { areas_shared(pieces) }
+  areas = if sharing.helps_to_list(count) {
+    areas_shared(pieces)
+  } else {
+    areas_in_turn(pieces, count)
+  }
+
   Region { areas, size: pieces.sum(piece => piece.size()) }
 }
 

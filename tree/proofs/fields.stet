@@ -10,6 +10,19 @@ proof fn field_of_load(bytes: [u8], at: Int, shift: Int, width: Int) {
   low_bits.field_is_number(bytes.load_le64(at), bytes, 8 * at, shift, width)
 }
 
+// This says what `field_of_load` does, for a load of any size up to eight bytes.
+proof fn field_of_word(word: u64, size: Int, bytes: [u8], at: Int, shift: Int, width: Int) {
+  require 0 <= at,
+    at + size <= bytes.size,
+    size <= 8,
+    every k in 0..size { byte_of(word, k) == bytes[at + k] }
+  require 0 <= shift < 64, 0 <= width < 64, shift + width <= 8 * size
+
+  claim number_at(bytes, 8 * at + shift, width) == bits_of(word, shift, width)
+
+  low_bits.field_is_number(word, bytes, 8 * at, shift, width)
+}
+
 spec fn bits_of(word: u64, shift: Int, width: Int) -> u64 {
   require 0 <= shift < 64, 0 <= width < 64
 
@@ -198,19 +211,6 @@ spec fn joined(low: u64, high: u64, width: Int) -> u64 {
   require 0 <= width < 64
 
   low | (high <<% width)
-}
-
-// The same holds for a load of fewer bytes.
-proof fn field_of_word(word: u64, size: Int, bytes: [u8], at: Int, shift: Int, width: Int) {
-  require 0 <= at,
-    at + size <= bytes.size,
-    size <= 8,
-    every k in 0..size { byte_of(word, k) == bytes[at + k] }
-  require 0 <= shift < 64, 0 <= width < 64, shift + width <= 8 * size
-
-  claim number_at(bytes, 8 * at + shift, width) == bits_of(word, shift, width)
-
-  low_bits.field_is_number(word, bytes, 8 * at, shift, width)
 }
 
 proof fn four_nibbles(bytes: [u8], at: Int, row: [Nibble; 16], group: Int) {

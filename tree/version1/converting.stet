@@ -7,7 +7,7 @@ import ../sharing
 import ../strip { Strip, Tiles }
 import ../tree as current
 import ./packing { Reader, Square }
-import ./tree { Tree }
+import ./tree { Tree, cell_place }
 
 pub fn convert(source: Tree) -> current.Tree {
   place = current.root_place(source.area)
@@ -62,7 +62,7 @@ fn expand(reader: Reader, square: Square, place: Place, area: Area, edit tiles: 
   } else if place.level == 1 {
     cells = reader.open_cells(square)
     for i in 0..4 {
-      inner = place.cell(i)
+      inner = cell_place(place, i)
       if area.has(inner.x, inner.y) { tiles.put(inner.x - area.x, inner.y - area.y, cells.get(i)) }
     }
   } else {

@@ -1,6 +1,6 @@
 // A tree in the first layout, as it's found in a file, and checking it.
 import ../bounds { Bounds, nothing }
-import ../geometry { Area, Place }
+import ../geometry { Area, Place, Quarter }
 import ./packing { Reader, Square }
 
 // Squares at the right and bottom may reach past the grid's area. What's out there isn't missing
@@ -9,14 +9,22 @@ pub data Tree { area: Area, root: Square, bytes: [u8] }
 
 pub inline fn Tree.root_place(self) -> Place { Place.covering(@area.width, @area.height) }
 
+// Does what `Place.quarter` does, for a square that's known to be of level 1.
+pub inline fn cell_place(place: Place, quarter: Quarter) -> Place {
+  claim if place.level == 1 { result == place.quarter(quarter) }
+
+  Place { x: place.x + quarter % 2, y: place.y + quarter / 2, level: 0 }
+}
+
 pub fn is_sound(source: Tree) -> Bool {
   if source.area.is_empty() { return source.root == Square { bounds: nothing } }
   is_sound_square(Reader.new(source.bytes), source.area, source.root, source.root_place())
 }
 
-// Whether a square can be opened all the way down, and has exactly the bounds of its cells. Queries
-// trust both, and a checksum only shows that the bytes are what someone wrote. Each square that
-// this opens has bits of its own, so the time depends on the input's size and not on the grid's.
+// Whether a square can be opened all the way down, and has exactly the bounds of its cells.
+// Converting trusts both, and a checksum only shows that the bytes are what someone wrote. Each
+// square that this opens has bits of its own, so the time depends on the input's size and not on
+// the grid's.
 fn is_sound_square(reader: Reader, grid: Area, square: Square, place: Place) -> Bool {
   decreases place.level
 
@@ -30,7 +38,7 @@ fn is_sound_square(reader: Reader, grid: Area, square: Square, place: Place) -> 
   if place.level == 1 {
     cells = reader.open_cells(square)
     for i in 0..4 {
-      inner = place.cell(i)
+      inner = cell_place(place, i)
       if grid.has(inner.x, inner.y) { joined = joined.join(Bounds.of_cell(cells.get(i))) }
     }
   } else {
